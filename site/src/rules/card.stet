@@ -1,0 +1,30 @@
+import json { Json }
+import ./memory { Day, Memory }
+import ./spelling { tidy }
+
+pub data Card is Json {
+  key id: Int,
+  prompt: Text,
+  answer: Text,
+  synonyms: List<Text> = [],
+  memory: Memory? = none,  // This is none until the card is first asked.
+}
+
+// Everything that counts as right, with the main answer first.
+pub fn Card.answers(self) -> List<Text> { [@answer] + @synonyms }
+
+// Whether `typed` is one of the card's answers, letter for letter.
+pub fn Card.is_spelled(self, typed: Str) -> Bool {
+  claim if typed == @answer or @synonyms.has(typed) { result }
+
+  spelled = tidy(typed)
+  tidy(@answer) == spelled or @synonyms.any(synonym => tidy(synonym) == spelled)
+}
+
+pub fn Card.is_new(self) -> Bool { @memory is none }
+
+pub fn Card.is_overdue(self, today: Day) -> Bool { @memory is some(known) and known.due() < today }
+
+pub fn Card.needs_retry(self, today: Day) -> Bool {
+  @memory is some(known) and known.needs_retry(today)
+}

@@ -1,0 +1,103 @@
+// Decides what a typed answer was: right, a synonym, a typo, another card's answer, or just wrong.
+import json { Json }
+import ./card { Card }
+import ./memory { Grade }
+import ./spelling { relaxed }
+
+pub type Verdict =
+  | right
+  | synonym
+  | accent(meant: Text)
+  | typo(meant: Text)
+  | mix_up(other_id: Int)
+  | article(meant: Text)  // The word was right, but not the short one in front of it.
+  | wrong
+  | blank
+
+pub Verdict is Json
+
+pub fn Verdict.grade(self) -> Grade {
+  match self {
+    :right | :synonym => :right
+    :accent(_) | :typo(_) => :slipped
+    :mix_up(_) | :article(_) | :wrong | :blank => :missed
+  }
+}
+
+// `cards` is the whole deck, which may include the card that was asked.
+pub fn judge(typed: Str, asked: Card, cards: [Card]) -> Verdict {
+  spec is_anothers = any other in cards { other.id != asked.id and other.is_spelled(typed) }
+
+  // An answer that exactly matches a different card is never forgiven as a typo.
+  claim if is_anothers { result.grade() != :slipped }
+  claim if is_anothers and not asked.is_spelled(typed) { result is :mix_up(_) }
+
+  // A right answer is never marked down, and no card is blamed that isn't in the deck.
+  claim if asked.is_spelled(typed) { result.grade() == :right }
+  claim if result is :mix_up(id) {
+    id != asked.id and any other in cards { other.id == id }
+  }
+
+  // Capitals only matter where they tell two cards apart, as with "Essen" and "essen".
+  if asked.is_spelled(typed) { return accepted(typed, asked) }
+  if cards.first_where(it => it.id != asked.id and it.is_spelled(typed)) is some(other) {
+    return :mix_up(other.id)
+  }
+
+  if relaxed(typed).is_empty() { return :blank }
+  if is_loosely_spelled(typed, asked) { return accepted(typed, asked) }
+  if cards.first_where(it => it.id != asked.id and is_loosely_spelled(typed, it)) is some(other) {
+    return :mix_up(other.id)
+  }
+
+  judge_misspelling(typed, asked, cards)
+}
+
+fn accepted(typed: Str, asked: Card) -> Verdict {
+  if relaxed(typed) == relaxed(asked.answer) { :right } else { :synonym }
+}
+
+fn is_loosely_spelled(typed: Str, card: Card) -> Bool {
+  spelled = relaxed(typed)
+  card.answers().any(answer => relaxed(answer) == spelled)
+}
+
+// A misspelling is only forgiven if it's nearer to this card than to any other.
+fn judge_misspelling(typed: Str, asked: Card, cards: [Card]) -> Verdict {
+  claim if result is :mix_up(id) {
+    id != asked.id and any other in cards { other.id == id }
+  }
+
+  own = nearest_answer(typed, asked)
+  own_slips = slips_from(typed, asked)
+  if own is none and answer_but_for_article(typed, asked) is some(meant) { return :article(meant) }
+
+  var is_tied = false
+  for other in cards {
+    if other.id == asked.id { continue }
+    other_slips = slips_from(typed, other) else continue
+    if own_slips is none or (own_slips is some(count) and other_slips < count) {
+      return :mix_up(other.id)
+    }
+
+    if own_slips == other_slips { is_tied = true }
+  }
+
+  (slips, meant) = own else return :wrong
+  if is_tied { :wrong } else if slips == 0 { :accent(meant) } else { :typo(meant) }
+}
+
+// The card's word with the wrong article is still that card's word, so that's no slips away.
+fn slips_from(typed: Str, card: Card) -> Int? {
+  if answer_but_for_article(typed, card) is not none { return 0 }
+  nearest_answer(typed, card).map(((slips, _)) => slips)
+}
+
+fn answer_but_for_article(typed: Str, card: Card) -> Text? {
+  card.answers().first_where(answer => spelling.match_after_article(typed, answer))
+}
+
+// The answer that `typed` is the fewest slips away from, with that number.
+fn nearest_answer(typed: Str, card: Card) -> (Int, Text)? {
+  card.answers().filter_map(answer => (try spelling.slips(typed, answer), answer)).min()
+}
