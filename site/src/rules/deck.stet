@@ -1,0 +1,87 @@
+// A student's cards and her progress. Other files can only change them by the methods here.
+import json { Json }
+import ./budget { Budget, turns_for_new_word }
+import ./card { Card }
+import ./diary { Answered, Diary }
+import ./judge { Verdict, judge }
+import ./memory { Day, after_answer, gap_if_right }
+import ./word_list { Entry }
+
+pub type Deck {
+  pub readonly cards: List<Card> = [],
+  pub budget: Budget = Budget {},
+  diary: Diary = Diary {},
+  next_id: Int = 0,
+}
+  // No two cards share an id, now or later.
+  claim every i in 1..@cards.size { @cards[i - 1].id < @cards[i].id }
+  claim every card in @cards { card.id < @next_id }
+
+pub Deck is Json
+
+pub type Addition = new_card | new_synonym | duplicate
+pub data PromptTaken {}
+
+pub fn Deck.new() -> Deck { Deck {} }
+
+pub fn Deck.card(self, id: Int) -> Card? { @cards.first_where(card => card.id == id) }
+
+// Only the latest day's diary is kept.
+pub fn Deck.diary_on(self, day: Day) -> Diary {
+  if @diary.day == day { @diary } else { Diary { day } }
+}
+
+// Nobody could tell which of two cards with one prompt was being asked, so they're joined.
+pub fn Deck.add(edit self, entry: Entry) -> Addition {
+  Entry { prompt, answer, synonyms } = entry
+  position = @cards.find_where(card => card.prompt == prompt) else {
+    @cards.push(Card { id: @next_id, prompt, answer, synonyms })
+    @next_id += 1
+    return :new_card
+  }
+
+  unknown = ([answer] + synonyms).filter(it => not @cards[position].is_spelled(it))
+  @cards[position].synonyms.extend(unknown)
+  if unknown.is_empty() { :duplicate } else { :new_synonym }
+}
+
+pub fn Deck.reword(edit self, id: Int, entry: Entry) {
+  Entry { prompt, answer, synonyms } = entry
+  if @cards.any(card => card.id != id and card.prompt == prompt) { fail PromptTaken {} }
+  position = @cards.find_where(card => card.id == id) else return
+  @cards[position] = Card { ..@cards[position], prompt, answer, synonyms }
+}
+
+pub fn Deck.remove(edit self, id: Int) {
+  position = @cards.find_where(card => card.id == id) else return
+  _ = @cards.remove(position)
+}
+
+// Judges what was typed for a card, and schedules that card. It's none if there's no such card.
+pub fn Deck.answer(edit self, id: Int, typed: Str, today: Day) -> Verdict? {
+  claim (result is none) == not old @cards.any(card => card.id == id)
+  claim @cards.size == old @cards.size
+
+  // A missed card always returns sooner than it would have if answered correctly.
+  claim every i, before in old @cards {
+    if before.id == id and result is some(verdict) {
+      spec if_right = today + gap_if_right(before.memory, today)
+      verdict == judge(typed, before, old @cards)
+        and @cards[i].memory is some(after)
+        and if verdict.grade() == :right { after.due() == if_right } else { after.due() < if_right }
+    }
+  }
+
+  position = try @cards.find_where(card => card.id == id)
+  asked = @cards[position]
+  verdict = judge(typed, asked, @cards)
+  @cards[position].memory = after_answer(asked.memory, verdict.grade(), today)
+
+  @diary = @diary_on(today)
+  @diary.answers.push(Answered { card_id: id, verdict, turns: turns_to_ask(asked, today) })
+  verdict
+}
+
+pub fn turns_to_ask(card: Card, today: Day) -> diary.Turns {
+  if card.is_new() { turns_for_new_word } else if card.needs_retry(today) { 0 } else { 1 }
+}

@@ -1,0 +1,41 @@
+import ./fixtures { deck_of, due }
+
+test "a prompt that's pasted again gains a synonym, and no second card" {
+  var deck = deck_of("car = coche")
+  expect deck.add(Entry { prompt: "car", answer: "coche" }) == :duplicate
+  expect deck.add(Entry { prompt: "car", answer: "carro", synonyms: ["coche"] }) == :new_synonym
+  expect deck.cards.map(card => card.answers()) == [["coche", "carro"]]
+}
+
+test "rewording keeps a card's progress, and can't take another's prompt" {
+  var deck = deck_of("dog = pero\ncat = gato")
+  _ = deck.answer(0, "pero", 100)
+  deck.reword(0, Entry { prompt: "dog", answer: "perro" })
+  expect deck.cards[0].answer == "perro" and due(deck, 0) == 103
+  expect deck.reword(0, Entry { prompt: "cat", answer: "perro" }) fails PromptTaken {}
+}
+
+test "a removed card can't be answered, and its id isn't used again" {
+  var deck = deck_of("dog = perro\ncat = gato")
+  deck.remove(1)
+  _ = deck.add(Entry { prompt: "cow", answer: "vaca" })
+  expect deck.answer(1, "gato", 100) is none
+  expect deck.cards.map(card => card.id) == [0, 2]
+}
+
+test "the diary counts three turns for a new word, none for a retry and one for a review" {
+  var deck = deck_of("dog = perro")
+  expect deck.answer(0, "", 100) == :blank
+  expect deck.answer(0, "perro", 100) == :right
+  expect deck.diary_on(100).turns_spent() == 3
+  expect deck.answer(0, "perro", 101) == :right
+  expect deck.diary_on(101).turns_spent() == 1
+}
+
+test "a deck reads back from JSON, unless two of its cards share an id" {
+  var deck = deck_of("dog = perro\ncat = gato")
+  _ = deck.answer(0, "gato", 100)
+  saved = json.encode(deck)
+  expect json.try_decode<Deck>(saved) == deck
+  expect json.try_decode<Deck>(saved.replace(`"id":1`, `"id":0`)) is none
+}
