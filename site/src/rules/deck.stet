@@ -5,10 +5,12 @@ import ./card { Card }
 import ./diary { Answered, Diary }
 import ./judge { Verdict, judge }
 import ./memory { Day, after_answer, gap_if_right }
+import ./mix_ups { MixUps }
 import ./word_list { Entry }
 
 pub type Deck {
   pub readonly cards: List<Card> = [],
+  pub readonly mix_ups: MixUps = MixUps(),
   pub budget: Budget = Budget {},
   diary: Diary = Diary {},
   next_id: Int = 0,
@@ -55,7 +57,10 @@ pub fn Deck.reword(edit self, id: Int, entry: Entry) {
 pub fn Deck.remove(edit self, id: Int) {
   position = @cards.find_where(card => card.id == id) else return
   _ = @cards.remove(position)
+  @mix_ups.remove_card(id)
 }
+
+pub fn Deck.dismiss_pair(edit self, first: Int, second: Int) { @mix_ups.dismiss(first, second) }
 
 // Judges what was typed for a card, and schedules that card. It's none if there's no such card.
 pub fn Deck.answer(edit self, id: Int, typed: Str, today: Day) -> Verdict? {
@@ -77,9 +82,39 @@ pub fn Deck.answer(edit self, id: Int, typed: Str, today: Day) -> Verdict? {
   verdict = judge(typed, asked, @cards)
   @cards[position].memory = after_answer(asked.memory, verdict.grade(), today)
 
+  if verdict is :mix_up(other_id) {
+    @mix_ups.confuse(id, other_id, today)
+    bring_forward(edit @cards, other_id, today + 1)
+  } else if verdict.grade() != :missed and not asked.needs_retry(today) {
+    @mix_ups.recall(id, today)
+  }
+
   @diary = @diary_on(today)
   @diary.answers.push(Answered { card_id: id, verdict, turns: turns_to_ask(asked, today) })
   verdict
+}
+
+// Answers two cards that were asked side by side. Each comes with what was typed for it.
+pub fn Deck.answer_pair(
+  edit self,
+  first: (Int, Str),
+  second: (Int, Str),
+  today: Day,
+) -> (Verdict, Verdict)? {
+  if @card(second.0) is none { return none }
+  verdicts = (try @answer(first.0, first.1, today), try @answer(second.0, second.1, today))
+  is_won = verdicts.0.grade() != :missed and verdicts.1.grade() != :missed
+  @mix_ups.compare(first.0, second.0, is_won, today)
+
+  // A right second answer mustn't put off a word that the first answer has just confused.
+  if verdicts.0 is :mix_up(other_id) { bring_forward(edit @cards, other_id, today + 1) }
+  verdicts
+}
+
+// The other word of a mix-up may not be due for months, and the pair can't wait that long.
+fn bring_forward(edit cards: List<Card>, id: Int, day: Int) {
+  position = cards.find_where(card => card.id == id) else return
+  if edit cards[position].memory is some(known) { known.bring_forward(day) }
 }
 
 pub fn turns_to_ask(card: Card, today: Day) -> diary.Turns {

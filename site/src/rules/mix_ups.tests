@@ -1,0 +1,61 @@
+import ./deck { Deck }
+import ./fixtures { deck_of, due }
+
+fn stage(deck: Deck) -> Stage { deck.mix_ups.pairs[0].stage }
+
+fn confused_on_day_100() -> Deck {
+  var deck = deck_of("dog = perro\nbut = pero\npear = pera")
+  _ = deck.answer(1, "pero", 99)
+  _ = deck.answer(0, "pero", 100)
+  deck
+}
+
+fn recalled_by_day_102() -> Deck {
+  var deck = confused_on_day_100()
+  _ = deck.answer(1, "pero", 101)
+  _ = deck.answer(0, "perro", 102)
+  deck
+}
+
+test "a mix-up parts the two words, and brings the other one forward" {
+  deck = confused_on_day_100()
+  expect deck.mix_ups.rivals_of(0) == [1] and deck.mix_ups.rivals_of(1) == [0]
+  expect due(deck, 0) == 100 and due(deck, 1) == 101
+}
+
+test "a word that has just been shown doesn't count as recalled" {
+  var deck = confused_on_day_100()
+  _ = deck.answer(0, "perro", 100)
+  _ = deck.answer(1, "", 101)
+  _ = deck.answer(1, "pero", 101)
+  expect stage(deck) == :apart([0, 1])
+  _ = deck.answer(0, "perro", 102)
+  expect stage(deck) == :apart([1])
+}
+
+test "two wins in a row, side by side, untangle a pair" {
+  var deck = recalled_by_day_102()
+  expect stage(deck) == :side_by_side(false)
+  _ = deck.answer_pair((0, "perro"), (1, "pero"), 103)
+  expect stage(deck) == :side_by_side(true)
+  _ = deck.answer_pair((0, "perro"), (1, ""), 104)
+  _ = deck.answer_pair((1, "pero"), (0, "perro"), 105)
+  expect stage(deck) == :side_by_side(true)
+  _ = deck.answer_pair((0, "perro"), (1, "pero"), 106)
+  expect stage(deck) == :untangled
+}
+
+test "confusing them side by side parts them again" {
+  var deck = recalled_by_day_102()
+  _ = deck.answer_pair((0, "pero"), (1, "pero"), 103)
+  expect stage(deck) == :apart([0, 1]) and deck.mix_ups.pairs.size == 1
+  expect due(deck, 0) == 103 and due(deck, 1) == 104
+}
+
+test "a pair waits while one of its words is kept from a third" {
+  var deck = recalled_by_day_102()
+  _ = deck.answer(2, "pero", 102)
+  expect deck.mix_ups.ready_to_compare().is_empty()
+  deck.remove(2)
+  expect deck.mix_ups.ready_to_compare().size == 1
+}
