@@ -15,7 +15,7 @@ pub type Week = List<Minutes> where it.size == 7 and it.any(minutes => minutes >
 pub data Budget is Json { week: Week = [10, 10, 10, 10, 10, 10, 10] }
 
 pub fn Budget.minutes_on(self, day: Int) -> Minutes {
-  @week[(day + 3).floor_mod(7)]  // Day 0 was a Thursday.
+  @week[(day.floor_mod(7) + 3) % 7]  // Day 0 was a Thursday.
 }
 
 pub fn Budget.is_even(self) -> Bool { @week.all(minutes => minutes == @week[0]) }

@@ -28,3 +28,6 @@ pub fn Card.is_overdue(self, today: Day) -> Bool { @memory is some(known) and kn
 pub fn Card.needs_retry(self, today: Day) -> Bool {
   @memory is some(known) and known.needs_retry(today)
 }
+
+// A new card has nothing to forget.
+pub fn Card.risk(self, today: Day) -> Int { @memory?.risk(today) else 0 }

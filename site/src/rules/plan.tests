@@ -1,0 +1,65 @@
+import ./budget { Budget, Week }
+import ./fixtures { deck_of }
+import ./word_list
+
+// Day 102 is a Monday.
+const monday = 102
+
+// Word n is known at first sight on day n, so the lower its id, the longer it has been overdue.
+fn overdue_words(count: Int, week: Week) -> Deck {
+  var deck = deck_of(List.filled_by(count, n => "word {n} = palabra {n}").join("\n"))
+  for n in 0..count { _ = deck.answer(n, "palabra {n}", n) }
+  deck.budget = Budget { week }
+  deck
+}
+
+fn days(deck: Deck, today: Day) -> List<Int> {
+  plan = spread(deck, today)
+  deck.cards.map(card => (plan.day_of(card.id) else panic("a card was dropped")) - today)
+}
+
+test "a backlog fills the days in order of risk, and skips a day off" {
+  deck = overdue_words(10, [1, 0, 2, 1, 1, 1, 1])
+  expect days(deck, monday) == [0, 0, 0, 2, 2, 2, 2, 2, 2, 3]
+}
+
+test "a shaky word goes ahead of a solid one that's more days late" {
+  var deck = deck_of("solid = a\nshaky = b")
+  for day in [0, 3, 11, 32] { _ = deck.answer(0, "a", day) }
+  _ = deck.answer(1, "b", 90)
+  backlog = spread(deck, monday).backlog(monday)
+  expect backlog.map(it => (it.card.prompt, it.card.memory?.due()))
+    == [("shaky", 93), ("solid", 85)]
+}
+
+test "a card that's on time keeps its day, and new words wait for the pile" {
+  var deck = overdue_words(5, [1, 1, 1, 1, 1, 1, 1])
+  _ = deck.answer(4, "", monday - 1)
+  _ = deck.answer(4, "palabra 4", monday - 1)
+  _ = deck.add(word_list.Entry { prompt: "new", answer: "nuevo" })
+  expect days(deck, monday) == [0, 0, 1, 1, 0, 2]
+}
+
+test "time that's spent is gone, but a missed card still comes back today" {
+  var deck = overdue_words(5, [1, 1, 1, 1, 1, 1, 1])
+  for id in 0..3 { _ = deck.answer(id, "", monday) }
+  expect days(deck, monday) == [0, 0, 0, 2, 2]  // Tuesday is kept for the three to come back.
+}
+
+test "confused words get different days, and the one that has waited longer goes first" {
+  var deck = overdue_words(2, [5, 5, 5, 5, 5, 5, 5])
+  _ = deck.answer(0, "palabra 1", monday)
+  expect days(deck, monday) == [0, 1]
+  expect days(deck, monday + 1) == [1, 0]
+}
+
+test "a pair is asked side by side the day after both words were recalled" {
+  var deck = overdue_words(2, [5, 5, 5, 5, 5, 5, 5])
+  _ = deck.answer(0, "palabra 1", 100)
+  _ = deck.answer(1, "palabra 1", 101)
+  expect spread(deck, 101).rounds.is_empty()
+  _ = deck.answer(0, "palabra 0", 102)
+  expect spread(deck, 102).rounds.map(round => round.day) == [103]
+}
+
+expect spread(Deck(), monday).bookings.is_empty()

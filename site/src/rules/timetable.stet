@@ -1,0 +1,51 @@
+// How many turns each of the coming days has, and how many of them a plan has taken so far.
+import ./budget { Budget, turns_a_minute }
+import ./deck { Deck }
+import ./diary { Turns }
+import ./memory { Day }
+
+pub type Room { budget: Budget, today: Day, turns_today: Int }
+
+pub fn Room.of(deck: Deck, today: Day) -> Room {
+  diary = deck.diary_on(today)
+  minutes = deck.budget.minutes_on(today) + Int(diary.extra_minutes)
+  Room { budget: deck.budget, today, turns_today: minutes * turns_a_minute - diary.turns_spent() }
+}
+
+pub fn Room.on(self, day: Int) -> Int {
+  claim if day != @today { result * 20 == @budget.minutes_on(day) * 60 }  // A turn is 20 seconds.
+
+  if day == @today { max(@turns_today, 0) } else { @budget.minutes_on(day) * turns_a_minute }
+}
+
+pub type Timetable { pub readonly room: Room, taken: Map<Int, Int> }
+  claim every day, turns in @taken { 0 <= turns <= @room.on(day) }
+
+pub fn Timetable.new(room: Room) -> Timetable { Timetable { room, taken: Map() } }
+
+pub fn Timetable.taken_on(self, day: Int) -> Int { @taken.get(day) else 0 }
+
+// Returns false if the day hasn't that many turns left.
+pub fn Timetable.reserve(edit self, day: Int, turns: Turns) -> Bool {
+  total = @taken_on(day) + turns
+  if total > @room.on(day) { return false }
+  @taken[day] = total
+  true
+}
+
+// Reserves turns on the first day that has room for them, and returns that day.
+pub fn Timetable.reserve_first(edit self, turns: Turns, earliest: Int, avoided: [Int] = []) -> Int {
+  claim result >= earliest and identical(@room, old @room)
+  claim every other: Int {
+    @taken_on(other) == old @taken_on(other) + (if other == result { turns } else { 0 })
+  }
+
+  // This ends, since every week has a day of at least a minute, which is enough for any card.
+  var day = earliest
+  loop {
+    invariant day >= earliest and identical(self, old self)
+
+    if not avoided.has(day) and @reserve(day, turns) { return day }
+    day += 1
+  }
+}
