@@ -1,0 +1,63 @@
+// Chooses what to ask next. It goes only by the deck, so a session survives a reload.
+import ./card { Card }
+import ./deck { Deck, turns_to_ask }
+import ./memory { Day }
+import ./mix_ups { Pair }
+import ./plan { Plan, turns_for_round }
+
+// A missed word waits for this many others, so that she has to recall it and can't just echo it.
+const answers_before_retry = 3
+
+pub type Question = single(Card) | side_by_side(Card, Card)
+
+// What one day of a plan holds. `reviews` are the cards that are neither overdue nor new.
+pub data Load { overdue: Int, reviews: Int, new_words: Int, pairs: Int, repeats: Int, turns: Int }
+
+pub fn Question.cards(self) -> List<Card> {
+  match self {
+    :single(card) => [card]
+    :side_by_side(left, right) => [left, right]
+  }
+}
+
+pub fn next_question(deck: Deck, plan: Plan, today: Day) -> Question? {
+  // The day doesn't end while one of its cards is waiting.
+  claim if result is none {
+    every booking in plan.bookings { booking.day != today }
+  }
+
+  diary = deck.diary_on(today)
+  cards = plan.cards_on(today)
+  retries = cards.filter(card => card.needs_retry(today))
+  oldest_retry = copy retries.max_by(card => diary.answers_since(card.id) else 0)
+  if oldest_retry is some(card) and (diary.answers_since(card.id) else 0) >= answers_before_retry {
+    return :single(card)
+  }
+
+  if plan.pairs_on(today).filter_map(pair => compare(pair, deck)).first() is some(question) {
+    return question
+  }
+
+  // The riskiest go first, in case she has to stop early.
+  unasked = cards.filter(card => not card.needs_retry(today))
+  :single(unasked.min_by(card => -card.risk(today)) else try oldest_retry)
+}
+
+// The two change places for the second round, so that she can't go by left and right.
+fn compare(pair: Pair, deck: Deck) -> Question? {
+  (first, second) = (try deck.card(pair.first), try deck.card(pair.second))
+  if pair.stage == :side_by_side(true) { return :side_by_side(second, first) }
+  :side_by_side(first, second)
+}
+
+pub fn load_on(plan: Plan, day: Int, today: Day) -> Load {
+  cards = plan.cards_on(day)
+  overdue = cards.count(card => card.is_overdue(today))
+  new_words = cards.count(card => card.is_new())
+  pairs = plan.pairs_on(day).size
+  repeats = plan.repeats.get(day) else 0
+  turns = cards.sum(card => turns_to_ask(card, today)) + pairs * turns_for_round + repeats
+  Load { overdue, reviews: cards.size - overdue - new_words, new_words, pairs, repeats, turns }
+}
+
+pub fn Load.cards(self) -> Int { @overdue + @reviews + @new_words + 2 * @pairs }

@@ -1,0 +1,87 @@
+import ./budget { Budget }
+import ./fixtures { deck_of }
+import ./plan { spread }
+
+type Reply = right | typo | blank | another(u8)
+type Step = reply(Reply) | go_away(days: u8) | sleep
+
+fn ask(deck: Deck, today: Day) -> Question? { next_question(deck, spread(deck, today), today) }
+
+fn typed_for(card: Card, reply: Reply, deck: Deck) -> Text {
+  match reply {
+    :right => card.answer
+    :typo => "{card.answer}x"
+    :blank => ""
+    :another(n) => deck.cards[n % deck.cards.size].answer
+  }
+}
+
+fn respond(edit deck: Deck, question: Question, reply: Reply, today: Day) {
+  match question {
+    :single(card) => _ = deck.answer(card.id, typed_for(card, reply, deck), today)
+    :side_by_side(left, right) => {
+      _ = deck.answer_pair((left.id, typed_for(left, reply, deck)), (right.id, right.answer), today)
+    }
+  }
+}
+
+fn answer_all(edit deck: Deck, today: Day) {
+  while ask(deck, today) is some(question) { respond(edit deck, question, :right, today) }
+}
+
+test "a missed word comes back after three others, or at the end" {
+  var deck = deck_of("a = 1\nb = 2\nc = 3\nd = 4\ne = 5\nf = 6"), asked = ""
+  for reply in [Reply.blank, :right, :right, :right, :right, :blank, :right, :right] {
+    question = ask(deck, 100) else panic("the day ended early")
+    asked.add(question.cards()[0].prompt)
+    respond(edit deck, question, reply, 100)
+  }
+
+  expect asked == "abcdaefe"
+  expect ask(deck, 100) is none
+}
+
+test "a student who gets everything right is caught up by the day that she was promised" {
+  var deck = deck_of(List.filled_by(each(20, 90), n => "word {n} = palabra {n}").join("\n"))
+  for card in copy deck.cards {
+    if card.id % 3 > 0 { _ = deck.answer(card.id, "", 80 + card.id % 15) }
+    _ = deck.answer(card.id, card.answer, 80 + card.id % 15)
+  }
+
+  deck.budget = Budget { week: each([2, 2, 2, 2, 2, 2, 2], [5, 0, 3, 0, 5, 0, 0]) }
+  promised = spread(deck, 100).backlog(100).map(booking => booking.day).max() else panic("no pile")
+  for today in 100..=promised { answer_all(edit deck, today) }
+
+  expect deck.cards.all(card => (card.memory?.seen else 0) >= 100)
+}
+
+test "whatever she types, rivals stay apart, and right answers untangle them" (steps: List<Step>) {
+  var deck = deck_of("dog = perro\nbut = pero\npear = pera\nhair = pelo\nfilm = película")
+  deck.budget = Budget { week: [2, 1, 0, 5, 2, 2, 0] }
+  var today: Day = 100
+  for step in steps {
+    match step {
+      :reply(reply) => respond(edit deck, ask(deck, today) else continue, reply, today)
+      :go_away(days) => today += days
+      :sleep => today += 1
+    }
+
+    expect_rivals_apart(deck, today)
+  }
+
+  for day in today..today + 60 { answer_all(edit deck, day) }
+
+  expect deck.mix_ups.pairs.all(pair => pair.stage == :untangled)
+  expect deck.cards.all(card => not card.is_new())
+}
+
+// Two that have both been missed today must both come back today.
+fn expect_rivals_apart(deck: Deck, today: Day) {
+  plan = spread(deck, today)
+  for booking in plan.bookings {
+    rivals = deck.mix_ups.rivals_of(booking.card.id)
+    for rival in plan.cards_on(booking.day).filter(card => rivals.has(card.id)) {
+      expect booking.card.needs_retry(today) and rival.needs_retry(today)
+    }
+  }
+}
