@@ -1,0 +1,95 @@
+// Pasting word pairs, with a preview of the cards that they'll become.
+import icons { Icon }
+import router
+import widgets/toasts
+import ../app { Layout }
+import ../rules/deck { Addition, Deck }
+import ../rules/word_list { Entry }
+import ../store
+
+const example = "the dog = el perro\nbut = pero\nthe car = el coche / el carro"
+
+// These outlast the form, so that a look at another screen doesn't lose a half-typed list.
+var pasted = ""
+var is_swapped = false
+
+live list = word_list.parse(@pasted, is_swapped: @is_swapped)
+live preview = try_adding(store.deck, @list.entries)
+live useful = @preview.count(((_, addition)) => addition != :duplicate)
+
+fn try_adding(take deck: Deck, entries: [Entry]) -> List<(Entry, Addition)> {
+  entries.map(entry => (entry, deck.add(entry)))
+}
+
+// Lines that couldn't be read stay in the box, to be mended.
+fn add_pasted() {
+  if @useful == 0 { return }
+  toasts.show("Added {@useful.with_noun("word", "words")}.", kind: :success)
+  store.add(@list.entries)
+  @pasted = @list.unread.join("\n")
+  if @pasted.is_empty() { router.push("/") } else { router.replace("/words/add") }
+}
+
+view AddWords() at "/words/add" in Layout {
+  <title>"Add words"</title>
+  <main class="flow narrow">
+    <h1>"Add words"</h1>
+    <div class="panel"><PasteForm/></div>
+  </main>
+}
+
+pub view PasteForm(children: view()) {
+  <form on.submit={add_pasted()}>
+    <label>
+      "Word pairs"
+      <textarea
+        aria-label="Word pairs"
+        placeholder={example}
+        spellcheck="false"
+        autocapitalize="off"
+        value={edit @pasted}
+      ></textarea>
+      <small>
+        "One pair to a line, divided by =, a dash, a comma or a tab. Put / between synonyms."
+      </small>
+    </label>
+    if not @preview.is_empty() { <Preview/> }
+    if @list.unread.first() is some(line) {
+      <p class="alert warning">
+        "{@list.unread.size.with_noun("line isn't a pair", "lines aren't pairs")}, and will be left in the box: “{line}”"
+        if @list.unread.size > 1 { " and {@list.unread.size - 1} more" }
+      </p>
+    }
+    children()
+    <footer>
+      <button class="primary" disabled={@useful == 0}>
+        if @useful == 0 { "Add words" } else { "Add {@useful.with_noun("word", "words")}" }
+      </button>
+    </footer>
+  </form>
+}
+
+view Preview() {
+  <div class="preview">
+    <div class="line headings">
+      <span>"You'll see"</span>
+      <span>"You'll type"</span>
+      <button type="button" class="ghost small" on.click={@is_swapped = not @is_swapped}>
+        <Icon name={icons.arrow_left_right}/>"Swap"
+      </button>
+    </div>
+    <ul aria-label="Cards to add" tabindex="0">
+      for i, (entry, addition) in @preview key i row_height 38 {
+        <li class="line">
+          <span>{entry.prompt}</span>
+          <span class="word">{([entry.answer] + entry.synonyms).join(" / ")}</span>
+          match addition {
+            :new_card => {}
+            :new_synonym => <span class="badge primary">"adds a synonym"</span>
+            :duplicate => <span class="badge">"already there"</span>
+          }
+        </li>
+      }
+    </ul>
+  </div>
+}

@@ -1,0 +1,3 @@
+.hero { padding: clamp(1.25rem, 4vw, 2.5rem) }
+.date { color: var(--primary-text); font-size: 0.85rem; font-weight: 600; letter-spacing: 0.06em; text-transform: uppercase }
+.columns { --gap: 1.25rem; --column-width: 17rem; align-items: stretch }
