@@ -3,6 +3,7 @@ import icons { Icon }
 import router
 import widgets/toasts
 import ./screens/add_words
+import ./screens/practice
 import ./screens/today
 import ./store
 

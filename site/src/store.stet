@@ -2,10 +2,12 @@
 import json { Json }
 import storage
 import ./days
+import ./rules/attempt { Attempt }
 import ./rules/budget { Budget, Week }
 import ./rules/deck { Deck }
 import ./rules/memory { Day }
 import ./rules/plan { spread }
+import ./rules/session { Question, load_on }
 import ./rules/word_list { Entry }
 
 data Saved is Json { deck: Deck }
@@ -15,6 +17,10 @@ live slot = storage.slot("vocabulary", Saved { deck: Deck() })
 pub live deck = @slot.value.deck
 pub live today: Day = days.current
 pub live plan = spread(@deck, @today)
+pub live diary = @deck.diary_on(@today)
+
+// What's left to do today.
+pub live load = load_on(@plan, @today, @today)
 
 pub fn add(entries: [Entry]) {
   @slot.change(saved => {
@@ -23,3 +29,23 @@ pub fn add(entries: [Entry]) {
 }
 
 pub fn set_week(week: Week) { @slot.change(saved => saved.deck.budget = Budget { week }) }
+
+// An answer is saved at once, so a reload can't take back a miss.
+pub fn answer(question: Question, typed: [Text]) -> Attempt? {
+  day = @today
+  @slot.change(saved => {
+    attempt = try Attempt.of(saved.deck, question, typed, day)
+    saved.deck = attempt.after
+    some(attempt)
+  })
+}
+
+// It's none if the deck has changed since the attempt, since going back would erase that change.
+pub fn accept_synonym(attempt: Attempt, position: Int) -> Attempt? {
+  @slot.change(saved => {
+    if saved.deck != attempt.after { return none }
+    overruled = try attempt.with_synonym(position)
+    saved.deck = overruled.after
+    some(overruled)
+  })
+}

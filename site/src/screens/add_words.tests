@@ -32,7 +32,9 @@ test "a list that's pasted twice adds only what's new" {
 }
 
 test "a line that isn't a pair stays in the box" {
-  tab = open_with("dog = perro\ncat gato")
+  tab = open_tab("/")
+  tab.type("Word pairs", "dog = perro\ncat gato")
+  tab.click("Add 1 word")
   expect tab.value("Word pairs") == "cat gato"
   expect tab.is_visible("1 line isn't a pair, and will be left in the box: “cat gato”")
 }

@@ -1,3 +1,4 @@
 .hero { padding: clamp(1.25rem, 4vw, 2.5rem) }
 .date { color: var(--primary-text); font-size: 0.85rem; font-weight: 600; letter-spacing: 0.06em; text-transform: uppercase }
+.start { justify-self: start; min-width: 11rem; min-height: 2.9rem; margin-top: 0.5rem }
 .columns { --gap: 1.25rem; --column-width: 17rem; align-items: stretch }

@@ -1,14 +1,12 @@
 // The home screen: what today holds, and how the deck is coming along.
+import icons { Icon }
 import ../app { Layout }
 import ../days
 import ../rules/budget { minutes_for }
-import ../rules/session { load_on }
 import ../store
 import ./load_bar { LoadBar, LoadCounts }
 import ./minutes { MinutesPicker }
 import ./welcome { Welcome }
-
-live load = load_on(store.plan, store.today, store.today)
 
 view Home() at "/" in Layout {
   <title>"Vocabulary Without the Backlog"</title>
@@ -31,6 +29,7 @@ view Today() {
 }
 
 view Agenda() {
+  live load = store.load
   live minutes = max(minutes_for(@load.turns), 1)
 
   <h1>
@@ -38,4 +37,8 @@ view Agenda() {
   </h1>
   <LoadBar load={@load} full_turns={@load.turns}/>
   <LoadCounts load={@load}/>
+  <a class="button primary start" href="/practice">
+    if store.diary.answers.is_empty() { "Start" } else { "Carry on" }
+    <Icon name={icons.arrow_right}/>
+  </a>
 }

@@ -1,0 +1,71 @@
+// Tells the student what the page made of her answer.
+import ../rules/attempt { Marked }
+import ../rules/judge { Verdict }
+import ../rules/spelling { relaxed }
+import ../store
+import ./index_card { IndexCard }
+import ./letters { Contrast }
+
+table title(verdict: Verdict) -> Str {
+  :right      => "Right"
+  :synonym    => "A valid synonym"
+  :accent(_)  => "Mind the accent"
+  :typo(_)    => "Just a typo"
+  :mix_up(_)  => "That's another card"
+  :article(_) => "Mind the first word"
+  :wrong      => "Not this time"
+  :blank      => "Here it is"
+}
+
+pub view Feedback(mark: Marked, on.overrule) {
+  <IndexCard prompt={mark.card.prompt} tag={title(mark.verdict)} grade={mark.verdict.grade()}>
+    match mark.verdict {
+      :right | :blank => <Solution mark={mark} word={mark.card.answer}/>
+      :synonym => <Solution mark={mark} word={mark.typed}/>
+      :accent(meant) | :typo(meant) | :article(meant) => {
+        <Solution mark={mark} word={meant} against={mark.typed}/>
+        <p class="typed">"You typed " <Contrast word={mark.typed} against={meant}/></p>
+      }
+      :mix_up(other_id) => {
+        <Solution mark={mark} word={mark.card.answer} against={mark.typed}/>
+        <OtherCard typed={mark.typed} id={other_id}/>
+      }
+      :wrong => {
+        <Solution mark={mark} word={mark.card.answer}/>
+        <p class="typed">"You typed " <span class="word">{mark.typed}</span></p>
+      }
+    }
+    <p class="returns">{describe_wait(mark.card.memory?.wait else 0)}</p>
+    if mark.verdict.grade() != :right and mark.verdict != :blank {
+      <button class="link" on.click={on.overrule()}>"My answer is right too"</button>
+    }
+  </IndexCard>
+}
+
+view Solution(mark: Marked, word: Str, against: Str = "") {
+  live others = mark.card.answers().filter(answer => relaxed(answer) != relaxed(word))
+
+  <p class="solution"><Contrast word={word} against={against}/></p>
+  if not @others.is_empty() { <p class="others muted">"or {@others.join(" / ")}"</p> }
+}
+
+view OtherCard(typed: Str, id: Int) {
+  other = store.deck.card(id) else return
+
+  <p class="typed">
+    "You typed " <span class="word">{typed}</span>
+    if not other.is_spelled(typed) {
+      ". That looks like " <span class="word">{other.answer}</span>
+    }
+    ", which means “{other.prompt}”."
+  </p>
+  <p class="muted">"You'll practice these two apart, and then side by side."</p>
+}
+
+fn describe_wait(days: Int) -> Text {
+  match days {
+    0 => "Comes back today"
+    1 => "Due again tomorrow"
+    else => "Due again in {days} days"
+  }
+}

@@ -1,0 +1,90 @@
+import test_tabs { BrowserTab, css, open_tab }
+import ./steps { answer, check, open_with, prompts }
+
+with test_tabs
+
+fn start() -> BrowserTab {
+  tab = open_with("the car = el automóvil / el carro\nexpensive = caro\nthe jug = el jarro")
+  tab.click("Start")
+  tab
+}
+
+fn verdict(tab: BrowserTab) -> Text { tab.texts(css(".tag, .solution, .returns")).join(" | ") }
+
+test "each kind of answer gets its own verdict, and its own wait" {
+  (typed, expected) = each(
+    ("El automóvil", "Right | el automóvil | Due again in 3 days"),
+    ("el carro", "A valid synonym | el carro | Due again in 3 days"),
+    ("el automovil", "Mind the accent | el automóvil | Due again tomorrow"),
+    ("el carrp", "Just a typo | el carro | Due again tomorrow"),
+    ("el jarro", "That's another card | el automóvil | Comes back today"),
+    ("la carro", "Mind the first word | el carro | Comes back today"),
+    ("la bici", "Not this time | el automóvil | Comes back today"),
+    ("?", "Here it is | el automóvil | Comes back today"),
+  )
+
+  tab = start()
+  check(tab, "the car", typed)
+  expect verdict(tab) == expected
+}
+
+test "a slip is marked in both spellings, and a mix-up names the other card" {
+  tab = start()
+  check(tab, "the car", "el carrp")
+  expect tab.texts(css("mark")) == ["o", "p"]
+  tab.press("enter")
+  check(tab, "expensive", "el carro")
+  expect tab.texts(css(".typed")) == ["You typed el carro, which means “the car”."]
+}
+
+test "an Enter that's held or doubled neither skips a verdict nor misses the next card" {
+  tab = start()
+  tab.type("Translation of the car", "el carro")
+  tab.key_down("enter")
+  tab.key_repeat("enter")
+  tab.key_up("enter")
+  expect tab.is_focused("Continue")
+  tab.press("enter")
+  tab.press("enter")
+  expect tab.is_focused("Translation of expensive") and tab.is_visible("2 to go")
+}
+
+test "giving up ignores a half-typed word, and a reload doesn't take the miss back" {
+  tab = start()
+  tab.type("Translation of the car", "caro")
+  tab.click("Show me")
+  expect verdict(tab) == "Here it is | el automóvil | Comes back today"
+  tab.reload()
+  answer(tab, "expensive", "caro")
+  answer(tab, "the jug", "el jarro")
+  expect tab.is_visible("Once more") and tab.is_visible("1 to go")
+  expect tab.attribute(css("progress"), "value") == "2"
+    and tab.attribute(css("progress"), "max") == "3"
+  answer(tab, "the car", "el carro")
+  expect tab.address() == "/"
+}
+
+test "she can overrule a miss, which makes her answer a synonym" {
+  tab = start()
+  check(tab, "the car", "el coche")
+  tab.click("My answer is right too")
+  expect verdict(tab) == "A valid synonym | el coche | Due again in 3 days"
+  expect tab.is_visible("or el automóvil / el carro") and tab.is_visible("2 to go")
+}
+
+test "overruling doesn't erase what another tab has done since" {
+  tab = start()
+  check(tab, "the car", "el coche")
+  answer(open_tab("/practice"), "expensive", "caro")
+  tab.click("My answer is right too")
+  expect tab.is_visible("Not this time")
+  tab.click("Continue")
+  expect prompts(tab) == ["the jug"]
+}
+
+test "a half-typed answer doesn't pass to the next card when another tab answers first" {
+  tab = start()
+  tab.type("Translation of the car", "el ca")
+  answer(open_tab("/practice"), "the car", "el carro")
+  expect tab.value("Translation of expensive") == ""
+}
