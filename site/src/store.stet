@@ -30,6 +30,11 @@ pub fn add(entries: [Entry]) {
 
 pub fn set_week(week: Week) { @slot.change(saved => saved.deck.budget = Budget { week }) }
 
+pub fn extend_today(minutes: u16) {
+  day = @today
+  @slot.change(saved => saved.deck.extend_day(day, minutes))
+}
+
 // An answer is saved at once, so a reload can't take back a miss.
 pub fn answer(question: Question, typed: [Text]) -> Attempt? {
   day = @today

@@ -31,3 +31,15 @@ pub fn Card.needs_retry(self, today: Day) -> Bool {
 
 // A new card has nothing to forget.
 pub fn Card.risk(self, today: Day) -> Int { @memory?.risk(today) else 0 }
+
+pub table Standing | label: Str {
+  unseen           | "New"
+  learning         | "Learning"
+  familiar         | "Familiar"
+  solid            | "Solid"
+}
+
+pub fn Card.standing(self) -> Standing {
+  known = @memory else return :unseen
+  if known.strength < 7 { :learning } else if known.strength < 21 { :familiar } else { :solid }
+}

@@ -1,6 +1,6 @@
 // A student's cards and her progress. Other files can only change them by the methods here.
 import json { Json }
-import ./budget { Budget, turns_for_new_word }
+import ./budget { Budget, minutes_for, turns_for_new_word }
 import ./card { Card }
 import ./diary { Answered, Diary }
 import ./judge { Verdict, judge }
@@ -31,6 +31,13 @@ pub fn Deck.card(self, id: Int) -> Card? { @cards.first_where(card => card.id ==
 // Only the latest day's diary is kept.
 pub fn Deck.diary_on(self, day: Day) -> Diary {
   if @diary.day == day { @diary } else { Diary { day } }
+}
+
+// The minutes are on top of those that she has spent, which may be more than the budget now allows.
+pub fn Deck.extend_day(edit self, day: Day, minutes: u16) {
+  @diary = @diary_on(day)
+  overspent = minutes_for(@diary.turns_spent()) - @budget.minutes_on(day)
+  @diary.extra_minutes = u16(max(Int(@diary.extra_minutes), overspent)) + minutes
 }
 
 // Nobody could tell which of two cards with one prompt was being asked, so they're joined.

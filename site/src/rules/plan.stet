@@ -79,6 +79,10 @@ pub fn Plan.pairs_on(self, day: Int) -> List<Pair> {
   @rounds.filter(round => round.day == day).map(round => round.pair)
 }
 
+pub fn Plan.first_day(self) -> Int? {
+  (@bookings.map(booking => booking.day) + @rounds.map(round => round.day)).min()
+}
+
 pub fn Plan.day_of(self, card_id: Int) -> Int? {
   @bookings.first_where(booking => booking.card.id == card_id)?.day
 }
