@@ -1,9 +1,11 @@
 import calls { CallError }
 import icons { Icon }
 import router
+import widgets/dialog
 import widgets/toasts
 import ./screens/add_words
 import ./screens/practice
+import ./screens/sample_bar { SampleBar }
 import ./screens/today
 import ./store
 
@@ -23,7 +25,9 @@ pub view Layout(children: view()) {
         </nav>
       }
     </header>
+    if store.is_sample { <SampleBar/> }
     children()
+    <dialog.ConfirmDialog/>
     <toasts.ToastList/>
   </div>
 }

@@ -7,20 +7,33 @@ import ./rules/budget { Budget, Week }
 import ./rules/deck { Deck }
 import ./rules/memory { Day }
 import ./rules/plan { spread }
+import ./rules/sample
 import ./rules/session { Question, load_on }
 import ./rules/word_list { Entry }
 
-data Saved is Json { deck: Deck }
+// Only the sample has `days_skipped`.
+data Saved is Json { deck: Deck, days_skipped: u16? = none }
 
 live slot = storage.slot("vocabulary", Saved { deck: Deck() })
 
 pub live deck = @slot.value.deck
-pub live today: Day = days.current
+pub live is_sample = @slot.value.days_skipped is not none
+pub live today: Day = days.current + Int(@slot.value.days_skipped else 0)
 pub live plan = spread(@deck, @today)
 pub live diary = @deck.diary_on(@today)
 
 // What's left to do today.
 pub live load = load_on(@plan, @today, @today)
+
+pub fn replace_deck(deck: Deck) { @slot.set(Saved { deck }) }
+
+pub fn start_sample() {
+  @slot.set(Saved { deck: sample.after_a_holiday(days.current), days_skipped: 0 })
+}
+
+pub fn skip_a_day() {
+  @slot.change(saved => saved.days_skipped = saved.days_skipped.map(count => count + 1))
+}
 
 pub fn add(entries: [Entry]) {
   @slot.change(saved => {

@@ -1,4 +1,6 @@
 // The first screen, for as long as there are no cards.
+import icons { Icon }
+import ../store
 import ./add_words { PasteForm }
 import ./minutes { MinutesPicker }
 
@@ -21,6 +23,12 @@ pub view Welcome() {
             <span class="badge danger">"That's “married”"</span>
           </Example>
         </ul>
+        <div class="row">
+          <button on.click={store.start_sample()}>
+            <Icon name={icons.plane_landing}/>"Try a sample class"
+          </button>
+          <span class="muted">"Spanish, just after a holiday"</span>
+        </div>
       </div>
       <div class="panel">
         <h2>"Paste this week's words"</h2>

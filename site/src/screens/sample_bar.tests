@@ -1,0 +1,22 @@
+import test_tabs { open_tab }
+import ./steps { heading }
+
+with test_tabs
+
+test "the sample can skip ahead, and clearing it returns to the real date" {
+  tab = open_tab("/")
+  tab.click("Try a sample class")
+  expect heading(tab) == "15 cards, about 5 minutes" and tab.is_visible("Your 84 words")
+  tab.click("Skip to tomorrow")
+  tab.click("Use my own words")
+  tab.click("Cancel")
+  tab.reload()
+  expect tab.is_visible("Tuesday, Mar 2")
+
+  tab.click("Use my own words")
+  tab.click("Clear")
+  tab.type("Word pairs", "dog = chien")
+  tab.click("Add 1 word")
+  expect tab.is_visible("Monday, Mar 1") and tab.is_visible("Your 1 word")
+  expect not tab.is_visible("Skip to tomorrow")
+}
