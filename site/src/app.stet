@@ -4,6 +4,7 @@ import router
 import widgets/dialog
 import widgets/toasts
 import ./screens/add_words
+import ./screens/calendar
 import ./screens/practice
 import ./screens/sample_bar { SampleBar }
 import ./screens/today
@@ -21,6 +22,9 @@ pub view Layout(children: view()) {
         <nav>
           <a href="/" aria-current={if @screen == "" { "page" }}>
             <Icon name={icons.lamp_desk}/>"Today"
+          </a>
+          <a href="/calendar" aria-current={if @screen == "calendar" { "page" }}>
+            <Icon name={icons.calendar_days}/>"Calendar"
           </a>
         </nav>
       }

@@ -30,6 +30,6 @@ pub fn phrase(day: Int, today: Day) -> Text {
   }
 }
 
-pub fn heading(day: Int) -> Text {
-  "{locale.date(date(day), :weekday)}, {locale.date(date(day), :month_and_day)}"
-}
+pub fn short(day: Int) -> Text { locale.date(date(day), :month_and_day) }
+
+pub fn heading(day: Int) -> Text { "{locale.date(date(day), :weekday)}, {short(day)}" }

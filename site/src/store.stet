@@ -20,6 +20,8 @@ pub live deck = @slot.value.deck
 pub live is_sample = @slot.value.days_skipped is not none
 pub live today: Day = days.current + Int(@slot.value.days_skipped else 0)
 pub live plan = spread(@deck, @today)
+pub live backlog = @plan.backlog(@today)
+pub live caught_up_on = @backlog.map(booking => booking.day).max()
 pub live diary = @deck.diary_on(@today)
 
 // What's left to do today.

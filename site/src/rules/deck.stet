@@ -5,7 +5,7 @@ import ./card { Card }
 import ./diary { Answered, Diary }
 import ./judge { Verdict, judge }
 import ./memory { Day, after_answer, gap_if_right }
-import ./mix_ups { MixUps }
+import ./mix_ups { MixUps, Pair }
 import ./word_list { Entry }
 
 pub type Deck {
@@ -27,6 +27,10 @@ pub data PromptTaken {}
 pub fn Deck.new() -> Deck { Deck {} }
 
 pub fn Deck.card(self, id: Int) -> Card? { @cards.first_where(card => card.id == id) }
+
+pub fn Deck.cards_of(self, pair: Pair) -> (Card, Card)? {
+  (try @card(pair.first), try @card(pair.second))
+}
 
 // Only the latest day's diary is kept.
 pub fn Deck.diary_on(self, day: Day) -> Diary {

@@ -45,7 +45,7 @@ pub fn next_question(deck: Deck, plan: Plan, today: Day) -> Question? {
 
 // The two change places for the second round, so that she can't go by left and right.
 fn compare(pair: Pair, deck: Deck) -> Question? {
-  (first, second) = (try deck.card(pair.first), try deck.card(pair.second))
+  (first, second) = try deck.cards_of(pair)
   if pair.stage == :side_by_side(true) { return :side_by_side(second, first) }
   :side_by_side(first, second)
 }

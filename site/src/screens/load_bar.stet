@@ -45,3 +45,11 @@ pub view LoadCounts(load: Load) {
     }
   </ul>
 }
+
+pub view Legend() {
+  <ul class="legend">
+    for work in Work.all {
+      <li><i style.background-color={work.color}></i>{work.many}</li>
+    }
+  </ul>
+}

@@ -28,3 +28,15 @@ pub fn answer(tab: BrowserTab, prompt: Str, typed: Str) {
   check(tab, prompt, typed)
   tab.click("Continue")
 }
+
+// Seven words were each known at first sight, from 27 days ago for "a" to 9 days ago for "g". So
+// they've all been due for a while. "h" is due tomorrow, and "i" is new. She has a minute a day.
+pub fn after_a_break() -> Deck {
+  var deck = deck_of("g = 7\nf = 6\ne = 5\nd = 4\nc = 3\nb = 2\na = 1\nh = 8\ni = 9")
+  for id, days_ago in [9, 12, 15, 18, 21, 24, 27, 2] {
+    _ = deck.answer(id, copy deck.cards[id].answer, first_day - days_ago)
+  }
+
+  deck.budget.week = List.filled(7, 1)
+  deck
+}

@@ -1,0 +1,55 @@
+import test_tabs { BrowserTab, css }
+import ./steps { after_a_break, heading, open_deck, open_with }
+
+with test_tabs
+
+fn cards_on(tab: BrowserTab, day: Str) -> List<Text> {
+  tab.click(day)
+  tab.texts(css(".prompts li"))
+}
+
+test "every card is on the calendar once, with the pile fitted around a review" {
+  tab = open_deck(after_a_break(), "/calendar")
+  expect heading(tab) == "Caught up on Wednesday"
+  expect tab.texts(css("hgroup p"))[0].starts_with("7 overdue cards are")
+  expect tab.texts(css(".late")) == ["3 overdue", "2 overdue", "2 overdue"]
+  expect tab.attribute(css(".day:has(.finish)"), "aria-label") == "Wednesday, Mar 3"
+  expect cards_on(tab, "Monday, Mar 1") == ["a", "b", "c"]
+  expect cards_on(tab, "Tuesday, Mar 2") == ["h", "d", "e"]
+  expect tab.texts(css(".counts li")) == ["2 overdue", "1 review"]
+  expect cards_on(tab, "Wednesday, Mar 3") == ["f", "g"]
+  expect cards_on(tab, "Thursday, Mar 4") == ["i"]
+  expect cards_on(tab, "Friday, Mar 5").is_empty() and tab.is_visible("1 likely repeat")
+  expect cards_on(tab, "Saturday, Mar 6").is_empty() and tab.is_visible("Nothing is planned.")
+}
+
+test "more minutes clear the pile sooner, and a day's bar shows how its time is used" {
+  tab = open_deck(after_a_break(), "/calendar")
+  tab.type("Minutes a day", "2")
+  expect heading(tab) == "Caught up tomorrow"
+  expect tab.texts(css(".late")) == ["6 overdue", "1 overdue"]
+  expect tab.texts(css(".time"))[..3] == ["2 min", "2 min", "1 min"]
+
+  // The new word takes one of Tuesday's two minutes.
+  bar = css(`[aria-label="Tuesday, Mar 2"] [data-work="new_words"]`)
+  expect (tab.attribute(bar, "style") else "").contains("width: 50%")
+}
+
+test "a day off gets no cards" {
+  tab = open_deck(after_a_break(), "/calendar")
+  tab.click("Some days are different")
+  tab.type("Minutes on Tuesday", "0")
+  expect heading(tab) == "Caught up on Thursday"
+  expect tab.texts(css(".time"))[..3] == ["1 min", "off", "1 min"]
+  expect cards_on(tab, "Wednesday, Mar 3") == ["h", "d", "e"]
+}
+
+test "the weeks line up with their weekdays, and can be paged through" {
+  tab = open_with("dog = perro")
+  tab.click("Calendar")
+  expect heading(tab) == "Nothing is overdue"
+  expect tab.texts(css(".weeks .weekday"))[0] == "Sun" and tab.texts(css(".past")) == ["28"]
+  expect tab.is_visible("Feb 28 to Mar 27") and tab.is_disabled("Earlier weeks")
+  tab.click("Later weeks")
+  expect tab.is_visible("Mar 28 to Apr 24")
+}
