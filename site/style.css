@@ -23,6 +23,7 @@ h2 { font-size: 1.4rem }
 .brand { margin-inline-start: 0; font-family: var(--font-heading); font-size: 1.15rem }
 
 .panel {
+  --background: var(--card);
   display: grid;
   gap: 1rem;
   align-content: start;

@@ -6,6 +6,7 @@ import ../days
 import ../rules/budget { minutes_for, turns_a_minute }
 import ../rules/session { load_on }
 import ../store
+import ./backlog { RiskRanking }
 import ./load_bar { Legend, LoadBar, LoadCounts }
 import ./minutes { MinutesPicker }
 
@@ -35,6 +36,7 @@ view Calendar() at "/calendar" in Layout {
         <DayCards day={@chosen}/>
       </div>
     </div>
+    if not store.backlog.is_empty() { <RiskRanking/> }
   </main>
 }
 

@@ -7,6 +7,7 @@ import ../rules/card { Standing }
 import ../rules/plan { spread }
 import ../rules/session { load_on }
 import ../store
+import ./backlog { ShrinkingPile }
 import ./load_bar { LoadBar, LoadCounts }
 import ./minutes { MinutesPicker }
 import ./welcome { Welcome }
@@ -25,6 +26,7 @@ view Today() {
       if store.load.cards() > 0 { <Agenda/> } else { <Finished/> }
     </div>
     <div class="columns">
+      if store.caught_up_on is some(day) { <ShrinkingPile last_day={day}/> }
       <div class="panel">
         <h2>"Your time"</h2>
         <MinutesPicker/>
@@ -100,11 +102,11 @@ view Standings() {
     <h2>"Your {@cards.size.with_noun("word", "words")}"</h2>
     for standing in Standing.all {
       count = @cards.count(card => card.standing() == standing)
-      <label class="standing">
+      <div class="standing">
         <span>{standing.label}</span>
-        <progress value={count} max={@cards.size}></progress>
+        <progress aria-label={standing.label} value={count} max={@cards.size}></progress>
         <span class="number">{count}</span>
-      </label>
+      </div>
     }
     <a href="/words/add">"Add this week's words"</a>
   </div>

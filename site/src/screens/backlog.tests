@@ -1,0 +1,22 @@
+import test_tabs { css }
+import ./steps { after_a_break, answer, open_deck }
+
+with test_tabs
+
+// After t days, a word that should last for three has a risk of t / (t + 27).
+test "overdue cards are ranked by their risk" {
+  tab = open_deck(after_a_break(), "/calendar")
+  expect tab.texts(css(".risk")) == ["50%", "47%", "43%", "40%", "35%", "30%", "25%"]
+  expect tab.texts(css("tbody td"))[..4] == ["a", "50%", "24", "Monday, Mar 1"]
+}
+
+test "the riskiest cards are asked first, and the pile shrinks as it was drawn" {
+  tab = open_deck(after_a_break())
+  expect tab.is_visible("7 overdue, cleared on Wednesday")
+  expect tab.texts(css(".pile .left")) == ["7", "4", "2", "0"]
+
+  tab.click("Start")
+  for (prompt, typed) in [("a", "1"), ("b", "2"), ("c", "3")] { answer(tab, prompt, typed) }
+  expect tab.is_visible("Done for today") and tab.is_visible("4 overdue, cleared on Wednesday")
+  expect tab.texts(css(".pile .left")) == ["4", "4", "2", "0"]
+}
