@@ -23,6 +23,9 @@ pub fn Card.is_spelled(self, typed: Str) -> Bool {
 
 pub fn Card.is_new(self) -> Bool { @memory is none }
 
+// A new card has waited longer than any other.
+pub fn Card.last_seen(self) -> Day { @memory?.seen else 0 }
+
 pub fn Card.is_overdue(self, today: Day) -> Bool { @memory is some(known) and known.due() < today }
 
 pub fn Card.needs_retry(self, today: Day) -> Bool {

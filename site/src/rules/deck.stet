@@ -85,6 +85,7 @@ pub fn Deck.answer(edit self, id: Int, typed: Str, today: Day) -> Verdict? {
       verdict == judge(typed, before, old @cards)
         and @cards[i].memory is some(after)
         and if verdict.grade() == :right { after.due() == if_right } else { after.due() < if_right }
+        and if verdict.grade() == :missed { after.needs_retry(today) }
     }
   }
 

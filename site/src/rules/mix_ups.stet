@@ -15,6 +15,10 @@ pub data Pair is Json { first: Int, second: Int, stage: Stage, since: Day }
 
 pub fn Pair.has(self, id: Int) -> Bool { @first == id or @second == id }
 
+pub fn Pair.other_than(self, id: Int) -> Int {
+  if @first == id { @second } else { @first }
+}
+
 pub fn Pair.is_apart(self) -> Bool { @stage is :apart(_) }
 
 pub fn Pair.waits_for(self, id: Int) -> Bool { @stage is :apart(ids) and ids.has(id) }
@@ -27,7 +31,7 @@ pub fn MixUps.new() -> MixUps { MixUps {} }
 // The cards that shouldn't share a day with this one.
 pub fn MixUps.rivals_of(self, id: Int) -> List<Int> {
   apart = @pairs.filter(pair => pair.is_apart() and pair.has(id))
-  apart.map(pair => if pair.first == id { pair.second } else { pair.first })
+  apart.map(pair => pair.other_than(id))
 }
 
 // A pair has to wait while either of its words is still being kept apart from a third.

@@ -4,20 +4,16 @@ import ./card { Card }
 import ./deck { Deck, turns_to_ask }
 import ./memory { Day, after_answer }
 import ./mix_ups { Pair }
-import ./priority { Priority }
+import ./priority { Priority, Request, is_not_early }
 import ./timetable { Room, Timetable }
 
-pub const turns_for_round = 2
 const repeats_foreseen = 3
 
-pub data Booking { card: Card, day: Int }
-
-// A day on which two confused words are asked side by side.
-pub data Round { pair: Pair, day: Int }
+// A card that's to be asked side by side with another has that `pair`.
+pub data Booking { card: Card, day: Int, pair: Pair?, priority: Priority }
 
 pub data Plan {
   bookings: List<Booking>,
-  rounds: List<Round>,
   // The turns that each day keeps for cards that will have come back by then.
   repeats: Map<Int, Int>,
 }
@@ -35,10 +31,7 @@ pub fn spread(deck: Deck, today: Day) -> Plan {
   }
 
   var timetable = Timetable(Room.of(deck, today))
-  rounds = book_rounds(edit timetable, deck, today)
-
   var bookings = List<Booking>(), repeats = Map<Int, Int>()
-  var last_priority = Priority.retry, last_day: Int = today
   queue = priority.requests(deck, today)
   for at, request in queue {
     invariant bookings.map(booking => booking.card) == queue[..at].map(it => it.card)
@@ -49,42 +42,29 @@ pub fn spread(deck: Deck, today: Day) -> Plan {
     }
 
     card = request.card
-    var day = max(today, card.memory?.due() else today)
-
-    // The days that the last card of this kind passed over are full, and needn't be tried again.
-    if request.priority == last_priority and fills_days_in_order(last_priority) {
-      day = max(day, last_day)
-    }
-
-    if card.needs_retry(today) {
-      day = today
-    } else {
-      avoided = rivals_days(card, bookings, deck, today)
-      day = timetable.reserve_first(turns_to_ask(card, today), day, avoided)
-    }
-
-    bookings.push(Booking { card, day })
+    day = choose_day(request, timetable, bookings, deck, today)
+    timetable.reserve(day, turns_to_ask(card, today))
+    bookings.push(Booking { card, day, pair: request.pair, priority: request.priority })
     keep_room_for_repeats(edit timetable, edit repeats, card, day)
-    (last_priority, last_day) = (request.priority, day)
   }
 
-  Plan { bookings, rounds, repeats }
+  Plan { bookings, repeats }
 }
 
 pub fn Plan.cards_on(self, day: Int) -> List<Card> {
   @bookings.filter(booking => booking.day == day).map(booking => booking.card)
 }
 
+// Each pair is listed once, by the booking of its first card.
 pub fn Plan.pairs_on(self, day: Int) -> List<Pair> {
-  @rounds.filter(round => round.day == day).map(round => round.pair)
+  firsts = @bookings.filter(it => it.day == day and it.pair?.first == it.card.id)
+  firsts.filter_map(booking => booking.pair)
 }
 
-pub fn Plan.first_day(self) -> Int? {
-  (@bookings.map(booking => booking.day) + @rounds.map(round => round.day)).min()
-}
+pub fn Plan.first_day(self) -> Int? { @bookings.map(booking => booking.day).min() }
 
-pub fn Plan.day_of(self, card_id: Int) -> Int? {
-  @bookings.first_where(booking => booking.card.id == card_id)?.day
+pub fn Plan.booking_for(self, card_id: Int) -> Booking? {
+  @bookings.first_where(booking => booking.card.id == card_id)
 }
 
 // The overdue cards, with the one that's likeliest to be forgotten first.
@@ -96,7 +76,43 @@ pub fn Plan.backlog(self, today: Day) -> List<Booking> {
   overdue.sorted_by(booking => -booking.card.risk(today))
 }
 
-fn fills_days_in_order(kind: Priority) -> Bool { kind is :on_time | :overdue | :new_word }
+fn choose_day(
+  request: Request,
+  timetable: Timetable,
+  bookings: [Booking],
+  deck: Deck,
+  today: Day,
+) -> Int {
+  claim timetable.has_room(result, turns_to_ask(request.card, today))
+  claim if request.card.needs_retry(today) {
+    result == today
+  } else {
+    result >= max(today, request.earliest)
+  }
+
+  card = request.card
+  if card.needs_retry(today) { return today }
+
+  var earliest = max(today, request.earliest)
+  if bookings.last() is some(last) and follows(request, last) {
+    earliest = max(earliest, last.day)
+  } else if request.pair is not none {
+    earliest = timetable.first_with_room(2, earliest)  // Its partner is next in the queue.
+  }
+
+  avoided = rivals_days(card, bookings, deck, today)
+  timetable.first_with_room(turns_to_ask(card, today), earliest, avoided)
+}
+
+// Whether a card can start its search on the last card's day. It may be joining its partner there,
+// or else the days that a card of the same kind has passed over are known to be full.
+fn follows(request: Request, last: Booking) -> Bool {
+  match request.priority {
+    :side_by_side => request.pair == last.pair
+    :on_time | :overdue | :new_word => request.priority == last.priority
+    :retry | :unfinished | :apart => false
+  }
+}
 
 // The days on which a word that this card is being kept from has been asked, or will be.
 fn rivals_days(card: Card, bookings: [Booking], deck: Deck, today: Day) -> List<Int> {
@@ -107,18 +123,6 @@ fn rivals_days(card: Card, bookings: [Booking], deck: Deck, today: Day) -> List<
   }
 
   days
-}
-
-fn book_rounds(edit timetable: Timetable, deck: Deck, today: Day) -> List<Round> {
-  claim identical(timetable.room, old timetable.room)
-
-  var rounds = List<Round>()
-  for pair in deck.mix_ups.ready_to_compare() {
-    day = timetable.reserve_first(turns_for_round, max(today, pair.since + 1))
-    rounds.push(Round { pair, day })
-  }
-
-  rounds
 }
 
 // A card that's caught up on comes back while the rest of the pile is still waiting. A plan that
@@ -134,7 +138,8 @@ fn keep_room_for_repeats(
 
   for due in likely_repeats(card, day) {
     for later in due..due + 7 {
-      if timetable.reserve(later, 1) {
+      if timetable.has_room(later, 1) {
+        timetable.reserve(later, 1)
         repeats.get_or_insert(later, 0) += 1
         break
       }
@@ -156,12 +161,8 @@ fn likely_repeats(card: Card, day: Int) -> List<Int> {
 }
 
 spec fn is_timely(booking: Booking, today: Day) -> Bool {
-  known = booking.card.memory else return booking.day >= today
-  if known.needs_retry(today) {
-    booking.day == today
-  } else {
-    booking.day >= max(today, known.due())
-  }
+  if booking.card.needs_retry(today) { return booking.day == today }
+  booking.day >= today and is_not_early(booking.card, booking.pair, booking.day)
 }
 
 spec fn turns_booked(bookings: [Booking], day: Int, today: Day) -> Int {

@@ -15,7 +15,7 @@ fn overdue_words(count: Int, week: Week) -> Deck {
 
 fn days(deck: Deck, today: Day) -> List<Int> {
   plan = spread(deck, today)
-  deck.cards.map(card => (plan.day_of(card.id) else panic("a card was dropped")) - today)
+  deck.cards.map(card => (plan.booking_for(card.id)?.day else panic("a card was dropped")) - today)
 }
 
 test "a backlog fills the days in order of risk, and skips a day off" {
@@ -57,9 +57,20 @@ test "a pair is asked side by side the day after both words were recalled" {
   var deck = overdue_words(2, [5, 5, 5, 5, 5, 5, 5])
   _ = deck.answer(0, "palabra 1", 100)
   _ = deck.answer(1, "palabra 1", 101)
-  expect spread(deck, 101).rounds.is_empty()
+  expect spread(deck, 101).bookings.all(booking => booking.pair is none)
   _ = deck.answer(0, "palabra 0", 102)
-  expect spread(deck, 102).rounds.map(round => round.day) == [103]
+  expect days(deck, 102) == [1, 1] and spread(deck, 102).pairs_on(103).size == 1
+}
+
+test "a pair isn't split by a day that has room for only one of its words" {
+  var deck = overdue_words(4, [1, 1, 1, 1, 1, 1, 1])
+  for id in [0, 2] {
+    _ = deck.answer(id, "palabra {id + 1}", 99)
+    _ = deck.answer(id + 1, "palabra {id + 1}", 100)
+    _ = deck.answer(id, "palabra {id}", 101)
+  }
+
+  expect days(deck, monday) == [0, 0, 1, 1]
 }
 
 expect spread(Deck(), monday).bookings.is_empty()

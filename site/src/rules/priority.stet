@@ -2,34 +2,66 @@
 import ./card { Card }
 import ./deck { Deck }
 import ./memory { Day }
+import ./mix_ups { Pair }
 
 // The first case picks first. Cards that are on time keep their days, so that the overdue pile
 // doesn't refill as fast as it's cleared, and new words only get what's left after that.
-pub type Priority = retry | tangled | unfinished | on_time | overdue | new_word
+pub type Priority = retry | unfinished | apart | side_by_side | on_time | overdue | new_word
 
-// Among cards of one priority, the lowest rank picks first.
-pub data Request { card: Card, priority: Priority, rank: Int }
+pub data Request {
+  card: Card,
+  pair: Pair?,  // The pair that the card will be asked in, if it's to be asked side by side.
+  earliest: Int,
+  priority: Priority,
+  rank: Int,  // Among cards of one priority, the lowest rank picks first.
+}
 
 pub fn requests(deck: Deck, today: Day) -> List<Request> {
   claim is_permutation(result.map(request => request.card), deck.cards)
+  claim every request in result { is_not_early(request.card, request.pair, request.earliest) }
 
-  unsorted = deck.cards.map(card => request_for(card, deck, today))
+  pairs = pairs_to_compare(deck, today)
+  unsorted = deck.cards.map(card => request_for(card, pairs, deck, today))
   unsorted.sorted_by(request => (Int(request.priority), request.rank))
 }
 
-fn request_for(card: Card, deck: Deck, today: Day) -> Request {
-  claim result.card == card
-
-  is_tangled = not deck.mix_ups.rivals_of(card.id).is_empty()
-  (priority, rank) = rank_of(card, is_tangled, today)
-  Request { card, priority, rank }
+// Only a round side by side can come before a card is due, and never on the day it was answered.
+pub spec fn is_not_early(card: Card, pair: Pair?, day: Int) -> Bool {
+  known = card.memory else return true
+  if pair is none { day >= known.due() } else { day > known.seen }
 }
 
-fn rank_of(card: Card, is_tangled: Bool, today: Day) -> (Priority, Int) {
+// A card has one booking, so a word that's confused with several others meets them one at a time.
+fn pairs_to_compare(deck: Deck, today: Day) -> List<Pair> {
+  var chosen = List<Pair>()
+  for pair in deck.mix_ups.ready_to_compare() {
+    (first, second) = deck.cards_of(pair) else continue
+    if first.needs_retry(today) or second.needs_retry(today) { continue }
+    if not chosen.any(other => other.has(first.id) or other.has(second.id)) { chosen.push(pair) }
+  }
+
+  chosen
+}
+
+fn request_for(card: Card, pairs: [Pair], deck: Deck, today: Day) -> Request {
+  claim result.card == card and is_not_early(card, result.pair, result.earliest)
+
+  if pairs.first_where(pair => pair.has(card.id)) is some(pair) {
+    partner_seen = deck.card(pair.other_than(card.id))?.last_seen() else 0
+    earliest = max(card.last_seen(), partner_seen) + 1
+    return Request { card, pair, earliest, priority: :side_by_side, rank: pair.first }
+  }
+
+  has_rival = not deck.mix_ups.rivals_of(card.id).is_empty()
+  (priority, rank) = rank_of(card, has_rival, today)
+  Request { card, pair: none, earliest: card.memory?.due() else today, priority, rank }
+}
+
+fn rank_of(card: Card, has_rival: Bool, today: Day) -> (Priority, Int) {
   if card.needs_retry(today) { return (:retry, 0) }
 
   // Rivals take turns. Otherwise one that's missed every day would keep the other out for good.
-  if is_tangled { return (:tangled, card.memory?.seen else 0) }
+  if has_rival { return (:apart, card.last_seen()) }
 
   known = card.memory else return (:new_word, card.id)
   if known.wait == 0 { return (:unfinished, known.seen) }

@@ -3,14 +3,15 @@ import ./card { Card }
 import ./deck { Deck, turns_to_ask }
 import ./memory { Day }
 import ./mix_ups { Pair }
-import ./plan { Plan, turns_for_round }
+import ./plan { Plan }
 
 // A missed word waits for this many others, so that she has to recall it and can't just echo it.
 const answers_before_retry = 3
 
 pub type Question = single(Card) | side_by_side(Card, Card)
 
-// What one day of a plan holds. `reviews` are the cards that are neither overdue nor new.
+// What one day of a plan holds. `reviews` are the cards that are neither overdue nor new. The
+// cards of the `pairs` are among those that are counted already.
 pub data Load { overdue: Int, reviews: Int, new_words: Int, pairs: Int, repeats: Int, turns: Int }
 
 pub fn Question.cards(self) -> List<Card> {
@@ -34,13 +35,11 @@ pub fn next_question(deck: Deck, plan: Plan, today: Day) -> Question? {
     return :single(card)
   }
 
-  if plan.pairs_on(today).filter_map(pair => compare(pair, deck)).first() is some(question) {
-    return question
-  }
-
   // The riskiest go first, in case she has to stop early.
   unasked = cards.filter(card => not card.needs_retry(today))
-  :single(unasked.min_by(card => -card.risk(today)) else try oldest_retry)
+  next = unasked.min_by(card => -card.risk(today)) else try oldest_retry
+  pair = plan.booking_for(next.id)?.pair else return :single(next)
+  compare(pair, deck) else :single(next)
 }
 
 // The two change places for the second round, so that she can't go by left and right.
@@ -56,8 +55,8 @@ pub fn load_on(plan: Plan, day: Int, today: Day) -> Load {
   new_words = cards.count(card => card.is_new())
   pairs = plan.pairs_on(day).size
   repeats = plan.repeats.get(day) else 0
-  turns = cards.sum(card => turns_to_ask(card, today)) + pairs * turns_for_round + repeats
+  turns = cards.sum(card => turns_to_ask(card, today)) + repeats
   Load { overdue, reviews: cards.size - overdue - new_words, new_words, pairs, repeats, turns }
 }
 
-pub fn Load.cards(self) -> Int { @overdue + @reviews + @new_words + 2 * @pairs }
+pub fn Load.cards(self) -> Int { @overdue + @reviews + @new_words }

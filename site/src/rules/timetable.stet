@@ -25,27 +25,22 @@ pub fn Timetable.new(room: Room) -> Timetable { Timetable { room, taken: Map() }
 
 pub fn Timetable.taken_on(self, day: Int) -> Int { @taken.get(day) else 0 }
 
-// Returns false if the day hasn't that many turns left.
-pub fn Timetable.reserve(edit self, day: Int, turns: Turns) -> Bool {
-  total = @taken_on(day) + turns
-  if total > @room.on(day) { return false }
-  @taken[day] = total
-  true
+pub fn Timetable.has_room(self, day: Int, turns: Turns) -> Bool {
+  @taken_on(day) + turns <= @room.on(day)
 }
 
-// Reserves turns on the first day that has room for them, and returns that day.
-pub fn Timetable.reserve_first(edit self, turns: Turns, earliest: Int, avoided: [Int] = []) -> Int {
-  claim result >= earliest and identical(@room, old @room)
-  claim every other: Int {
-    @taken_on(other) == old @taken_on(other) + (if other == result { turns } else { 0 })
-  }
+pub fn Timetable.reserve(edit self, day: Int, turns: Turns) {
+  proved require @has_room(day, turns)
+
+  @taken[day] = @taken_on(day) + turns
+}
+
+pub fn Timetable.first_with_room(self, turns: Turns, earliest: Int, avoided: [Int] = []) -> Int {
+  claim result >= earliest and @has_room(result, turns) and not avoided.has(result)
 
   // This ends, since every week has a day of at least a minute, which is enough for any card.
   var day = earliest
-  loop {
-    invariant day >= earliest and identical(self, old self)
+  while avoided.has(day) or not @has_room(day, turns) { day += 1 }
 
-    if not avoided.has(day) and @reserve(day, turns) { return day }
-    day += 1
-  }
+  day
 }

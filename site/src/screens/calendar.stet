@@ -108,6 +108,7 @@ view DayCell(day: Int, is_chosen: Bool, on.choose) {
 
 // Only the prompts are listed, so that a look at the calendar gives no answers away.
 view DayCards(day: Int) {
+  live pairs = store.plan.pairs_on(day)
   live load = load_on(store.plan, day, store.today)
 
   <div class="panel chosen">
@@ -118,12 +119,12 @@ view DayCards(day: Int) {
       <LoadCounts load={@load}/>
     }
     <ul class="prompts">
-      for card in store.plan.cards_on(day) {
+      for card in store.plan.cards_on(day) if not @pairs.any(pair => pair.has(card.id)) {
         <li class.overdue={card.is_overdue(store.today)} class.new={card.is_new()}>
           {card.prompt}
         </li>
       }
-      for pair in store.plan.pairs_on(day) key (pair.first, pair.second) {
+      for pair in @pairs key (pair.first, pair.second) {
         (first, second) = store.deck.cards_of(pair) else continue
         <li class="pair">"{first.prompt} + {second.prompt}"</li>
       }

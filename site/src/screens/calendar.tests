@@ -1,5 +1,6 @@
 import test_tabs { BrowserTab, css }
-import ./steps { after_a_break, heading, open_deck, open_with }
+import ../rules/fixtures { deck_of }
+import ./steps { after_a_break, first_day, heading, open_deck, open_with }
 
 with test_tabs
 
@@ -52,4 +53,14 @@ test "the weeks line up with their weekdays, and can be paged through" {
   expect tab.is_visible("Feb 28 to Mar 27") and tab.is_disabled("Earlier weeks")
   tab.click("Later weeks")
   expect tab.is_visible("Mar 28 to Apr 24")
+}
+
+test "a word that's to be asked side by side isn't also listed by itself" {
+  var deck = deck_of("dog = perro\nbut = pero")
+  _ = deck.answer(0, "pero", first_day - 9)
+  _ = deck.answer(1, "pero", first_day - 8)
+  _ = deck.answer(0, "perro", first_day - 7)
+  tab = open_deck(deck, "/calendar")
+  expect cards_on(tab, "Monday, Mar 1") == ["dog + but"]
+  expect tab.texts(css(".counts li")) == ["2 overdue", "including 1 pair side by side"]
 }

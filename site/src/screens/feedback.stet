@@ -1,5 +1,7 @@
 // Tells the student what the page made of her answer.
+import ../days
 import ../rules/attempt { Marked }
+import ../rules/card { Card }
 import ../rules/judge { Verdict }
 import ../rules/spelling { relaxed }
 import ../store
@@ -35,7 +37,7 @@ pub view Feedback(mark: Marked, on.overrule) {
         <p class="typed">"You typed " <span class="word">{mark.typed}</span></p>
       }
     }
-    <p class="returns">{describe_wait(mark.card.memory?.wait else 0)}</p>
+    <p class="returns">{describe_return(mark.card)}</p>
     if mark.verdict.grade() != :right and mark.verdict != :blank {
       <button class="link" on.click={on.overrule()}>"My answer is right too"</button>
     }
@@ -62,10 +64,15 @@ view OtherCard(typed: Str, id: Int) {
   <p class="muted">"You'll practice these two apart, and then side by side."</p>
 }
 
-fn describe_wait(days: Int) -> Text {
-  match days {
+fn describe_return(card: Card) -> Text {
+  if store.plan.booking_for(card.id) is some(booking) and booking.pair is not none {
+    return "Side by side {days.phrase(booking.day, store.today)}"
+  }
+
+  wait = card.memory?.wait else 0
+  match wait {
     0 => "Comes back today"
     1 => "Due again tomorrow"
-    else => "Due again in {days} days"
+    else => "Due again in {wait} days"
   }
 }

@@ -1,21 +1,18 @@
 // Draws a day's work as a bar, with a color for each kind.
 import ../rules/budget { turns_for_new_word }
-import ../rules/plan { turns_for_round }
 import ../rules/session { Load }
 
-table Work  | one: Str            | many: Str            | color: Literal     | turns_each: Int {
-  overdue   | "overdue"           | "overdue"            | "var(--overdue)"   | 1
-  reviews   | "review"            | "reviews"            | "var(--reviews)"   | 1
-  pairs     | "pair side by side" | "pairs side by side" | "var(--pairs)"     | turns_for_round
-  new_words | "new word"          | "new words"          | "var(--new-words)" | turns_for_new_word
-  repeats   | "likely repeat"     | "likely repeats"     | "var(--repeats)"   | 1
+table Work  | one: Str        | many: Str        | color: Literal     | turns_each: Int {
+  overdue   | "overdue"       | "overdue"        | "var(--overdue)"   | 1
+  reviews   | "review"        | "reviews"        | "var(--reviews)"   | 1
+  new_words | "new word"      | "new words"      | "var(--new-words)" | turns_for_new_word
+  repeats   | "likely repeat" | "likely repeats" | "var(--repeats)"   | 1
 }
 
 fn Work.count_in(self, load: Load) -> Int {
   match self {
     :overdue => load.overdue
     :reviews => load.reviews
-    :pairs => load.pairs
     :new_words => load.new_words
     :repeats => load.repeats
   }
@@ -42,6 +39,9 @@ pub view LoadCounts(load: Load) {
         <i style.background-color={work.color}></i>
         {work.count_in(load).with_noun(work.one, work.many)}
       </li>
+    }
+    if load.pairs > 0 {
+      <li class="muted">"including {load.pairs.with_noun("pair", "pairs")} side by side"</li>
     }
   </ul>
 }

@@ -64,7 +64,7 @@ pub view MinutesPicker() {
   </div>
 }
 
-fn set_week(minutes: List<Minutes>) {
+fn set_week(take minutes: List<Minutes>) {
   week = Week.of(minutes) else return toasts.show("Keep a minute on at least one day.")
   store.set_week(week)
 }
