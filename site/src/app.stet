@@ -5,14 +5,13 @@ import widgets/dialog
 import widgets/toasts
 import ./screens/add_words
 import ./screens/calendar
+import ./screens/pairs
 import ./screens/practice
 import ./screens/sample_bar { SampleBar }
 import ./screens/today
 import ./store
 
 pub view Layout(children: view()) {
-  live screen: Text = router.segments().first() else ""
-
   <div class="shell">
     <header>
       <a class="brand" href="/">
@@ -20,12 +19,9 @@ pub view Layout(children: view()) {
       </a>
       if not store.deck.cards.is_empty() {
         <nav>
-          <a href="/" aria-current={if @screen == "" { "page" }}>
-            <Icon name={icons.lamp_desk}/>"Today"
-          </a>
-          <a href="/calendar" aria-current={if @screen == "calendar" { "page" }}>
-            <Icon name={icons.calendar_days}/>"Calendar"
-          </a>
+          <NavLink href="/"><Icon name={icons.lamp_desk}/>"Today"</NavLink>
+          <NavLink href="/calendar"><Icon name={icons.calendar_days}/>"Calendar"</NavLink>
+          <NavLink href="/mix-ups"><Icon name={icons.shuffle}/>"Mix-ups"</NavLink>
         </nav>
       }
     </header>
@@ -34,6 +30,14 @@ pub view Layout(children: view()) {
     <dialog.ConfirmDialog/>
     <toasts.ToastList/>
   </div>
+}
+
+view NavLink(href: Href, children: view()) {
+  live is_current = "/{router.segments().first() else ""}" == href
+
+  <a href={href} aria-current={if @is_current { "page" }}>
+    children()
+  </a>
 }
 
 view NotFound(error: CallError) at else in Layout {

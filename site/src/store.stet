@@ -6,6 +6,7 @@ import ./rules/attempt { Attempt }
 import ./rules/budget { Budget, Week }
 import ./rules/deck { Deck }
 import ./rules/memory { Day }
+import ./rules/mix_ups { Pair }
 import ./rules/plan { spread }
 import ./rules/sample
 import ./rules/session { Question, load_on }
@@ -44,6 +45,10 @@ pub fn add(entries: [Entry]) {
 }
 
 pub fn set_week(week: Week) { @slot.change(saved => saved.deck.budget = Budget { week }) }
+
+pub fn dismiss_pair(pair: Pair) {
+  @slot.change(saved => saved.deck.dismiss_pair(pair.first, pair.second))
+}
 
 pub fn extend_today(minutes: u16) {
   day = @today

@@ -1,0 +1,76 @@
+import test_tabs { BrowserTab, css, wait }
+import ./steps { answer, check, open_with, prompts }
+
+with test_tabs
+
+fn confuse() -> BrowserTab {
+  tab = open_with("tired = cansado\nmarried = casado")
+  tab.click("Start")
+  answer(tab, "tired", "casado")
+  answer(tab, "tired", "cansado")
+  tab
+}
+
+fn status(tab: BrowserTab) -> Text {
+  tab.click("Mix-ups")
+  tab.texts(css(".steps [aria-current], .outlook")).join(": ")
+}
+
+fn start_next_day(tab: BrowserTab) {
+  wait(24h)
+  tab.click("Today")
+  tab.click("Start")
+}
+
+test "two confused words are practiced apart, and then side by side" {
+  tab = confuse()
+  expect tab.is_visible("Done for today")
+  expect status(tab) == "Apart: “tired” comes on Wednesday. “married” comes tomorrow."
+  expect tab.texts(css("mark")) == ["n"]
+
+  start_next_day(tab)
+  answer(tab, "married", "casado")
+  expect status(tab) == "Apart: “tired” comes tomorrow. “married” is recalled."
+
+  start_next_day(tab)
+  check(tab, "tired", "cansado")
+  expect tab.is_visible("Side by side tomorrow")
+  expect status(tab) == "Side by side: Round 1 of 2 is tomorrow."
+
+  start_next_day(tab)
+  expect prompts(tab) == ["tired", "married"]
+  check(tab, "tired", "cansado")
+  expect tab.is_focused("Translation of married")
+  answer(tab, "married", "casado")
+  expect status(tab) == "Side by side: Round 2 of 2 is tomorrow."
+
+  start_next_day(tab)
+  expect prompts(tab) == ["married", "tired"]
+  check(tab, "married", "casado")
+  answer(tab, "tired", "cansado")
+  expect status(tab) == "Untangled: You untangled these on Mar 5."
+}
+
+test "giving up on one word of a pair still counts the other" {
+  tab = confuse()
+  for (prompt, typed) in [("married", "casado"), ("tired", "cansado")] {
+    start_next_day(tab)
+    answer(tab, prompt, typed)
+  }
+
+  start_next_day(tab)
+  tab.type("Translation of married", "casado")
+  tab.click("Show me")
+  expect tab.texts(css(".tag")) == ["Here it is", "Right"]
+  tab.click("Continue")
+  expect prompts(tab) == ["tired"]
+}
+
+test "a dismissed pair is no longer kept apart" {
+  tab = confuse()
+  tab.click("Mix-ups")
+  tab.click("Dismiss tired and married")
+  expect tab.count(css(".empty")) == 1
+  tab.visit("/practice")
+  expect prompts(tab) == ["married"]
+}
