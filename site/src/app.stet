@@ -9,6 +9,7 @@ import ./screens/pairs
 import ./screens/practice
 import ./screens/sample_bar { SampleBar }
 import ./screens/today
+import ./screens/words
 import ./store
 
 pub view Layout(children: view()) {
@@ -22,6 +23,7 @@ pub view Layout(children: view()) {
           <NavLink href="/"><Icon name={icons.lamp_desk}/>"Today"</NavLink>
           <NavLink href="/calendar"><Icon name={icons.calendar_days}/>"Calendar"</NavLink>
           <NavLink href="/mix-ups"><Icon name={icons.shuffle}/>"Mix-ups"</NavLink>
+          <NavLink href="/words"><Icon name={icons.book_a}/>"Words"</NavLink>
         </nav>
       }
     </header>

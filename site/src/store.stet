@@ -44,6 +44,14 @@ pub fn add(entries: [Entry]) {
   })
 }
 
+pub fn reword(id: Int, entry: Entry) { @slot.change(saved => saved.deck.reword(id, entry)) }
+
+pub fn remove(ids: [Int]) {
+  @slot.change(saved => {
+    for id in ids { saved.deck.remove(id) }
+  })
+}
+
 pub fn set_week(week: Week) { @slot.change(saved => saved.deck.budget = Budget { week }) }
 
 pub fn dismiss_pair(pair: Pair) {

@@ -1,0 +1,54 @@
+import test_tabs { css, in_row, role }
+import ./steps { after_a_break, heading, open_deck, open_with }
+
+with test_tabs
+
+test "the list has the newest word first, with the day that the calendar gives it" {
+  tab = open_deck(after_a_break(), "/words")
+  expect heading(tab) == "9 words" and tab.texts(css("header nav [aria-current]")) == ["Words"]
+  cells = tab.texts(css("tbody td")).filter(text => not text.is_empty())
+  expect cells[..4] == ["i", "9", "New", "Mar 4, 2027"]
+  expect cells[32..] == ["g", "7", "Learning", "Mar 3, 2027"]
+}
+
+test "a card can be corrected, but not left blank or given another's prompt" {
+  tab = open_with("dog = pero\ncat = gato")
+  tab.click("Words")
+  tab.click("Edit dog")
+  tab.type(role(:field, "You type"), " ")
+  tab.click("Save")
+  expect tab.is_visible("A card needs a word on both sides.")
+
+  tab.type(role(:field, "You type"), "perro/can")
+  tab.type(role(:field, "You see"), "cat")
+  tab.click("Save")
+  expect tab.has_text(css("dialog"), "Another card already asks that.")
+
+  tab.type(role(:field, "You see"), "hound")
+  tab.click("Save")
+  expect tab.texts(css("tbody .link, tbody .word")) == ["cat", "gato", "hound", "perro / can"]
+}
+
+test "an edit that's canceled is forgotten" {
+  tab = open_with("dog = perro")
+  tab.click("Words")
+  tab.click("Edit dog")
+  tab.type(role(:field, "You type"), "gato")
+  tab.press("escape")
+  tab.click("Edit dog")
+  expect tab.value(role(:field, "You type")) == "perro"
+}
+
+test "selected words are deleted once she has agreed" {
+  tab = open_with("dog = perro\ncat = gato\ncow = vaca")
+  tab.click("Words")
+  for word in ["perro", "vaca"] { tab.click(in_row(word, role(:checkbox))) }
+  tab.click("Delete selected")
+  tab.click("Cancel")
+  expect heading(tab) == "3 words"
+
+  tab.click("Delete selected")
+  expect tab.is_visible("Delete 2 words?")
+  tab.click("Delete")
+  expect tab.texts(css("tbody .word")) == ["gato"]
+}
