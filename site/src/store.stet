@@ -18,6 +18,7 @@ data Saved is Json { deck: Deck, days_skipped: u16? = none }
 live slot = storage.slot("vocabulary", Saved { deck: Deck() })
 
 pub live deck = @slot.value.deck
+pub live is_unreadable = @slot.is_unreadable
 pub live is_sample = @slot.value.days_skipped is not none
 pub live today: Day = days.current + Int(@slot.value.days_skipped else 0)
 pub live plan = spread(@deck, @today)

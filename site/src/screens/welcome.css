@@ -10,6 +10,7 @@
 .pitch > * { margin: 0 }
 h1 { font-size: clamp(2.4rem, 6vw, 3.8rem); line-height: 1.04 }
 h1 em { color: var(--primary-text) }
+footer { margin-top: 2.5rem; font-size: 0.9rem }
 .lead { color: var(--muted-foreground); font-size: 1.12rem }
 .examples { display: grid; grid-template-columns: repeat(3, 1fr); gap: 0.6rem; padding: 0; list-style: none }
 

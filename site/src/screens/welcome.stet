@@ -2,10 +2,16 @@
 import icons { Icon }
 import ../store
 import ./add_words { PasteForm }
+import ./backup { BackupButtons }
 import ./minutes { MinutesPicker }
 
 pub view Welcome() {
   <main class="flow">
+    if store.is_unreadable {
+      <p class="alert danger">
+        "The words that were saved here couldn't be read. If you have a backup, restore it below."
+      </p>
+    }
     <div class="welcome">
       <div class="pitch">
         <h1>"Miss a week." <br/> <em>"Keep your words."</em></h1>
@@ -35,6 +41,7 @@ pub view Welcome() {
         <PasteForm><MinutesPicker/></PasteForm>
       </div>
     </div>
+    <footer><BackupButtons/></footer>
   </main>
 }
 

@@ -11,6 +11,7 @@ import ../rules/card { Card }
 import ../rules/plan { Booking }
 import ../rules/word_list { Entry }
 import ../store
+import ./backup { BackupButtons }
 
 data Word { id: Int, prompt: Text, answers: Text, standing: Text, next: time.Date }
 pub Word is fields.Fields
@@ -83,6 +84,7 @@ view Words() at "/words" in Layout {
         }
       </DataTable>
     </div>
+    <BackupButtons/>
     if @editing_id is some(id) and store.deck.card(id) is some(card) {
       <Editor key={id} card={card} on.close={@editing_id = none}/>
     }

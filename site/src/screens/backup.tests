@@ -1,0 +1,43 @@
+import test_tabs { BrowserTab, css, open_tab }
+import ./steps { after_a_break, heading, open_deck, open_with }
+
+with test_tabs
+
+fn choose_file(tab: BrowserTab, contents: [u8]) {
+  tab.add_file("backup.json", "application/json", contents)
+  tab.type(css("input[type=file]"), "backup.json")
+}
+
+test "a backup brings the words, their progress and the minutes to another browser" {
+  tab = open_deck(after_a_break(), "/words")
+  tab.click("Save a backup")
+  phone = open_tab("/", browser: "phone")
+  choose_file(phone, tab.downloads()[0].body)
+  expect phone.is_visible("7 overdue, cleared on Wednesday") and phone.is_visible("Your 9 words")
+}
+
+test "a backup replaces her words only once she has agreed" {
+  tab = open_with("dog = perro")
+  tab.click("Words")
+  choose_file(tab, json.encode(after_a_break()))
+  tab.click("Cancel")
+  expect heading(tab) == "1 word"
+  choose_file(tab, json.encode(after_a_break()))
+  tab.click("Replace")
+  expect tab.is_visible("Your 9 words")
+}
+
+test "a file that isn't a backup changes nothing" {
+  tab = open_with("dog = perro")
+  tab.click("Words")
+  no_time = json.encode(after_a_break()).replace("[1,1,1,1,1,1,1]", "[0,0,0,0,0,0,0]")
+  choose_file(tab, each("dog = chien", `{"name":"another app"}`, no_time))
+  expect tab.is_visible("That file isn't a backup of any words.") and heading(tab) == "1 word"
+}
+
+test "she's told if what was saved can't be read" {
+  tab = open_tab("/")
+  tab.store(:local, "vocabulary", `{"deck":`)
+  tab.reload()
+  expect tab.has_text(css(".alert"), "couldn't be read")
+}
