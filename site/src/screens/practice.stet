@@ -6,6 +6,7 @@ import ../app { Layout }
 import ../rules/attempt { Attempt }
 import ../rules/session { Question, next_question }
 import ../store
+import ./accent_keys { AccentKeys }
 import ./feedback { Feedback }
 import ./index_card { IndexCard }
 
@@ -76,6 +77,7 @@ view Progress() {
 
 view Ask(question: Question, on.answer: List<Text>) {
   var typed: List<Text> = question.cards().map(_ => "")
+  var focused = 0
 
   // Enter in an empty field is more likely a double press than a way of giving up.
   fn check() {
@@ -107,10 +109,12 @@ view Ask(question: Question, on.answer: List<Text>) {
             autocorrect="off"
             spellcheck="false"
             value={edit @typed[position]}
+            on.focus={@focused = position}
           />
         </IndexCard>
       }
     </div>
+    <AccentKeys field_id="answer-{@focused}" on.type={@typed[@focused] = value}/>
     <div class="actions">
       <button class="primary">"Check" <Icon name={icons.corner_down_left}/></button>
       <button type="button" class="ghost" on.click={give_up()}>"Show me"</button>
