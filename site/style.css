@@ -25,9 +25,9 @@ h2 { font-size: 1.4rem }
 .panel {
   --background: var(--card);
   display: grid;
+  grid-template-columns: minmax(0, 1fr);
   gap: 1rem;
   align-content: start;
-  min-width: 0;
   padding: clamp(1rem, 3vw, 1.5rem);
   border: 1px solid var(--border);
   border-radius: 14px;
@@ -35,6 +35,8 @@ h2 { font-size: 1.4rem }
 }
 
 .panel :where(h1, h2, h3, p) { margin: 0 }
+.panel :is(tr, th, td) { --row-background: var(--card) }
+.panel th { background: var(--card) }
 
 /* A word in the language that's being learned. */
 .word { font-family: var(--font-heading); font-size: 1.12em; font-weight: 600; overflow-wrap: anywhere }

@@ -6,7 +6,7 @@ import ./memory { Day }
 import ./word_list
 
 const words: Str = embed "sample_words.txt"
-const holiday_days = 16
+const holiday_days = 21
 const unseen_words = 6
 
 pub fn after_a_holiday(today: Day) -> Deck {
@@ -14,11 +14,11 @@ pub fn after_a_holiday(today: Day) -> Deck {
   deck.budget = Budget { week: List.filled(7, 5) }
   for entry in word_list.parse(words).entries { _ = deck.add(entry) }
 
-  // She met one word a day, until the evening before she left.
+  // She met three words a day, until the evening before she left.
   last_evening: Day = today - holiday_days
   studied = deck.cards.size - unseen_words
   for id in 0..studied {
-    study(edit deck, id, last_evening - (studied - 1 - id), last_evening)
+    study(edit deck, id, last_evening - (studied - 1 - id) / 3, last_evening)
   }
 
   confuse(edit deck, "the shoulder", "the man", last_evening - 3)

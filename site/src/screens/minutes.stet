@@ -22,7 +22,7 @@ pub view MinutesPicker() {
   <div class="picker">
     if @shows_each_day {
       for position, minutes in @week key position {
-        <label class="weekday">
+        <div class="weekday">
           <span>{locale.weekday_name(position + 1, short: true)}</span>
           <input
             type="range"
@@ -35,7 +35,7 @@ pub view MinutesPicker() {
           <span class="amount">
             if minutes == 0 { "day off" } else { "{minutes} min" }
           </span>
-        </label>
+        </div>
       }
     } else {
       minutes = @week[0]

@@ -1,9 +1,9 @@
 .practice, form { display: grid; gap: 1.25rem; align-content: start; width: 100%; max-width: 46rem }
-.practice { margin-inline: auto; padding: clamp(1rem, 5vh, 3rem) 1rem }
+.practice { margin-inline: auto; padding: clamp(0.75rem, 3vw, 3rem) 1rem }
 .progress { display: flex; gap: 1rem; align-items: center; white-space: nowrap }
 .progress progress { flex: 1; min-width: 0 }
 .cards { display: grid; grid-template-columns: repeat(auto-fit, minmax(min(17rem, 100%), 1fr)); gap: 1rem }
-.actions { display: grid; gap: 0.5rem; justify-content: center }
+.actions { margin-top: 0.25rem; display: grid; gap: 0.5rem; justify-content: center }
 .actions .primary { min-width: 13rem; min-height: 2.9rem }
 .hint { margin: 0; color: var(--muted-foreground); font-size: 0.85rem; text-align: center }
 
@@ -23,4 +23,5 @@
 }
 
 .answer:focus { border-color: var(--ring); box-shadow: 0 2px 0 var(--ring) }
+.answer:focus::placeholder { opacity: 0.45 }
 .answer::placeholder { font-size: 1.2rem; font-style: italic; font-weight: 400 }

@@ -30,6 +30,9 @@ view Today() {
       <div class="panel">
         <h2>"Your time"</h2>
         <MinutesPicker/>
+        <p class="muted">
+          "Whatever doesn't fit moves to a later day. New words wait until there's room."
+        </p>
       </div>
       <Standings/>
     </div>

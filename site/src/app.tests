@@ -1,0 +1,51 @@
+import test_tabs { css, open_blank_tab, open_tab }
+import ./screens/steps { heading }
+
+with test_tabs
+
+test "every screen fits a phone" {
+  set_time_limit(120s)
+  tab = open_tab("/")
+  tab.resize(360, 740)
+  expect not tab.overflows_horizontally(css("html"))
+  tab.click("Try a sample class")
+  for address in ["/", "/practice", "/calendar", "/mix-ups", "/words", "/words/add"] {
+    tab.visit(address)
+    expect not tab.overflows_horizontally(css("html"))
+    expect tab.bounding_boxes(css(".panel, .index-card")).all(box => box.width > 300.0)
+  }
+}
+
+test "the day is the student's own, and not Greenwich's" {
+  set_time_limit(120s)
+  var dates = List<Text>()
+  for zone in ["Pacific/Pago_Pago", "Pacific/Kiritimati"] {
+    tab = open_blank_tab(browser: zone)
+    tab.set_time_zone(zone)
+    tab.visit("/")
+    tab.click("Try a sample class")
+    dates.append(tab.texts(css(".date")))
+  }
+
+  expect dates[0] != dates[1]
+}
+
+test "every address makes sense before there are any words" {
+  tab = open_tab("/practice")
+  expect tab.is_visible("Paste this week's words")
+  for (address, title) in [("/calendar", "Nothing is overdue"), ("/words", "0 words")] {
+    tab.visit(address)
+    expect heading(tab) == title
+  }
+
+  tab.visit("/nowhere")
+  expect tab.is_visible("Go to today's cards")
+}
+
+test "nothing that she can press breaks the page" {
+  set_time_limit(120s)
+  tab = open_tab("/")
+  tab.click("Try a sample class")
+  tab.visit(each("/practice", "/calendar", "/mix-ups", "/words"))
+  tab.run_random_steps(40)
+}
