@@ -50,7 +50,14 @@ test "confused words get different days, and the one that has waited longer goes
   var deck = overdue_words(2, [5, 5, 5, 5, 5, 5, 5])
   _ = deck.answer(0, "palabra 1", monday)
   expect days(deck, monday) == [0, 1]
+  _ = deck.answer(0, "palabra 0", monday)
   expect days(deck, monday + 1) == [1, 0]
+}
+
+test "a miss that she walked away from is first the next day, even ahead of its rival" {
+  var deck = overdue_words(9, [1, 1, 1, 1, 1, 1, 1])
+  _ = deck.answer(0, "palabra 1", monday)
+  expect days(deck, monday + 1)[..2] == [0, 1]
 }
 
 test "a pair is asked side by side the day after both words were recalled" {

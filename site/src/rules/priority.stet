@@ -60,10 +60,12 @@ fn request_for(card: Card, pairs: [Pair], deck: Deck, today: Day) -> Request {
 fn rank_of(card: Card, has_rival: Bool, today: Day) -> (Priority, Int) {
   if card.needs_retry(today) { return (:retry, 0) }
 
+  // If she left before retrying a miss, it mustn't now wait longer than a right answer would have.
+  if card.memory?.wait == 0 { return (:unfinished, card.last_seen()) }
+
   // Rivals take turns. Otherwise one that's missed every day would keep the other out for good.
   if has_rival { return (:apart, card.last_seen()) }
 
   known = card.memory else return (:new_word, card.id)
-  if known.wait == 0 { return (:unfinished, known.seen) }
   if card.is_overdue(today) { (:overdue, -known.risk(today)) } else { (:on_time, known.due()) }
 }
