@@ -45,7 +45,9 @@ pub fn gap_if_right(memory: Memory?, day: Int) -> Gap {
   claim result >= 1
 
   known = memory else return first_gap
-  elapsed = (day - known.seen).clamp(0, longest_gap)
+
+  // One lucky answer after a long break shouldn't send a barely learned word away for a month.
+  elapsed = (day - known.seen).clamp(0, 4 * known.strength + 1)
 
   // A late answer gets half the credit for its extra days, and an early one only for those that
   // passed.

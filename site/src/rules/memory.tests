@@ -22,6 +22,10 @@ test "a word that outlasts a holiday earns more, and one that's asked early earn
   expect after_answer(known_for(8), :right, 101).wait == 9
 }
 
+test "a barely learned word that outlasts a holiday is still checked in about a week" {
+  expect after_answer(known_for(1), :right, 130).wait == 8
+}
+
 test "only a learned word can lapse, and lapses slow its growth" {
   expect after_answer(none, :missed, 100).lapses == 0
   expect after_answer(known_for(0), :missed, 100).lapses == 0
