@@ -78,6 +78,12 @@ pub fn Deck.answer(edit self, id: Int, typed: Str, today: Day) -> Verdict? {
   claim (result is none) == not old @cards.any(card => card.id == id)
   claim @cards.size == old @cards.size
 
+  // Answering one card doesn't let another off its retry.
+  claim every i, before in old @cards {
+    @cards[i].id == before.id
+      and if before.id != id and before.needs_retry(today) { @cards[i].needs_retry(today) }
+  }
+
   // A missed card always returns sooner than it would have if answered correctly.
   claim every i, before in old @cards {
     if before.id == id and result is some(verdict) {
@@ -113,14 +119,27 @@ pub fn Deck.answer_pair(
   second: (Int, Str),
   today: Day,
 ) -> (Verdict, Verdict)? {
+  // A card that's missed side by side comes back today, just as one that's missed alone does.
+  claim if result is some(given) and first.0 != second.0 {
+    retries_if_missed(@cards, first.0, given.0, today)
+      and retries_if_missed(@cards, second.0, given.1, today)
+  }
+
   if @card(second.0) is none { return none }
-  verdicts = (try @answer(first.0, first.1, today), try @answer(second.0, second.1, today))
-  is_won = verdicts.0.grade() != :missed and verdicts.1.grade() != :missed
+  first_verdict = try @answer(first.0, first.1, today)
+  prove retries_if_missed(@cards, first.0, first_verdict, today)
+  second_verdict = try @answer(second.0, second.1, today)
+  prove retries_if_missed(@cards, second.0, second_verdict, today)
+  is_won = first_verdict.grade() != :missed and second_verdict.grade() != :missed
   @mix_ups.compare(first.0, second.0, is_won, today)
 
   // A right second answer mustn't put off a word that the first answer has just confused.
-  if verdicts.0 is :mix_up(other_id) { bring_forward(edit @cards, other_id, today + 1) }
-  verdicts
+  if first_verdict is :mix_up(other_id) { bring_forward(edit @cards, other_id, today + 1) }
+  (first_verdict, second_verdict)
+}
+
+spec fn retries_if_missed(cards: [Card], id: Int, verdict: Verdict, today: Day) -> Bool {
+  verdict.grade() != :missed or cards.all(card => card.id != id or card.needs_retry(today))
 }
 
 // The other word of a mix-up may not be due for months, and the pair can't wait that long.

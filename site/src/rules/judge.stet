@@ -17,6 +17,9 @@ pub type Verdict =
 pub Verdict is Json
 
 pub fn Verdict.grade(self) -> Grade {
+  claim (result == :right) == (self is :right | :synonym)
+  claim if self is :mix_up(_) { result == :missed }
+
   match self {
     :right | :synonym => :right
     :accent(_) | :typo(_) => :slipped
@@ -29,7 +32,10 @@ pub fn judge(typed: Str, asked: Card, cards: [Card]) -> Verdict {
   spec is_anothers = any other in cards { other.id != asked.id and other.is_spelled(typed) }
 
   // An answer that exactly matches a different card is never forgiven as a typo.
-  claim if is_anothers { result.grade() != :slipped }
+  claim if is_anothers {
+    result is not :typo(_) and result is not :accent(_) and result.grade() != :slipped
+  }
+
   claim if is_anothers and not asked.is_spelled(typed) { result is :mix_up(_) }
 
   // A right answer is never marked down, and no card is blamed that isn't in the deck.

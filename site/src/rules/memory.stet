@@ -57,8 +57,9 @@ pub fn gap_if_right(memory: Memory?, day: Int) -> Gap {
 }
 
 pub fn after_answer(memory: Memory?, grade: Grade, today: Day) -> Memory {
-  claim if grade == :missed { result.needs_retry(today) }
-  claim if grade == :right { result.due() > today }
+  claim if grade == :missed { result.due() == today and result.needs_retry(today) }
+  claim if grade == :right { result.due() > today and not result.needs_retry(today) }
+  claim result.seen == today
 
   gap: Gap = match grade {
     :missed => 0

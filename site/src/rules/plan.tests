@@ -81,3 +81,12 @@ test "a pair isn't split by a day that has room for only one of its words" {
 }
 
 expect spread(Deck(), monday).bookings.is_empty()
+
+test "three thousand overdue cards at a minute a day are all planned, three at most to a day" {
+  set_time_limit(120s)
+  plan = spread(overdue_words(3000, [1, 1, 1, 1, 1, 1, 1]), 4000)
+  var per_day = Map<Int, Int>()
+  for booking in plan.backlog(4000) { per_day.get_or_insert(booking.day, 0) += 1 }
+
+  expect per_day.values().sum() == 3000 and per_day.values().max() == 3
+}
