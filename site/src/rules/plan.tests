@@ -90,3 +90,14 @@ test "three thousand overdue cards at a minute a day are all planned, three at m
 
   expect per_day.values().sum() == 3000 and per_day.values().max() == 3
 }
+
+test "room is kept for a new word's first three reviews" {
+  expect spread(deck_of("dog = perro"), 100).repeats.keys() == [101, 104, 112]
+}
+
+test "an extra minute is a whole minute, even if she has spent more than her budget" {
+  var deck = overdue_words(12, [1, 1, 1, 1, 1, 1, 1])
+  for id in 0..6 { _ = deck.answer(id, "palabra {id}", monday) }
+  deck.extend_day(monday, 1)
+  expect spread(deck, monday).cards_on(monday).size == 3
+}

@@ -20,3 +20,14 @@ test "the riskiest cards are asked first, and the pile shrinks as it was drawn" 
   expect tab.is_visible("Done for today") and tab.is_visible("4 overdue, cleared on Wednesday")
   expect tab.texts(css(".pile .left")) == ["4", "4", "2", "0"]
 }
+
+test "the columns and the bars are drawn to scale" {
+  tab = open_deck(after_a_break())
+  heights = tab.bounding_boxes(css(".sheets")).map(box => box.height)
+  expect heights.map(height => (7.0 * height / heights[0]).round()) == [7.0, 4.0, 2.0, 0.0]
+
+  tab.click("See the catch-up calendar")
+  whole = tab.bounding_boxes(css(".track"))[0].width
+  percents = tab.bounding_boxes(css(".track span")).map(box => (100.0 * box.width / whole).round())
+  expect percents == [50.0, 47.0, 43.0, 40.0, 35.0, 30.0, 25.0]
+}

@@ -1,5 +1,6 @@
 import test_tabs { BrowserTab, css, wait }
-import ./steps { answer, check, open_with, prompts }
+import ../rules/fixtures { deck_of }
+import ./steps { answer, check, first_day, open_deck, open_with, prompts }
 
 with test_tabs
 
@@ -64,6 +65,20 @@ test "giving up on one word of a pair still counts the other" {
   expect tab.texts(css(".tag")) == ["Here it is", "Right"]
   tab.click("Continue")
   expect prompts(tab) == ["tired"]
+}
+
+test "an accent key types into whichever of the two fields she's in" {
+  var deck = deck_of("dad = papá\npotato = papa")
+  _ = deck.answer(1, "papá", first_day - 3)
+  _ = deck.answer(0, "papá", first_day - 2)
+  _ = deck.answer(1, "papa", first_day - 1)
+  tab = open_deck(deck)
+  tab.click("Start")
+  check(tab, "potato", "papa")
+  tab.type("Translation of dad", "pap")
+  tab.click("á")
+  tab.click("Check")
+  expect tab.count(css(`[data-grade="right"]`)) == 2
 }
 
 test "a dismissed pair is no longer kept apart" {

@@ -1,5 +1,6 @@
 import test_tabs { css, wait }
-import ./steps { answer, heading, open_with }
+import ../rules/fixtures { deck_of }
+import ./steps { answer, first_day, heading, open_deck, open_with }
 
 with test_tabs
 
@@ -35,6 +36,8 @@ test "more minutes are offered only while there's something to spend them on" {
   answer(tab, "b", "dos")
   expect tab.is_visible("Next up: 2 cards on Thursday.")
   expect not tab.is_visible("I have 5 more minutes")
+  wait(24h)
+  expect heading(tab) == "Nothing is due today"
 }
 
 test "a tab that's left open over a day off moves on to the next day" {
@@ -44,4 +47,20 @@ test "a tab that's left open over a day off moves on to the next day" {
   expect heading(tab) == "It's your day off"
   wait(24h)
   expect tab.is_visible("Tuesday, Mar 2") and heading(tab) == "1 card, about 1 minute"
+}
+
+test "words are familiar once they last a week, and solid at three" {
+  var deck = deck_of("a = 1\nb = 2\nc = 3\nd = 4\ne = 5")
+
+  // These answers make "a" last 3 days, "b" 8, "c" 18 and "d" 21.
+  for (id, days_ago) in [
+    (0, 2), (1, 5), (1, 2), (2, 12), (2, 9), (2, 2), (3, 13), (3, 10), (3, 2),
+  ] {
+    _ = deck.answer(id, "{id + 1}", first_day - days_ago)
+  }
+
+  tab = open_deck(deck)
+  expect heading(tab) == "1 card, about 1 minute"  // That's "e", which is new.
+  expect tab.texts(css(".standing .number")) == ["1", "1", "2", "1"]
+  expect tab.attribute(css(`progress[aria-label="Familiar"]`), "value") == "2"
 }
