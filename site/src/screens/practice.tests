@@ -88,3 +88,13 @@ test "a half-typed answer doesn't pass to the next card when another tab answers
   answer(open_tab("/practice"), "the car", "el carro")
   expect tab.value("Translation of expensive") == ""
 }
+
+test "a double click on Check neither skips the verdict nor overrules it" {
+  tab = open_with("dog = perro\ncat = gato")
+  tab.resize(each(390, 1280), 800)
+  tab.click("Start")
+  tab.type("Translation of dog", "chien")
+  _ = tab.bounding_box("Check")  // Measuring moves the test to Chromium, where clicks have places.
+  tab.double_click("Check")
+  expect tab.texts(css(".solution, .returns")) == ["perro", "Comes back today"]
+}
