@@ -42,7 +42,7 @@ pub view RiskRanking() {
       view cell(row, field) {
         match field {
           "risk" => <Risk percent={row.risk / 10}/>
-          "day" => "{days.heading(row.day)}"
+          "day" => "{days.short(row.day)}"
           else => "{@table.cell_text(row, field)}"
         }
       }

@@ -7,7 +7,7 @@ with test_tabs
 test "overdue cards are ranked by their risk" {
   tab = open_deck(after_a_break(), "/calendar")
   expect tab.texts(css(".risk")) == ["50%", "47%", "43%", "40%", "35%", "30%", "25%"]
-  expect tab.texts(css("tbody td"))[..4] == ["a", "50%", "24", "Monday, Mar 1"]
+  expect tab.texts(css("tbody td"))[..4] == ["a", "50%", "24", "Mar 1"]
 }
 
 test "the riskiest cards are asked first, and the pile shrinks as it was drawn" {

@@ -4,3 +4,4 @@
 .columns { --gap: 1.25rem; --column-width: 17rem; align-items: stretch }
 .standing { display: grid; grid-template-columns: 4.5rem 1fr 2.2rem; gap: 0.5rem; align-items: center }
 .standing progress { width: 100%; min-width: 0 }
+.standing .number { text-align: end }
