@@ -54,3 +54,71 @@ test "other misses" {
   expect verdict("the car", "la bicicleta") == :wrong
   expect verdict("the car", " ? ") == :blank
 }
+
+// Each is written as it stands in front of a word, and the first is no article at all.
+const openings: List<Text> = [
+  "", "o ", "a ", "os ", "el ", "la ", "un ", "una ", "ein ", "l'", "un'",
+  "eine ", "einen ", "einem ", "einer ", "eines ", "unos ", "unas ",
+]
+
+// These come with the slips that their length allows. Some begin as an article does.
+const nouns: List<(Text, Int)> = [
+  ("eau", 0),
+  ("Frau", 1),
+  ("elefante", 1),
+  ("or blanc", 1),
+  ("ordenador", 2),
+  ("Entscheidung", 2),
+  ("ar condicionado", 2),
+]
+
+fn verdict_alone(typed: Str, answers: [Text]) -> Verdict {
+  judge(typed, Card { id: 0, prompt: "?", answer: answers[0], synonyms: answers[1..] }, [])
+}
+
+fn run_on(opening: Str) -> Str { opening.trim().trim_suffix("'") }
+
+test "a wrong, missing or added article is a miss, whatever the word" {
+  (noun, _) = nouns[each(0..nouns.size)]
+  for right in openings {
+    answers: List<Text> = ["{right}{noun}"]
+    for wrong in openings.filter(it => it != right) {
+      expect verdict_alone("{wrong}{noun}", answers) == :article(answers[0])
+      expect verdict_alone("{wrong}{noun}x", answers) == :wrong
+      if not right.is_empty() and run_on(wrong) != run_on(right) {
+        expect verdict_alone("{run_on(wrong)}{noun}", answers).grade() == :missed
+      }
+    }
+  }
+}
+
+test "a wrong article doesn't pass as a typo of the card's other answer" {
+  for right in openings {
+    for wrong in openings.filter(it => it != right) {
+      answers: List<Text> = ["{right}profesor", "{wrong}profesora"]
+      expect verdict_alone("{wrong}profesor", answers) == :article(answers[0])
+      expect verdict_alone("{wrong}prfesor", answers) == :wrong
+      expect verdict_alone("{wrong}prfesora", answers) == :typo(answers[1])
+      expect verdict_alone("{wrong}profesorx", answers) == :typo(answers[1])
+    }
+  }
+}
+
+test "after the right article, only the word's own length earns it slips" {
+  (noun, allowed) = nouns[each(0..nouns.size)]
+  for opening in openings {
+    answer = "{opening}{noun}"
+    for count in 1..=3 {
+      expected: Verdict = if count <= allowed { :typo(answer) } else { :wrong }
+      expect verdict_alone(answer + "x".repeat(count), [answer]) == expected
+    }
+  }
+}
+
+test "leaving out only the space or apostrophe after an article is a typo" {
+  (noun, _) = nouns[each(0..nouns.size)]
+  for opening in openings[1..] {
+    answer = "{opening}{noun}"
+    expect verdict_alone("{run_on(opening)}{noun}", [answer]) == :typo(answer)
+  }
+}
