@@ -41,6 +41,7 @@ These are proved of the code in site/src/rules, for every call that returns.
 These are only tested.
 
 - What counts as a typo, and that spacing and the encoding of an accent are ignored.
+- That a wrong or missing article is never forgiven as a typo.
 - That confused words get different days, are then asked side by side, and are untangled in the end.
 - That riskier cards get earlier days, and the formulas for risk and for waits.
 - What a card costs in time, which weekday a date is, and what's left of today's minutes.
@@ -50,9 +51,16 @@ These are only tested.
 ## What the brief left open
 
 - **Typos.** A word of four to eight letters may have one slip, and a longer one two. A wrong accent
-  is a typo. A wrong or missing article, meaning a first word of up to three letters, is a miss, and
-  so is a misspelling that's as near to another card. Capitals and punctuation count only where they
-  tell two cards apart.
+  is a typo. A misspelling that's as near to another card is a miss. Capitals and punctuation count
+  only where they tell two cards apart.
+- **Articles.** A wrong, missing or added article is a miss, however long the word is, and also when
+  the word has a slip of its own. An article is a first word of up to three letters, or one of `l'`,
+  `un'`, `eine`, `einen`, `einem`, `einer`, `eines`, `unos` and `unas`. That list is the limit, and
+  counts only at the start of an answer.
+  - The article's letters don't count toward the word's length.
+  - Leaving out only the space or apostrophe after it is a typo, unless another card is as near. A
+    space in place of the apostrophe makes another article, as in `un amica` for `un'amica`.
+  - For `el amigo / la amiga`, `la amigo` has the wrong article, and isn't a typo of `la amiga`.
 - **Synonyms** come from your list or from you, since there's no dictionary. Two pasted lines with
   the same prompt become one card, so give "to be" a hint if it should be two.
 - **Waits** grow as 1, 3, 8, 21 and 53 days, up to a year. A typo earns half the wait, and a miss

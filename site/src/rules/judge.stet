@@ -10,7 +10,7 @@ pub type Verdict =
   | accent(meant: Text)
   | typo(meant: Text)
   | mix_up(other_id: Int)
-  | article(meant: Text)  // The word was right, but not the short one in front of it.
+  | article(meant: Text)  // The word was right, but not the article in front of it.
   | wrong
   | blank
 
@@ -74,7 +74,7 @@ fn judge_misspelling(typed: Str, asked: Card, cards: [Card]) -> Verdict {
     id != asked.id and any other in cards { other.id == id }
   }
 
-  own = nearest_answer(typed, asked)
+  own = misspelled_answer(typed, asked)
   own_slips = slips_from(typed, asked)
   if own is none and answer_but_for_article(typed, asked) is some(meant) { return :article(meant) }
 
@@ -101,6 +101,19 @@ fn slips_from(typed: Str, card: Card) -> Int? {
 
 fn answer_but_for_article(typed: Str, card: Card) -> Text? {
   card.answers().first_where(answer => spelling.match_after_article(typed, answer))
+}
+
+// The nearest answer, unless a wrong article explains `typed` better. So "la amigo" is a miss of
+// "el amigo", and not a typo of the same card's "la amiga".
+fn misspelled_answer(typed: Str, card: Card) -> (Int, Text)? {
+  (slips, meant) = try nearest_answer(typed, card)
+  for answer in card.answers() {
+    if spelling.slips_after_other_article(typed, answer) is some(count) and count < slips {
+      return none
+    }
+  }
+
+  (slips, meant)
 }
 
 // The answer that `typed` is the fewest slips away from, with that number.

@@ -55,6 +55,26 @@ test "other misses" {
   expect verdict("the car", " ? ") == :blank
 }
 
+test "a missing apostrophe isn't forgiven if another card is as near, or matches" {
+  soul = Card { id: 0, prompt: "the soul", answer: "l'âme" }
+  expect judge("lâme", soul, []) == :typo("l'âme")
+  expect judge("lâme", soul, [Card { id: 1, prompt: "lady", answer: "dame" }]) == :wrong
+  expect judge("lame", soul, [Card { id: 1, prompt: "blade", answer: "lame" }]) == :mix_up(1)
+}
+
+test "an answer that's only an article allows no slips" {
+  expect verdict_alone("unos", ["unas"]) == :wrong
+}
+
+test "a slip that's only near the article is still forgiven" {
+  expect verdict_alone("l' eau", ["l'eau"]) == :typo("l'eau")
+  expect verdict_alone("l´école", ["l'école"]) == :typo("l'école")
+  expect verdict_alone("lordinatuer", ["L’ordinateur"]) == :typo("L’ordinateur")
+  expect verdict_alone("c omputador", ["computador"]) == :typo("computador")
+  expect verdict_alone("oestudante", ["a estudante", "o estudante"]) == :typo("o estudante")
+  expect verdict_alone("a bientôt", ["à bientôt"]) == :accent("à bientôt")
+}
+
 // Each is written as it stands in front of a word, and the first is no article at all.
 const openings: List<Text> = [
   "", "o ", "a ", "os ", "el ", "la ", "un ", "una ", "ein ", "l'", "un'",

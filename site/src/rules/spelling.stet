@@ -1,6 +1,7 @@
 // Compares two spellings. Nothing here knows about cards, or about any one language.
 import text_search
 import unicode
+import ./articles { is_article }
 
 // In a word this short, another letter makes another word: "le" and "la", or "sol" and "sal".
 const short_word_letters = 3
@@ -23,20 +24,37 @@ pub fn relaxed(text: Str) -> Text {
 }
 
 // Counts the slips of a finger that would turn `answer` into `typed`, where accents are free. It's
-// none if the two are too far apart for one to be a try at the other.
+// none if the two are too far apart for one to be a try at the other, or if the answer's article is
+// wrong or missing.
 pub fn slips(typed: Str, answer: Str) -> Int? {
   (got, wanted) = (text_search.fold(relaxed(typed)), text_search.fold(relaxed(answer)))
-  allowed = slips_allowed(without_article(wanted).char_count())
+  if is_only_misjoined(got, wanted) { return 1 }
+
+  (_, word) = articles.cut(wanted)
+  allowed = slips_allowed(word.char_count())
   if (got.char_count() - wanted.char_count()).abs() > allowed { return none }
   if changes_a_short_word(got, wanted) { return none }
 
   count = distance(got.chars.list(), wanted.chars.list())
-  if count <= allowed { count } else { none }
+  if count <= allowed and keeps_article(got, wanted) { count } else { none }
 }
 
-// Whether the two are the same after a short first word, as "le table" and "la table" are.
+// Counts the slips in what follows the articles. It's none if the two have the same article.
+pub fn slips_after_other_article(typed: Str, answer: Str) -> Int? {
+  (got, wanted) = (text_search.fold(relaxed(typed)), text_search.fold(relaxed(answer)))
+  (got_article, got_word) = articles.cut(got)
+  (article, word) = articles.cut(wanted)
+  if got_article == article { none } else { distance(got_word.chars.list(), word.chars.list()) }
+}
+
+// Whether the two are the same but for an article, as "le table" and "la table" are.
 pub fn match_after_article(typed: Str, answer: Str) -> Bool {
-  without_article(relaxed(typed)) == without_article(relaxed(answer))
+  (got, wanted) = (relaxed(typed), relaxed(answer))
+  (_, got_word) = articles.cut(got)
+  (_, word) = articles.cut(wanted)
+
+  // A phrase that lacks its article may begin with another short word, as "fin de semana" does.
+  got_word == word or got == word or got_word == wanted
 }
 
 fn slips_allowed(letters: Int) -> Int {
@@ -45,9 +63,32 @@ fn slips_allowed(letters: Int) -> Int {
 
 fn is_short(word: Str) -> Bool { word.char_count() <= short_word_letters }
 
-fn without_article(phrase: Str) -> Str {
-  (first, some(rest)) = phrase.cut(' ') else return phrase
-  if is_short(first) { rest } else { phrase }
+// Whether the article and the word are both right, and only what joins them isn't.
+fn is_only_misjoined(typed: Str, answer: Str) -> Bool {
+  if typed == answer { return false }
+  (article, word) = articles.cut(answer)
+  typed.strip_prefix(article.trim_suffix("'")) == word or articles.cut(typed) == (article, word)
+}
+
+// Whether `typed` begins with the answer's article, if that has one.
+fn keeps_article(typed: Str, answer: Str) -> Bool {
+  (article, word) = articles.cut(answer)
+  (typed_article, _) = articles.cut(typed)
+  if article.is_empty() { return true }
+  if not typed_article.is_empty() { return typed_article == article }
+
+  // Nothing shows where her article ends, so the right letters aren't enough: "laordinateur" is
+  // nearer to having "la" than "l'", and "ordenador" is nearer to having none than "o".
+  right = article.trim_suffix("'")
+  (letters, _) = unicode.split_prefix_where(typed, unicode.is_letter)
+  slips_if_right = distance(typed.chars.list(), answer.chars.list())
+  for count in 0..letters.char_count() {
+    other = letters.first_chars(count)
+    if other == right or (count > 0 and not is_article(other)) { continue }
+    if distance(typed.chars.list()[count..], word.chars.list()) < slips_if_right { return false }
+  }
+
+  typed.starts_with(right)
 }
 
 fn changes_a_short_word(typed: Str, answer: Str) -> Bool {
@@ -55,7 +96,7 @@ fn changes_a_short_word(typed: Str, answer: Str) -> Bool {
   if got.size != wanted.size { return false }
 
   for i, word in wanted {
-    if is_short(word) and got[i] != word { return true }
+    if (is_short(word) or (i == 0 and is_article(word))) and got[i] != word { return true }
   }
 
   false

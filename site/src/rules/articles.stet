@@ -1,0 +1,24 @@
+// Tells an article from the word after it. There's no dictionary, so any short first word counts.
+
+const most_letters = 3
+const longer: List<Text> = ["eine", "einen", "einem", "einer", "eines", "unos", "unas"]
+
+// These need no space after them.
+const elided: List<Text> = ["l'", "l’", "un'", "un’"]
+
+pub fn is_article(word: Str) -> Bool {
+  1 <= word.char_count() <= most_letters or longer.any(it => word.equals_no_case_ascii(it))
+}
+
+// Divides a tidy phrase into its article, which is empty if it has none, and all that follows.
+pub fn cut(phrase: Str) -> (Str, Str) {
+  for article in elided {
+    start = phrase.first_bytes(article.size)
+    if start.equals_no_case_ascii(article) and start != phrase {
+      return (start, phrase.trim_prefix(start).trim_start())
+    }
+  }
+
+  (first, some(rest)) = phrase.cut(' ') else return ("", phrase)
+  if is_article(first) { (first, rest) } else { ("", phrase) }
+}
