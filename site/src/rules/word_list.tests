@@ -43,3 +43,63 @@ test "no line goes missing" (text: Text, is_swapped: Bool) {
   written = text.lines().count(line => not unicode.trim(line).is_empty())
   expect list.entries.size + list.unread.size == written
 }
+
+// Ways to write an answer. A bare slash beside one that `needs_space` would mean something else.
+table Notation       | written: Str                | accepted: Str                                 | needs_space: Bool {
+  word               | "coche"                     | "coche"                                       | false
+  phrases            | "el coche/el carro"         | "el coche|el carro"                           | false
+  short_first        | "tú/usted"                  | "tú|usted"                                    | true
+  only_articles      | "el/la"                     | "el|la"                                       | true
+  articles           | "der/die junge Angestellte" | "der junge Angestellte|die junge Angestellte" | false
+  long_articles      | "Unos/Unas jóvenes"         | "Unos jóvenes|Unas jóvenes"                   | false
+  elided_second      | "un/un’artista"             | "un artista|un’artista"                       | true
+  elided_first       | "un'/un artista"            | "un'artista|un artista"                       | false
+  spaced_articles    | "el/ la estudiante"         | "el|la estudiante"                            | true
+  ending             | "mío/a"                     | "mío|mío/a"                                   | false
+  two_letter_ending  | "très bon/ne"               | "très bon|très bon/ne"                        | false
+  ending_in_sentence | "¡Encantado/a!"             | "¡Encantado!|¡Encantado/a!"                   | false
+  spaced_ending      | "usted /tú"                 | "usted|tú"                                    | true
+  three_letters      | "nunca/más"                 | "nunca|más"                                   | true
+  digits             | "100/5"                     | "100|5"                                       | true
+}
+
+table Slash | text: Str {
+  bare      | "/"
+  spaced    | " / "
+  before    | " /"
+  after     | "/\u{a0}"
+}
+
+table Padding | text: Str {
+  tight       | ""
+  space       | " "
+  wide        | "   "
+  unbreakable | "\u{a0}"
+}
+
+fn answers_of(entry: Entry) -> List<Text> { [entry.answer] + entry.synonyms }
+
+test "slashes give the same answers whatever divides the pair, and when saved again" (
+  first: Notation,
+  others: List<(Slash, Notation)>,
+  before: Padding,
+  after: Padding,
+) {
+  var written: Text = first.written, accepted: Text = first.accepted, previous = first
+  for (slash, next) in others {
+    needs_space = slash == :bare and (previous.needs_space or next.needs_space)
+    written += "{if needs_space { " / " } else { slash.text }}{next.written}"
+    accepted += "|{next.accepted}"
+    previous = next
+  }
+
+  expected = Set.of(accepted.split_text("|").map(it => "{it}")).map(it => it)
+  for sign in separators.map(it => "{before.text}{it}{after.text}") {
+    expect parse("word{sign}{written}").entries.map(answers_of) == [expected]
+    expect parse("{written}{sign}word", is_swapped: true).entries.map(answers_of) == [expected]
+  }
+
+  expect parse("\"word\",\"{written}\"").entries.map(answers_of) == [expected]
+  expect Entry.of("word", written).map(answers_of) == expected
+  expect Entry.of("word", expected.join(" / ")).map(answers_of) == expected
+}
