@@ -46,6 +46,8 @@ These are only tested.
 - That riskier cards get earlier days, and the formulas for risk and for waits.
 - What a card costs in time, which weekday a date is, and what's left of today's minutes.
 - That right answers clear the pile by the day that the calendar gave, in a few example decks.
+- That the sign that divides a pasted pair, and the spaces around it, never change which answers a
+  slash gives. Quotes are another matter, and are only removed as in CSV, beside a bare comma.
 - Reading pasted lists, saving, backups, two tabs at once, and all that the screens show.
 
 ## What the brief left open
@@ -63,6 +65,17 @@ These are only tested.
   - For `el amigo / la amiga`, `la amigo` has the wrong article, and isn't a typo of `la amiga`.
 - **Synonyms** come from your list or from you, since there's no dictionary. Two pasted lines with
   the same prompt become one card, so give "to be" a hint if it should be two.
+- **Slashes** divide whole answers, in a pasted list and in a corrected card, whichever sign divides
+  the pair. There are two exceptions, both only for a slash with no space beside it.
+  - Two articles that begin an answer each go with all that follows. So `el/la estudiante` is
+    `el estudiante` or `la estudiante`.
+  - One or two letters that end an answer, after a word of three or more, are an ending, even with
+    punctuation after them. For `rojo/a`, `rojo` is right and `rojo/a` is accepted, but `a` isn't.
+
+  The limit is that `usted/tú` and `heureux/euse` are misread, and `roja` isn't worked out, nor is
+  `la profesora` from `el/la profesor/a`. Write those in full with spaces, as `heureux / heureuse`.
+  The slash in `km/h` divides too. A saved card keeps its answers until you save it again under
+  **Words**, which keeps its progress.
 - **Waits** grow as 1, 3, 8, 21 and 53 days, up to a year. A typo earns half the wait, and a miss
   starts again. Risk is an estimate from how long a word was expected to last, and isn't fitted to you.
 - **Time** isn't measured. A review is reckoned at 20 seconds and a new word at a minute, with their

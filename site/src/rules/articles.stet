@@ -22,3 +22,8 @@ pub fn cut(phrase: Str) -> (Str, Str) {
   (first, some(rest)) = phrase.cut(' ') else return ("", phrase)
   if is_article(first) { (first, rest) } else { ("", phrase) }
 }
+
+pub fn join(article: Str, rest: Str) -> Text {
+  is_elided = elided.any(it => article.equals_no_case_ascii(it))
+  if is_elided { "{article}{rest}" } else { "{article} {rest}" }
+}

@@ -1,6 +1,7 @@
 // Reads the word pairs that a student pastes from her notes or a spreadsheet.
 import csv
 import unicode
+import ./slashes
 import ./spelling { relaxed, tidy }
 
 // The first of these that a line has is the one that divides it, so a phrase may hold a comma.
@@ -27,7 +28,7 @@ pub fn parse(text: Str, is_swapped: Bool = false) -> WordList {
 // Slashes divide the answers. It's none if there's nothing to ask, or nothing to type.
 pub fn Entry.of(prompt: Str, answers: Str) -> Entry? {
   var distinct = List<Text>()
-  for answer in split_answers(answers) {
+  for answer in slashes.answers(answers.replace("\t", " / ").replace(";", " / ")) {
     if not relaxed(answer).is_empty() and not distinct.has(answer) { distinct.push(answer) }
   }
 
@@ -57,21 +58,4 @@ fn without_bullet(line: Str) -> Str {
 
   // In "1. = primero", the number is the word to learn.
   if is_bullet and not separators.any(it => rest.starts_with(it)) { rest } else { line }
-}
-
-fn split_answers(answers: Str) -> List<Text> {
-  var found = List<Text>()
-  spaced = answers.replace("\t", " / ").replace(";", " / ")
-  for part in spaced.split_text(" / ") {
-    pieces = part.split('/').list()
-
-    // The slash in "amigo/a" gives an ending, and not a second word.
-    if pieces.any(piece => 1 <= piece.char_count() <= 2) {
-      found.push(tidy(part))
-    } else {
-      found.append(pieces.map(piece => tidy(piece)))
-    }
-  }
-
-  found
 }

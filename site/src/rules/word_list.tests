@@ -25,7 +25,26 @@ test "slashes and semicolons divide synonyms, which are kept once each" {
     == [Entry { prompt: "car", answer: "coche", synonyms: ["carro", "auto"] }]
 }
 
-expect parse("friend = amigo/a").entries == [Entry { prompt: "friend", answer: "amigo/a" }]
+test "an ending gives the word without it, and the whole as written" {
+  expect parse("friend = amigo/a").entries
+    == [Entry { prompt: "friend", answer: "amigo", synonyms: ["amigo/a"] }]
+}
+
+test "two articles and an ending can be in one answer" {
+  expected: List<Text> = [
+    "el profesor", "la profesor", "el profesor/a", "la profesor/a", "el/la profesor/a",
+  ]
+  expect Entry.of("teacher", "el/la profesor/a").map(answers_of) == expected
+  expect Entry.of("teacher", expected.join(" / ")).map(answers_of) == expected
+}
+
+test "the slashes that README.md warns of are misread, unless they have spaces" {
+  list = parse("a = usted/tú\nb = heureux/euse\nc = usted / tú")
+  expect list.entries.map(answers_of)
+    == [["usted", "usted/tú"], ["heureux", "euse"], ["usted", "tú"]]
+}
+
+expect parse("the car = el coche/el carro").entries.map(answers_of) == [["el coche", "el carro"]]
 expect parse("1. = primero").entries == [Entry { prompt: "1.", answer: "primero" }]
 
 test "the columns can be swapped" {
