@@ -61,7 +61,8 @@ These are only tested.
   counts only at the start of an answer.
   - The article's letters don't count toward the word's length.
   - Leaving out only the space or apostrophe after it is a typo, unless another card is as near. A
-    space in place of the apostrophe makes another article, as in `un amica` for `un'amica`.
+    letter in its place makes another article, as in `lascasa` for `la casa`, and so does a space
+    in place of the apostrophe, as in `un amica` for `un'amica`.
   - For `el amigo / la amiga`, `la amigo` has the wrong article, and isn't a typo of `la amiga`.
 - **Synonyms** come from your list or from you, since there's no dictionary. Two pasted lines with
   the same prompt become one card, so give "to be" a hint if it should be two.

@@ -70,6 +70,7 @@ test "a slip that's only near the article is still forgiven" {
   expect verdict_alone("l' eau", ["l'eau"]) == :typo("l'eau")
   expect verdict_alone("l´école", ["l'école"]) == :typo("l'école")
   expect verdict_alone("lordinatuer", ["L’ordinateur"]) == :typo("L’ordinateur")
+  expect verdict_alone("po r favor", ["por favor"]) == :typo("por favor")
   expect verdict_alone("c omputador", ["computador"]) == :typo("computador")
   expect verdict_alone("oestudante", ["a estudante", "o estudante"]) == :typo("o estudante")
   expect verdict_alone("a bientôt", ["à bientôt"]) == :accent("à bientôt")

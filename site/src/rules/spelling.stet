@@ -74,7 +74,7 @@ fn is_only_misjoined(typed: Str, answer: Str) -> Bool {
 fn keeps_article(typed: Str, answer: Str) -> Bool {
   (article, word) = articles.cut(answer)
   (typed_article, _) = articles.cut(typed)
-  if article.is_empty() { return true }
+  if article.is_empty() or typed.replace(" ", "") == answer.replace(" ", "") { return true }
   if not typed_article.is_empty() { return typed_article == article }
 
   // Nothing shows where her article ends, so the right letters aren't enough: "laordinateur" is
