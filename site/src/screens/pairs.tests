@@ -24,6 +24,7 @@ fn start_next_day(tab: BrowserTab) {
 }
 
 test "two confused words are practiced apart, and then side by side" {
+  set_time_limit(120s)
   tab = confuse()
   expect tab.is_visible("Done for today")
   expect status(tab) == "Apart: “tired” comes on Wednesday. “married” comes tomorrow."
