@@ -55,14 +55,18 @@ These are only tested.
 - **Typos.** A word of four to eight letters may have one slip, and a longer one two. A wrong accent
   is a typo. A misspelling that's as near to another card is a miss. Capitals and punctuation count
   only where they tell two cards apart.
+  - A slip in any word of up to three letters is a miss, even in a long phrase, as in
+    `la pomme d terre`. That's only seen if you typed as many words as the answer has, so
+    `la pomme dterre` is a typo with two slips.
 - **Articles.** A wrong, missing or added article is a miss, however long the word is, and also when
   the word has a slip of its own. An article is a first word of up to three letters, or one of `l'`,
   `un'`, `eine`, `einen`, `einem`, `einer`, `eines`, `unos` and `unas`. That list is the limit, and
   counts only at the start of an answer.
   - The article's letters don't count toward the word's length.
-  - Leaving out only the space or apostrophe after it is a typo, unless another card is as near. A
-    letter in its place makes another article, as in `lascasa` for `la casa`, and so does a space
-    in place of the apostrophe, as in `un amica` for `un'amica`.
+  - Leaving out only the space or apostrophe after it is a typo, unless another card is as near.
+  - A letter in place of the space is a miss if it makes something that counts as an article, as in
+    `lascasa` for `la casa` or `eineMann` for `ein Mann`. Otherwise it's a typo, as `uneepomme` and
+    `dieaKirche` are. A space in place of the apostrophe is a miss, as in `un amica` for `un'amica`.
   - For `el amigo / la amiga`, `la amigo` has the wrong article, and isn't a typo of `la amiga`.
 - **Synonyms** come from your list or from you, since there's no dictionary. Two pasted lines with
   the same prompt become one card, so give "to be" a hint if it should be two.

@@ -143,3 +143,20 @@ test "leaving out only the space or apostrophe after an article is a typo" {
     expect verdict_alone("{run_on(opening)}{noun}", [answer]) == :typo(answer)
   }
 }
+
+test "a letter in place of the space is a typo, unless it makes another article" {
+  expect verdict_alone("uneepomme", ["une pomme"]) == :typo("une pomme")
+  expect verdict_alone("dieaKirche", ["die Kirche"]) == :typo("die Kirche")
+  expect verdict_alone("lascasa", ["la casa"]) == :wrong
+  expect verdict_alone("eineMann", ["ein Mann"]) == :wrong
+}
+
+test "a slip in a phrase's short word is a miss, unless the words no longer line up" {
+  potato: Text = "la pomme de terre"
+  expect verdict_alone("la pomme d terre", [potato]) == :wrong
+  expect verdict_alone("la pomme du terre", [potato]) == :wrong
+  expect verdict_alone("café cin leche", ["café con leche"]) == :wrong
+  expect verdict_alone("café avek sucre", ["café avec sucre"]) == :typo("café avec sucre")
+  expect verdict_alone("la pomme dé terre", [potato]) == :accent(potato)
+  expect verdict_alone("la pomme dterre", [potato]) == :typo(potato)
+}
