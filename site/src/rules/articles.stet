@@ -7,11 +7,22 @@ const longer: List<Text> = ["eine", "einen", "einem", "einer", "eines", "unos", 
 const elided: List<Text> = ["l'", "l’", "un'", "un’"]
 
 pub fn is_article(word: Str) -> Bool {
+  claim if 1 <= word.char_count() <= 3 { result }
+  claim if word is "eine" | "einen" | "einem" | "einer" | "eines" | "unos" | "unas" { result }
+  claim if result { 1 <= word.char_count() <= 5 }
+
   1 <= word.char_count() <= most_letters or longer.any(it => word.equals_no_case_ascii(it))
 }
 
 // Divides a tidy phrase into its article, which is empty if it has none, and all that follows.
 pub fn cut(phrase: Str) -> (Str, Str) {
+  claim if result.0.is_empty() { result.1 == phrase } else { phrase.starts_with(result.0) }
+  claim if phrase.starts_with("l'") and phrase != "l'" { result.0 == "l'" }
+  claim if phrase.starts_with("un'") and phrase != "un'" { result.0 == "un'" }
+  claim if phrase.cut(' ') is (first, some(rest)) and is_article(first) {
+    result == (first, rest) or elided.any(it => result.0.equals_no_case_ascii(it))
+  }
+
   for article in elided {
     start = phrase.first_bytes(article.size)
     if start.equals_no_case_ascii(article) and start != phrase {

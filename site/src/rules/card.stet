@@ -16,6 +16,7 @@ pub fn Card.answers(self) -> List<Text> { [@answer] + @synonyms }
 // Whether `typed` is one of the card's answers, letter for letter.
 pub fn Card.is_spelled(self, typed: Str) -> Bool {
   claim if typed == @answer or @synonyms.has(typed) { result }
+  claim result == any answer in @answers() { tidy(answer) == tidy(typed) }
 
   spelled = tidy(typed)
   tidy(@answer) == spelled or @synonyms.any(synonym => tidy(synonym) == spelled)

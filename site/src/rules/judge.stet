@@ -2,7 +2,7 @@
 import json { Json }
 import ./card { Card }
 import ./memory { Grade }
-import ./spelling { relaxed }
+import ./spelling { bare, differs_by_article, has_article_of, relaxed }
 
 pub type Verdict =
   | right
@@ -38,6 +38,14 @@ pub fn judge(typed: Str, asked: Card, cards: [Card]) -> Verdict {
 
   claim if is_anothers and not asked.is_spelled(typed) { result is :mix_up(_) }
 
+  // A wrong or missing article is never forgiven as a typo.
+  claim forgives_no_article(result, typed, asked)
+
+  // Nothing is marked right but the card's own answers.
+  claim if result.grade() == :right {
+    asked.is_spelled(typed) or any answer in asked.answers() { relaxed(answer) == relaxed(typed) }
+  }
+
   // A right answer is never marked down, and no card is blamed that isn't in the deck.
   claim if asked.is_spelled(typed) { result.grade() == :right }
   claim if result is :mix_up(id) {
@@ -59,6 +67,17 @@ pub fn judge(typed: Str, asked: Card, cards: [Card]) -> Verdict {
   judge_misspelling(typed, asked, cards)
 }
 
+spec fn forgives_no_article(verdict: Verdict, typed: Str, asked: Card) -> Bool {
+  answers = asked.answers()
+  match verdict {
+    :accent(meant) => answers.has(meant) and bare(typed) == bare(meant)
+    :typo(meant) => answers.has(meant)
+      and has_article_of(typed, meant)
+      and every answer in answers { not differs_by_article(typed, answer) }
+    else => verdict.grade() != :slipped
+  }
+}
+
 fn accepted(typed: Str, asked: Card) -> Verdict {
   if relaxed(typed) == relaxed(asked.answer) { :right } else { :synonym }
 }
@@ -73,6 +92,8 @@ fn judge_misspelling(typed: Str, asked: Card, cards: [Card]) -> Verdict {
   claim if result is :mix_up(id) {
     id != asked.id and any other in cards { other.id == id }
   }
+
+  claim forgives_no_article(result, typed, asked)
 
   own = misspelled_answer(typed, asked)
   own_slips = slips_from(typed, asked)

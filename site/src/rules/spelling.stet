@@ -23,11 +23,37 @@ pub fn relaxed(text: Str) -> Text {
   unicode.lower(tidy(kept))
 }
 
+// Also ignores accents.
+pub fn bare(text: Str) -> Text { text_search.fold(relaxed(text)) }
+
+// Whether `typed` is the answer's word, after a wrong, missing or added article.
+pub spec fn differs_by_article(typed: Str, answer: Str) -> Bool {
+  (got, wanted) = (articles.cut(bare(typed)), articles.cut(bare(answer)))
+  got.0 != wanted.0 and got.1 == wanted.1
+}
+
+// Whether `typed` begins with the answer's article, if that has one, whatever follows it.
+pub spec fn has_article_of(typed: Str, answer: Str) -> Bool {
+  (got, wanted) = (bare(typed), bare(answer))
+  (article, word) = articles.cut(wanted)
+  (got_article, _) = articles.cut(got)
+  letters = article.trim_suffix("'")
+
+  // Every letter is right, and only the spaces or the apostrophe aren't.
+  if got.replace(" ", "") == wanted.replace(" ", "") or got == letters + word { return true }
+  article.is_empty()
+    or got_article == article
+    or (got_article.is_empty() and got.starts_with(letters))
+}
+
 // Counts the slips of a finger that would turn `answer` into `typed`, where accents are free. It's
 // none if the two are too far apart for one to be a try at the other, or if the answer's article is
 // wrong or missing.
 pub fn slips(typed: Str, answer: Str) -> Int? {
-  (got, wanted) = (text_search.fold(relaxed(typed)), text_search.fold(relaxed(answer)))
+  claim if result is some(count) { has_article_of(typed, answer) and 0 <= count <= 2 }
+  claim if result == 0 { bare(typed) == bare(answer) }
+
+  (got, wanted) = (bare(typed), bare(answer))
   if is_only_misjoined(got, wanted) { return 1 }
 
   (_, word) = articles.cut(wanted)
@@ -35,13 +61,15 @@ pub fn slips(typed: Str, answer: Str) -> Int? {
   if (got.char_count() - wanted.char_count()).abs() > allowed { return none }
   if changes_a_short_word(got, wanted) { return none }
 
+  proof unicode.utf8_round_trips_text(got)
+  proof unicode.utf8_round_trips_text(wanted)
   count = distance(got.chars.list(), wanted.chars.list())
   if count <= allowed and keeps_article(got, wanted) { count } else { none }
 }
 
 // Counts the slips in what follows the articles. It's none if the two have the same article.
 pub fn slips_after_other_article(typed: Str, answer: Str) -> Int? {
-  (got, wanted) = (text_search.fold(relaxed(typed)), text_search.fold(relaxed(answer)))
+  (got, wanted) = (bare(typed), bare(answer))
   (got_article, got_word) = articles.cut(got)
   (article, word) = articles.cut(wanted)
   if got_article == article { none } else { distance(got_word.chars.list(), word.chars.list()) }
@@ -104,10 +132,16 @@ fn changes_a_short_word(typed: Str, answer: Str) -> Bool {
 
 // The fewest letters to add, drop, replace or swap with a neighbor to turn one into the other.
 fn distance(from: [Char], to: [Char]) -> Int {
+  claim result >= 0 and (result == 0) == (from == to)
+
   // costs[i][j] is the distance between the first i letters of one and the first j of the other.
   var costs = List.filled_by(from.size + 1, i => List.filled_by(to.size + 1, j => i + j))
   for i, had in from {
+    invariant zeros_are_right(costs, from, to, i, 0)
+
     for j, wanted in to {
+      invariant zeros_are_right(costs, from, to, i, j)
+
       replaced = costs[i][j] + (if had == wanted { 0 } else { 1 })
       var least = min(replaced, min(costs[i][j + 1], costs[i + 1][j]) + 1)
       if i > 0 and j > 0 and had == to[j - 1] and from[i - 1] == wanted {
@@ -119,4 +153,20 @@ fn distance(from: [Char], to: [Char]) -> Int {
   }
 
   costs[from.size][to.size]
+}
+
+// In the part of `costs` that's filled in, only equal beginnings are no distance apart.
+spec fn zeros_are_right(
+  costs: [List<Int>],
+  from: [Char],
+  to: [Char],
+  row: Int,
+  column: Int,
+) -> Bool {
+  costs.size == from.size + 1 and every i in 0..=from.size {
+    costs[i].size == to.size + 1 and every j in 0..=to.size {
+      is_filled = i <= row or j == 0 or (i == row + 1 and j <= column)
+      costs[i][j] >= 0 and if is_filled { (costs[i][j] == 0) == (from[..i] == to[..j]) }
+    }
+  }
 }
