@@ -26,7 +26,20 @@ pub data PromptTaken {}
 
 pub fn Deck.new() -> Deck { Deck {} }
 
-pub fn Deck.card(self, id: Int) -> Card? { @cards.first_where(card => card.id == id) }
+pub proof fn ids_are_distinct(deck: Deck) {
+  claim every later in 0..deck.cards.size {
+    every earlier in 0..later { deck.cards[earlier].id < deck.cards[later].id }
+  }
+}
+
+pub fn Deck.card(self, id: Int) -> Card? {
+  claim every card in @cards {
+    if card.id == id { result == card }
+  }
+
+  proof ids_are_distinct(self)
+  @cards.first_where(card => card.id == id)
+}
 
 pub fn Deck.cards_of(self, pair: Pair) -> (Card, Card)? {
   (try @card(pair.first), try @card(pair.second))
@@ -94,6 +107,8 @@ pub fn Deck.answer(edit self, id: Int, typed: Str, today: Day) -> Verdict? {
         and if verdict.grade() == :missed { after.needs_retry(today) }
     }
   }
+
+  claim if result is some(:mix_up(other_id)) { @mix_ups.keeps_apart(id, other_id) }
 
   position = try @cards.find_where(card => card.id == id)
   asked = @cards[position]

@@ -28,8 +28,18 @@ pub MixUps is Json
 
 pub fn MixUps.new() -> MixUps { MixUps {} }
 
+pub spec fn MixUps.keeps_apart(self, one: Int, other: Int) -> Bool {
+  any pair in @pairs {
+    pair.stage is :apart(_)
+      and ((pair.first == one and pair.second == other)
+        or (pair.first == other and pair.second == one))
+  }
+}
+
 // The cards that shouldn't share a day with this one.
 pub fn MixUps.rivals_of(self, id: Int) -> List<Int> {
+  claim every other: Int { result.has(other) == @keeps_apart(id, other) }
+
   apart = @pairs.filter(pair => pair.is_apart() and pair.has(id))
   apart.map(pair => pair.other_than(id))
 }
@@ -45,6 +55,7 @@ pub fn MixUps.ready_to_compare(self) -> List<Pair> {
 // However far the two had come, they start again by being kept apart.
 pub fn MixUps.confuse(edit self, asked: Int, other: Int, today: Day) {
   claim any pair in @pairs { pair.has(asked) and pair.has(other) }
+  claim @keeps_apart(asked, other)
   claim every pair in @pairs {
     if pair.has(asked) and pair.has(other) { pair.waits_for(asked) and pair.waits_for(other) }
   }

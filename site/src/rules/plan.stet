@@ -30,6 +30,10 @@ pub fn spread(deck: Deck, today: Day) -> Plan {
     turns_booked(result.bookings, day, today) <= Room.of(deck, today).on(day)
   }
 
+  // Confused words get different days, counting the answers that she has given today.
+  claim are_rivals_apart(result.bookings, deck, today)
+  claim every booking in result.bookings { avoids_asked_rivals(booking, deck, today) }
+
   var timetable = Timetable(Room.of(deck, today))
   var bookings = List<Booking>(), repeats = Map<Int, Int>()
   queue = priority.requests(deck, today)
@@ -40,6 +44,9 @@ pub fn spread(deck: Deck, today: Day) -> Plan {
     invariant every day: Int {
       turns_booked(bookings, day, today) <= timetable.taken_on(day)
     }
+
+    invariant are_rivals_apart(bookings, deck, today)
+    invariant every booking in bookings { avoids_asked_rivals(booking, deck, today) }
 
     card = request.card
     day = choose_day(request, timetable, bookings, deck, today)
@@ -83,6 +90,7 @@ fn choose_day(
   deck: Deck,
   today: Day,
 ) -> Int {
+  proved require bookings.all_distinct(booking => booking.card.id)
   claim timetable.has_room(result, turns_to_ask(request.card, today))
   claim if request.card.needs_retry(today) {
     result == today
@@ -116,8 +124,27 @@ fn follows(request: Request, last: Booking) -> Bool {
 
 // The days on which a word that this card is being kept from has been asked, or will be.
 fn rivals_days(card: Card, bookings: [Booking], deck: Deck, today: Day) -> List<Int> {
+  proved require bookings.all_distinct(booking => booking.card.id)
+  spec answers = deck.diary_on(today).answers
+  claim every booking in bookings {
+    if deck.mix_ups.keeps_apart(card.id, booking.card.id) { result.has(booking.day) }
+  }
+
+  claim every answered in answers {
+    if deck.mix_ups.keeps_apart(card.id, answered.card_id) { result.has(today) }
+  }
+
   var days = List<Int>()
-  for rival in deck.mix_ups.rivals_of(card.id) {
+  rivals = deck.mix_ups.rivals_of(card.id)
+  for at, rival in rivals {
+    invariant every it in bookings {
+      if rivals[..at].has(it.card.id) { days.has(it.day) }
+    }
+
+    invariant every it in answers {
+      if rivals[..at].has(it.card_id) { days.has(today) }
+    }
+
     if deck.diary_on(today).answers_since(rival) is not none { days.push(today) }
     if bookings.first_where(it => it.card.id == rival) is some(booking) { days.push(booking.day) }
   }
@@ -167,4 +194,22 @@ spec fn is_timely(booking: Booking, today: Day) -> Bool {
 
 spec fn turns_booked(bookings: [Booking], day: Int, today: Day) -> Int {
   bookings.sum(booking => if booking.day == day { turns_to_ask(booking.card, today) } else { 0 })
+}
+
+// Two that both need a retry both come back today.
+spec fn are_rivals_apart(bookings: [Booking], deck: Deck, today: Day) -> Bool {
+  every i, one in bookings {
+    every j, other in bookings {
+      if i != j and one.day == other.day and deck.mix_ups.keeps_apart(one.card.id, other.card.id) {
+        one.card.needs_retry(today) and other.card.needs_retry(today)
+      }
+    }
+  }
+}
+
+spec fn avoids_asked_rivals(booking: Booking, deck: Deck, today: Day) -> Bool {
+  if booking.day != today or booking.card.needs_retry(today) { return true }
+  every answered in deck.diary_on(today).answers {
+    not deck.mix_ups.keeps_apart(booking.card.id, answered.card_id)
+  }
 }

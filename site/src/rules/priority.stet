@@ -1,6 +1,6 @@
 // The order in which cards get their pick of the days.
 import ./card { Card }
-import ./deck { Deck }
+import ./deck { Deck, ids_are_distinct }
 import ./memory { Day }
 import ./mix_ups { Pair }
 
@@ -19,9 +19,19 @@ pub data Request {
 pub fn requests(deck: Deck, today: Day) -> List<Request> {
   claim is_permutation(result.map(request => request.card), deck.cards)
   claim every request in result { is_not_early(request.card, request.pair, request.earliest) }
+  claim result.all_distinct(request => request.card.id)
+
+  // Retries can't move, so they're placed before any card that might have to avoid them.
+  claim every later in 0..result.size {
+    every earlier in 0..later {
+      if result[later].card.needs_retry(today) { result[earlier].card.needs_retry(today) }
+    }
+  }
 
   pairs = pairs_to_compare(deck, today)
   unsorted = deck.cards.map(card => request_for(card, pairs, deck, today))
+  proof ids_are_distinct(deck)
+  prove unsorted.all_distinct(request => request.card.id)
   unsorted.sorted_by(request => (Int(request.priority), request.rank))
 }
 
@@ -33,6 +43,12 @@ pub spec fn is_not_early(card: Card, pair: Pair?, day: Int) -> Bool {
 
 // A card has one booking, so a word that's confused with several others meets them one at a time.
 fn pairs_to_compare(deck: Deck, today: Day) -> List<Pair> {
+  claim every pair in result {
+    every card in deck.cards {
+      if pair.has(card.id) { not card.needs_retry(today) }
+    }
+  }
+
   var chosen = List<Pair>()
   for pair in deck.mix_ups.ready_to_compare() {
     (first, second) = deck.cards_of(pair) else continue
@@ -44,7 +60,9 @@ fn pairs_to_compare(deck: Deck, today: Day) -> List<Pair> {
 }
 
 fn request_for(card: Card, pairs: [Pair], deck: Deck, today: Day) -> Request {
+  proved require if card.needs_retry(today) { not pairs.any(pair => pair.has(card.id)) }
   claim result.card == card and is_not_early(card, result.pair, result.earliest)
+  claim (result.priority == :retry) == card.needs_retry(today)
 
   if pairs.first_where(pair => pair.has(card.id)) is some(pair) {
     partner_seen = deck.card(pair.other_than(card.id))?.last_seen() else 0
