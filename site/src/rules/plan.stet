@@ -4,7 +4,7 @@ import ./card { Card }
 import ./deck { Deck, turns_to_ask }
 import ./memory { Day, after_answer }
 import ./mix_ups { Pair }
-import ./priority { Priority, Request, is_not_early }
+import ./priority { Priority, Request, is_in_pile, is_not_early }
 import ./timetable { Room, Timetable }
 
 const repeats_foreseen = 3
@@ -34,6 +34,17 @@ pub fn spread(deck: Deck, today: Day) -> Plan {
   claim are_rivals_apart(result.bookings, deck, today)
   claim every booking in result.bookings { avoids_asked_rivals(booking, deck, today) }
 
+  // In the overdue pile, a riskier card never gets a later day.
+  claim every one in result.bookings {
+    every other in result.bookings {
+      if is_in_pile(one.card, deck, today)
+          and is_in_pile(other.card, deck, today)
+          and one.card.risk(today) > other.card.risk(today) {
+        one.day <= other.day
+      }
+    }
+  }
+
   var timetable = Timetable(Room.of(deck, today))
   var bookings = List<Booking>(), repeats = Map<Int, Int>()
   queue = priority.requests(deck, today)
@@ -45,6 +56,8 @@ pub fn spread(deck: Deck, today: Day) -> Plan {
       turns_booked(bookings, day, today) <= timetable.taken_on(day)
     }
 
+    invariant bookings.map(booking => booking.priority) == queue[..at].map(it => it.priority)
+    invariant is_pile_in_order(bookings)
     invariant are_rivals_apart(bookings, deck, today)
     invariant every booking in bookings { avoids_asked_rivals(booking, deck, today) }
 
@@ -211,5 +224,15 @@ spec fn avoids_asked_rivals(booking: Booking, deck: Deck, today: Day) -> Bool {
   if booking.day != today or booking.card.needs_retry(today) { return true }
   every answered in deck.diary_on(today).answers {
     not deck.mix_ups.keeps_apart(booking.card.id, answered.card_id)
+  }
+}
+
+spec fn is_pile_in_order(bookings: [Booking]) -> Bool {
+  every later in 0..bookings.size {
+    every earlier in 0..later {
+      if bookings[earlier].priority == :overdue and bookings[later].priority == :overdue {
+        bookings[earlier].day <= bookings[later].day
+      }
+    }
   }
 }

@@ -28,6 +28,20 @@ pub fn requests(deck: Deck, today: Day) -> List<Request> {
     }
   }
 
+  claim every request in result {
+    if is_in_pile(request.card, deck, today) { request.priority == :overdue }
+  }
+
+  // The pile's cards are next to each other, with the riskiest first.
+  claim every later in 0..result.size {
+    every earlier in 0..later {
+      Int(result[earlier].priority) <= Int(result[later].priority)
+        and if result[earlier].priority == :overdue and result[later].priority == :overdue {
+          result[earlier].card.risk(today) >= result[later].card.risk(today)
+        }
+    }
+  }
+
   pairs = pairs_to_compare(deck, today)
   unsorted = deck.cards.map(card => request_for(card, pairs, deck, today))
   proof ids_are_distinct(deck)
@@ -41,12 +55,25 @@ pub spec fn is_not_early(card: Card, pair: Pair?, day: Int) -> Bool {
   if pair is none { day >= known.due() } else { day > known.seen }
 }
 
+// Whether a card is overdue and goes by its risk. A miss that was never retried doesn't, and nor
+// does a word that has yet to be untangled from another.
+pub spec fn is_in_pile(card: Card, deck: Deck, today: Day) -> Bool {
+  known = card.memory else return false
+  known.seen + known.wait < today and known.wait > 0 and every pair in deck.mix_ups.pairs {
+    if pair.has(card.id) { pair.stage == :untangled }
+  }
+}
+
 // A card has one booking, so a word that's confused with several others meets them one at a time.
 fn pairs_to_compare(deck: Deck, today: Day) -> List<Pair> {
   claim every pair in result {
     every card in deck.cards {
       if pair.has(card.id) { not card.needs_retry(today) }
     }
+  }
+
+  claim every pair in result {
+    deck.mix_ups.pairs.has(pair) and pair.stage is :side_by_side(_)
   }
 
   var chosen = List<Pair>()
@@ -63,6 +90,11 @@ fn request_for(card: Card, pairs: [Pair], deck: Deck, today: Day) -> Request {
   proved require if card.needs_retry(today) { not pairs.any(pair => pair.has(card.id)) }
   claim result.card == card and is_not_early(card, result.pair, result.earliest)
   claim (result.priority == :retry) == card.needs_retry(today)
+  claim if is_in_pile(card, deck, today) and not pairs.any(pair => pair.has(card.id)) {
+    result.priority == :overdue
+  }
+
+  claim if result.priority == :overdue { result.rank == -card.risk(today) }
 
   if pairs.first_where(pair => pair.has(card.id)) is some(pair) {
     partner_seen = deck.card(pair.other_than(card.id))?.last_seen() else 0
