@@ -4,7 +4,7 @@ import ./card { Card }
 import ./deck { Deck, turns_to_ask }
 import ./memory { Day, after_answer }
 import ./mix_ups { Pair }
-import ./priority { Priority, Request, is_in_pile, is_not_early }
+import ./priority { Priority, Request, can_have_any_day, is_in_pile, is_not_early }
 import ./timetable { Room, Timetable }
 
 const repeats_foreseen = 3
@@ -30,6 +30,8 @@ pub fn spread(deck: Deck, today: Day) -> Plan {
     turns_booked(result.bookings, day, today) <= Room.of(deck, today).on(day)
   }
 
+  claim every day: Int { turns_left(result, day, deck, today) >= 0 }
+
   // Confused words get different days, counting the answers that she has given today.
   claim are_rivals_apart(result.bookings, deck, today)
   claim every booking in result.bookings { avoids_asked_rivals(booking, deck, today) }
@@ -45,6 +47,13 @@ pub fn spread(deck: Deck, today: Day) -> Plan {
     }
   }
 
+  // The pile isn't put off. One of its cards only waits for days that are full.
+  claim every booking in result.bookings {
+    if is_in_pile(booking.card, deck, today) {
+      every day in today..booking.day { turns_left(result, day, deck, today) == 0 }
+    }
+  }
+
   var timetable = Timetable(Room.of(deck, today))
   var bookings = List<Booking>(), repeats = Map<Int, Int>()
   queue = priority.requests(deck, today)
@@ -53,7 +62,12 @@ pub fn spread(deck: Deck, today: Day) -> Plan {
     invariant every booking in bookings { is_timely(booking, today) }
     invariant identical(timetable.room, Room.of(deck, today))
     invariant every day: Int {
-      turns_booked(bookings, day, today) <= timetable.taken_on(day)
+      turns_booked(bookings, day, today) + (repeats.get(day) else 0) == timetable.taken_on(day)
+    }
+
+    invariant every _, turns in repeats { turns >= 0 }
+    invariant every booking in bookings {
+      if booking.priority == :overdue { is_full_until(timetable, today, booking.day) }
     }
 
     invariant bookings.map(booking => booking.priority) == queue[..at].map(it => it.priority)
@@ -104,12 +118,19 @@ fn choose_day(
   today: Day,
 ) -> Int {
   proved require bookings.all_distinct(booking => booking.card.id)
+  proved require if request.priority == :overdue { can_have_any_day(request, deck, today) }
+  proved require every booking in bookings {
+    if booking.priority == :overdue { is_full_until(timetable, today, booking.day) }
+  }
+
   claim timetable.has_room(result, turns_to_ask(request.card, today))
   claim if request.card.needs_retry(today) {
     result == today
   } else {
     result >= max(today, request.earliest)
   }
+
+  claim if request.priority == :overdue { is_full_until(timetable, today, result) }
 
   card = request.card
   if card.needs_retry(today) { return today }
@@ -175,6 +196,10 @@ fn keep_room_for_repeats(
 ) {
   claim identical(timetable.room, old timetable.room)
   claim every other: Int { timetable.taken_on(other) >= old timetable.taken_on(other) }
+  claim every other: Int {
+    timetable.taken_on(other) - (repeats.get(other) else 0)
+      == old (timetable.taken_on(other) - (repeats.get(other) else 0))
+  }
 
   for due in likely_repeats(card, day) {
     for later in due..due + 7 {
@@ -209,6 +234,11 @@ spec fn turns_booked(bookings: [Booking], day: Int, today: Day) -> Int {
   bookings.sum(booking => if booking.day == day { turns_to_ask(booking.card, today) } else { 0 })
 }
 
+spec fn turns_left(plan: Plan, day: Int, deck: Deck, today: Day) -> Int {
+  taken = turns_booked(plan.bookings, day, today) + (plan.repeats.get(day) else 0)
+  Room.of(deck, today).on(day) - taken
+}
+
 // Two that both need a retry both come back today.
 spec fn are_rivals_apart(bookings: [Booking], deck: Deck, today: Day) -> Bool {
   every i, one in bookings {
@@ -235,4 +265,8 @@ spec fn is_pile_in_order(bookings: [Booking]) -> Bool {
       }
     }
   }
+}
+
+spec fn is_full_until(timetable: Timetable, today: Day, day: Int) -> Bool {
+  every passed in today..day { timetable.taken_on(passed) >= timetable.room.on(passed) }
 }

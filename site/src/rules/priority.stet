@@ -32,6 +32,10 @@ pub fn requests(deck: Deck, today: Day) -> List<Request> {
     if is_in_pile(request.card, deck, today) { request.priority == :overdue }
   }
 
+  claim every request in result {
+    if request.priority == :overdue { can_have_any_day(request, deck, today) }
+  }
+
   // The pile's cards are next to each other, with the riskiest first.
   claim every later in 0..result.size {
     every earlier in 0..later {
@@ -64,6 +68,13 @@ pub spec fn is_in_pile(card: Card, deck: Deck, today: Day) -> Bool {
   }
 }
 
+pub spec fn can_have_any_day(request: Request, deck: Deck, today: Day) -> Bool {
+  request.card.is_overdue(today)
+    and request.earliest < today
+    and request.pair is none
+    and every other: Int { not deck.mix_ups.keeps_apart(request.card.id, other) }
+}
+
 // A card has one booking, so a word that's confused with several others meets them one at a time.
 fn pairs_to_compare(deck: Deck, today: Day) -> List<Pair> {
   claim every pair in result {
@@ -94,7 +105,9 @@ fn request_for(card: Card, pairs: [Pair], deck: Deck, today: Day) -> Request {
     result.priority == :overdue
   }
 
-  claim if result.priority == :overdue { result.rank == -card.risk(today) }
+  claim if result.priority == :overdue {
+    result.rank == -card.risk(today) and can_have_any_day(result, deck, today)
+  }
 
   if pairs.first_where(pair => pair.has(card.id)) is some(pair) {
     partner_seen = deck.card(pair.other_than(card.id))?.last_seen() else 0

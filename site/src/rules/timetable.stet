@@ -37,6 +37,7 @@ pub fn Timetable.reserve(edit self, day: Int, turns: Turns) {
 
 pub fn Timetable.first_with_room(self, turns: Turns, earliest: Int, avoided: [Int] = []) -> Int {
   claim result >= earliest and @has_room(result, turns) and not avoided.has(result)
+  claim every passed in earliest..result { avoided.has(passed) or not @has_room(passed, turns) }
 
   // This ends, since every week has a day of at least a minute, which is enough for any card.
   var day = earliest
