@@ -89,12 +89,6 @@ pub fn Plan.cards_on(self, day: Int) -> List<Card> {
   @bookings.filter(booking => booking.day == day).map(booking => booking.card)
 }
 
-// Each pair is listed once, by the booking of its first card.
-pub fn Plan.pairs_on(self, day: Int) -> List<Pair> {
-  firsts = @bookings.filter(it => it.day == day and it.pair?.first == it.card.id)
-  firsts.filter_map(booking => booking.pair)
-}
-
 pub fn Plan.first_day(self) -> Int? { @bookings.map(booking => booking.day).min() }
 
 pub fn Plan.booking_for(self, card_id: Int) -> Booking? {

@@ -1,5 +1,6 @@
 import ./budget { Budget, Week }
 import ./fixtures { deck_of }
+import ./listing { Listing }
 import ./word_list
 
 // Day 102 is a Monday.
@@ -66,7 +67,7 @@ test "a pair is asked side by side the day after both words were recalled" {
   _ = deck.answer(1, "palabra 1", 101)
   expect spread(deck, 101).bookings.all(booking => booking.pair is none)
   _ = deck.answer(0, "palabra 0", 102)
-  expect days(deck, 102) == [1, 1] and spread(deck, 102).pairs_on(103).size == 1
+  expect days(deck, 102) == [1, 1] and Listing.of(spread(deck, 102), 103).pairs.size == 1
 }
 
 test "a pair isn't split by a day that has room for only one of its words" {

@@ -1,6 +1,7 @@
 // Chooses what to ask next. It goes only by the deck, so a session survives a reload.
 import ./card { Card }
 import ./deck { Deck, turns_to_ask }
+import ./listing { Listing }
 import ./memory { Day }
 import ./mix_ups { Pair }
 import ./plan { Plan }
@@ -50,10 +51,16 @@ fn compare(pair: Pair, deck: Deck) -> Question? {
 }
 
 pub fn load_on(plan: Plan, day: Int, today: Day) -> Load {
+  // Each of the day's cards is counted as just one kind.
+  spec booked = plan.bookings.filter(it => it.day == day).map(it => it.card)
+  claim result.overdue == booked.count(card => card.is_overdue(today))
+  claim result.new_words == booked.count(card => card.memory is none)
+  claim result.reviews == booked.count(card => card.memory is some(known) and known.due() >= today)
+
   cards = plan.cards_on(day)
   overdue = cards.count(card => card.is_overdue(today))
   new_words = cards.count(card => card.is_new())
-  pairs = plan.pairs_on(day).size
+  pairs = Listing.of(plan, day).pairs.size
   repeats = plan.repeats.get(day) else 0
   turns = cards.sum(card => turns_to_ask(card, today)) + repeats
   Load { overdue, reviews: cards.size - overdue - new_words, new_words, pairs, repeats, turns }

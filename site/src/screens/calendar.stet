@@ -4,6 +4,7 @@ import locale
 import ../app { Layout }
 import ../days
 import ../rules/budget { minutes_for, turns_a_minute }
+import ../rules/listing { Listing }
 import ../rules/session { load_on }
 import ../store
 import ./backlog { RiskRanking }
@@ -108,7 +109,7 @@ view DayCell(day: Int, is_chosen: Bool, on.choose) {
 
 // Only the prompts are listed, so that a look at the calendar gives no answers away.
 view DayCards(day: Int) {
-  live pairs = store.plan.pairs_on(day)
+  live listing = Listing.of(store.plan, day)
   live load = load_on(store.plan, day, store.today)
 
   <div class="panel chosen">
@@ -119,13 +120,12 @@ view DayCards(day: Int) {
       <LoadCounts load={@load}/>
     }
     <ul class="prompts">
-      for card in store.plan.cards_on(day) if not @pairs.any(pair => pair.has(card.id)) {
+      for card in @listing.singles {
         <li class.overdue={card.is_overdue(store.today)} class.new={card.is_new()}>
           {card.prompt}
         </li>
       }
-      for pair in @pairs key (pair.first, pair.second) {
-        (first, second) = store.deck.cards_of(pair) else continue
+      for (first, second) in @listing.pairs key first.id {
         <li class="pair">"{first.prompt} + {second.prompt}"</li>
       }
     </ul>

@@ -1,8 +1,13 @@
+import json
+import messages
 import test_tabs { BrowserTab, css }
+import ../rules/deck { Deck }
 import ../rules/fixtures { deck_of }
+import ../rules/sample
 import ./steps { after_a_break, first_day, heading, open_deck, open_with }
 
 with test_tabs
+with Intl = messages.English {}
 
 fn cards_on(tab: BrowserTab, day: Str) -> List<Text> {
   tab.click(day)
@@ -63,4 +68,42 @@ test "a word that's to be asked side by side isn't also listed by itself" {
   tab = open_deck(deck, "/calendar")
   expect cards_on(tab, "Monday, Mar 1") == ["dog + but"]
   expect tab.texts(css(".counts li")) == ["2 overdue", "including 1 pair side by side"]
+}
+
+// Only a backup that was edited by hand can put a new word in such a pair.
+test "a pair that doesn't fit into one day still has each of its words listed once" {
+  pair = `{"first":0,"second":1,"stage":{"side_by_side":false},"since":0}`
+  backup = json.encode(deck_of("dog = perro\nbut = pero")).replace(`"pairs":[`, `"pairs":[` + pair)
+  var deck = json.decode<Deck>(backup)
+  deck.budget.week = List.filled(7, 1)
+  expect deck.mix_ups.pairs.size == 1
+
+  tab = open_deck(deck, "/calendar")
+  expect cards_on(tab, "Monday, Mar 1")
+      + cards_on(tab, "Tuesday, Mar 2")
+      + cards_on(tab, "Wednesday, Mar 3")
+    == ["dog", "but"]
+}
+
+test "paging through the weeks shows each day once, and each of the sample's cards once" {
+  set_time_limit(120s)
+  var deck = sample.after_a_holiday(first_day)
+  deck.budget.week = [5, 0, 3, 0, 5, 0, 1]
+  _ = deck.answer(0, "", first_day)
+  tab = open_deck(deck, "/calendar")
+
+  var listed = List<Text>(), next_day = first_day
+  for _ in 0..3 {
+    for _ in 0..tab.count(css(".day")) {
+      listed.append(cards_on(tab, days.heading(next_day)))
+      next_day += 1
+    }
+
+    tab.click("Later weeks")
+  }
+
+  expect next_day == first_day + 83  // The first week began yesterday.
+  expect listed.has("the shoulder + the man")
+  prompts: List<Text> = listed.flat_map(item => item.split_text(" + ").map(it => copy it))
+  expect prompts.sorted() == deck.cards.map(card => card.prompt).sorted()
 }
