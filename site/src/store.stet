@@ -15,6 +15,11 @@ import ./rules/word_list { Entry }
 // Only the sample has `days_skipped`.
 data Saved is Json { deck: Deck, days_skipped: u16? = none }
 
+pub proof fn what_is_saved_reads_back(deck: Deck, days_skipped: u16?) {
+  spec saved = Saved { deck, days_skipped }
+  claim json.try_decode<Saved>(json.encode(saved)) == saved
+}
+
 live slot = storage.slot("vocabulary", Saved { deck: Deck() })
 
 pub live deck = @slot.value.deck

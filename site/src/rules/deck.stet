@@ -19,10 +19,31 @@ pub type Deck {
   claim every i in 1..@cards.size { @cards[i - 1].id < @cards[i].id }
   claim every card in @cards { card.id < @next_id }
 
+  // Only deleting loses a card, only editing changes its words, and only answers change progress.
+  claim every method except [remove] { keeps_cards(old @cards, @cards) }
+  claim every method except [add, reword, remove] { has_same_words(old @cards, @cards) }
+  claim every method except [answer, answer_pair, remove] {
+    every i, before in old @cards { @cards.get(i)?.memory == before.memory }
+  }
+
 pub Deck is Json
 
 pub type Addition = new_card | new_synonym | duplicate
 pub data PromptTaken {}
+
+pub spec fn keeps_cards(before: [Card], after: [Card]) -> Bool {
+  before.size <= after.size and every i, card in before { after[i].id == card.id }
+}
+
+pub spec fn has_same_words(before: [Card], after: [Card]) -> Bool {
+  before.size == after.size
+    and every i, card in before { after[i] == Card { ..card, memory: after[i].memory } }
+}
+
+// A backup is the deck as JSON.
+pub proof fn a_deck_reads_back(deck: Deck) {
+  claim json.try_decode<Deck>(json.encode(deck)) == deck
+}
 
 pub fn Deck.new() -> Deck { Deck {} }
 
@@ -79,6 +100,9 @@ pub fn Deck.reword(edit self, id: Int, entry: Entry) {
 }
 
 pub fn Deck.remove(edit self, id: Int) {
+  claim every card: Card { @cards.has(card) == (card.id != id and old @cards.has(card)) }
+
+  proof ids_are_distinct(self)
   position = @cards.find_where(card => card.id == id) else return
   _ = @cards.remove(position)
   @mix_ups.remove_card(id)
