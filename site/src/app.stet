@@ -3,6 +3,7 @@ import icons { Icon }
 import router
 import widgets/dialog
 import widgets/toasts
+import ./rules/deck { Deck }
 import ./screens/add_words
 import ./screens/calendar
 import ./screens/pairs
@@ -11,6 +12,12 @@ import ./screens/sample_bar { SampleBar }
 import ./screens/today
 import ./screens/words
 import ./store
+
+// Her words are only deleted or replaced once she has agreed.
+claim before store.remove(_) { dialog.confirm returned true }
+claim before store.replace_deck(_) { dialog.confirm returned true }
+claim before store.clear_sample() { dialog.confirm returned true }
+claim never uses Deck.remove except [store.remove]
 
 pub view Layout(children: view()) {
   <div class="shell">

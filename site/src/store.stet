@@ -36,8 +36,22 @@ pub live load = load_on(@plan, @today, @today)
 
 pub fn replace_deck(deck: Deck) { @slot.set(Saved { deck }) }
 
-pub fn start_sample() {
-  @slot.set(Saved { deck: sample.after_a_holiday(days.current), days_skipped: 0 })
+// It's false, and changes nothing, if she has any words.
+pub fn start_with(deck: Deck, days_skipped: u16? = none) -> Bool {
+  @slot.change(saved => {
+    if not saved.deck.cards.is_empty() { return false }
+    saved = Saved { deck, days_skipped }
+    true
+  })
+}
+
+pub fn start_sample() { _ = start_with(sample.after_a_holiday(days.current), days_skipped: 0) }
+
+// Another tab may have put her own words in its place since she was asked.
+pub fn clear_sample() {
+  @slot.change(saved => {
+    if saved.days_skipped is not none { saved = Saved { deck: Deck() } }
+  })
 }
 
 pub fn skip_a_day() {

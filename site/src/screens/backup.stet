@@ -22,7 +22,7 @@ action restore(file: File) {
   if deck.cards.is_empty() { return refuse() }  // Any other JSON object reads as an empty deck.
 
   words = deck.cards.size.with_noun("word", "words")
-  if not store.deck.cards.is_empty() {
+  if not store.start_with(deck) {
     detail = "The backup has {words}. What's here now will be lost."
     is_sure = await dialog.confirm(
       "Replace your words?",
@@ -31,9 +31,9 @@ action restore(file: File) {
       is_destructive: true,
     )
     if not is_sure { return }
+    store.replace_deck(deck)
   }
 
-  store.replace_deck(deck)
   toasts.show("Restored {words}.", kind: :success)
   router.push("/")
 }

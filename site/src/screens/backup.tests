@@ -1,5 +1,5 @@
 import test_tabs { BrowserTab, css, open_tab }
-import ./steps { after_a_break, heading, open_deck, open_with }
+import ./steps { after_a_break, check, heading, open_deck, open_with }
 
 with test_tabs
 
@@ -40,4 +40,24 @@ test "she's told if what was saved can't be read" {
   tab.store(:local, "vocabulary", `{"deck":`)
   tab.reload()
   expect tab.has_text(css(".alert"), "couldn't be read")
+}
+
+test "a backup can be restored over what can't be read, which is kept aside" {
+  tab = open_tab("/")
+  tab.store(:local, "vocabulary", `{"deck":`)
+  tab.reload()
+  choose_file(tab, json.encode(after_a_break()))
+  tab.reload()
+  expect tab.is_visible("Your 9 words")
+  expect tab.stored(:local, "vocabulary.unread") == `{"deck":`
+}
+
+test "she's told if an answer can't be saved, and keeps what was saved before" {
+  tab = open_deck(after_a_break())
+  tab.click("Start")
+  tab.set_storage_full(true)
+  check(tab, "a", "1")
+  expect tab.is_visible("Your changes couldn't be saved on this device.")
+  tab.visit("/")
+  expect tab.is_visible("7 overdue, cleared on Wednesday")
 }

@@ -1,7 +1,6 @@
 // Shown for as long as the sample is in use. It can skip ahead, to show days in a minute.
 import router
 import widgets/dialog
-import ../rules/deck { Deck }
 import ../store
 
 action clear() {
@@ -14,7 +13,7 @@ action clear() {
     accept: "Clear",
     is_destructive: true,
   ) {
-    store.replace_deck(Deck())
+    store.clear_sample()
     router.push("/")
   }
 }

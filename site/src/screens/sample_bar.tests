@@ -20,3 +20,19 @@ test "the sample can skip ahead, and clearing it returns to the real date" {
   expect tab.is_visible("Monday, Mar 1") and tab.is_visible("Your 1 word")
   expect not tab.is_visible("Skip to tomorrow")
 }
+
+test "a question that was left open in one tab doesn't clear the words that she pasted in another" {
+  set_time_limit(120s)
+  tab = open_tab("/")
+  tab.click("Try a sample class")
+  tab.click("Use my own words")
+
+  other = open_tab("/")
+  other.click("Use my own words")
+  other.click("Clear")
+  other.type("Word pairs", "dog = chien")
+  other.click("Add 1 word")
+
+  tab.click("Clear")
+  expect tab.is_visible("Your 1 word") and other.is_visible("Your 1 word")
+}
