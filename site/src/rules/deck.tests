@@ -39,3 +39,10 @@ test "a deck reads back from JSON, unless two of its cards share an id" {
   expect json.try_decode<Deck>(saved) == deck
   expect json.try_decode<Deck>(saved.replace(`"id":1`, `"id":0`)) is none
 }
+
+// It would be asked twice in one question, and the second answer would hide a miss in the first.
+test "a backup can't have a word confused with itself" {
+  var deck = deck_of("dog = perro\ncat = gato")
+  _ = deck.answer(0, "gato", 100)
+  expect json.try_decode<Deck>(json.encode(deck).replace(`"second":1`, `"second":0`)) is none
+}

@@ -24,6 +24,8 @@ pub fn Pair.is_apart(self) -> Bool { @stage is :apart(_) }
 pub fn Pair.waits_for(self, id: Int) -> Bool { @stage is :apart(ids) and ids.has(id) }
 
 pub type MixUps { pub readonly pairs: List<Pair> = [] }
+  claim every pair in @pairs { pair.first != pair.second }
+
 pub MixUps is Json
 
 pub fn MixUps.new() -> MixUps { MixUps {} }
@@ -54,6 +56,7 @@ pub fn MixUps.ready_to_compare(self) -> List<Pair> {
 
 // However far the two had come, they start again by being kept apart.
 pub fn MixUps.confuse(edit self, asked: Int, other: Int, today: Day) {
+  proved require asked != other
   claim any pair in @pairs { pair.has(asked) and pair.has(other) }
   claim @keeps_apart(asked, other)
   claim every pair in @pairs {
