@@ -1,11 +1,11 @@
 // One go at a question. It keeps the deck as it was, so that the student can overrule the verdict.
 import ./card { Card }
+import ./changes { gains_synonym, has_same_words, is_judged, is_scheduled }
 import ./deck { Deck }
 import ./judge { Verdict }
 import ./memory { Day }
 import ./session { Question }
 import ./spelling { tidy }
-import ./word_list { Entry }
 
 // `card` is as the answer left it.
 pub data Marked { card: Card, typed: Text, verdict: Verdict }
@@ -17,10 +17,25 @@ pub type Attempt {
   pub readonly after: Deck,
   pub readonly marks: List<Marked>,
 }
+  // No card is lost or reworded, and each one that was asked has a mark.
+  claim has_same_words(@before.cards, @after.cards)
+  claim @question.has_no_card_twice() and @marks.size == @question.cards().size
+  claim every i, mark in @marks {
+    mark.card.id == @question.cards()[i].id and @after.cards.has(mark.card)
+  }
 
 // It's none if one of the question's cards has been deleted since it was asked.
 pub fn Attempt.of(deck: Deck, question: Question, typed: [Text], day: Day) -> Attempt? {
   require typed.size == question.cards().size
+  require question.has_no_card_twice()
+  claim (result is none)
+    == any asked in question.cards() { not deck.cards.any(it => it.id == asked.id) }
+  claim if result is some(attempt) {
+    attempt.before == deck
+      and attempt.day == day
+      and attempt.question == question
+      and attempt.is_marked_by_the_rules(typed)
+  }
 
   var after = deck
   verdicts: List<Verdict> = match question {
@@ -45,7 +60,28 @@ pub fn Attempt.of(deck: Deck, question: Question, typed: [Text], day: Day) -> At
 
 // The same attempt, as it would have gone if one of its answers had been a known synonym.
 pub fn Attempt.with_synonym(self, position: Int) -> Attempt? {
+  require 0 <= position < @marks.size
+  spec mark = @marks[position]
+
+  // Her answer is now right, and the other of a pair is still held to the rules.
+  claim result is some(overruled) and overruled.marks[position].verdict.grade() == :right
+  claim if result is some(overruled) {
+    overruled.day == @day and overruled.is_marked_by_the_rules(@marks.map(it => it.typed))
+  }
+
+  // It starts again from the same cards, of which only the asked one has gained a word.
+  claim if result is some(overruled) {
+    gains_synonym(@before.cards, overruled.before.cards, mark.card.id, mark.typed)
+  }
+
   var deck = copy @before
-  _ = deck.add(Entry { prompt: @marks[position].card.prompt, answer: @marks[position].typed })
-  Attempt.of(deck, @question, @marks.map(mark => mark.typed), @day)
+  deck.add_synonym(@marks[position].card.id, @marks[position].typed)
+  Attempt.of(deck, @question, @marks.map(it => it.typed), @day)
+}
+
+spec fn Attempt.is_marked_by_the_rules(self, typed: [Text]) -> Bool {
+  typed.size == @marks.size and every i, mark in @marks {
+    is_judged(@before.cards, mark.card.id, typed[i], mark.verdict)
+      and is_scheduled(@before.cards, @after.cards, mark.card.id, mark.verdict.grade(), @day)
+  }
 }

@@ -1,3 +1,4 @@
+import json
 import ./fixtures { deck_of }
 
 test "an overruled mix-up leaves the deck as if the synonym had always been there" {
@@ -8,4 +9,32 @@ test "an overruled mix-up leaves the deck as if the synonym had always been ther
   var expected = deck_of("big = grande\nlarge = amplio / grande")
   expect expected.answer(1, "grande", 100) == :synonym
   expect missed?.with_synonym(0)?.after == expected
+}
+
+// Only a backup that was edited by hand can have two such cards.
+test "the synonym goes to the card that was asked, even if another has the same prompt" {
+  deck = json.decode<Deck>(json.encode(deck_of("be = ser\nstay = estar")).replace("stay", "be"))
+  overruled = Attempt.of(deck, :single(deck.cards[1]), ["quedar"], 100)?.with_synonym(0)
+  expect overruled?.after.cards.map(card => card.answers()) == [["ser"], ["estar", "quedar"]]
+}
+
+test "overruling one answer of a pair doesn't forgive the other" {
+  deck = deck_of("big = grande\nlarge = amplio")
+  pair: Question = :side_by_side(deck.cards[0], deck.cards[1])
+  missed = Attempt.of(deck, pair, [" muy  alto ", "ancho"], 100) else panic("both are there")
+  expect missed.marks.map(mark => mark.typed) == ["muy alto", "ancho"]
+  expect missed.with_synonym(0)?.marks.map(mark => mark.verdict) == [:synonym, :wrong]
+  expect missed.with_synonym(1)?.marks.map(mark => mark.verdict) == [:wrong, :synonym]
+
+  var expected = deck_of("big = grande / muy alto\nlarge = amplio / ancho")
+  _ = expected.answer_pair((0, "muy alto"), (1, "ancho"), 100)
+  expect missed.with_synonym(1)?.with_synonym(0)?.after == expected
+}
+
+test "a typo is no longer forgiven once it's the other card's synonym" {
+  deck = deck_of("big = grande\nlarge = amplio")
+  pair: Question = :side_by_side(deck.cards[0], deck.cards[1])
+  attempt = Attempt.of(deck, pair, ["amplia", "amplia"], 100) else panic("both are there")
+  expect attempt.marks[1].verdict == :typo("amplio")
+  expect attempt.with_synonym(0)?.marks[1].verdict == :mix_up(0)
 }

@@ -2,6 +2,10 @@
 import json { Json }
 import ./budget { Budget, minutes_for, turns_for_new_word }
 import ./card { Card }
+import ./changes {
+  gains_synonym, has_same_words, is_answered, is_at_most_brought_forward, is_judged, is_scheduled,
+  keeps_cards,
+}
 import ./diary { Answered, Diary }
 import ./judge { Verdict, judge }
 import ./memory { Day, after_answer, gap_if_right }
@@ -21,7 +25,9 @@ pub type Deck {
 
   // Only deleting loses a card, only editing changes its words, and only answers change progress.
   claim every method except [remove] { keeps_cards(old @cards, @cards) }
-  claim every method except [add, reword, remove] { has_same_words(old @cards, @cards) }
+  claim every method except [add, add_synonym, reword, remove] {
+    has_same_words(old @cards, @cards)
+  }
   claim every method except [answer, answer_pair, remove] {
     every i, before in old @cards { @cards.get(i)?.memory == before.memory }
   }
@@ -30,15 +36,6 @@ pub Deck is Json
 
 pub type Addition = new_card | new_synonym | duplicate
 pub data PromptTaken {}
-
-pub spec fn keeps_cards(before: [Card], after: [Card]) -> Bool {
-  before.size <= after.size and every i, card in before { after[i].id == card.id }
-}
-
-pub spec fn has_same_words(before: [Card], after: [Card]) -> Bool {
-  before.size == after.size
-    and every i, card in before { after[i] == Card { ..card, memory: after[i].memory } }
-}
 
 // A backup is the deck as JSON.
 pub proof fn a_deck_reads_back(deck: Deck) {
@@ -92,6 +89,14 @@ pub fn Deck.add(edit self, entry: Entry) -> Addition {
   if unknown.is_empty() { :duplicate } else { :new_synonym }
 }
 
+pub fn Deck.add_synonym(edit self, id: Int, synonym: Text) {
+  claim gains_synonym(old @cards, @cards, id, synonym)
+
+  proof ids_are_distinct(self)
+  position = @cards.find_where(card => card.id == id) else return
+  @cards[position].synonyms.push(synonym)
+}
+
 pub fn Deck.reword(edit self, id: Int, entry: Entry) {
   Entry { prompt, answer, synonyms } = entry
   if @cards.any(card => card.id != id and card.prompt == prompt) { fail PromptTaken {} }
@@ -132,6 +137,8 @@ pub fn Deck.answer(edit self, id: Int, typed: Str, today: Day) -> Verdict? {
     }
   }
 
+  claim if result is some(verdict) { is_judged(old @cards, id, typed, verdict) }
+  claim if result is some(verdict) { is_answered(old @cards, @cards, id, verdict.grade(), today) }
   claim if result is some(:mix_up(other_id)) { @mix_ups.keeps_apart(id, other_id) }
 
   position = try @cards.find_where(card => card.id == id)
@@ -141,7 +148,7 @@ pub fn Deck.answer(edit self, id: Int, typed: Str, today: Day) -> Verdict? {
 
   if verdict is :mix_up(other_id) {
     @mix_ups.confuse(id, other_id, today)
-    bring_forward(edit @cards, other_id, today + 1)
+    bring_forward(edit @cards, other_id, today)
   } else if verdict.grade() != :missed and not asked.needs_retry(today) {
     @mix_ups.recall(id, today)
   }
@@ -164,16 +171,50 @@ pub fn Deck.answer_pair(
       and retries_if_missed(@cards, second.0, given.1, today)
   }
 
+  claim if result is some(given) and first.0 != second.0 {
+    is_scheduled(old @cards, @cards, first.0, given.0.grade(), today)
+      and is_scheduled(old @cards, @cards, second.0, given.1.grade(), today)
+  }
+
+  claim if result is some(given) {
+    is_judged(old @cards, first.0, first.1, given.0)
+      and is_judged(old @cards, second.0, second.1, given.1)
+  }
+
+  claim (result is none)
+    == not old (@cards.any(it => it.id == first.0) and @cards.any(it => it.id == second.0))
+
+  spec at_first = @cards
   if @card(second.0) is none { return none }
   first_verdict = try @answer(first.0, first.1, today)
-  prove retries_if_missed(@cards, first.0, first_verdict, today)
+  spec after_first = @cards
   second_verdict = try @answer(second.0, second.1, today)
-  prove retries_if_missed(@cards, second.0, second_verdict, today)
+  spec after_both = @cards
   is_won = first_verdict.grade() != :missed and second_verdict.grade() != :missed
   @mix_ups.compare(first.0, second.0, is_won, today)
 
   // A right second answer mustn't put off a word that the first answer has just confused.
-  if first_verdict is :mix_up(other_id) { bring_forward(edit @cards, other_id, today + 1) }
+  if first_verdict is :mix_up(other_id) { bring_forward(edit @cards, other_id, today) }
+
+  prove has_same_words(after_both, @cards)
+  prove has_same_words(at_first, @cards)
+  prove every i, card in after_both { is_at_most_brought_forward(card, @cards[i], today) }
+  prove is_judged(at_first, second.0, second.1, second_verdict)
+  prove if first.0 != second.0 {
+    is_scheduled(at_first, @cards, first.0, first_verdict.grade(), today)
+      and is_scheduled(at_first, @cards, second.0, second_verdict.grade(), today)
+  } by {
+    changes.both_are_scheduled(
+      at_first,
+      after_first,
+      after_both,
+      @cards,
+      (first.0, first_verdict.grade()),
+      (second.0, second_verdict.grade()),
+      today,
+    )
+  }
+
   (first_verdict, second_verdict)
 }
 
@@ -182,9 +223,12 @@ spec fn retries_if_missed(cards: [Card], id: Int, verdict: Verdict, today: Day) 
 }
 
 // The other word of a mix-up may not be due for months, and the pair can't wait that long.
-fn bring_forward(edit cards: List<Card>, id: Int, day: Int) {
+fn bring_forward(edit cards: List<Card>, id: Int, today: Day) {
+  claim has_same_words(old cards, cards)
+  claim every i, card in old cards { is_at_most_brought_forward(card, cards[i], today) }
+
   position = cards.find_where(card => card.id == id) else return
-  if edit cards[position].memory is some(known) { known.bring_forward(day) }
+  if edit cards[position].memory is some(known) { known.bring_forward(today + 1) }
 }
 
 pub fn turns_to_ask(card: Card, today: Day) -> diary.Turns {

@@ -22,6 +22,10 @@ pub fn Question.cards(self) -> List<Card> {
   }
 }
 
+pub fn Question.has_no_card_twice(self) -> Bool {
+  if self is :side_by_side(left, right) { left.id != right.id } else { true }
+}
+
 pub fn next_question(deck: Deck, plan: Plan, today: Day) -> Question? {
   // The day doesn't end while one of its cards is waiting.
   claim if result is none {

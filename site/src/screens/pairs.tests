@@ -68,6 +68,21 @@ test "giving up on one word of a pair still counts the other" {
   expect prompts(tab) == ["tired"]
 }
 
+test "overruling the second answer of a pair leaves the first one missed" {
+  var deck = deck_of("big = grande\nlarge = amplio")
+  _ = deck.answer(0, "amplio", first_day - 3)
+  _ = deck.answer(1, "amplio", first_day - 2)
+  _ = deck.answer(0, "grande", first_day - 1)
+  tab = open_deck(deck)
+  tab.click("Start")
+  check(tab, "big", "alto")
+  check(tab, "large", "ancho")
+  tab.click(css("#verdicts > :last-child button"))
+  expect tab.texts(css(".tag")) == ["Not this time", "A valid synonym"]
+  tab.reload()
+  expect prompts(tab) == ["big"] and tab.is_visible("1 to go")
+}
+
 test "an accent key types into whichever of the two fields she's in" {
   var deck = deck_of("dad = papá\npotato = papa")
   _ = deck.answer(1, "papá", first_day - 3)

@@ -72,6 +72,25 @@ test "she can overrule a miss, which makes her answer a synonym" {
   expect tab.is_visible("or el automóvil / el carro") and tab.is_visible("2 to go")
 }
 
+test "an overruled mix-up is saved, and leaves no retry or confused pair behind" {
+  tab = start()
+  check(tab, "the car", "el jarro")
+  tab.click("My answer is right too")
+  tab.reload()
+  expect tab.is_visible("2 to go")
+  tab.visit("/mix-ups")
+  expect tab.count(css(".empty")) == 1
+  tab.visit("/words")
+  expect tab.texts(css("tbody .word")) == ["el jarro", "caro", "el automóvil / el carro / el jarro"]
+}
+
+test "she can't overrule a right answer, or no answer" {
+  (typed, is_offered) = each(("el carro", false), ("?", false), ("el carrp", true), ("carro", true))
+  tab = start()
+  check(tab, "the car", typed)
+  expect tab.is_visible("My answer is right too") == is_offered
+}
+
 test "overruling doesn't erase what another tab has done since" {
   tab = start()
   check(tab, "the car", "el coche")
