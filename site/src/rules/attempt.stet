@@ -1,9 +1,10 @@
 // One go at a question. It keeps the deck as it was, so that the student can overrule the verdict.
 import ./card { Card }
 import ./changes { gains_synonym, has_same_words, is_judged, is_scheduled }
-import ./deck { Deck }
+import ./deck { Deck, ids_are_distinct }
 import ./judge { Verdict }
 import ./memory { Day }
+import ./plan { spread }
 import ./session { Question }
 import ./spelling { tidy }
 
@@ -23,6 +24,9 @@ pub type Attempt {
   claim every i, mark in @marks {
     mark.card.id == @question.cards()[i].id and @after.cards.has(mark.card)
   }
+  claim every mark in @marks {
+    is_scheduled(@before.cards, @after.cards, mark.card.id, mark.verdict.grade(), @day)
+  }
 
 // It's none if one of the question's cards has been deleted since it was asked.
 pub fn Attempt.of(deck: Deck, question: Question, typed: [Text], day: Day) -> Attempt? {
@@ -34,7 +38,7 @@ pub fn Attempt.of(deck: Deck, question: Question, typed: [Text], day: Day) -> At
     attempt.before == deck
       and attempt.day == day
       and attempt.question == question
-      and attempt.is_marked_by_the_rules(typed)
+      and attempt.is_judged_by_the_rules(typed)
   }
 
   var after = deck
@@ -66,7 +70,7 @@ pub fn Attempt.with_synonym(self, position: Int) -> Attempt? {
   // Her answer is now right, and the other of a pair is still held to the rules.
   claim result is some(overruled) and overruled.marks[position].verdict.grade() == :right
   claim if result is some(overruled) {
-    overruled.day == @day and overruled.is_marked_by_the_rules(@marks.map(it => it.typed))
+    overruled.day == @day and overruled.is_judged_by_the_rules(@marks.map(it => it.typed))
   }
 
   // It starts again from the same cards, of which only the asked one has gained a word.
@@ -79,9 +83,27 @@ pub fn Attempt.with_synonym(self, position: Int) -> Attempt? {
   Attempt.of(deck, @question, @marks.map(it => it.typed), @day)
 }
 
-spec fn Attempt.is_marked_by_the_rules(self, typed: [Text]) -> Bool {
+spec fn Attempt.is_judged_by_the_rules(self, typed: [Text]) -> Bool {
   typed.size == @marks.size and every i, mark in @marks {
     is_judged(@before.cards, mark.card.id, typed[i], mark.verdict)
-      and is_scheduled(@before.cards, @after.cards, mark.card.id, mark.verdict.grade(), @day)
   }
+}
+
+// However full the days are, a missed card is planned for that day, and a right one for a later
+// one.
+pub proof fn a_miss_is_planned_sooner(attempt: Attempt, position: Int) {
+  require 0 <= position < attempt.marks.size
+
+  spec mark = attempt.marks[position]
+  claim every booking in spread(attempt.after, attempt.day).bookings {
+    if booking.card.id == mark.card.id {
+      match mark.verdict.grade() {
+        :missed => booking.day == attempt.day
+        :slipped => booking.day >= attempt.day
+        :right => booking.day > attempt.day
+      }
+    }
+  }
+
+  ids_are_distinct(attempt.after)
 }

@@ -102,3 +102,17 @@ test "an extra minute is a whole minute, even if she has spent more than her bud
   deck.extend_day(monday, 1)
   expect spread(deck, monday).cards_on(monday).size == 3
 }
+
+test "a typo is due sooner than a right answer, but days off can plan both for the same day" {
+  (week, expected): (Week, List<Int>) =
+    each(([1, 1, 1, 1, 1, 1, 1], [0, 1, 3]), ([1, 0, 0, 0, 1, 0, 0], [0, 4, 4]))
+  var planned = List<Int>()
+  for typed in ["", "perrro", "perro"] {
+    var deck = deck_of("dog = perro")
+    deck.budget = Budget { week }
+    _ = deck.answer(0, typed, monday)
+    planned.append(days(deck, monday))
+  }
+
+  expect planned == expected
+}

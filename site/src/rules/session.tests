@@ -67,6 +67,8 @@ test "whatever she types, rivals stay apart, and right answers untangle them" (s
     }
 
     expect_rivals_apart(deck, today)
+    expect_partners_together(deck, today)
+    expect_a_typo_never_later(deck, today)
   }
 
   for day in today..today + 60 { answer_all(edit deck, day) }
@@ -84,4 +86,25 @@ fn expect_rivals_apart(deck: Deck, today: Day) {
       expect booking.card.needs_retry(today) and rival.needs_retry(today)
     }
   }
+}
+
+fn expect_partners_together(deck: Deck, today: Day) {
+  plan = spread(deck, today)
+  for booking in plan.bookings {
+    pair = booking.pair else continue
+    listed = Listing.of(plan, booking.day).pairs.map(((first, second)) => (first.id, second.id))
+    expect listed.has((pair.first, pair.second))
+  }
+}
+
+fn expect_a_typo_never_later(deck: Deck, today: Day) {
+  question = ask(deck, today) else return
+  var days = List<Int>()
+  for reply in [Reply.blank, :typo, :right] {
+    var after = copy deck
+    respond(edit after, question, reply, today)
+    days.push(spread(after, today).booking_for(question.cards()[0].id)?.day else panic("it's gone"))
+  }
+
+  expect days[0] == today and days[0] < days[2] and days[0] <= days[1] <= days[2]
 }
