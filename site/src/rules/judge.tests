@@ -160,3 +160,30 @@ test "a slip in a phrase's short word is a miss, unless the words no longer line
   expect verdict_alone("la pomme dé terre", [potato]) == :accent(potato)
   expect verdict_alone("la pomme dterre", [potato]) == :typo(potato)
 }
+
+test "spacing, punctuation and an accent's encoding don't hide another card's answer" {
+  expect verdict("food", " essen ") == :mix_up(6)
+  expect verdict("potato", "papa\u{301}") == :mix_up(3)
+  expect verdict("dad", "Papa!") == :mix_up(4)
+}
+
+test "another card's word without its article is nearer than a typo" {
+  night = Card { id: 9, prompt: "night", answer: "noche" }
+  expect judge("coche", night, []) == :typo("noche")
+  expect judge("coche", night, cards) == :mix_up(2)
+}
+
+test "a slip is put down to the nearest of the card's answers" {
+  expect verdict_alone("pelicula", ["películas", "película"]) == :accent("película")
+}
+
+test "punctuation is no slip, and doesn't hide a wrong article" {
+  expect verdict_alone("¿la vetana?", ["la ventana"]) == :typo("la ventana")
+  expect verdict_alone("la vetana", ["¿la ventana?"]) == :typo("¿la ventana?")
+  expect verdict_alone("la amigo!", ["el amigo", "la amiga"]) == :article("el amigo")
+  expect verdict_alone("la amigo", ["el amigo!", "la amiga!"]) == :article("el amigo!")
+}
+
+test "a stray space and another slip don't give a word an article" {
+  expect verdict_alone("co mputadr", ["computador"]) == :typo("computador")
+}

@@ -32,3 +32,31 @@ test "distance is the same both ways, and zero only for equals" (a: List<Char>, 
   expect (distance(a, b) == 0) == (a == b)
   expect (a.size - b.size).abs() <= distance(a, b) <= max(a.size, b.size)
 }
+
+// This tries every way of making the first letters agree.
+fn plain_distance(from: [Char], to: [Char]) -> Int {
+  if from.is_empty() or to.is_empty() { return from.size + to.size }
+  if from[0] == to[0] { return plain_distance(from[1..], to[1..]) }
+
+  var least = min(plain_distance(from[1..], to), plain_distance(from, to[1..]))
+  least = min(least, plain_distance(from[1..], to[1..]))
+  if from.get(1) == to[0] and to.get(1) == from[0] {
+    least = min(least, plain_distance(from[2..], to[2..]))
+  }
+
+  least + 1
+}
+
+test "distance agrees with a plain version on every short word of three letters" {
+  var words: List<List<Char>> = [[]]
+  for length in 0..4 {
+    for word in words.filter(it => it.size == length) {
+      for letter in "abc".chars { words.push(word + [letter]) }
+    }
+  }
+
+  expect words.size == 121
+  for from in words {
+    for to in words { expect distance(from, to) == plain_distance(from, to) }
+  }
+}

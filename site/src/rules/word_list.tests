@@ -20,6 +20,13 @@ test "a phrase keeps its commas and hyphens" {
   expect parse(line).entries == [Entry { prompt: "yes, a T-shirt", answer: "sí, una camiseta" }]
 }
 
+test "quotes may be around just one side" {
+  expect parse(`"yes, please",sí`).entries == [Entry { prompt: "yes, please", answer: "sí" }]
+  expect parse(`yes,"sí, claro"`).entries == [Entry { prompt: "yes", answer: "sí, claro" }]
+}
+
+expect Entry.of("  ", "perro") is none
+
 test "slashes and semicolons divide synonyms, which are kept once each" {
   expect parse("car = coche / carro/auto; coche").entries
     == [Entry { prompt: "car", answer: "coche", synonyms: ["carro", "auto"] }]
