@@ -29,7 +29,7 @@ test "the diary counts three turns for a new word, none for a retry and one for 
   expect deck.answer(0, "perro", 100) == :right
   expect deck.diary_on(100).turns_spent() == 3
   expect deck.answer(0, "perro", 101) == :right
-  expect deck.diary_on(101).turns_spent() == 1
+  expect deck.diary_on(101).turns_spent() == 1 and deck.diary_on(101).first_tries().size == 1
 }
 
 test "a deck reads back from JSON, unless two of its cards share an id" {
@@ -45,4 +45,25 @@ test "a backup can't have a word confused with itself" {
   var deck = deck_of("dog = perro\ncat = gato")
   _ = deck.answer(0, "gato", 100)
   expect json.try_decode<Deck>(json.encode(deck).replace(`"second":1`, `"second":0`)) is none
+}
+
+test "extra minutes count for their own day alone, even before its first answer" {
+  var deck = deck_of("dog = perro")
+  _ = deck.answer(0, "perro", 100)
+  deck.extend_day(101, 5)
+  expect deck.diary_on(101) == Diary { day: 101, extra_minutes: 5 }
+  expect deck.diary_on(102).extra_minutes == 0
+}
+
+test "a word is familiar from exactly a week, and solid from three" {
+  standings = [6, 7, 20, 21].map(days => {
+    Card {
+      id: 0,
+      prompt: "a",
+      answer: "b",
+      memory: memory.Memory { seen: 0, strength: days, wait: 1 },
+    }.standing()
+  })
+
+  expect standings == [:learning, :familiar, :familiar, :solid]
 }

@@ -39,3 +39,24 @@ test "two weeks away puts a fresh word at more risk than an old one" {
   expect known_for(40).risk(154) == 130
   expect known_for(8).risk(90) == 0
 }
+
+test "a word that lasted only a day can lapse, and no number of lapses stops its growth" {
+  expect after_answer(known_for(1), :missed, 101).lapses == 1
+  expect after_answer(known_for(100, lapses: 999), :right, 200).wait == 151
+  expect after_answer(known_for(8, lapses: 999), :missed, 108).lapses == 999
+}
+
+test "a late answer's credit stops at four times the word's strength, and a day" {
+  waits = [130, 132, 134, 400].map(day => after_answer(known_for(8), :right, day).wait)
+  expect waits == [48, 51, 51, 51]
+}
+
+test "a word that was never got right is reckoned to last half a day" {
+  expect known_for(0).risk(101) == 181 and known_for(1).risk(101) == 100
+}
+
+test "a word isn't brought forward to the day that it was answered" {
+  var memory = known_for(8)
+  memory.bring_forward(100)
+  expect memory == known_for(8)
+}

@@ -59,3 +59,34 @@ test "a pair waits while one of its words is kept from a third" {
   deck.remove(2)
   expect deck.mix_ups.ready_to_compare().size == 1
 }
+
+test "a pair waits for whichever of its words is kept from a third" {
+  var deck = recalled_by_day_102()
+  _ = deck.answer(2, each("perro", "pero"), 102)
+  expect deck.mix_ups.ready_to_compare().is_empty()
+}
+
+test "both words can't be recalled on one day" {
+  var deck = confused_on_day_100()
+  _ = deck.answer(1, "pero", 101)
+  _ = deck.answer(0, "perro", 101)
+  expect stage(deck) == :apart([0])
+}
+
+test "a win counts only for the pair that was asked" {
+  var deck = recalled_by_day_102()
+  _ = deck.answer(2, "pero", 102)
+  _ = deck.answer(1, "pero", 103)
+  _ = deck.answer(2, "pera", 104)
+  _ = deck.answer_pair((0, "perro"), (1, "pero"), 105)
+  expect deck.mix_ups.pairs.map(pair => (pair.stage, pair.since))
+    == [(:side_by_side(true), 105), (:side_by_side(false), 104)]
+}
+
+test "a pair isn't half answered if one of its cards has been deleted" {
+  var deck = recalled_by_day_102()
+  deck.remove(each(0, 1))
+  before = copy deck
+  expect deck.answer_pair((0, ""), (1, ""), 103) is none
+  expect deck == before and deck.mix_ups.pairs.is_empty()
+}

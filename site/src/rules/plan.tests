@@ -116,3 +116,42 @@ test "a typo is due sooner than a right answer, but days off can plan both for t
 
   expect planned == expected
 }
+
+test "a pair takes a day that has room for just its two words" {
+  var deck = overdue_words(3, [1, 1, 1, 1, 1, 1, 1])
+  _ = deck.answer(0, "palabra 1", 99)
+  _ = deck.answer(1, "palabra 1", 100)
+  _ = deck.answer(0, "palabra 0", 101)
+  _ = deck.answer(2, "palabra 2", monday)
+  expect days(deck, monday)[..2] == [0, 0]
+}
+
+test "a word that's missed side by side comes back today, by itself" {
+  var deck = overdue_words(2, [5, 5, 5, 5, 5, 5, 5])
+  _ = deck.answer(0, "palabra 1", 99)
+  _ = deck.answer(1, "palabra 1", 100)
+  _ = deck.answer(0, "palabra 0", 101)
+  (missed, known) = each((0, 1), (1, 0))
+  _ = deck.answer_pair((missed, ""), (known, "palabra {known}"), monday)
+  booked = spread(deck, monday).bookings.filter(booking => booking.day == monday)
+  expect booked.map(booking => (booking.card.id, booking.pair)) == [(missed, none)]
+}
+
+test "a word that's confused with two others meets them one at a time" {
+  var deck = overdue_words(3, [5, 5, 5, 5, 5, 5, 5])
+  for id in [0, 2] { _ = deck.answer(id, "palabra 1", 98) }
+  for id in 0..3 { _ = deck.answer(id, "palabra {id}", 99 + id) }
+  expect deck.mix_ups.ready_to_compare().size == 2
+  paired = spread(deck, monday).bookings.filter(booking => booking.pair is not none)
+  expect paired.map(booking => booking.card.id) == [0, 1]
+}
+
+test "a word that avoids its rival doesn't put off the next confused pair" {
+  var deck = overdue_words(4, [5, 5, 5, 5, 5, 5, 5])
+  for id in [0, 2] {
+    _ = deck.answer(id, "palabra {id + 1}", 90 + id)
+    for each_id in [id, id + 1] { _ = deck.answer(each_id, "", 90 + id) }
+  }
+
+  expect days(deck, monday) == [0, 1, 0, 1]
+}

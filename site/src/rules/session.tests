@@ -41,6 +41,24 @@ test "a missed word comes back after three others, or at the end" {
   expect ask(deck, 100) is none
 }
 
+test "words that are missed again and again take turns" {
+  var deck = deck_of("a = 1\nb = 2"), asked = ""
+  for _ in 0..6 {
+    question = ask(deck, 100) else panic("the day ended early")
+    asked.add(question.cards()[0].prompt)
+    respond(edit deck, question, :blank, 100)
+  }
+
+  expect asked == "ababab"
+}
+
+test "a day's time counts its likely repeats as well as its cards" {
+  var deck = deck_of("a = 1\nb = 2\nc = 3")
+  deck.budget = Budget { week: List.filled(7, 2) }
+  load = load_on(spread(deck, 100), 101, 100)
+  expect load == Load { overdue: 0, reviews: 0, new_words: 1, pairs: 0, repeats: 2, turns: 5 }
+}
+
 test "a student who gets everything right is caught up by the day that she was promised" {
   var deck = deck_of(List.filled_by(each(20, 90), n => "word {n} = palabra {n}").join("\n"))
   for card in copy deck.cards {
