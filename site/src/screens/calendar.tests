@@ -1,6 +1,6 @@
 import json
 import messages
-import test_tabs { BrowserTab, css }
+import test_tabs { BrowserTab, css, open_blank_tab }
 import ../rules/deck { Deck }
 import ../rules/fixtures { deck_of }
 import ../rules/sample
@@ -39,6 +39,10 @@ test "more minutes clear the pile sooner, and a day's bar shows how its time is 
   // The new word takes one of Tuesday's two minutes.
   bar = css(`[aria-label="Tuesday, Mar 2"] [data-work="new_words"]`)
   expect (tab.attribute(bar, "style") else "").contains("width: 50%")
+  for work in ["overdue", "reviews"] {
+    one_turn = css(`[aria-label="Tuesday, Mar 2"] [data-work=` + work + "]")
+    expect (tab.attribute(one_turn, "style") else "").contains("width: 16.6")
+  }
 }
 
 test "a day off gets no cards" {
@@ -58,6 +62,23 @@ test "the weeks line up with their weekdays, and can be paged through" {
   expect tab.is_visible("Feb 28 to Mar 27") and tab.is_disabled("Earlier weeks")
   tab.click("Later weeks")
   expect tab.is_visible("Mar 28 to Apr 24")
+  tab.click("Earlier weeks")
+  expect tab.is_visible("Feb 28 to Mar 27") and tab.count(css(".weeks .weekday")) == 7
+}
+
+test "the week begins on the day that's usual where she lives" {
+  tab = open_blank_tab()
+  tab.set_language("en-GB")
+  tab.visit("/calendar")
+  expect tab.texts(css(".weeks .weekday"))[0] == "Mon" and tab.count(css(".past")) == 0
+}
+
+test "the calendar opens on today, and marks the day that she chooses" {
+  tab = open_deck(after_a_break(), "/calendar")
+  expect tab.texts(css(".chosen h2, .prompts li")) == ["Monday, Mar 1", "a", "b", "c"]
+  tab.click("Wednesday, Mar 3")
+  expect tab.attribute(css(`.day[aria-pressed="true"]`), "aria-label") == "Wednesday, Mar 3"
+  expect tab.attribute(css(".day.today"), "aria-label") == "Monday, Mar 1"
 }
 
 test "a word that's to be asked side by side isn't also listed by itself" {

@@ -1,4 +1,6 @@
 import test_tabs { css, open_tab }
+import ../rules/fixtures { deck_of }
+import ./steps { open_deck }
 
 with test_tabs
 
@@ -16,4 +18,14 @@ test "each weekday can have its own minutes, but one day has to have some" {
   // The week's ten minutes are shared out again, and rounded up.
   tab.click("Some days are different")
   expect tab.is_visible("2 minutes a day") and tab.is_visible("about 6 reviews")
+}
+
+test "the sliders stay when she makes the days equal, and switching back loses no minutes" {
+  var deck = deck_of("dog = perro")
+  deck.budget.week = [30, 60, 60, 60, 60, 60, 60]
+  tab = open_deck(deck)
+  tab.type("Minutes on Monday", "60")
+  expect tab.texts(css(".amount")) == List.filled(7, "60 min")
+  tab.click("Some days are different")
+  expect tab.is_visible("60 minutes a day")
 }

@@ -105,3 +105,12 @@ test "a dismissed pair is no longer kept apart" {
   tab.visit("/practice")
   expect prompts(tab) == ["married"]
 }
+
+test "every pair is shown, with the latest first, even if they share a word" {
+  var deck = deck_of("dog = perro\nbut = pero\npear = pera")
+  _ = deck.answer(0, "pero", first_day - 3)
+  _ = deck.answer(0, "pera", first_day - 2)
+  _ = deck.answer(1, "pera", first_day - 1)
+  tab = open_deck(deck, "/mix-ups")
+  expect tab.texts(css(".side .muted")) == ["but", "pear", "dog", "pear", "dog", "but"]
+}

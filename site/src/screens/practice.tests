@@ -70,6 +70,7 @@ test "she can overrule a miss, which makes her answer a synonym" {
   tab.click("My answer is right too")
   expect verdict(tab) == "A valid synonym | el coche | Due again in 3 days"
   expect tab.is_visible("or el automóvil / el carro") and tab.is_visible("2 to go")
+  expect tab.is_focused("Continue")
 }
 
 test "an overruled mix-up is saved, and leaves no retry or confused pair behind" {
@@ -97,6 +98,7 @@ test "overruling doesn't erase what another tab has done since" {
   answer(open_tab("/practice"), "expensive", "caro")
   tab.click("My answer is right too")
   expect tab.is_visible("Not this time")
+  expect tab.is_visible("Your words have changed in another tab, so add this synonym under Words.")
   tab.click("Continue")
   expect prompts(tab) == ["the jug"]
 }

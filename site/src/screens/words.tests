@@ -27,6 +27,7 @@ test "a card can be corrected, but not left blank or given another's prompt" {
   tab.type(role(:field, "You see"), "hound")
   tab.click("Save")
   expect tab.texts(css("tbody .link, tbody .word")) == ["cat", "gato", "hound", "perro / can"]
+  expect not tab.is_visible(role(:field, "You type"))
 }
 
 test "an edit that's canceled is forgotten" {
