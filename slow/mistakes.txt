@@ -1,0 +1,137 @@
+Each mistake has a title, its file and the stet command that should notice it, the right code, and
+the wrong code. Paths start from site/src. plant_mistakes.py tries them all.
+
+Stray spaces hide another card's answer
+rules/card.stet: test rules/
+- spelled = tidy(typed)
++ spelled = typed
+
+A slip is put down to the furthest answer
+rules/judge.stet: test rules/
+- answer)).min()
++ answer)).max()
+
+Another card's word without its article is a slip away
+rules/judge.stet: test rules/
+- is not none { return 0 }
++ is not none { return 1 }
+
+A slip in a three-letter word of a phrase is forgiven
+rules/spelling.stet: test rules/
+- word.char_count() <= short_word_letters
++ word.char_count() < short_word_letters
+
+Swapping the first two letters is two slips
+rules/spelling.stet: test rules/
+- if i > 0 and j > 0
++ if i > 1 and j > 0
+
+A longer article passes for the one that it begins with
+rules/spelling.stet: prove slips
+- if not typed_article.is_empty() { return typed_article == article }
++
+
+A word that lasted a day never lapses
+rules/memory.stet: test rules/
+- known.strength > 0
++ known.strength > 1
+
+A win side by side counts for every pair that shares a word
+rules/mix_ups.stet: test rules/
+- if not (pair.has(first) and pair.has(second)) { continue }
++ if not (pair.has(first) or pair.has(second)) { continue }
+
+A word is put in two pairs at once
+rules/priority.stet: test rules/
+- other.has(first.id) or other.has(second.id)
++ other.has(first.id) and other.has(second.id)
+
+The safest cards go first
+rules/priority.stet: test rules/
+- (:overdue, -known.risk(today))
++ (:overdue, known.risk(today))
+
+A retry is placed after the rival that has to avoid it
+rules/priority.stet: prove request_for
+- if card.needs_retry(today) { return (:retry, 0) }
++
+
+A retry waits for a day without its rival
+rules/plan.stet: prove choose_day
+- if card.needs_retry(today) { return today }
++
+
+Rivals share a coming day
+rules/plan.stet: test rules/
+- { days.push(booking.day) }
++ { days.push(booking.day - 1) }
+
+A pair passes over a day that has just room for it
+rules/plan.stet: test rules/
+- first_with_room(2, earliest)
++ first_with_room(3, earliest)
+
+The latest miss is retried before an earlier one
+rules/session.stet: test rules/
+- retries.max_by(
++ retries.min_by(
+
+An overruled answer is added to the wrong card of a pair
+rules/attempt.stet: test rules/
+- add_synonym(@marks[position].card.id
++ add_synonym(@marks[0].card.id
+
+Overruling starts from the deck that has the miss
+rules/attempt.stet: test rules/
+- copy @before
++ copy @after
+
+An overruled answer isn't saved
+store.stet: test screens/practice.tests
+- saved.deck = overruled.after
++
+
+Overruling erases another tab's work
+store.stet: test screens/practice.tests
+- if saved.deck != attempt.after { return none }
++
+
+Either button of a pair overrules the first answer
+screens/practice.stet: test screens/pairs.tests
+- on.overrule={accept_synonym(position)}
++ on.overrule={accept_synonym(0)}
+
+Clearing the sample erases her own words
+store.stet: test screens/sample_bar.tests
+- if saved.days_skipped is not none { saved = Saved { deck: Deck() } }
++ saved = Saved { deck: Deck() }
+
+A backup replaces her words when she says no
+screens/backup.stet: prove
+- if not is_sure { return }
++ if is_sure { return }
+
+The calendar skips a day between its pages
+screens/calendar.stet: test screens/calendar.tests
+- for day in @first..@first + days_shown {
++ for day in @first..@first + days_shown - 1 {
+
+The calendar leaves out new words
+screens/calendar.stet: test screens/calendar.tests
+- for card in @listing.singles {
++ for card in @listing.singles if not card.is_new() {
+
+The calendar opens on tomorrow
+screens/calendar.stet: test screens/calendar.tests
+- var days_ahead = 0
++ var days_ahead = 1
+
+A week that begins on Monday is out of line
+screens/calendar.stet: test screens/calendar.tests
+- weekday() - locale.first_weekday()
++ weekday() + locale.first_weekday()
+
+Evening out the week loses minutes
+screens/minutes.stet: test screens/minutes.tests
+- ceil_div(7)
++ ceil_div(8)
