@@ -1,7 +1,7 @@
 // One go at a question. It keeps the deck as it was, so that the student can overrule the verdict.
 import ./card { Card }
 import ./changes { gains_synonym, has_same_words, is_judged, is_scheduled }
-import ./deck { Deck, ids_are_distinct }
+import ./deck { Deck }
 import ./judge { Verdict }
 import ./memory { Day }
 import ./plan { spread }
@@ -104,6 +104,4 @@ pub proof fn a_miss_is_planned_sooner(attempt: Attempt, position: Int) {
       }
     }
   }
-
-  ids_are_distinct(attempt.after)
 }

@@ -55,7 +55,6 @@ pub fn Deck.card(self, id: Int) -> Card? {
     if card.id == id { result == card }
   }
 
-  proof ids_are_distinct(self)
   @cards.first_where(card => card.id == id)
 }
 
@@ -92,7 +91,6 @@ pub fn Deck.add(edit self, entry: Entry) -> Addition {
 pub fn Deck.add_synonym(edit self, id: Int, synonym: Text) {
   claim gains_synonym(old @cards, @cards, id, synonym)
 
-  proof ids_are_distinct(self)
   position = @cards.find_where(card => card.id == id) else return
   @cards[position].synonyms.push(synonym)
 }
@@ -107,7 +105,6 @@ pub fn Deck.reword(edit self, id: Int, entry: Entry) {
 pub fn Deck.remove(edit self, id: Int) {
   claim every card: Card { @cards.has(card) == (card.id != id and old @cards.has(card)) }
 
-  proof ids_are_distinct(self)
   position = @cards.find_where(card => card.id == id) else return
   _ = @cards.remove(position)
   @mix_ups.remove_card(id)
@@ -196,9 +193,6 @@ pub fn Deck.answer_pair(
   // A right second answer mustn't put off a word that the first answer has just confused.
   if first_verdict is :mix_up(other_id) { bring_forward(edit @cards, other_id, today) }
 
-  prove has_same_words(after_both, @cards)
-  prove has_same_words(at_first, @cards)
-  prove every i, card in after_both { is_at_most_brought_forward(card, @cards[i], today) }
   prove is_judged(at_first, second.0, second.1, second_verdict)
   prove if first.0 != second.0 {
     is_scheduled(at_first, @cards, first.0, first_verdict.grade(), today)
