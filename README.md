@@ -24,31 +24,78 @@ A host has to serve index.html for addresses such as /calendar.
 
 ## The rules that it keeps
 
-These are proved of the code in site/src/rules, for every call that returns.
+### Proved
 
-- **An answer that exactly matches a different card is never forgiven as a typo.** It's a mix-up,
-  unless it's one of the asked card's own answers too, which are always accepted.
+These are proved of the code in site/src/rules, for every call that returns. The first three are
+the brief's.
+
+- **An answer that exactly matches a different card is never forgiven as a typo,** alone or side by
+  side. It's a mix-up, unless it's one of the asked card's own answers too, which are always
+  accepted. That a match ignores spacing and the encoding of an accent is only tested.
 - **A missed card returns sooner than it would have if answered correctly.** A miss is planned for
-  the same day, even if the day's time is used up, and a right answer for a later one. Even a typo
-  makes a card due sooner than a right answer would. A later mix-up, or a round side by side, can
-  still bring a card forward.
+  the same day, even if the day's time is used up, and a right answer for a later one.
+  - The proof stops at that day's plan. That a miss which you walk away from is first in line on
+    your next day is only tested.
+  - A typo earns a shorter wait than a right answer, so it's *due* sooner, and the proof stops
+    there. The two are often *planned* for the same day, as when the days between are full or have
+    no minutes, or a mix-up brings the card forward. That a typo is never planned later is only
+    tested.
 - **Spreading a backlog never drops or duplicates a card.** The plan has every card exactly once,
   unchanged, and none in the past. None is planned before it's due, except to be asked side by side.
+  The calendar's lists have each card exactly once too, on its planned day, alone or in a pair.
+  Drawing those lists, and paging through the weeks, are only tested.
+- **My answer is right too** makes that answer right, adds it to the asked card alone, and loses no
+  card. The other answer of a pair is judged again, under the first two rules. That it leaves no
+  other trace of the miss, such as a confused pair, is only tested.
+- **The saved deck,** and a backup, read back from their JSON as the same deck. Of the changes to a
+  deck, only deleting loses a card, and only the chosen one. Only answers change a card's progress,
+  and they never change its words. Passing the deck to and from the browser's storage is only tested.
+- **A wrong or missing article isn't a typo.** An answer's own word with a wrong, missing or added
+  article is never "Just a typo", and "Mind the accent" needs every letter to be right. If the word
+  has a slip too, a typo still has to begin with the right article, or differ only in its spaces.
+  - Where you typed no separate article, the proof only says that the first letters are the right
+    ones. So it's only tested that `ordenadorx` is a miss for `o ordenador`, and `lascasa` for
+    `la casa`. So is an added article before a word that has a slip.
+  - Removing capitals, punctuation and accents comes before all this, and is only tested.
+- **Confused words get different days.** A mix-up puts its two words apart. While they're apart,
+  they're never planned for one day, and one isn't planned for a day when the other was answered.
+  The exception is a word that has to be retried today, which always comes back today. When a pair
+  stops being apart is only tested.
+- **A riskier overdue card never gets a later day,** and only waits for days that are full. That
+  leaves out misses that were never retried and words that are still confused, which pick first. A
+  day's room for likely repeats counts toward its being full, and how much is kept is only tested.
+- The ranking has just the plan's overdue cards, in order of their estimated risk.
 - No coming day is planned more cards than its minutes allow, and there's always a next question
   while a card is planned for today.
-- The ranking has just the plan's overdue cards, in order of their estimated risk.
 
-These are only tested.
+One rule is proved of the whole page, on Stet's experimental model of pages. Deleting words,
+replacing them with a backup and clearing the sample each come only after a yes in a dialog. That
+the other changes in site/src/store.stet never replace your words is only tested.
 
-- What counts as a typo, and that spacing and the encoding of an accent are ignored.
-- That a wrong or missing article is never forgiven as a typo.
-- That confused words get different days, are then asked side by side, and are untangled in the end.
-- That riskier cards get earlier days, and the formulas for risk and for waits.
+### Checked as it runs
+
+- A saved deck or a backup is refused if two cards share an id, a word is confused with itself, a
+  wait or a day is out of range, or no day has any minutes.
+- **My answer is right too** is refused if another tab has changed the deck since the answer.
+- Clearing the sample does nothing if another tab has put your own words in its place.
+- A question never asks one card twice.
+
+### Only tested
+
+Beside what's named above:
+
+- What counts as a typo.
+- That confused words are later asked side by side, on one day, and are untangled in the end.
+- The formulas for risk and for waits, and the order of a day's questions.
 - What a card costs in time, which weekday a date is, and what's left of today's minutes.
 - That right answers clear the pile by the day that the calendar gave, in a few example decks.
 - That the sign that divides a pasted pair, and the spaces around it, never change which answers a
   slash gives. Quotes are another matter, and are only removed as in CSV, beside a bare comma.
-- Reading pasted lists, saving, backups, two tabs at once, and all that the screens show.
+- Reading pasted lists, storage that's full or unreadable, two tabs at once, and all that the
+  screens show. If two tabs save within a few milliseconds, the browser may lose one's change.
+
+To see that these checks still notice a mistake, run slow/plant_mistakes.py. It plants each one in
+slow/mistakes.txt in a copy of the project, which takes about five minutes.
 
 ## What the brief left open
 
@@ -93,7 +140,8 @@ These are only tested.
 ## The code
 
 site/src/rules has the rules, with no vars or views. Start with judge.stet, memory.stet and
-plan.stet. site/src/store.stet saves the deck, and site/src/screens draws it.
+plan.stet. changes.stet says what an answer or an edit may do to the cards. site/src/store.stet
+saves the deck, and site/src/screens draws it.
 
 The page uses Stet's look, data table, dialogs, toasts, file button and icons. It leaves out
 extra/diff_view, which compares documents and not the letters of a word; tabs, since each screen has
