@@ -45,7 +45,9 @@ pub fn start_with(deck: Deck, days_skipped: u16? = none) -> Bool {
   })
 }
 
-pub fn start_sample() { _ = start_with(sample.after_a_holiday(days.current), days_skipped: 0) }
+pub fn start_sample() {
+  _ = start_with(sample.after_a_holiday(days.current), days_skipped: 0)
+}
 
 // Another tab may have put her own words in its place since she was asked.
 pub fn clear_sample() {
