@@ -187,3 +187,9 @@ test "punctuation is no slip, and doesn't hide a wrong article" {
 test "a stray space and another slip don't give a word an article" {
   expect verdict_alone("co mputadr", ["computador"]) == :typo("computador")
 }
+
+test "a zero-width space that was pasted with a word doesn't hide it" {
+  but = Card { id: 1, prompt: "but", answer: "\u{200b}pero\u{200b}" }
+  expect judge("pero", cards[0], [but]) == :mix_up(1)
+  expect judge("pero", but, []) == :right
+}
