@@ -193,3 +193,45 @@ test "a zero-width space that was pasted with a word doesn't hide it" {
   expect judge("pero", cards[0], [but]) == :mix_up(1)
   expect judge("pero", but, []) == :right
 }
+
+// A soft hyphen, a zero-width space, joiners, marks of direction and a byte order mark.
+const invisibles: List<Text> = [
+  "\u{ad}",
+  "\u{200b}",
+  "\u{200d}",
+  "\u{2060}",
+  "\u{200e}",
+  "\u{202b}",
+  "\u{2069}",
+  "\u{feff}",
+]
+
+fn with_invisibles(word: Str, hidden: [(u8, u8)]) -> Text {
+  var letters = word.chars.list().map(letter => "{letter}")
+  for (place, kind) in hidden {
+    letters.insert(place % (letters.size + 1), invisibles[kind % invisibles.size])
+  }
+
+  letters.join("")
+}
+
+test "what she can't see never changes a grade, or which card is named" (hidden: List<(u8, u8)>) {
+  pasted = cards.map(card => Card {
+    ..card,
+    answer: with_invisibles(card.answer, hidden),
+    synonyms: card.synonyms.map(synonym => with_invisibles(synonym, hidden)),
+  })
+
+  for typed in cards.flat_map(card => card.answers()) + ["Perro!", "el cohce", "la coche", "péro"] {
+    for i, card in cards {
+      plain = judge(typed, card, cards)
+      for got in [
+        judge(typed, pasted[i], pasted),
+        judge(with_invisibles(typed, hidden), card, cards),
+      ] {
+        expect got.grade() == plain.grade()
+        if plain is :mix_up(_) { expect got == plain }
+      }
+    }
+  }
+}
