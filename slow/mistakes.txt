@@ -3,7 +3,7 @@ the wrong code. Paths start from site/src. plant_mistakes.py tries them all.
 
 Stray spaces hide another card's answer
 rules/card.stet: test rules/
-- spelled = tidy(typed)
+- spelled = visible(typed)
 + spelled = typed
 
 A slip is put down to the furthest answer

@@ -1,6 +1,6 @@
 import json { Json }
 import ./memory { Day, Memory }
-import ./spelling { tidy }
+import ./spelling { visible }
 
 pub data Card is Json {
   key id: Int,
@@ -16,10 +16,10 @@ pub fn Card.answers(self) -> List<Text> { [@answer] + @synonyms }
 // Whether `typed` is one of the card's answers, letter for letter.
 pub fn Card.is_spelled(self, typed: Str) -> Bool {
   claim if typed == @answer or @synonyms.has(typed) { result }
-  claim result == any answer in @answers() { tidy(answer) == tidy(typed) }
+  claim result == any answer in @answers() { visible(answer) == visible(typed) }
 
-  spelled = tidy(typed)
-  tidy(@answer) == spelled or @synonyms.any(synonym => tidy(synonym) == spelled)
+  spelled = visible(typed)
+  visible(@answer) == spelled or @synonyms.any(synonym => visible(synonym) == spelled)
 }
 
 pub fn Card.is_new(self) -> Bool { @memory is none }

@@ -6,8 +6,13 @@ import ./articles { is_article }
 // In a word this short, another letter makes another word: "le" and "la", or "sol" and "sal".
 const short_word_letters = 3
 
-// Removes only the differences that a reader can't see: spacing, and how an accent is encoded.
+// Evens out the spacing, and how an accent is encoded. This is the form that's saved and shown.
 pub fn tidy(text: Str) -> Text { unicode.words(unicode.nfc(text)).join(" ") }
+
+// Also ignores what a reader can't see, such as a soft hyphen that was copied from a web page.
+pub fn visible(text: Str) -> Text {
+  tidy(unicode.split_where(text, unicode.is_default_ignorable).join(""))
+}
 
 // Also ignores capitals and a sentence's punctuation. Accents still count.
 pub fn relaxed(text: Str) -> Text {
@@ -20,7 +25,7 @@ pub fn relaxed(text: Str) -> Text {
     }
   }
 
-  unicode.lower(tidy(kept))
+  unicode.lower(visible(kept))
 }
 
 // Also ignores accents.
