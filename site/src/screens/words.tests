@@ -1,5 +1,5 @@
-import test_tabs { css, in_row, role }
-import ./steps { after_a_break, heading, open_deck, open_with }
+import test_tabs { css, in_row, open_tab, role }
+import ./steps { after_a_break, check, heading, open_deck, open_with }
 
 with test_tabs
 
@@ -52,4 +52,35 @@ test "selected words are deleted once she has agreed" {
   expect tab.is_visible("Delete 2 words?")
   tab.click("Delete")
   expect tab.texts(css("tbody .word")) == ["gato"]
+}
+
+test "a yes doesn't delete a word that another tab has put in the chosen one's place" {
+  tab = open_with("dog = perro\ncat = gato")
+  tab.click("Words")
+  tab.click(in_row("perro", role(:checkbox)))
+  is_asked_first = each(true, false)
+  if is_asked_first { tab.click("Delete selected") }
+  _ = open_with("cow = vache\nhen = poule")
+  if not is_asked_first { tab.click("Delete selected") }
+  tab.click("Delete")
+  expect tab.texts(css("tbody .word")) == ["poule", "vache"]
+  expect tab.is_visible("Words that have changed since you selected them weren't deleted.")
+}
+
+test "an editor that was left open doesn't overwrite what another tab has saved" {
+  tab = open_with("dog = perro")
+  tab.click("Words")
+  tab.click("Edit dog")
+  expected = each("vache", "perro / can")
+  if expected == "vache" {
+    _ = open_with("cow = vache")
+  } else {
+    other = open_tab("/practice")
+    check(other, "dog", "can")
+    other.click("My answer is right too")
+  }
+
+  tab.click("Save")
+  expect tab.texts(css("tbody .word")) == [expected]
+  expect tab.has_text(css("dialog"), "This card has changed in another tab.")
 }
