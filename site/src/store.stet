@@ -4,6 +4,7 @@ import storage
 import ./days
 import ./rules/attempt { Attempt }
 import ./rules/budget { Budget, Week }
+import ./rules/card { Wording }
 import ./rules/deck { Deck }
 import ./rules/memory { Day }
 import ./rules/mix_ups { Pair }
@@ -66,11 +67,13 @@ pub fn add(entries: [Entry]) {
   })
 }
 
-pub fn reword(id: Int, entry: Entry) { @slot.change(saved => saved.deck.reword(id, entry)) }
+pub fn reword(chosen: Wording, entry: Entry) {
+  @slot.change(saved => saved.deck.reword(chosen, entry))
+}
 
-pub fn remove(ids: [Int]) {
+pub fn remove(chosen: [Wording]) {
   @slot.change(saved => {
-    for id in ids { saved.deck.remove(id) }
+    for wording in chosen { saved.deck.remove(wording) }
   })
 }
 

@@ -10,6 +10,14 @@ pub data Card is Json {
   memory: Memory? = none,  // This is none until the card is first asked.
 }
 
+// A card's words as she saw them. An id alone won't do for a card that she chose a while ago, since
+// another tab may have changed it, or replaced the deck with one that uses the same ids.
+pub data Wording { id: Int, prompt: Text, answers: Text }
+
+pub fn Card.wording(self) -> Wording {
+  Wording { id: @id, prompt: @prompt, answers: @answers().join(" / ") }
+}
+
 // Everything that counts as right, with the main answer first.
 pub fn Card.answers(self) -> List<Text> { [@answer] + @synonyms }
 

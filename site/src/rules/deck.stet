@@ -1,7 +1,7 @@
 // A student's cards and her progress. Other files can only change them by the methods here.
 import json { Json }
 import ./budget { Budget, minutes_for, turns_for_new_word }
-import ./card { Card }
+import ./card { Card, Wording }
 import ./changes {
   gains_synonym, has_same_words, is_answered, is_at_most_brought_forward, is_judged, is_scheduled,
   keeps_cards,
@@ -35,7 +35,7 @@ pub type Deck {
 pub Deck is Json
 
 pub type Addition = new_card | new_synonym | duplicate
-pub data PromptTaken {}
+pub type RewordError = prompt_taken | card_changed
 
 // A backup is the deck as JSON.
 pub proof fn a_deck_reads_back(deck: Deck) {
@@ -95,19 +95,36 @@ pub fn Deck.add_synonym(edit self, id: Int, synonym: Text) {
   @cards[position].synonyms.push(synonym)
 }
 
-pub fn Deck.reword(edit self, id: Int, entry: Entry) {
+pub fn Deck.reword(edit self, chosen: Wording, entry: Entry) {
+  // No words are overwritten but those that she saw, and her own are saved unless it fails.
+  claim every i, before in old @cards {
+    if fails or before.wording() != chosen { @cards[i] == before }
+  }
+
+  claim if succeeds {
+    any card in @cards {
+      (card.id, card.prompt, card.answer) == (chosen.id, entry.prompt, entry.answer)
+        and card.synonyms == entry.synonyms
+    }
+  }
+
   Entry { prompt, answer, synonyms } = entry
-  if @cards.any(card => card.id != id and card.prompt == prompt) { fail PromptTaken {} }
-  position = @cards.find_where(card => card.id == id) else return
+  if @cards.any(card => card.id != chosen.id and card.prompt == prompt) {
+    fail RewordError.prompt_taken
+  }
+
+  position = @cards.find_where(card => card.id == chosen.id) else fail RewordError.card_changed
   @cards[position] = Card { ..@cards[position], prompt, answer, synonyms }
 }
 
-pub fn Deck.remove(edit self, id: Int) {
-  claim every card: Card { @cards.has(card) == (card.id != id and old @cards.has(card)) }
+pub fn Deck.remove(edit self, chosen: Wording) {
+  claim every card: Card {
+    @cards.has(card) == (card.wording() != chosen and old @cards.has(card))
+  }
 
-  position = @cards.find_where(card => card.id == id) else return
+  position = @cards.find_where(card => card.id == chosen.id) else return
   _ = @cards.remove(position)
-  @mix_ups.remove_card(id)
+  @mix_ups.remove_card(chosen.id)
 }
 
 pub fn Deck.dismiss_pair(edit self, first: Int, second: Int) { @mix_ups.dismiss(first, second) }

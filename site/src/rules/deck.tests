@@ -10,14 +10,17 @@ test "a prompt that's pasted again gains a synonym, and no second card" {
 test "rewording keeps a card's progress, and can't take another's prompt" {
   var deck = deck_of("dog = pero\ncat = gato")
   _ = deck.answer(0, "pero", 100)
-  deck.reword(0, Entry { prompt: "dog", answer: "perro" })
+  deck.reword(deck.cards[0].wording(), Entry { prompt: "dog", answer: "perro" })
   expect deck.cards[0].answer == "perro" and due(deck, 0) == 103
-  expect deck.reword(0, Entry { prompt: "cat", answer: "perro" }) fails PromptTaken {}
+  expect deck.reword(deck.cards[0].wording(), Entry {
+    prompt: "cat",
+    answer: "perro",
+  }) fails RewordError.prompt_taken
 }
 
 test "a removed card can't be answered, and its id isn't used again" {
   var deck = deck_of("dog = perro\ncat = gato")
-  deck.remove(1)
+  deck.remove(deck.cards[1].wording())
   _ = deck.add(Entry { prompt: "cow", answer: "vaca" })
   expect deck.answer(1, "gato", 100) is none
   expect deck.cards.map(card => card.id) == [0, 2]

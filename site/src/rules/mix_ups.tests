@@ -56,7 +56,7 @@ test "a pair waits while one of its words is kept from a third" {
   var deck = recalled_by_day_102()
   _ = deck.answer(2, "pero", 102)
   expect deck.mix_ups.ready_to_compare().is_empty()
-  deck.remove(2)
+  deck.remove(deck.cards[2].wording())
   expect deck.mix_ups.ready_to_compare().size == 1
 }
 
@@ -85,7 +85,7 @@ test "a win counts only for the pair that was asked" {
 
 test "a pair isn't half answered if one of its cards has been deleted" {
   var deck = recalled_by_day_102()
-  deck.remove(each(0, 1))
+  deck.remove(deck.cards[each(0, 1)].wording())
   before = copy deck
   expect deck.answer_pair((0, ""), (1, ""), 103) is none
   expect deck == before and deck.mix_ups.pairs.is_empty()

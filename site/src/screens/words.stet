@@ -7,7 +7,7 @@ import extra/data_table { DataTable }
 import widgets/dialog
 import ../app { Layout }
 import ../days
-import ../rules/card { Card }
+import ../rules/card { Card, Wording }
 import ../rules/plan { Booking }
 import ../rules/word_list { Entry }
 import ../store
@@ -25,14 +25,11 @@ const columns: List<data_table.Column> = [
 
 fn Word.of(booking: Booking) -> Word {
   card = booking.card
-  Word {
-    id: card.id,
-    prompt: card.prompt,
-    answers: card.answers().join(" / "),
-    standing: card.standing().label,
-    next: days.date(booking.day),
-  }
+  Wording { id, prompt, answers } = card.wording()
+  Word { id, prompt, answers, standing: card.standing().label, next: days.date(booking.day) }
 }
+
+fn Word.wording(self) -> Wording { Wording { id: @id, prompt: @prompt, answers: @answers } }
 
 view Words() at "/words" in Layout {
   var editing_id: Int? = none
@@ -42,15 +39,15 @@ view Words() at "/words" in Layout {
   action delete_selected() {
     skip if running
 
-    ids = @table.selected_rows().map(word => word.id)
-    question = "Delete {ids.size.with_noun("word", "words")}?"
+    chosen = @table.selected_rows().map(word => word.wording())
+    question = "Delete {chosen.size.with_noun("word", "words")}?"
     if await dialog.confirm(
       question,
       detail: "This can't be undone.",
       accept: "Delete",
       is_destructive: true,
     ) {
-      store.remove(ids)
+      store.remove(chosen)
       @table.clear_selection()
     }
   }
@@ -92,8 +89,9 @@ view Words() at "/words" in Layout {
 }
 
 view Editor(card: Card, on.close) {
-  var prompt = card.prompt
-  var answers = card.answers().join(" / ")
+  var when_opened = card.wording()
+  var prompt = @when_opened.prompt
+  var answers = @when_opened.answers
   var problem = ""
 
   fn save() {
@@ -102,7 +100,7 @@ view Editor(card: Card, on.close) {
       return
     }
 
-    store.reword(card.id, entry) catch _ {
+    store.reword(@when_opened, entry) catch _ {
       @problem = "Another card already asks that. Add a hint in brackets to tell them apart."
       return
     }
