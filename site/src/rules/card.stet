@@ -18,6 +18,10 @@ pub fn Card.wording(self) -> Wording {
   Wording { id: @id, prompt: @prompt, answers: @answers().join(" / ") }
 }
 
+pub fn Card.has_wording(self, wording: Wording) -> Bool {
+  @id == wording.id and @wording() == wording
+}
+
 // Everything that counts as right, with the main answer first.
 pub fn Card.answers(self) -> List<Text> { [@answer] + @synonyms }
 

@@ -113,16 +113,17 @@ pub fn Deck.reword(edit self, chosen: Wording, entry: Entry) {
     fail RewordError.prompt_taken
   }
 
-  position = @cards.find_where(card => card.id == chosen.id) else fail RewordError.card_changed
+  position = @cards.find_where(card => card.has_wording(chosen)) else fail RewordError.card_changed
   @cards[position] = Card { ..@cards[position], prompt, answer, synonyms }
 }
 
 pub fn Deck.remove(edit self, chosen: Wording) {
   claim every card: Card {
-    @cards.has(card) == (card.wording() != chosen and old @cards.has(card))
+    @cards.has(card)
+      == (old @cards.has(card) and (card.id != chosen.id or card.wording() != chosen))
   }
 
-  position = @cards.find_where(card => card.id == chosen.id) else return
+  position = @cards.find_where(card => card.has_wording(chosen)) else return
   _ = @cards.remove(position)
   @mix_ups.remove_card(chosen.id)
 }

@@ -5,6 +5,7 @@ import locale
 import time
 import extra/data_table { DataTable }
 import widgets/dialog
+import widgets/toasts
 import ../app { Layout }
 import ../days
 import ../rules/card { Card, Wording }
@@ -39,7 +40,7 @@ view Words() at "/words" in Layout {
   action delete_selected() {
     skip if running
 
-    chosen = @table.selected_rows().map(word => word.wording())
+    chosen = @table.rows_when_selected().map(word => word.wording())
     question = "Delete {chosen.size.with_noun("word", "words")}?"
     if await dialog.confirm(
       question,
@@ -49,6 +50,9 @@ view Words() at "/words" in Layout {
     ) {
       store.remove(chosen)
       @table.clear_selection()
+      if chosen.any(wording => store.deck.card(wording.id) is not none) {
+        toasts.show("Words that have changed since you selected them weren't deleted.")
+      }
     }
   }
 
@@ -100,8 +104,13 @@ view Editor(card: Card, on.close) {
       return
     }
 
-    store.reword(@when_opened, entry) catch _ {
-      @problem = "Another card already asks that. Add a hint in brackets to tell them apart."
+    store.reword(@when_opened, entry) catch error {
+      @problem = match error {
+        :prompt_taken =>
+          "Another card already asks that. Add a hint in brackets to tell them apart."
+        :card_changed => "This card has changed in another tab. Cancel, and open it again."
+      }
+
       return
     }
 
