@@ -1,4 +1,4 @@
-import ./budget { Budget }
+import ./budget { Budget, Week }
 import ./fixtures { deck_of }
 import ./plan { spread }
 
@@ -125,4 +125,34 @@ fn expect_a_typo_never_later(deck: Deck, today: Day) {
   }
 
   expect days[0] == today and days[0] < days[2] and days[0] <= days[1] <= days[2]
+}
+
+const monday = 102
+
+// "dog" is new, and the others have been overdue for weeks.
+fn dog_and_a_pile(size: Int, week: Week) -> Deck {
+  var deck = deck_of("dog = perro\n" + List.filled_by(size, n => "word {n} = {n}").join("\n"))
+  for n in 0..size { _ = deck.answer(n + 1, "{n}", 50 + n) }
+  deck.budget = Budget { week }
+  deck
+}
+
+// The day that she next sees "dog", if she types this for it on Monday and gets all the rest right.
+fn dog_returns(take deck: Deck, typed: Str, days_away: [Int] = []) -> Int {
+  _ = deck.answer(0, typed, monday)
+  var today: Day = monday
+  loop {
+    while not days_away.has(today) and ask(deck, today) is some(question) {
+      if question.cards().any(card => card.id == 0) { return today }
+      respond(edit deck, question, :right, today)
+    }
+
+    today += 1
+  }
+}
+
+test "a typo that falls due on a day off doesn't go to the back of the pile" {
+  deck = dog_and_a_pile(9, [1, 0, 0, 1, 0, 0, 0])
+  expect dog_returns(deck, "perro") == monday + 3
+  expect dog_returns(deck, "perrro") == monday + 3
 }
