@@ -1,7 +1,7 @@
 // The order in which cards get their pick of the days.
 import ./card { Card }
 import ./deck { Deck, ids_are_distinct }
-import ./memory { Day }
+import ./memory { Day, after_answer }
 import ./mix_ups { Pair }
 
 // The first case picks first. Cards that are on time keep their days, so that the overdue pile
@@ -131,4 +131,16 @@ fn rank_of(card: Card, has_rival: Bool, today: Day) -> (Priority, Int) {
 
   known = card.memory else return (:new_word, card.id)
   if card.is_overdue(today) { (:overdue, -known.risk(today)) } else { (:on_time, known.due()) }
+}
+
+// On every day that follows, a typo picks at least as early as a right answer would have.
+pub proof fn a_typo_never_picks_later(card: Card, has_rival: Bool, answered_on: Day, today: Day) {
+  require answered_on <= today
+
+  spec slipped = Card { ..card, memory: after_answer(card.memory, :slipped, answered_on) }
+  spec right = Card { ..card, memory: after_answer(card.memory, :right, answered_on) }
+  spec if_slipped = rank_of(slipped, has_rival, today)
+  spec if_right = rank_of(right, has_rival, today)
+  claim Int(if_slipped.0) <= Int(if_right.0)
+  claim if if_slipped.0 == if_right.0 { if_slipped.1 <= if_right.1 }
 }

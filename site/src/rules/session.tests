@@ -156,3 +156,22 @@ test "a typo that falls due on a day off doesn't go to the back of the pile" {
   expect dog_returns(deck, "perro") == monday + 3
   expect dog_returns(deck, "perrro") == monday + 3
 }
+
+type Few = Int where 0 <= it <= 24
+
+test "however the days go, a miss returns sooner than a right answer, and a typo no later" (
+  pile: Few,
+  week: Week,
+  known_since: Few?,
+  is_confused: Bool,
+  skipped: List<Few>,
+) {
+  var deck = dog_and_a_pile(pile, week.map(minutes => min(minutes, 1)))
+  if known_since is some(days_ago) { _ = deck.answer(0, "perro", monday - 2 - days_ago) }
+  if is_confused { _ = deck.answer(1, "perro", monday - 1) }
+
+  days_away = skipped.map(days => monday + 1 + days)
+  if_right = dog_returns(deck, "perro", days_away)
+  expect dog_returns(deck, "", days_away) < if_right
+  expect dog_returns(deck, "perrro", days_away) <= if_right
+}
