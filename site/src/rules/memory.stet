@@ -14,16 +14,23 @@ pub type Lapses = Int where 0 <= it <= most_lapses
 pub type Grade = missed | slipped | right
 
 pub data Memory is Json {
-  seen: Day,           // When the word was last answered.
-  strength: Gap,       // How many days it should stay in her head.
-  wait: Gap,           // How many days until it's asked, which a mix-up can shorten.
-  lapses: Lapses = 0,  // How many times it has been learned and then forgotten.
+  seen: Day,               // When the word was last answered.
+  strength: Gap,           // How many days it should stay in her head.
+  wait: Gap,               // How many days until it's asked, which a mix-up can shorten.
+  lapses: Lapses = 0,      // How many times it has been learned and then forgotten.
+  had_typo: Bool = false,  // Whether the last answer was a typo.
 }
 
 pub fn Memory.due(self) -> Int { @seen + @wait }
 
 // Whether the word was answered today, and has to be asked again before the day is done.
 pub fn Memory.needs_retry(self, today: Day) -> Bool { @seen == today and @wait == 0 }
+
+// Whether the last answer was a typo, and a right one might not be overdue yet. That would have
+// earned twice the wait, and perhaps a day more.
+pub fn Memory.is_recent_typo(self, today: Day) -> Bool {
+  @had_typo and today <= @seen + 2 * @strength + 1
+}
 
 // The estimated chance that the word is forgotten, in thousandths. It's a tenth once `strength`
 // days have passed, and then climbs quickly for a fresh word and slowly for an old friend.
@@ -59,7 +66,7 @@ pub fn gap_if_right(memory: Memory?, day: Int) -> Gap {
 pub fn after_answer(memory: Memory?, grade: Grade, today: Day) -> Memory {
   claim if grade == :missed { result.due() == today and result.needs_retry(today) }
   claim if grade == :right { result.due() > today and not result.needs_retry(today) }
-  claim result.seen == today
+  claim result.seen == today and result.had_typo == (grade == :slipped)
 
   gap: Gap = match grade {
     :missed => 0
@@ -70,7 +77,7 @@ pub fn after_answer(memory: Memory?, grade: Grade, today: Day) -> Memory {
   var lapses = memory?.lapses else 0
   was_learned = memory is some(known) and known.strength > 0
   if grade == :missed and was_learned and lapses < most_lapses { lapses += 1 }
-  Memory { seen: today, strength: gap, wait: gap, lapses }
+  Memory { seen: today, strength: gap, wait: gap, lapses, had_typo: grade == :slipped }
 }
 
 pub proof fn a_miss_returns_sooner(memory: Memory?, today: Day) {
@@ -84,4 +91,9 @@ pub proof fn a_retry_does_not_erase_a_miss(memory: Memory?, today: Day) {
   spec retried = after_answer(after_answer(memory, :missed, today), :right, today)
   claim retried.due() == today + 1
   claim if memory?.strength != 0 { retried.due() < after_answer(memory, :right, today).due() }
+}
+
+pub proof fn a_weaker_word_is_no_safer(weaker: Memory, stronger: Memory, today: Day) {
+  require weaker.seen == stronger.seen and weaker.strength <= stronger.strength
+  claim weaker.risk(today) >= stronger.risk(today)
 }

@@ -60,9 +60,10 @@ pub spec fn is_not_early(card: Card, pair: Pair?, day: Int) -> Bool {
 }
 
 // Whether a card is overdue and goes by its risk. A miss that was never retried doesn't, and nor
-// does a word that has yet to be untangled from another.
+// does a recent typo, or a word that has yet to be untangled from another.
 pub spec fn is_in_pile(card: Card, deck: Deck, today: Day) -> Bool {
   known = card.memory else return false
+  if known.had_typo and today - known.seen <= 2 * known.strength + 1 { return false }
   known.seen + known.wait < today and known.wait > 0 and every pair in deck.mix_ups.pairs {
     if pair.has(card.id) { pair.stage == :untangled }
   }
@@ -130,7 +131,10 @@ fn rank_of(card: Card, has_rival: Bool, today: Day) -> (Priority, Int) {
   if has_rival { return (:apart, card.last_seen()) }
 
   known = card.memory else return (:new_word, card.id)
-  if card.is_overdue(today) { (:overdue, -known.risk(today)) } else { (:on_time, known.due()) }
+
+  // In the pile, a recent typo would wait longer than a right answer, which would still be on time.
+  if not card.is_overdue(today) or known.is_recent_typo(today) { return (:on_time, known.due()) }
+  (:overdue, -known.risk(today))
 }
 
 // On every day that follows, a typo picks at least as early as a right answer would have.
@@ -143,4 +147,8 @@ pub proof fn a_typo_never_picks_later(card: Card, has_rival: Bool, answered_on: 
   spec if_right = rank_of(right, has_rival, today)
   claim Int(if_slipped.0) <= Int(if_right.0)
   claim if if_slipped.0 == if_right.0 { if_slipped.1 <= if_right.1 }
+
+  if (slipped.memory, right.memory) is (some(weaker), some(stronger)) {
+    memory.a_weaker_word_is_no_safer(weaker, stronger, today)
+  }
 }

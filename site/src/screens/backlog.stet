@@ -36,7 +36,7 @@ pub view RiskRanking() {
   <div class="panel">
     <h2>"Most at risk first"</h2>
     <p class="muted">
-      "A word that you'd only just learned fades faster than one that you've known for months, so it goes first. Mixed-up words keep their own days. The chances are estimates."
+      "A word that you'd only just learned fades faster than one that you've known for months, so it goes first. Mixed-up words and recent typos keep their own days. The chances are estimates."
     </p>
     <data_table.Table table={@table} label="Overdue cards">
       view cell(row, field) {
