@@ -155,3 +155,17 @@ test "a word that avoids its rival doesn't put off the next confused pair" {
 
   expect days(deck, monday) == [0, 1, 0, 1]
 }
+
+test "a word that she missed side by side, and walked away from, is back on her next day" {
+  var deck = overdue_words(6, [1, 1, 1, 1, 1, 1, 1])
+  _ = deck.answer(0, "palabra 1", 99)
+  _ = deck.answer(1, "palabra 1", 100)
+  _ = deck.answer(0, "palabra 0", 101)
+  for id in [2, 4] {
+    _ = deck.answer(id, "palabra {id + 1}", 101)
+    _ = deck.answer(id, "palabra {id}", 101)
+  }
+
+  _ = deck.answer_pair((0, ""), (1, "palabra 1"), monday)
+  expect days(deck, monday + 1)[0] == 0
+}
