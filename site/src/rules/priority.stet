@@ -28,6 +28,13 @@ pub fn requests(deck: Deck, today: Day) -> List<Request> {
     }
   }
 
+  // A miss that she hasn't yet put right picks before any other card, however long ago it was.
+  claim every later in 0..result.size {
+    every earlier in 0..later {
+      if result[later].card.memory?.wait == 0 { result[earlier].card.memory?.wait == 0 }
+    }
+  }
+
   claim every request in result {
     if is_in_pile(request.card, deck, today) { request.priority == :overdue }
   }
@@ -102,6 +109,7 @@ fn request_for(card: Card, pairs: [Pair], deck: Deck, today: Day) -> Request {
   proved require if card.needs_retry(today) { not pairs.any(pair => pair.has(card.id)) }
   claim result.card == card and is_not_early(card, result.pair, result.earliest)
   claim (result.priority == :retry) == card.needs_retry(today)
+  claim (result.priority is :retry | :unfinished) == (card.memory?.wait == 0)
   claim if is_in_pile(card, deck, today) and not pairs.any(pair => pair.has(card.id)) {
     result.priority == :overdue
   }
