@@ -45,6 +45,9 @@ pub fn Card.needs_retry(self, today: Day) -> Bool {
   @memory is some(known) and known.needs_retry(today)
 }
 
+// Whether it still needs the retry that it earned, today or on an earlier day.
+pub fn Card.is_unfinished(self) -> Bool { @memory?.wait == 0 }
+
 // A new card has nothing to forget.
 pub fn Card.risk(self, today: Day) -> Int { @memory?.risk(today) else 0 }
 

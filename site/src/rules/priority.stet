@@ -53,7 +53,7 @@ pub fn requests(deck: Deck, today: Day) -> List<Request> {
     }
   }
 
-  pairs = pairs_to_compare(deck, today)
+  pairs = pairs_to_compare(deck)
   unsorted = deck.cards.map(card => request_for(card, pairs, deck, today))
   proof ids_are_distinct(deck)
   prove unsorted.all_distinct(request => request.card.id)
@@ -84,10 +84,10 @@ pub spec fn can_have_any_day(request: Request, deck: Deck, today: Day) -> Bool {
 }
 
 // A card has one booking, so a word that's confused with several others meets them one at a time.
-fn pairs_to_compare(deck: Deck, today: Day) -> List<Pair> {
+fn pairs_to_compare(deck: Deck) -> List<Pair> {
   claim every pair in result {
     every card in deck.cards {
-      if pair.has(card.id) { not card.needs_retry(today) }
+      if pair.has(card.id) { not card.is_unfinished() }
     }
   }
 
@@ -98,7 +98,7 @@ fn pairs_to_compare(deck: Deck, today: Day) -> List<Pair> {
   var chosen = List<Pair>()
   for pair in deck.mix_ups.ready_to_compare() {
     (first, second) = deck.cards_of(pair) else continue
-    if first.needs_retry(today) or second.needs_retry(today) { continue }
+    if first.is_unfinished() or second.is_unfinished() { continue }
     if not chosen.any(other => other.has(first.id) or other.has(second.id)) { chosen.push(pair) }
   }
 
@@ -106,7 +106,7 @@ fn pairs_to_compare(deck: Deck, today: Day) -> List<Pair> {
 }
 
 fn request_for(card: Card, pairs: [Pair], deck: Deck, today: Day) -> Request {
-  proved require if card.needs_retry(today) { not pairs.any(pair => pair.has(card.id)) }
+  proved require if card.is_unfinished() { not pairs.any(pair => pair.has(card.id)) }
   claim result.card == card and is_not_early(card, result.pair, result.earliest)
   claim (result.priority == :retry) == card.needs_retry(today)
   claim (result.priority is :retry | :unfinished) == (card.memory?.wait == 0)
@@ -133,7 +133,7 @@ fn rank_of(card: Card, has_rival: Bool, today: Day) -> (Priority, Int) {
   if card.needs_retry(today) { return (:retry, 0) }
 
   // If she left before retrying a miss, it mustn't now wait longer than a right answer would have.
-  if card.memory?.wait == 0 { return (:unfinished, card.last_seen()) }
+  if card.is_unfinished() { return (:unfinished, card.last_seen()) }
 
   // Rivals take turns. Otherwise one that's missed every day would keep the other out for good.
   if has_rival { return (:apart, card.last_seen()) }
