@@ -235,3 +235,10 @@ test "what she can't see never changes a grade, or which card is named" (hidden:
     }
   }
 }
+
+test "a slip is still a slip if another card has the same answer" {
+  fast = Card { id: 0, prompt: "fast", answer: "rápido" }
+  quick = Card { id: 1, prompt: "quick", answer: "veloz", synonyms: ["rápido"] }
+  expect judge("rapido", fast, [quick]) == :accent("rápido")
+  expect judge("rápdio", quick, [fast]) == :typo("rápido")
+}
