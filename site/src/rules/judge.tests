@@ -242,3 +242,30 @@ test "a slip is still a slip if another card has the same answer" {
   expect judge("rapido", fast, [quick]) == :accent("rápido")
   expect judge("rápdio", quick, [fast]) == :typo("rápido")
 }
+
+type Slip = drop(u8) | add(u8) | accent(u8) | article(u8)
+type Slips = List<Slip> where it.size <= 3
+
+fn misspell(word: Str, slips: [Slip]) -> Text {
+  var letters = word.chars.list().map(letter => "{letter}")
+  for slip in slips {
+    match slip {
+      :drop(place) => letters[place % letters.size] = ""
+      :add(place) => letters[place % letters.size] += "x"
+      :accent(place) => letters[place % letters.size] += "\u{300}"
+      :article(kind) => letters.insert(0, openings[kind % openings.size])
+    }
+  }
+
+  letters.join("")
+}
+
+test "giving the asked card's answers to the other cards changes no verdict" (slips: Slips) {
+  for asked in cards {
+    sharing = cards.map(card => Card { ..card, synonyms: asked.answers() + card.synonyms })
+    for answer in cards.flat_map(card => card.answers()) {
+      typed = misspell(answer, slips)
+      expect judge(typed, asked, sharing) == judge(typed, asked, cards)
+    }
+  }
+}
