@@ -96,13 +96,18 @@ fn judge_misspelling(typed: Str, asked: Card, cards: [Card]) -> Verdict {
   claim forgives_no_article(result, typed, asked)
 
   own = misspelled_answer(typed, asked)
-  own_slips = slips_from(typed, asked)
-  if own is none and answer_but_for_article(typed, asked) is some(meant) { return :article(meant) }
+  own_slips = slips_from(typed, asked.answers())
+  if own is none and answer_but_for_article(typed, asked.answers()) is some(meant) {
+    return :article(meant)
+  }
 
   var is_tied = false
   for other in cards {
     if other.id == asked.id { continue }
-    other_slips = slips_from(typed, other) else continue
+
+    // A word that both cards accept can't be confused with itself.
+    unshared = other.answers().filter(answer => not asked.is_spelled(answer))
+    other_slips = slips_from(typed, unshared) else continue
     if own_slips is none or (own_slips is some(count) and other_slips < count) {
       return :mix_up(other.id)
     }
@@ -115,19 +120,19 @@ fn judge_misspelling(typed: Str, asked: Card, cards: [Card]) -> Verdict {
 }
 
 // The card's word with the wrong article is still that card's word, so that's no slips away.
-fn slips_from(typed: Str, card: Card) -> Int? {
-  if answer_but_for_article(typed, card) is not none { return 0 }
-  nearest_answer(typed, card).map(((slips, _)) => slips)
+fn slips_from(typed: Str, answers: [Text]) -> Int? {
+  if answer_but_for_article(typed, answers) is not none { return 0 }
+  nearest_answer(typed, answers).map(((slips, _)) => slips)
 }
 
-fn answer_but_for_article(typed: Str, card: Card) -> Text? {
-  card.answers().first_where(answer => spelling.match_after_article(typed, answer))
+fn answer_but_for_article(typed: Str, answers: [Text]) -> Text? {
+  answers.first_where(answer => spelling.match_after_article(typed, answer))
 }
 
 // The nearest answer, unless a wrong article explains `typed` better. So "la amigo" is a miss of
 // "el amigo", and not a typo of the same card's "la amiga".
 fn misspelled_answer(typed: Str, card: Card) -> (Int, Text)? {
-  (slips, meant) = try nearest_answer(typed, card)
+  (slips, meant) = try nearest_answer(typed, card.answers())
   for answer in card.answers() {
     if spelling.slips_after_other_article(typed, answer) is some(count) and count < slips {
       return none
@@ -138,6 +143,6 @@ fn misspelled_answer(typed: Str, card: Card) -> (Int, Text)? {
 }
 
 // The answer that `typed` is the fewest slips away from, with that number.
-fn nearest_answer(typed: Str, card: Card) -> (Int, Text)? {
-  card.answers().filter_map(answer => (try spelling.slips(typed, answer), answer)).min()
+fn nearest_answer(typed: Str, answers: [Text]) -> (Int, Text)? {
+  answers.filter_map(answer => (try spelling.slips(typed, answer), answer)).min()
 }
