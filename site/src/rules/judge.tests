@@ -269,3 +269,7 @@ test "giving the asked card's answers to the other cards changes no verdict" (sl
     }
   }
 }
+
+test "a mix-up names the nearest card, and not the first that's near" {
+  expect verdict("the car", "péro") == :mix_up(1)
+}

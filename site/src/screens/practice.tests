@@ -210,3 +210,9 @@ test "a word without its ending is right for its own card, and a mix-up for anot
   tab = first_try("tired = cansado/a\nmarried = casado/a", typed)
   expect verdict(tab) == expected and tab.texts(css(".typed")) == notes
 }
+
+test "a misspelled mix-up shows the answer that it looks like, even if that's a synonym" {
+  tab = first_try("the dog = el perro\nthe car = el coche / el automóvil", "el automovil")
+  expect tab.texts(css(".typed"))
+    == ["You typed el automovil. That looks like el automóvil, which means “the car”."]
+}
