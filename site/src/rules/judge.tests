@@ -273,3 +273,14 @@ test "giving the asked card's answers to the other cards changes no verdict" (sl
 test "a mix-up names the nearest card, and not the first that's near" {
   expect verdict("the car", "péro") == :mix_up(1)
 }
+
+test "no card is fewer slips away than the one that a mix-up names" (slips: Slips, first: u8) {
+  deck = cards[first % cards.size..] + cards[..first % cards.size]
+  asked = Card { id: 9, prompt: "the window", answer: "la ventana" }
+  for answer in cards.flat_map(card => card.answers()) {
+    typed = misspell(answer, slips)
+    counts = cards.map(card => card.answers().filter_map(it => spelling.slips(typed, it)).min())
+    fewest = counts.filter_map(count => count).min() else continue
+    expect judge(typed, asked, deck) is :mix_up(id) and counts[id] == fewest
+  }
+}
