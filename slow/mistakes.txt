@@ -13,8 +13,8 @@ rules/judge.stet: test rules/
 
 Another card's word without its article is a slip away
 rules/judge.stet: test rules/
-- is not none { return 0 }
-+ is not none { return 1 }
+- (0, answer_but_for_article(
++ (1, answer_but_for_article(
 
 A slip in a three-letter word of a phrase is forgiven
 rules/spelling.stet: test rules/

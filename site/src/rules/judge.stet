@@ -96,33 +96,44 @@ fn judge_misspelling(typed: Str, asked: Card, cards: [Card]) -> Verdict {
   claim forgives_no_article(result, typed, asked)
 
   own = misspelled_answer(typed, asked)
-  own_slips = slips_from(typed, asked.answers())
   if own is none and answer_but_for_article(typed, asked.answers()) is some(meant) {
     return :article(meant)
   }
 
-  var is_tied = false
+  if nearest_other(typed, asked, cards) is some((other_slips, other_id)) {
+    (own_slips, _) = resemblance(typed, asked.answers()) else return :mix_up(other_id)
+    if other_slips < own_slips { return :mix_up(other_id) }
+    if other_slips == own_slips { return :wrong }
+  }
+
+  (slips, meant) = own else return :wrong
+  if slips == 0 { :accent(meant) } else { :typo(meant) }
+}
+
+// How many slips away the nearest other card is, and its id.
+fn nearest_other(typed: Str, asked: Card, cards: [Card]) -> (Int, Int)? {
+  claim if result is some((_, id)) {
+    id != asked.id and any other in cards { other.id == id }
+  }
+
+  var near = List<(Int, Int)>()
   for other in cards {
     if other.id == asked.id { continue }
 
     // A word that both cards accept can't be confused with itself.
     unshared = other.answers().filter(answer => not asked.is_spelled(answer))
-    other_slips = slips_from(typed, unshared) else continue
-    if own_slips is none or (own_slips is some(count) and other_slips < count) {
-      return :mix_up(other.id)
-    }
-
-    if own_slips == other_slips { is_tied = true }
+    if resemblance(typed, unshared) is some((slips, _)) { near.push((slips, other.id)) }
   }
 
-  (slips, meant) = own else return :wrong
-  if is_tied { :wrong } else if slips == 0 { :accent(meant) } else { :typo(meant) }
+  near.min()
 }
 
-// The card's word with the wrong article is still that card's word, so that's no slips away.
-fn slips_from(typed: Str, answers: [Text]) -> Int? {
-  if answer_but_for_article(typed, answers) is not none { return 0 }
-  nearest_answer(typed, answers).map(((slips, _)) => slips)
+// The answer that `typed` looks most like, and how many slips away it is. A word with the wrong
+// article is still that word, so that's no slips away.
+pub fn resemblance(typed: Str, answers: [Text]) -> (Int, Text)? {
+  nearest = nearest_answer(typed, answers)
+  if nearest is some((0, _)) { return nearest }
+  (0, answer_but_for_article(typed, answers) else return nearest)
 }
 
 fn answer_but_for_article(typed: Str, answers: [Text]) -> Text? {

@@ -2,7 +2,7 @@
 import ../days
 import ../rules/attempt { Marked }
 import ../rules/card { Card }
-import ../rules/judge { Verdict }
+import ../rules/judge { Verdict, resemblance }
 import ../rules/spelling { relaxed }
 import ../store
 import ./index_card { IndexCard }
@@ -56,8 +56,8 @@ view OtherCard(typed: Str, id: Int) {
 
   <p class="typed">
     "You typed " <span class="word">{typed}</span>
-    if not other.is_spelled(typed) {
-      ". That looks like " <span class="word">{other.answer}</span>
+    if not other.is_spelled(typed) and resemblance(typed, other.answers()) is some((_, meant)) {
+      ". That looks like " <span class="word">{meant}</span>
     }
     ", which means “{other.prompt}”."
   </p>
