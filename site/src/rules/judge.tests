@@ -284,3 +284,16 @@ test "no card is fewer slips away than the one that a mix-up names" (slips: Slip
     expect judge(typed, asked, deck) is :mix_up(id) and counts[id] == fewest
   }
 }
+
+test "punctuation doesn't matter in other scripts either" {
+  (typed, answer): (Text, Text) = each(
+    ("你好吗", "你好吗？"),
+    ("はいそうです", "はい、そうです。"),
+    ("كيف حالك", "كيف حالك؟"),
+    ("τι κάνεις;", "τι κάνεις"),
+    ("नमस्ते", "नमस्ते।"),
+  )
+
+  expect verdict_alone(typed, [answer]) == :right
+  expect verdict_alone("？", [answer]) == :blank
+}
