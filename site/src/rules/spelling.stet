@@ -6,6 +6,19 @@ import ./articles { is_article }
 // In a word this short, another letter makes another word: "le" and "la", or "sol" and "sal".
 const short_word_letters = 3
 
+// Periods, commas, question marks and the like, in every script.
+const clause_endings = codes_with("Terminal_Punctuation")
+
+fn codes_with(property: Str) -> Set<Int> {
+  var codes = Set<Int>()
+  ranges = unicode.property_ranges(property) else panic("Unicode has no such property")
+  for range in ranges.chunks(2) {
+    for code in range[0]..=range[1] { codes.add(code) }
+  }
+
+  codes
+}
+
 // Evens out the spacing, and how an accent is encoded. This is the form that's saved and shown.
 pub fn tidy(text: Str) -> Text { unicode.words(unicode.nfc(text)).join(" ") }
 
@@ -19,9 +32,9 @@ pub fn relaxed(text: Str) -> Text {
   var kept = ""
   for letter in text.chars {
     match letter {
-      '.' | ',' | '!' | '?' | '¡' | '¿' | '…' | '。' => {}
+      '¡' | '¿' | '…' => {}
       '’' => kept.push_char('\'')
-      else => kept.push_char(letter)
+      else => if not clause_endings.has(Int(letter)) { kept.push_char(letter) }
     }
   }
 
