@@ -38,3 +38,11 @@ test "a typo is no longer forgiven once it's the other card's synonym" {
   expect attempt.marks[1].verdict == :typo("amplio")
   expect attempt.with_synonym(0)?.marks[1].verdict == :mix_up(0)
 }
+
+test "overruling another card's word with a capital doesn't make that wrong for its own card" {
+  deck = deck_of("big = grande\nlarge = amplio")
+  overruled = Attempt.of(deck, :single(deck.cards[1]), ["Grande"], 100)?.with_synonym(0)
+  var after = overruled?.after else panic("the card is there")
+  expect after.answer(0, "Grande", 100) == :right
+  expect after.answer(1, "grande", 103) == :synonym
+}
