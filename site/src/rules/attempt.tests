@@ -46,3 +46,37 @@ test "overruling another card's word with a capital doesn't make that wrong for 
   expect after.answer(0, "Grande", 100) == :right
   expect after.answer(1, "grande", 103) == :synonym
 }
+
+table Spelling | text: Str {
+  plain        | "grande"
+  capital      | "Grande"
+  shouted      | "¡GRANDE!"
+  verb         | "essen"
+  noun         | "Essen"
+  either       | "ESSEN."
+  unknown      | "ancho"
+  sentence     | "Ancho."
+}
+
+type Position = Int where 0 <= it < 4
+
+test "an answer that's right stays right, whatever she overrules" (
+  steps: List<(Position, Spelling)>,
+) {
+  var deck = deck_of("big = grande\nlarge = amplio\nfood = Essen\nto eat = essen")
+  for (position, typed) in steps {
+    attempt = Attempt.of(deck, :single(deck.cards[position]), [typed.text], 100)
+    if attempt?.marks[0].verdict.grade() == :right { continue }  // There's no button to press.
+
+    after = attempt?.with_synonym(0)?.after else panic("the card is there")
+    for i, card in deck.cards {
+      for later in Spelling.all {
+        if judge.judge(later.text, card, deck.cards).grade() == :right {
+          expect judge.judge(later.text, after.cards[i], after.cards).grade() == :right
+        }
+      }
+    }
+
+    deck = after
+  }
+}
