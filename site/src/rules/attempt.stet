@@ -2,7 +2,7 @@
 import ./card { Card }
 import ./changes { gains_synonym, has_same_words, is_judged, is_scheduled }
 import ./deck { Deck }
-import ./judge { Verdict }
+import ./judge { Verdict, usual_spelling }
 import ./memory { Day }
 import ./plan { spread }
 import ./session { Question }
@@ -75,11 +75,12 @@ pub fn Attempt.with_synonym(self, position: Int) -> Attempt? {
 
   // It starts again from the same cards, of which only the asked one has gained a word.
   claim if result is some(overruled) {
-    gains_synonym(@before.cards, overruled.before.cards, mark.card.id, mark.typed)
+    spec gained = usual_spelling(mark.typed, @before.cards)
+    gains_synonym(@before.cards, overruled.before.cards, mark.card.id, gained)
   }
 
   var deck = copy @before
-  deck.add_synonym(@marks[position].card.id, @marks[position].typed)
+  deck.add_synonym(@marks[position].card.id, usual_spelling(@marks[position].typed, @before.cards))
   Attempt.of(deck, @question, @marks.map(it => it.typed), @day)
 }
 

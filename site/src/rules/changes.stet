@@ -1,6 +1,6 @@
 // What a change may do to a deck's cards. Only claims use these.
 import ./card { Card }
-import ./judge { Verdict }
+import ./judge { Verdict, is_loosely_right }
 import ./memory { Day, Grade, Memory, gap_if_right }
 
 pub spec fn keeps_cards(before: [Card], after: [Card]) -> Bool {
@@ -28,6 +28,8 @@ pub spec fn is_judged(cards: [Card], id: Int, typed: Str, verdict: Verdict) -> B
         verdict.grade() == :right
       } else if is_anothers {
         verdict is :mix_up(_)
+      } else if is_loosely_right(typed, asked) {
+        verdict.grade() == :right
       }
     }
   }

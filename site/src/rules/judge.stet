@@ -48,6 +48,7 @@ pub fn judge(typed: Str, asked: Card, cards: [Card]) -> Verdict {
 
   // A right answer is never marked down, and no card is blamed that isn't in the deck.
   claim if asked.is_spelled(typed) { result.grade() == :right }
+  claim if not is_anothers and is_loosely_right(typed, asked) { result.grade() == :right }
   claim if result is :mix_up(id) {
     id != asked.id and any other in cards { other.id == id }
   }
@@ -65,6 +66,26 @@ pub fn judge(typed: Str, asked: Card, cards: [Card]) -> Verdict {
   }
 
   judge_misspelling(typed, asked, cards)
+}
+
+pub spec fn is_loosely_right(typed: Str, card: Card) -> Bool {
+  spelled = relaxed(typed)
+  not spelled.is_empty()
+    and (relaxed(card.answer) == spelled or any it in card.synonyms { relaxed(it) == spelled })
+}
+
+// How the deck already writes `typed`, if it does. A second spelling would seem to tell two cards
+// apart, and so become a mix-up on the card that has the first.
+pub fn usual_spelling(typed: Str, cards: [Card]) -> Text {
+  claim relaxed(result) == relaxed(typed)
+  claim if relaxed(typed).is_empty() or any card in cards { card.is_spelled(typed) } {
+    result == typed
+  }
+
+  spelled = relaxed(typed)
+  if spelled.is_empty() or cards.any(card => card.is_spelled(typed)) { return typed }
+  cards.flat_map(card => card.answers()).first_where(answer => relaxed(answer) == spelled)
+    else typed
 }
 
 spec fn forgives_no_article(verdict: Verdict, typed: Str, asked: Card) -> Bool {
