@@ -129,3 +129,8 @@ test "slashes give the same answers whatever divides the pair, and when saved ag
   expect Entry.of("word", written).map(answers_of) == expected
   expect Entry.of("word", expected.join(" / ")).map(answers_of) == expected
 }
+
+test "a list from a word processor has a tab after each bullet" {
+  expect parse("•\tdog = perro\n•\tcat = gato").entries
+    == [Entry { prompt: "dog", answer: "perro" }, Entry { prompt: "cat", answer: "gato" }]
+}
