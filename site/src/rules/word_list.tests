@@ -134,3 +134,18 @@ test "a list from a word processor has a tab after each bullet" {
   expect parse("•\tdog = perro\n•\tcat = gato").entries
     == [Entry { prompt: "dog", answer: "perro" }, Entry { prompt: "cat", answer: "gato" }]
 }
+
+test "a pair reads the same whatever gaps are beside its bullet and its sign" {
+  gaps = [" ", "\t", "\u{a0}", " \t\t"]
+  for bullet in ["", "-", "*", "•", "12.", "3)"] {
+    for sign in ["=", "-", "–", "—", "→", ":", ";", ",", "\t"] {
+      for indent in gaps {
+        for (before, after) in gaps.flat_map(one => gaps.map(other => (one, other))) {
+          line = "{bullet}{indent}the dog{before}{sign}{after}el perro"
+          expect (line, parse(line).entries)
+            == (line, [Entry { prompt: "the dog", answer: "el perro" }])
+        }
+      }
+    }
+  }
+}
