@@ -37,7 +37,7 @@ pub fn Entry.of(prompt: Str, answers: Str) -> Entry? {
 }
 
 fn parse_line(line: Str, is_swapped: Bool) -> Entry? {
-  (left, right) = try sides(without_bullet(line.trim()))
+  (left, right) = try sides(without_bullet(line.replace("\u{a0}", " ").trim()))
   if is_swapped { Entry.of(right, left) } else { Entry.of(left, right) }
 }
 
@@ -47,15 +47,33 @@ fn sides(line: Str) -> (Text, Text)? {
     if rows is [[left, right]] { return (left, right) }
   }
 
-  (left, right) = line.cut_text(try separators.first_where(it => line.contains(it)))
-  (left, try right)
+  separator = try separators.first_where(it => line.contains(it))
+  (left, right) = line.cut_text(separator)
+  if separator == "\t" { without_sign(left.trim(), (try right).trim()) } else { (left, try right) }
 }
 
-fn without_bullet(line: Str) -> Str {
-  (first, some(rest)) = line.cut(' ') else return line
-  number = first.strip_suffix(".") else first.strip_suffix(")") else ""
-  is_bullet = first is "-" | "*" | "•" or number.to_int() is not none
+// Tabs may only be there to line up a sign, which then stands by itself on one side of the first.
+fn without_sign(left: Str, right: Str) -> (Text, Text) {
+  (before, last) = left.cut_last(' ')
+  if last is some(word) and is_sign(word) { return (before, right) }
 
-  // In "1. = primero", the number is the word to learn.
-  if is_bullet and not separators.any(it => rest.starts_with(it)) { rest } else { line }
+  (first, after) = cut_first_word(right)
+  (left, if is_sign(first) and not after.is_empty() { after } else { right })
+}
+
+fn is_sign(word: Str) -> Bool { separators.any(it => it.trim() == word) }
+
+fn without_bullet(line: Str) -> Str {
+  (first, rest) = cut_first_word(line)
+
+  // In "1. = primero", the number is the word to learn, and so it is if just a tab divides the two.
+  if separators.any(it => rest.starts_with(it)) { return line }
+  number = first.strip_suffix(".") else first.strip_suffix(")") else ""
+  is_numbered = number.to_int() is not none and separators.any(it => rest.contains(it))
+  if is_numbered or first is "-" | "*" | "•" { rest } else { line }
+}
+
+fn cut_first_word(text: Str) -> (Str, Str) {
+  (first, rest) = unicode.split_prefix_where(text, letter => not letter.is_space())
+  (first, rest.trim())
 }

@@ -52,6 +52,9 @@ test "the slashes that README.md warns of are misread, unless they have spaces" 
 }
 
 expect parse("the car = el coche/el carro").entries.map(answers_of) == [["el coche", "el carro"]]
+expect parse("1.\tprimero").entries == [Entry { prompt: "1.", answer: "primero" }]
+expect parse("little\t-ito").entries == [Entry { prompt: "little", answer: "-ito" }]
+expect parse("•\tLesson 4").unread == ["•\tLesson 4"]
 expect parse("1. = primero").entries == [Entry { prompt: "1.", answer: "primero" }]
 
 test "the columns can be swapped" {
