@@ -38,3 +38,10 @@ test "a line that isn't a pair stays in the box" {
   expect tab.value("Word pairs") == "cat gato"
   expect tab.is_visible("1 line isn't a pair, and will be left in the box: “cat gato”")
 }
+
+test "a list that she's still typing survives a reload" {
+  tab = open_tab("/")
+  tab.type("Word pairs", "dog = perro\ncat =")
+  tab.reload()
+  expect tab.value("Word pairs") == "dog = perro\ncat ="
+}
