@@ -45,3 +45,35 @@ test "a list that she's still typing survives a reload" {
   tab.reload()
   expect tab.value("Word pairs") == "dog = perro\ncat ="
 }
+
+type Interruption = link | reload | closed_tab | added | added_to_full_storage
+
+test "whatever interrupts her, each line is in her words or still in the box" {
+  set_time_limit(120s)
+  tab = open_with("cow = vaca")
+  tab.visit("/words/add")
+  tab.paste("Word pairs", "perro = dog\ngato")
+  tab.click("Swap")
+  interruption = Interruption.all[each(0..Interruption.all.size)]
+  match interruption {
+    :link => tab.click("Calendar")
+    :reload => tab.reload()
+    :closed_tab => tab.close()
+    :added => tab.click("Add 1 word")
+    :added_to_full_storage => {
+      tab.set_storage_full(true)
+      tab.click("Add 1 word")
+      expect not tab.is_visible("Added 1 word.") and tab.value("Word pairs") == "perro = dog\ngato"
+    }
+  }
+
+  later = open_tab("/words/add")
+  if interruption == :added {
+    expect tab.is_visible("Added 1 word.") and later.value("Word pairs") == "gato"
+    later.click("Words")
+    expect later.texts(css("tbody .word")) == ["perro", "vaca"]
+  } else {
+    expect later.value("Word pairs") == "perro = dog\ngato"
+    expect later.texts(css(".preview .word")) == ["perro"]
+  }
+}
