@@ -25,6 +25,7 @@ live slot = storage.slot("vocabulary", Saved { deck: Deck() })
 
 pub live deck = @slot.value.deck
 pub live is_unreadable = @slot.is_unreadable
+pub live has_failed_to_save = @slot.has_failed
 pub live is_sample = @slot.value.days_skipped is not none
 pub live today: Day = days.current + Int(@slot.value.days_skipped else 0)
 pub live plan = spread(@deck, @today)

@@ -1,6 +1,8 @@
 // Pasting word pairs, with a preview of the cards that they'll become.
 import icons { Icon }
+import json { Json }
 import router
+import storage
 import widgets/toasts
 import ../app { Layout }
 import ../rules/deck { Addition, Deck }
@@ -9,11 +11,11 @@ import ../store
 
 const example = "the dog = el perro\nbut = pero\nthe car = el coche / el carro"
 
-// These outlast the form, so that a look at another screen doesn't lose a half-typed list.
-var pasted = ""
-var is_swapped = false
+// A list that she has yet to add.
+data Draft is Json { text: Text = "", is_swapped: Bool = false }
 
-live list = word_list.parse(@pasted, is_swapped: @is_swapped)
+live draft = storage.slot("word-pairs", Draft {})
+live list = word_list.parse(@draft.value.text, is_swapped: @draft.value.is_swapped)
 live preview = try_adding(store.deck, @list.entries)
 live useful = @preview.count(((_, addition)) => addition != :duplicate)
 
@@ -21,13 +23,17 @@ fn try_adding(take deck: Deck, entries: [Entry]) -> List<(Entry, Addition)> {
   entries.map(entry => (entry, deck.add(entry)))
 }
 
-// Lines that couldn't be read stay in the box, to be mended.
+// Lines that couldn't be read stay in the box, to be mended. They all stay if they weren't saved.
 fn add_pasted() {
   if @useful == 0 { return }
-  toasts.show("Added {@useful.with_noun("word", "words")}.", kind: :success)
+  words = @useful.with_noun("word", "words")
   store.add(@list.entries)
-  @pasted = @list.unread.join("\n")
-  if @pasted.is_empty() { router.push("/") } else { router.replace("/words/add") }
+  if store.has_failed_to_save { return }
+
+  toasts.show("Added {words}.", kind: :success)
+  unread = @list.unread.join("\n")
+  @draft.change(it => it.text = copy unread)
+  if unread.is_empty() { router.push("/") } else { router.replace("/words/add") }
 }
 
 view AddWords() at "/words/add" in Layout {
@@ -47,7 +53,8 @@ pub view PasteForm(children: view()) {
         placeholder={example}
         spellcheck="false"
         autocapitalize="off"
-        value={edit @pasted}
+        value={@draft.value.text}
+        on.input={@draft.change(it => it.text = copy value)}
       ></textarea>
       <small>
         "One pair to a line, divided by =, a dash, a comma or a tab. Put / between synonyms."
@@ -74,7 +81,11 @@ view Preview() {
     <div class="line headings">
       <span>"You'll see"</span>
       <span>"You'll type"</span>
-      <button type="button" class="ghost small" on.click={@is_swapped = not @is_swapped}>
+      <button
+        type="button"
+        class="ghost small"
+        on.click={@draft.change(it => it.is_swapped = not it.is_swapped)}
+      >
         <Icon name={icons.arrow_left_right}/>"Swap"
       </button>
     </div>
