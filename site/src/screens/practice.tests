@@ -1,4 +1,4 @@
-import test_tabs { BrowserTab, css, open_tab }
+import test_tabs { BrowserTab, css, open_tab, wait }
 import ./steps { answer, check, open_with, prompts }
 
 with test_tabs
@@ -215,4 +215,15 @@ test "a misspelled mix-up shows the answer that it looks like, even if that's a 
   tab = first_try("the dog = el perro\nthe car = el coche / el automóvil", "el automovil")
   expect tab.texts(css(".typed"))
     == ["You typed el automovil. That looks like el automóvil, which means “the car”."]
+}
+
+test "midnight doesn't change the question that she's answering" {
+  set_time_limit(120s)
+  tab = start()
+  answer(tab, "the car", "?")
+  tab.type("Translation of expensive", "car")
+  wait(24h)
+  tab.press("o")
+  tab.press("enter")
+  expect verdict(tab) == "Right | caro | Due again in 3 days"
 }
