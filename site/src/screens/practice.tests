@@ -227,3 +227,27 @@ test "midnight doesn't change the question that she's answering" {
   tab.press("enter")
   expect verdict(tab) == "Right | caro | Due again in 3 days"
 }
+
+type Replanning = midnight | day_off | skipped_day
+
+test "a question that she has begun stays until it's answered, however the plan changes" {
+  set_time_limit(120s)
+  tab = open_tab("/")
+  tab.click("Try a sample class")
+  tab.click("Some days are different")
+  tab.type("Minutes on Tuesday", "0")
+  tab.click("Start")
+  asked = prompts(tab)
+  field = "Translation of {asked[0]}"
+  if each(false, true) { tab.click("ñ") } else { tab.type(field, "ñ") }
+
+  match Replanning.all[each(0..Replanning.all.size)] {
+    :midnight => wait(16h)
+    :day_off => open_tab("/").type("Minutes on Monday", "0")
+    :skipped_day => tab.click("Skip to tomorrow")
+  }
+
+  expect prompts(tab) == asked and tab.value(field) == "ñ"
+  tab.click("Show me")
+  expect prompts(tab) == asked and tab.is_visible("Continue")
+}
