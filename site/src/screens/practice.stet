@@ -13,7 +13,15 @@ import ./index_card { IndexCard }
 view Practice() at "/practice" in Layout {
   // This is the question that was just answered, for as long as its verdict is showing.
   var attempt: Attempt? = none
-  live question = next_question(store.deck, store.plan, store.today)
+
+  // The plan may change as she types, as it does at midnight. Her question then stays, unless
+  // another tab has answered or changed its cards.
+  var begun: Question? = none
+  live question = if @begun is some(begun) and begun.cards().all(it => store.deck.cards.has(it)) {
+    some(begun)
+  } else {
+    next_question(store.deck, store.plan, store.today)
+  }
 
   task leave_when_done {
     run while @attempt is none and @question is none
@@ -57,7 +65,11 @@ view Practice() at "/practice" in Layout {
       <Ask
         key={question.cards().map(card => "{card.id}").join(" ")}
         question={question}
-        on.answer={@attempt = store.answer(question, value)}
+        on.begin={@begun = question}
+        on.answer={
+          @attempt = store.answer(question, value)
+          @begun = none
+        }
       />
     }
   </main>
@@ -75,7 +87,7 @@ view Progress() {
   </div>
 }
 
-view Ask(question: Question, on.answer: List<Text>) {
+view Ask(question: Question, on.begin, on.answer: List<Text>) {
   var typed: List<Text> = question.cards().map(_ => "")
   var focused = 0
 
@@ -88,12 +100,17 @@ view Ask(question: Question, on.answer: List<Text>) {
     }
   }
 
+  fn type_accent(text: Text) {
+    @typed[@focused] = text
+    on.begin()
+  }
+
   // If she knows just one word of a pair, that one still counts.
   fn give_up() {
     on.answer(if @typed.any(text => text.is_blank()) { @typed } else { @typed.map(_ => "") })
   }
 
-  <form on.submit={check()}>
+  <form on.submit={check()} on.input={on.begin()}>
     <div class="cards">
       for position, card in question.cards() {
         <IndexCard prompt={card.prompt} tag={tag(question)}>
@@ -114,7 +131,7 @@ view Ask(question: Question, on.answer: List<Text>) {
         </IndexCard>
       }
     </div>
-    <AccentKeys field_id="answer-{@focused}" on.type={@typed[@focused] = value}/>
+    <AccentKeys field_id="answer-{@focused}" on.type={type_accent(value)}/>
     <div class="actions">
       <button class="primary">"Check" <Icon name={icons.corner_down_left}/></button>
       <button type="button" class="ghost" on.click={give_up()}>"Show me"</button>
