@@ -114,3 +114,21 @@ test "every pair is shown, with the latest first, even if they share a word" {
   tab = open_deck(deck, "/mix-ups")
   expect tab.texts(css(".side .muted")) == ["but", "pear", "dog", "pear", "dog", "but"]
 }
+
+test "the keyboard alone can put an accent in either field of a pair" {
+  var deck = deck_of("dad = papá\npotato = papa")
+  _ = deck.answer(1, "papá", first_day - 3)
+  _ = deck.answer(0, "papá", first_day - 2)
+  _ = deck.answer(1, "papa", first_day - 1)
+  tab = open_deck(deck)
+  tab.click("Start")
+
+  // Each field is left in the direction that doesn't pass through the other.
+  (prompt, key) = each(("potato", "shift+tab"), ("dad", "tab"))
+  tab.type("Translation of {prompt}", "pap")
+  tab.press(key)
+  expect tab.is_focused("á")
+  tab.press("enter")
+  expect tab.value("Translation of {prompt}") == "papá"
+    and tab.is_focused("Translation of {prompt}")
+}
