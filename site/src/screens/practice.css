@@ -3,6 +3,7 @@
 .progress { display: flex; gap: 1rem; align-items: center; white-space: nowrap }
 .progress progress { flex: 1; min-width: 0 }
 .cards { display: grid; grid-template-columns: repeat(auto-fit, minmax(min(17rem, 100%), 1fr)); gap: 1rem }
+form > .cards { order: -1 }
 .actions { margin-top: 0.25rem; display: grid; gap: 0.5rem; justify-content: center }
 .actions .primary { min-width: 13rem; min-height: 2.9rem }
 .hint { margin: 0; color: var(--muted-foreground); font-size: 0.85rem; text-align: center }

@@ -91,6 +91,10 @@ view Ask(question: Question, on.begin, on.answer: List<Text>) {
   var typed: List<Text> = question.cards().map(_ => "")
   var focused = 0
 
+  // Tab can't get from a pair's first field to keys that follow the second, without making that the
+  // one they type in. So they come first, for Shift+Tab, but are drawn in the same place.
+  live are_keys_first = @focused + 1 < @typed.size
+
   // Enter in an empty field is more likely a double press than a way of giving up.
   fn check() {
     if @typed.find_where(text => text.is_blank()) is some(position) {
@@ -111,6 +115,7 @@ view Ask(question: Question, on.begin, on.answer: List<Text>) {
   }
 
   <form on.submit={check()} on.input={on.begin()}>
+    if @are_keys_first { <AccentKeys field_id="answer-{@focused}" on.type={type_accent(value)}/> }
     <div class="cards">
       for position, card in question.cards() {
         <IndexCard prompt={card.prompt} tag={tag(question)}>
@@ -131,7 +136,7 @@ view Ask(question: Question, on.begin, on.answer: List<Text>) {
         </IndexCard>
       }
     </div>
-    <AccentKeys field_id="answer-{@focused}" on.type={type_accent(value)}/>
+    if not @are_keys_first { <AccentKeys field_id="answer-{@focused}" on.type={type_accent(value)}/> }
     <div class="actions">
       <button class="primary">"Check" <Icon name={icons.corner_down_left}/></button>
       <button type="button" class="ghost" on.click={give_up()}>"Show me"</button>
