@@ -61,3 +61,12 @@ test "she's told if an answer can't be saved, and keeps what was saved before" {
   tab.visit("/")
   expect tab.is_visible("7 overdue, cleared on Wednesday")
 }
+
+test "a backup that has no ids left for new words is refused" {
+  tab = open_tab("/")
+  choose_file(
+    tab,
+    json.encode(after_a_break()).replace(`"next_id":9`, `"next_id":9223372036854775807`),
+  )
+  expect tab.is_visible("That file isn't a backup of any words.")
+}
