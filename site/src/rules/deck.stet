@@ -44,6 +44,12 @@ pub proof fn a_deck_reads_back(deck: Deck) {
 
 pub fn Deck.new() -> Deck { Deck {} }
 
+pub fn Deck.from_backup(text: Str) -> Deck? {
+  deck = try json.try_decode<Deck>(text)
+  if deck.cards.is_empty() { return none }  // Any other JSON object reads as an empty deck.
+  deck
+}
+
 pub proof fn ids_are_distinct(deck: Deck) {
   claim every later in 0..deck.cards.size {
     every earlier in 0..later { deck.cards[earlier].id < deck.cards[later].id }

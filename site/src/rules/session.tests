@@ -1,6 +1,8 @@
+import json
 import ./budget { Budget, Week }
 import ./fixtures { deck_of }
 import ./plan { spread }
+import ./word_list
 
 type Reply = right | typo | blank | another(u8)
 type Step = reply(Reply) | go_away(days: u8) | sleep
@@ -174,4 +176,24 @@ test "however the days go, a miss returns sooner than a right answer, and a typo
   if_right = dog_returns(deck, "perro", days_away)
   expect dog_returns(deck, "", days_away) < if_right
   expect dog_returns(deck, "perrro", days_away) <= if_right
+}
+
+test "a backup with any one number at a limit is refused, or else can be used" {
+  var saved = deck_of("dog = perro\nbut = pero\ncat = gato")
+  _ = saved.answer(1, "pero", 99)
+  _ = saved.answer(0, "pero", 100)
+  text = json.encode(saved)
+  expect Deck.from_backup(text) == saved
+
+  limit = each(0, 365, 999, 65_535, 1_000_000, Int.max_value())
+  for start in 1..text.size {
+    if not text[start].is_digit() or text[start - 1].is_digit() { continue }
+    end = text.bytes.skip(start, ascii_set("0123456789"))
+    var deck = Deck.from_backup("{text[..start]}{limit}{text[end..]}") else continue
+    expect deck.add(word_list.Entry { prompt: "cow", answer: "vaca" }) == :new_card
+    deck.extend_day(100, 5)
+    for day in 100..110 { answer_all(edit deck, day) }
+
+    expect deck.cards.all(card => not card.is_new())
+  }
 }

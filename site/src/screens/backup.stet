@@ -18,8 +18,7 @@ action restore(file: File) {
   skip if running
 
   text = (await Files.read_text(file)) else return refuse()
-  deck = json.try_decode<Deck>(text) else return refuse()
-  if deck.cards.is_empty() { return refuse() }  // Any other JSON object reads as an empty deck.
+  deck = Deck.from_backup(text) else return refuse()
 
   words = deck.cards.size.with_noun("word", "words")
   if not store.start_with(deck) {
