@@ -47,6 +47,7 @@ pub fn Deck.new() -> Deck { Deck {} }
 pub fn Deck.from_backup(text: Str) -> Deck? {
   deck = try json.try_decode<Deck>(text)
   if deck.cards.is_empty() { return none }  // Any other JSON object reads as an empty deck.
+  if deck.next_id > Int.max_value() / 2 { return none }  // New words would run out of ids.
   deck
 }
 
@@ -77,7 +78,7 @@ pub fn Deck.diary_on(self, day: Day) -> Diary {
 pub fn Deck.extend_day(edit self, day: Day, minutes: u16) {
   @diary = @diary_on(day)
   overspent = minutes_for(@diary.turns_spent()) - @budget.minutes_on(day)
-  @diary.extra_minutes = u16(max(Int(@diary.extra_minutes), overspent)) + minutes
+  @diary.extra_minutes = u16(max(Int(@diary.extra_minutes), overspent)).saturating_add(minutes)
 }
 
 // Nobody could tell which of two cards with one prompt was being asked, so they're joined.
