@@ -23,7 +23,7 @@ view Calendar() at "/calendar" in Layout {
       if store.caught_up_on is some(day) {
         <h1>"Caught up {days.phrase(day, store.today)}"</h1>
         <p>
-          "{store.backlog.size.with_noun("overdue card is", "overdue cards are")} fitted around your other reviews. Misses can move that day, and so can your minutes."
+          "{store.backlog.size.with_noun("overdue card is", "overdue cards are")} fitted around your other reviews. Misses and mixed-up words can move that day, and so can your minutes."
         </p>
       } else {
         <h1>"Nothing is overdue"</h1>
