@@ -83,6 +83,12 @@ pub fn Deck.extend_day(edit self, day: Day, minutes: u16) {
 
 // Nobody could tell which of two cards with one prompt was being asked, so they're joined.
 pub fn Deck.add(edit self, entry: Entry) -> Addition {
+  // Pasting a list never takes away a word that a card already has.
+  claim every i, before in old @cards {
+    @cards[i] == Card { ..before, synonyms: @cards[i].synonyms }
+      and every synonym in before.synonyms { @cards[i].synonyms.has(synonym) }
+  }
+
   Entry { prompt, answer, synonyms } = entry
   position = @cards.find_where(card => card.prompt == prompt) else {
     @cards.push(Card { id: @next_id, prompt, answer, synonyms })

@@ -36,6 +36,7 @@ pub fn Memory.is_recent_typo(self, today: Day) -> Bool {
 // days have passed, and then climbs quickly for a fresh word and slowly for an old friend.
 pub fn Memory.risk(self, today: Day) -> Int {
   claim 0 <= result < 1000
+  claim if @strength > 0 and today == @seen + @strength { result == 100 }
 
   half_days = 2 * max(today - @seen, 0)
   1000 * half_days / (half_days + 9 * max(2 * @strength, 1))
@@ -43,6 +44,7 @@ pub fn Memory.risk(self, today: Day) -> Int {
 
 pub fn Memory.bring_forward(edit self, day: Int) {
   claim @due() <= old @due()
+  claim if day > @seen { @due() == min(day, old @due()) }
 
   if @seen < day < @due() { @wait = day - @seen }
 }
@@ -96,4 +98,9 @@ pub proof fn a_retry_does_not_erase_a_miss(memory: Memory?, today: Day) {
 pub proof fn a_weaker_word_is_no_safer(weaker: Memory, stronger: Memory, today: Day) {
   require weaker.seen == stronger.seen and weaker.strength <= stronger.strength
   claim weaker.risk(today) >= stronger.risk(today)
+}
+
+pub proof fn waiting_makes_no_word_safer(known: Memory, sooner: Day, later: Day) {
+  require sooner <= later
+  claim known.risk(sooner) <= known.risk(later)
 }

@@ -169,3 +169,10 @@ test "a word that she missed side by side, and walked away from, is back on her 
   _ = deck.answer_pair((0, ""), (1, "palabra 1"), monday)
   expect days(deck, monday + 1)[0] == 0
 }
+
+test "room for a repeat is kept on her next evening, even if that's six days on" {
+  var deck = deck_of("dog = perro")
+  deck.budget = Budget { week: [1, 0, 0, 0, 0, 0, 0] }
+  repeats = spread(deck, monday).repeats
+  expect repeats.keys() == [monday + 7, monday + 14] and repeats.values() == [2, 1]
+}
