@@ -135,3 +135,23 @@ Evening out the week loses minutes
 screens/minutes.stet: test screens/minutes.tests
 - ceil_div(7)
 + ceil_div(8)
+
+An invisible character hides another card's answer
+rules/spelling.stet: test rules/
+- unicode.lower(visible(kept))
++ unicode.lower(tidy(kept))
+
+A typo joins the pile a day before a right answer would
+rules/memory.stet: test rules/
+- 2 * @strength + 1
++ 2 * @strength
+
+A selection passes to whichever word now has its id
+screens/words.stet: test screens/words.tests
+- rows_when_selected()
++ selected_rows()
+
+An open editor overwrites another tab's work
+screens/words.stet: test screens/words.tests
+- reword(@when_opened,
++ reword(card.wording(),
