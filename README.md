@@ -13,12 +13,29 @@ It's written in Stet, whose pages are experimental. This one has been tried only
 
 A host has to serve index.html for addresses such as /calendar.
 
+## Questions for the owner
+
+- **Should the catch-up day allow for mixed-up words?** No room is kept for rounds side by side that
+  aren't booked yet, so the day can slip by several even if every answer is right. The calendar
+  says so. Keeping room would give a later day that moves less.
+- **Is a card that fell due on a day off overdue?** It's called that, and joins the pile, though the
+  student has kept to her plan. It could count as on time until her next evening.
+- **Should a capital always tell two cards apart?** It has to for `Essen` and `essen`. But if one
+  card has `Hola`, and `hola` is then pasted for another, each spelling is a mix-up on the other card.
+- **Should deleting all of the sample's words end the sample?** It doesn't, so words that she then
+  pastes are part of it, and **Use my own words** deletes them, after a warning.
+- **Should correcting only a prompt leave the answers alone?** They're read again, so a synonym such
+  as `km/h` from **My answer is right too** becomes `km` and `h`.
+- **Is it worth moving the deck to sturdier storage?** A browser that's killed can lose the last
+  minute's changes, and of two tabs that save within a few milliseconds, one may lose its change.
+
 ## Using it
 
 1. Paste word pairs, such as `the car = el coche / el carro`, and set your minutes. Each weekday can
    have its own. Or press **Try a sample class**, which can also skip ahead a day at a time.
 2. Press **Start**, and type each translation. If the page doesn't know your synonym, press
-   **My answer is right too**, and it will from then on.
+   **My answer is right too**, and it will from then on. The accent keys are a Tab away, or a
+   Shift+Tab from the first word of a pair.
 3. **Calendar** has the catch-up plan and the overdue cards in order of risk. **Mix-ups** has the
    words that you confuse. **Words** lets you correct and delete cards, and save a backup.
 
@@ -31,25 +48,30 @@ the brief's.
 
 - **An answer that exactly matches a different card is never forgiven as a typo,** alone or side by
   side. It's a mix-up, unless it's one of the asked card's own answers too, which are always
-  accepted. That a match ignores spacing and the encoding of an accent is only tested.
+  accepted. That a match ignores spacing, invisible characters and the encoding of an accent is only
+  tested.
 - **A missed card returns sooner than it would have if answered correctly.** A miss is planned for
   the same day, even if the day's time is used up, and a right answer for a later one.
-  - The proof stops at that day's plan. That a miss which you walk away from is first in line on
-    your next day is only tested.
-  - A typo earns a shorter wait than a right answer, so it's *due* sooner, and the proof stops
-    there. The two are often *planned* for the same day, as when the days between are full or have
-    no minutes, or a mix-up brings the card forward. That a typo is never planned later is only
-    tested.
+  - A miss that you walk away from picks its day before any card that wasn't missed. That it gets
+    your next day is only tested, and it can still wait for other such misses, if they fill the day
+    or one is confused with it.
+  - A typo earns a shorter wait than a right answer, so it's *due* sooner. On every later day, it
+    ranks at least as high when cards that are asked alone pick their days. The two are often
+    *planned* for the same day, as when the days between are full or have no minutes, or a mix-up
+    brings the card forward. That a typo is never asked later is only tested.
 - **Spreading a backlog never drops or duplicates a card.** The plan has every card exactly once,
   unchanged, and none in the past. None is planned before it's due, except to be asked side by side.
   The calendar's lists have each card exactly once too, on its planned day, alone or in a pair.
   Drawing those lists, and paging through the weeks, are only tested.
 - **My answer is right too** makes that answer right, adds it to the asked card alone, and loses no
   card. The other answer of a pair is judged again, under the first two rules. That it leaves no
-  other trace of the miss, such as a confused pair, is only tested.
+  other trace of the miss, such as a confused pair, is only tested. So is that every answer which was
+  right before stays right.
 - **The saved deck,** and a backup, read back from their JSON as the same deck. Of the changes to a
-  deck, only deleting loses a card, and only the chosen one. Only answers change a card's progress,
-  and they never change its words. Passing the deck to and from the browser's storage is only tested.
+  deck, only deleting loses a card, and pasting takes no word away. Deleting and correcting touch
+  only the chosen card, and only if it still has the words that they're given. Only answers change a
+  card's progress, and they never change its words. That the screen gives the words that you saw is
+  only tested, and so is passing the deck to and from the browser's storage.
 - **A wrong or missing article isn't a typo.** An answer's own word with a wrong, missing or added
   article is never "Just a typo", and "Mind the accent" needs every letter to be right. If the word
   has a slip too, a typo still has to begin with the right article, or differ only in its spaces.
@@ -60,13 +82,14 @@ the brief's.
 - **Confused words get different days.** A mix-up puts its two words apart. While they're apart,
   they're never planned for one day, and one isn't planned for a day when the other was answered.
   The exception is a word that has to be retried today, which always comes back today. When a pair
-  stops being apart is only tested.
+  stops being apart is only tested, and so is that a mix-up side by side parts it again.
 - **A riskier overdue card never gets a later day,** and only waits for days that are full. That
-  leaves out misses that were never retried and words that are still confused, which pick first. A
-  day's room for likely repeats counts toward its being full, and how much is kept is only tested.
+  leaves out misses that were never retried, words that are still confused and recent typos, which
+  pick first. A day's room for likely repeats counts toward its being full, and how much is kept is
+  only tested.
 - The ranking has just the plan's overdue cards, in order of their estimated risk.
 - No coming day is planned more cards than its minutes allow, and there's always a next question
-  while a card is planned for today.
+  while a card is planned for today. That it's one of today's cards is only tested.
 
 One rule is proved of the whole page, on Stet's experimental model of pages. Deleting words,
 replacing them with a backup and clearing the sample each come only after a yes in a dialog. That
@@ -75,7 +98,7 @@ the other changes in site/src/store.stet never replace your words is only tested
 ### Checked as it runs
 
 - A saved deck or a backup is refused if two cards share an id, a word is confused with itself, a
-  wait or a day is out of range, or no day has any minutes.
+  wait, a day or the next id is out of range, or no day has any minutes.
 - **My answer is right too** is refused if another tab has changed the deck since the answer.
 - Clearing the sample does nothing if another tab has put your own words in its place.
 - A question never asks one card twice.
@@ -84,15 +107,17 @@ the other changes in site/src/store.stet never replace your words is only tested
 
 Beside what's named above:
 
-- What counts as a typo.
+- What counts as a typo, and which card a mix-up names.
 - That confused words are later asked side by side, on one day, and are untangled in the end.
 - The formulas for risk and for waits, and the order of a day's questions.
 - What a card costs in time, which weekday a date is, and what's left of today's minutes.
-- That right answers clear the pile by the day that the calendar gave, in a few example decks.
+- That right answers clear the pile by the day that the calendar gave, in a few example decks with
+  no mixed-up words.
 - That the sign that divides a pasted pair, and the spaces around it, never change which answers a
   slash gives. Quotes are another matter, and are only removed as in CSV, beside a bare comma.
 - Reading pasted lists, storage that's full or unreadable, two tabs at once, and all that the
-  screens show. If two tabs save within a few milliseconds, the browser may lose one's change.
+  screens show.
+- That a half-typed list outlasts its tab, and a half-typed answer outlasts midnight.
 
 To see that these checks still notice a mistake, run slow/plant_mistakes.py. It plants each one in
 slow/mistakes.txt in a copy of the project, which takes about five minutes.
@@ -100,8 +125,11 @@ slow/mistakes.txt in a copy of the project, which takes about five minutes.
 ## What the brief left open
 
 - **Typos.** A word of four to eight letters may have one slip, and a longer one two. A wrong accent
-  is a typo. A misspelling that's as near to another card is a miss. Capitals and punctuation count
-  only where they tell two cards apart.
+  is a typo. A misspelling that's as near to another card's word is a miss, unless the asked card has
+  that word too. A mix-up names the nearest card.
+  - Capitals and a sentence's punctuation, in any script, count only where they tell two cards
+    apart. So `15` passes for `1,5`. Quotes, brackets and hyphens count as letters, and `ß` and `œ`
+    as two. Invisible characters in an answer never count, including Persian's non-joiner.
   - A slip in any word of up to three letters is a miss, even in a long phrase, as in
     `la pomme d terre`. That's only seen if you typed as many words as the answer has, so
     `la pomme dterre` is a typo with two slips.
@@ -116,7 +144,11 @@ slow/mistakes.txt in a copy of the project, which takes about five minutes.
     `dieaKirche` are. A space in place of the apostrophe is a miss, as in `un amica` for `un'amica`.
   - For `el amigo / la amiga`, `la amigo` has the wrong article, and isn't a typo of `la amiga`.
 - **Synonyms** come from your list or from you, since there's no dictionary. Two pasted lines with
-  the same prompt become one card, so give "to be" a hint if it should be two.
+  the same prompt become one card, so give "to be" a hint if it should be two. If another card
+  already has the synonym that you add, it's saved with that card's capitals and punctuation.
+- **Pasted lines** may have a bullet or a number. A tab divides the pair, unless it follows one of
+  those, or is beside a sign that stands by itself. A tab at either end is ignored, so a row that
+  has only `yes, please` is divided at its comma. The preview shows what was read.
 - **Slashes** divide whole answers, in a pasted list and in a corrected card, whichever sign divides
   the pair. There are two exceptions, both only for a slash with no space beside it.
   - Two articles that begin an answer each go with all that follows. So `el/la estudiante` is
@@ -134,6 +166,8 @@ slow/mistakes.txt in a copy of the project, which takes about five minutes.
   retries. A day ends at your midnight.
 - **Who gets a day first:** misses, confused words, reviews that are on time, the overdue pile by
   risk, and then new words. Room is kept for cards that will come back while the pile is cleared.
+  A typo is recent, and counts as on time, for twice its wait and a day. By then a right answer
+  would have been due too.
 - **Apart** means on different days, until each word has been recalled at the first try. If both are
   missed on one day, both still come back that day. Two wins in a row side by side untangle them.
 
