@@ -115,7 +115,9 @@ view Ask(question: Question, on.begin, on.answer: List<Text>) {
   }
 
   <form on.submit={check()} on.input={on.begin()}>
-    if @are_keys_first { <AccentKeys field_id="answer-{@focused}" on.type={type_accent(value)}/> }
+    if @are_keys_first {
+      <AccentKeys field_id="answer-{@focused}" on.type={type_accent(value)}/>
+    }
     <div class="cards">
       for position, card in question.cards() {
         <IndexCard prompt={card.prompt} tag={tag(question)}>
@@ -136,7 +138,9 @@ view Ask(question: Question, on.begin, on.answer: List<Text>) {
         </IndexCard>
       }
     </div>
-    if not @are_keys_first { <AccentKeys field_id="answer-{@focused}" on.type={type_accent(value)}/> }
+    if not @are_keys_first {
+      <AccentKeys field_id="answer-{@focused}" on.type={type_accent(value)}/>
+    }
     <div class="actions">
       <button class="primary">"Check" <Icon name={icons.corner_down_left}/></button>
       <button type="button" class="ghost" on.click={give_up()}>"Show me"</button>
