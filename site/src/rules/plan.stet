@@ -4,7 +4,9 @@ import ./card { Card }
 import ./deck { Deck, turns_to_ask }
 import ./memory { Day, after_answer }
 import ./mix_ups { Pair }
-import ./priority { Priority, Request, can_have_any_day, is_in_pile, is_not_early }
+import ./priority {
+  Priority, Request, can_have_any_day, has_study_day_ended, is_in_pile, is_not_early,
+}
 import ./timetable { Room, Timetable }
 
 const repeats_foreseen = 3
@@ -102,6 +104,14 @@ pub fn Plan.backlog(self, today: Day) -> List<Booking> {
 
   overdue = @bookings.filter(booking => booking.card.is_overdue(today))
   overdue.sorted_by(booking => -booking.card.risk(today))
+}
+
+// A card is overdue just when a day with minutes has ended, on or after its due day.
+pub proof fn a_day_off_makes_nothing_overdue(deck: Deck, today: Day, booking: Booking) {
+  spec plan = spread(deck, today)
+  spec is_late = booking.card.memory is some(known)
+    and has_study_day_ended(known.seen + known.wait, deck.budget, today)
+  claim plan.backlog(today).has(booking) == (plan.bookings.has(booking) and is_late)
 }
 
 fn choose_day(

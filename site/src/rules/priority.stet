@@ -1,4 +1,5 @@
 // The order in which cards get their pick of the days.
+import ./budget { Budget }
 import ./card { Card }
 import ./deck { Deck, ids_are_distinct }
 import ./memory { Day, after_answer }
@@ -36,6 +37,12 @@ pub fn requests(deck: Deck, today: Day) -> List<Request> {
   }
 
   claim every request in result {
+    if is_ahead_of_pile(request.card, deck.budget, today) {
+      Int(request.priority) <= Int(Priority.on_time)
+    }
+  }
+
+  claim every request in result {
     if is_in_pile(request.card, deck, today) { request.priority == :overdue }
   }
 
@@ -66,12 +73,24 @@ pub spec fn is_not_early(card: Card, pair: Pair?, day: Int) -> Bool {
   if pair is none { day >= known.due() } else { day > known.seen }
 }
 
+// Whether a day with minutes has ended, on or after `day`.
+pub spec fn has_study_day_ended(day: Int, budget: Budget, today: Day) -> Bool {
+  any ended in day..today { budget.minutes_on(ended) > 0 }
+}
+
+// Whether a card is on time. For a typo, it's enough that a right answer might still be.
+pub spec fn is_ahead_of_pile(card: Card, budget: Budget, today: Day) -> Bool {
+  known = card.memory else return false
+  wait = if known.had_typo { max(known.wait, 2 * known.strength + 1) } else { known.wait }
+  not has_study_day_ended(known.seen + wait, budget, today)
+}
+
 // Whether a card is overdue and goes by its risk. A miss that was never retried doesn't, and nor
 // does a recent typo, or a word that has yet to be untangled from another.
 pub spec fn is_in_pile(card: Card, deck: Deck, today: Day) -> Bool {
   known = card.memory else return false
-  if known.had_typo and today - known.seen <= 2 * known.strength + 1 { return false }
-  known.seen + known.wait < today and known.wait > 0 and every pair in deck.mix_ups.pairs {
+  if is_ahead_of_pile(card, deck.budget, today) { return false }
+  known.wait > 0 and every pair in deck.mix_ups.pairs {
     if pair.has(card.id) { pair.stage == :untangled }
   }
 }

@@ -1,5 +1,5 @@
 import json
-import ./budget { Budget, Week }
+import ./budget { Budget, Minutes, Week }
 import ./fixtures { deck_of }
 import ./plan { spread }
 import ./word_list
@@ -176,6 +176,43 @@ test "however the days go, a miss returns sooner than a right answer, and a typo
   if_right = dog_returns(deck, "perro", days_away)
   expect dog_returns(deck, "", days_away) < if_right
   expect dog_returns(deck, "perrro", days_away) <= if_right
+}
+
+type Weekday = Int where 0 <= it < 7
+
+// She has `minutes` on each of these days, and no others.
+fn week_of(first: Weekday, others: [Weekday], minutes: Minutes) -> Week {
+  List.filled_by(7, day => if day == first or others.has(day) { minutes } else { 0 })
+}
+
+test "whichever evenings she has, a student who keeps to them is never behind" (
+  evening: Weekday,
+  other_evenings: List<Weekday>,
+  slips: List<Bool>,
+) {
+  var deck = Deck(), replies = slips.map(is_typo => if is_typo { Reply.typo } else { :right })
+  deck.budget = Budget { week: week_of(evening, other_evenings, 10) }
+  for today in monday..monday + 21 {
+    _ = deck.add(word_list.Entry { prompt: "word {today}", answer: "palabra {today}" })
+    plan = spread(deck, today)
+    expect plan.backlog(today).is_empty() and load_on(plan, today, today).overdue == 0
+    while ask(deck, today) is some(question) {
+      respond(edit deck, question, replies.pop() else :right, today)
+    }
+  }
+}
+
+test "whichever evenings she has, a break never puts off a typo longer than a right answer" (
+  evening: Weekday,
+  other_evenings: List<Weekday>,
+  known_since: Few?,
+  break_days: Few,
+) {
+  var deck = dog_and_a_pile(12, week_of(evening, other_evenings, 1))
+  if known_since is some(days_ago) { _ = deck.answer(0, "perro", monday - 1 - days_ago) }
+
+  days_away = List.filled_by(break_days, days => monday + 1 + days)
+  expect dog_returns(deck, "perrro", days_away) <= dog_returns(deck, "perro", days_away)
 }
 
 test "a backup with any one number at a limit is refused, or else can be used" {
