@@ -18,8 +18,6 @@ A host has to serve index.html for addresses such as /calendar.
 - **Should the catch-up day allow for mixed-up words?** No room is kept for rounds side by side that
   aren't booked yet, so the day can slip by several even if every answer is right. The calendar
   says so. Keeping room would give a later day that moves less.
-- **Is a card that fell due on a day off overdue?** It's called that, and joins the pile, though the
-  student has kept to her plan. It could count as on time until her next evening.
 - **Should a capital always tell two cards apart?** It has to for `Essen` and `essen`. But if one
   card has `Hola`, and `hola` is then pasted for another, each spelling is a mix-up on the other card.
 - **Should deleting all of the sample's words end the sample?** It doesn't, so words that she then
@@ -55,14 +53,17 @@ the brief's.
   - A miss that you walk away from picks its day before any card that wasn't missed. That it gets
     your next day is only tested, and it can still wait for other such misses, if they fill the day
     or one is confused with it.
-  - A typo earns a shorter wait than a right answer, so it's *due* sooner. On every later day, it
-    ranks at least as high when cards that are asked alone pick their days. The two are often
-    *planned* for the same day, as when the days between are full or have no minutes, or a mix-up
-    brings the card forward. That a typo is never asked later is only tested.
+  - A typo earns a shorter wait than a right answer, so it's *due* sooner. On every later day,
+    whichever days you have off, it ranks at least as high when cards that are asked alone pick their
+    days. The two are often *planned* for the same day, as when the days between are full or have no
+    minutes, or a mix-up brings the card forward. That a typo is never asked later is only tested.
 - **Spreading a backlog never drops or duplicates a card.** The plan has every card exactly once,
   unchanged, and none in the past. None is planned before it's due, except to be asked side by side.
   The calendar's lists have each card exactly once too, on its planned day, alone or in a pair.
   Drawing those lists, and paging through the weeks, are only tested.
+- **A day off makes nothing overdue.** A card is overdue just when a day with minutes has ended, on or
+  after its due day. Until then it's counted as a review, and picks its day ahead of the pile. How
+  many days late it is, and what the screens call it, are only tested.
 - **My answer is right too** makes that answer right, adds it to the asked card alone, and loses no
   card. The other answer of a pair is judged again, under the first two rules. That it leaves no
   other trace of the miss, such as a confused pair, is only tested. So is that every answer which was
@@ -164,10 +165,15 @@ slow/mistakes.txt in a copy of the project, which takes about five minutes.
   starts again. Risk is an estimate from how long a word was expected to last, and isn't fitted to you.
 - **Time** isn't measured. A review is reckoned at 20 seconds and a new word at a minute, with their
   retries. A day ends at your midnight.
+- **Days off.** A card that falls due on a day with no minutes is on time through your next day that
+  has some. After that it's overdue, whether you skipped that day or it was full, and **Days late**
+  counts from it. This goes by your weekly minutes as they're set now, and not by **I have 5 more
+  minutes**. Waits, due days and risk take no notice of days off.
 - **Who gets a day first:** misses, confused words, reviews that are on time, the overdue pile by
   risk, and then new words. Room is kept for cards that will come back while the pile is cleared.
-  A typo is recent, and counts as on time, for twice its wait and a day. By then a right answer
-  would have been due too.
+  A typo is recent, and stays ahead of the pile, for twice its wait and a day, and then through any
+  days off to your next day with minutes. By then a right answer would have been overdue too. It's
+  still called overdue from its own due day, by the rule above.
 - **Apart** means on different days, until each word has been recalled at the first try. If both are
   missed on one day, both still come back that day. Two wins in a row side by side untangle them.
 

@@ -18,6 +18,23 @@ pub fn Budget.minutes_on(self, day: Int) -> Minutes {
   @week[(day.floor_mod(7) + 3) % 7]  // Day 0 was a Thursday.
 }
 
+// Whether a day has any minutes, from `first` up to but not including `end`.
+pub spec fn Budget.has_study_day(self, first: Int, end: Int) -> Bool {
+  any day in first..end { @minutes_on(day) > 0 }
+}
+
+// The first day that has any minutes, which may be `day` itself.
+pub fn Budget.study_day_from(self, day: Int) -> Int {
+  claim result >= day and @minutes_on(result) > 0
+  claim every passed in day..result { @minutes_on(passed) == 0 }
+
+  // This ends, since every week has a day of at least a minute.
+  var study_day = day
+  while @minutes_on(study_day) == 0 { study_day += 1 }
+
+  study_day
+}
+
 pub fn Budget.is_even(self) -> Bool { @week.all(minutes => minutes == @week[0]) }
 
 pub fn minutes_for(turns: Int) -> Int { turns.ceil_div(turns_a_minute) }

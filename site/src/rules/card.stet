@@ -1,4 +1,5 @@
 import json { Json }
+import ./budget { Budget }
 import ./memory { Day, Memory }
 import ./spelling { visible }
 
@@ -39,7 +40,11 @@ pub fn Card.is_new(self) -> Bool { @memory is none }
 // A new card has waited longer than any other.
 pub fn Card.last_seen(self) -> Day { @memory?.seen else 0 }
 
-pub fn Card.is_overdue(self, today: Day) -> Bool { @memory is some(known) and known.due() < today }
+pub fn Card.is_overdue(self, budget: Budget, today: Day) -> Bool {
+  claim result == (@memory is some(known) and budget.has_study_day(known.due(), today))
+
+  @memory is some(known) and known.days_late(budget, today) > 0
+}
 
 pub fn Card.needs_retry(self, today: Day) -> Bool {
   @memory is some(known) and known.needs_retry(today)

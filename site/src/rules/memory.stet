@@ -1,5 +1,6 @@
 // How well one word is known, and so when it comes back.
 import json { Json }
+import ./budget { Budget }
 
 const longest_gap = 365
 const most_lapses = 999
@@ -23,13 +24,20 @@ pub data Memory is Json {
 
 pub fn Memory.due(self) -> Int { @seen + @wait }
 
+// A word that falls due on a day off is on time through her next day that has some minutes.
+pub fn Memory.days_late(self, budget: Budget, today: Day) -> Int {
+  max(today - budget.study_day_from(@due()), 0)
+}
+
 // Whether the word was answered today, and has to be asked again before the day is done.
 pub fn Memory.needs_retry(self, today: Day) -> Bool { @seen == today and @wait == 0 }
 
 // Whether the last answer was a typo, and a right one might not be overdue yet. That would have
 // earned twice the wait, and perhaps a day more.
-pub fn Memory.is_recent_typo(self, today: Day) -> Bool {
-  @had_typo and today <= @seen + 2 * @strength + 1
+pub fn Memory.is_recent_typo(self, budget: Budget, today: Day) -> Bool {
+  claim result == (@had_typo and not budget.has_study_day(@seen + 2 * @strength + 1, today))
+
+  @had_typo and today <= budget.study_day_from(@seen + 2 * @strength + 1)
 }
 
 // The estimated chance that the word is forgotten, in thousandths. It's a tenth once `strength`

@@ -1,12 +1,11 @@
 // Gives every card a day for its next review, within the minutes that the student has. A plan is
 // worked out afresh from the deck and never saved, so spreading a backlog doesn't touch a card.
+import ./budget { Budget }
 import ./card { Card }
 import ./deck { Deck, turns_to_ask }
 import ./memory { Day, after_answer }
 import ./mix_ups { Pair }
-import ./priority {
-  Priority, Request, can_have_any_day, has_study_day_ended, is_in_pile, is_not_early,
-}
+import ./priority { Priority, Request, can_have_any_day, is_in_pile, is_not_early }
 import ./timetable { Room, Timetable }
 
 const repeats_foreseen = 3
@@ -18,6 +17,8 @@ pub data Plan {
   bookings: List<Booking>,
   // The turns that each day keeps for cards that will have come back by then.
   repeats: Map<Int, Int>,
+  // Her weekly minutes, which say when a card becomes overdue.
+  budget: Budget,
 }
 
 pub fn spread(deck: Deck, today: Day) -> Plan {
@@ -56,6 +57,8 @@ pub fn spread(deck: Deck, today: Day) -> Plan {
     }
   }
 
+  claim result.budget == deck.budget
+
   var timetable = Timetable(Room.of(deck, today))
   var bookings = List<Booking>(), repeats = Map<Int, Int>()
   queue = priority.requests(deck, today)
@@ -84,7 +87,7 @@ pub fn spread(deck: Deck, today: Day) -> Plan {
     keep_room_for_repeats(edit timetable, edit repeats, card, day)
   }
 
-  Plan { bookings, repeats }
+  Plan { bookings, repeats, budget: deck.budget }
 }
 
 pub fn Plan.cards_on(self, day: Int) -> List<Card> {
@@ -99,18 +102,18 @@ pub fn Plan.booking_for(self, card_id: Int) -> Booking? {
 
 // The overdue cards, with the one that's likeliest to be forgotten first.
 pub fn Plan.backlog(self, today: Day) -> List<Booking> {
-  claim is_permutation(result, @bookings.filter(booking => booking.card.is_overdue(today)))
+  claim is_permutation(result, @bookings.filter(it => it.card.is_overdue(@budget, today)))
   claim every i in 1..result.size { result[i - 1].card.risk(today) >= result[i].card.risk(today) }
 
-  overdue = @bookings.filter(booking => booking.card.is_overdue(today))
+  overdue = @bookings.filter(booking => booking.card.is_overdue(@budget, today))
   overdue.sorted_by(booking => -booking.card.risk(today))
 }
 
 // A card is overdue just when a day with minutes has ended, on or after its due day.
 pub proof fn a_day_off_makes_nothing_overdue(deck: Deck, today: Day, booking: Booking) {
   spec plan = spread(deck, today)
-  spec is_late = booking.card.memory is some(known)
-    and has_study_day_ended(known.seen + known.wait, deck.budget, today)
+  spec is_late =
+    booking.card.memory is some(known) and deck.budget.has_study_day(known.seen + known.wait, today)
   claim plan.backlog(today).has(booking) == (plan.bookings.has(booking) and is_late)
 }
 

@@ -73,16 +73,11 @@ pub spec fn is_not_early(card: Card, pair: Pair?, day: Int) -> Bool {
   if pair is none { day >= known.due() } else { day > known.seen }
 }
 
-// Whether a day with minutes has ended, on or after `day`.
-pub spec fn has_study_day_ended(day: Int, budget: Budget, today: Day) -> Bool {
-  any ended in day..today { budget.minutes_on(ended) > 0 }
-}
-
 // Whether a card is on time. For a typo, it's enough that a right answer might still be.
 pub spec fn is_ahead_of_pile(card: Card, budget: Budget, today: Day) -> Bool {
   known = card.memory else return false
   wait = if known.had_typo { max(known.wait, 2 * known.strength + 1) } else { known.wait }
-  not has_study_day_ended(known.seen + wait, budget, today)
+  not budget.has_study_day(known.seen + wait, today)
 }
 
 // Whether a card is overdue and goes by its risk. A miss that was never retried doesn't, and nor
@@ -96,7 +91,7 @@ pub spec fn is_in_pile(card: Card, deck: Deck, today: Day) -> Bool {
 }
 
 pub spec fn can_have_any_day(request: Request, deck: Deck, today: Day) -> Bool {
-  request.card.is_overdue(today)
+  request.card.is_overdue(deck.budget, today)
     and request.earliest < today
     and request.pair is none
     and every other: Int { not deck.mix_ups.keeps_apart(request.card.id, other) }
@@ -133,6 +128,10 @@ fn request_for(card: Card, pairs: [Pair], deck: Deck, today: Day) -> Request {
     result.priority == :overdue
   }
 
+  claim if is_ahead_of_pile(card, deck.budget, today) {
+    Int(result.priority) <= Int(Priority.on_time)
+  }
+
   claim if result.priority == :overdue {
     result.rank == -card.risk(today) and can_have_any_day(result, deck, today)
   }
@@ -144,11 +143,11 @@ fn request_for(card: Card, pairs: [Pair], deck: Deck, today: Day) -> Request {
   }
 
   has_rival = not deck.mix_ups.rivals_of(card.id).is_empty()
-  (priority, rank) = rank_of(card, has_rival, today)
+  (priority, rank) = rank_of(card, has_rival, deck.budget, today)
   Request { card, pair: none, earliest: card.memory?.due() else today, priority, rank }
 }
 
-fn rank_of(card: Card, has_rival: Bool, today: Day) -> (Priority, Int) {
+fn rank_of(card: Card, has_rival: Bool, budget: Budget, today: Day) -> (Priority, Int) {
   if card.needs_retry(today) { return (:retry, 0) }
 
   // If she left before retrying a miss, it mustn't now wait longer than a right answer would have.
@@ -160,18 +159,28 @@ fn rank_of(card: Card, has_rival: Bool, today: Day) -> (Priority, Int) {
   known = card.memory else return (:new_word, card.id)
 
   // In the pile, a recent typo would wait longer than a right answer, which would still be on time.
-  if not card.is_overdue(today) or known.is_recent_typo(today) { return (:on_time, known.due()) }
+  if not card.is_overdue(budget, today) or known.is_recent_typo(budget, today) {
+    return (:on_time, known.due())
+  }
+
   (:overdue, -known.risk(today))
 }
 
-// On every day that follows, a typo picks at least as early as a right answer would have.
-pub proof fn a_typo_never_picks_later(card: Card, has_rival: Bool, answered_on: Day, today: Day) {
+// On every day that follows, and with any days off, a typo picks at least as early as a right
+// answer would have.
+pub proof fn a_typo_never_picks_later(
+  card: Card,
+  has_rival: Bool,
+  budget: Budget,
+  answered_on: Day,
+  today: Day,
+) {
   require answered_on <= today
 
   spec slipped = Card { ..card, memory: after_answer(card.memory, :slipped, answered_on) }
   spec right = Card { ..card, memory: after_answer(card.memory, :right, answered_on) }
-  spec if_slipped = rank_of(slipped, has_rival, today)
-  spec if_right = rank_of(right, has_rival, today)
+  spec if_slipped = rank_of(slipped, has_rival, budget, today)
+  spec if_right = rank_of(right, has_rival, budget, today)
   claim Int(if_slipped.0) <= Int(if_right.0)
   claim if if_slipped.0 == if_right.0 { if_slipped.1 <= if_right.1 }
 

@@ -57,12 +57,13 @@ fn compare(pair: Pair, deck: Deck) -> Question? {
 pub fn load_on(plan: Plan, day: Int, today: Day) -> Load {
   // Each of the day's cards is counted as just one kind.
   spec booked = plan.bookings.filter(it => it.day == day).map(it => it.card)
-  claim result.overdue == booked.count(card => card.is_overdue(today))
+  claim result.overdue == booked.count(card => card.is_overdue(plan.budget, today))
   claim result.new_words == booked.count(card => card.memory is none)
-  claim result.reviews == booked.count(card => card.memory is some(known) and known.due() >= today)
+  claim result.reviews
+    == booked.count(card => card.memory is not none and not card.is_overdue(plan.budget, today))
 
   cards = plan.cards_on(day)
-  overdue = cards.count(card => card.is_overdue(today))
+  overdue = cards.count(card => card.is_overdue(plan.budget, today))
   new_words = cards.count(card => card.is_new())
   pairs = Listing.of(plan, day).pairs.size
   repeats = plan.repeats.get(day) else 0

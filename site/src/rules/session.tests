@@ -202,7 +202,7 @@ test "whichever evenings she has, a student who keeps to them is never behind" (
   }
 }
 
-test "whichever evenings she has, a break never puts off a typo longer than a right answer" (
+test "whichever evenings she has, a break puts off no miss or typo more than a right answer" (
   evening: Weekday,
   other_evenings: List<Weekday>,
   known_since: Few?,
@@ -211,8 +211,10 @@ test "whichever evenings she has, a break never puts off a typo longer than a ri
   var deck = dog_and_a_pile(12, week_of(evening, other_evenings, 1))
   if known_since is some(days_ago) { _ = deck.answer(0, "perro", monday - 1 - days_ago) }
 
-  days_away = List.filled_by(break_days, days => monday + 1 + days)
-  expect dog_returns(deck, "perrro", days_away) <= dog_returns(deck, "perro", days_away)
+  // She leaves at once, so a miss gets no retry.
+  days_away = List.filled_by(break_days + 1, days => monday + days)
+  if_right = dog_returns(deck, "perro", days_away)
+  for typed in ["", "perrro"] { expect dog_returns(deck, typed, days_away) <= if_right }
 }
 
 test "a backup with any one number at a limit is refused, or else can be used" {

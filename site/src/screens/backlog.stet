@@ -24,7 +24,7 @@ fn ranked(booking: Booking) -> Ranked {
     id: booking.card.id,
     prompt: booking.card.prompt,
     risk: known.risk(store.today),
-    days_late: store.today - known.due(),
+    days_late: known.days_late(store.deck.budget, store.today),
     day: booking.day,
   }
 }

@@ -121,7 +121,10 @@ view DayCards(day: Int) {
     }
     <ul class="prompts">
       for card in @listing.singles {
-        <li class.overdue={card.is_overdue(store.today)} class.new={card.is_new()}>
+        <li
+          class.overdue={card.is_overdue(store.deck.budget, store.today)}
+          class.new={card.is_new()}
+        >
           {card.prompt}
         </li>
       }

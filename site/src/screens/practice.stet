@@ -154,7 +154,7 @@ fn tag(question: Question) -> Text {
     :side_by_side(_, _) => "Side by side"
     :single(card) if card.is_new() => "New word"
     :single(card) if card.needs_retry(store.today) => "Once more"
-    :single(card) if card.is_overdue(store.today) => "Catching up"
+    :single(card) if card.is_overdue(store.deck.budget, store.today) => "Catching up"
     :single(_) => "Review"
   }
 }
