@@ -61,18 +61,27 @@ test "a day's time counts its likely repeats as well as its cards" {
   expect load == Load { overdue: 0, reviews: 0, new_words: 1, pairs: 0, repeats: 2, turns: 5 }
 }
 
-test "a student who gets everything right is caught up by the day that she was promised" {
-  var deck = deck_of(List.filled_by(each(20, 90), n => "word {n} = palabra {n}").join("\n"))
+fn expect_caught_up_as_promised(words: Int, week: Week) {
+  var deck = deck_of(List.filled_by(words, n => "word {n} = palabra {n}").join("\n"))
   for card in copy deck.cards {
     if card.id % 3 > 0 { _ = deck.answer(card.id, "", 80 + card.id % 15) }
     _ = deck.answer(card.id, card.answer, 80 + card.id % 15)
   }
 
-  deck.budget = Budget { week: each([2, 2, 2, 2, 2, 2, 2], [5, 0, 3, 0, 5, 0, 0]) }
+  deck.budget = Budget { week }
   promised = spread(deck, 100).backlog(100).map(booking => booking.day).max() else panic("no pile")
   for today in 100..=promised { answer_all(edit deck, today) }
 
   expect deck.cards.all(card => (card.memory?.seen else 0) >= 100)
+}
+
+test "a student who gets everything right is caught up by the day that she was promised" {
+  expect_caught_up_as_promised(each(20, 90), each([2, 2, 2, 2, 2, 2, 2], [5, 0, 3, 0, 5, 0, 0]))
+}
+
+test "the promise holds with one or two evenings a week, when most repeats fall due on days off" {
+  (words, week): (Int, Week) = each((70, [5, 0, 0, 0, 0, 0, 0]), (90, [0, 4, 0, 4, 0, 0, 0]))
+  expect_caught_up_as_promised(words, week)
 }
 
 test "whatever she types, rivals stay apart, and right answers untangle them" (steps: List<Step>) {
