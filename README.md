@@ -113,7 +113,7 @@ Beside what's named above:
 - The formulas for risk and for waits, and the order of a day's questions.
 - What a card costs in time, which weekday a date is, and what's left of today's minutes.
 - That right answers clear the pile by the day that the calendar gave, in a few example decks with
-  no mixed-up words.
+  no mixed-up words. In others it took an evening or two longer.
 - That the sign that divides a pasted pair, and the spaces around it, never change which answers a
   slash gives. Quotes are another matter, and are only removed as in CSV, beside a bare comma.
 - Reading pasted lists, storage that's full or unreadable, two tabs at once, and all that the

@@ -84,7 +84,12 @@ pub fn spread(deck: Deck, today: Day) -> Plan {
     day = choose_day(request, timetable, bookings, deck, today)
     timetable.reserve(day, turns_to_ask(card, today))
     bookings.push(Booking { card, day, pair: request.pair, priority: request.priority })
-    keep_room_for_repeats(edit timetable, edit repeats, card, day)
+    repeat_days = likely_repeats(card, day, deck.budget, today)
+    keep_room_for_repeats(edit timetable, edit repeats, repeat_days)
+  }
+
+  prove every booking in bookings {
+    if is_in_pile(booking.card, deck, today) { is_full_until(timetable, today, booking.day) }
   }
 
   Plan { bookings, repeats, budget: deck.budget }
@@ -198,8 +203,7 @@ fn rivals_days(card: Card, bookings: [Booking], deck: Deck, today: Day) -> List<
 fn keep_room_for_repeats(
   edit timetable: Timetable,
   edit repeats: Map<Int, Int>,
-  card: Card,
-  day: Int,
+  repeat_days: [Day],
 ) {
   claim identical(timetable.room, old timetable.room)
   claim every other: Int { timetable.taken_on(other) >= old timetable.taken_on(other) }
@@ -208,7 +212,7 @@ fn keep_room_for_repeats(
       == old (timetable.taken_on(other) - (repeats.get(other) else 0))
   }
 
-  for due in likely_repeats(card, day) {
+  for due in repeat_days {
     for later in due..due + 7 {
       if timetable.has_room(later, 1) {
         timetable.reserve(later, 1)
@@ -220,12 +224,16 @@ fn keep_room_for_repeats(
 }
 
 // This supposes that a new word has to be shown once, and that every other answer is right.
-fn likely_repeats(card: Card, day: Int) -> List<Int> {
-  var days = List<Int>(), asked_on = Day.of(day) else return []
+fn likely_repeats(card: Card, day: Int, budget: Budget, today: Day) -> List<Day> {
+  var days = List<Day>(), asked_on = Day.of(day) else return []
   var known = card.memory else after_answer(none, :missed, asked_on)
+  is_overdue = card.is_overdue(budget, today)
   for _ in 0..repeats_foreseen {
     known = after_answer(known, :right, asked_on)
-    asked_on = Day.of(known.due()) else break
+
+    // The catch-up day rests on the pile's repeats, so those are reckoned by her own evenings.
+    next = if is_overdue { budget.study_day_from(known.due()) } else { known.due() }
+    asked_on = Day.of(next) else break
     days.push(asked_on)
   }
 
