@@ -1,10 +1,10 @@
 // What each screen shows of a card that falls due on a day with no minutes.
 import messages
-import test_tabs { BrowserTab, css, open_tab, wait }
+import test_tabs { BrowserTab, css }
 import ../rules/budget { Week }
 import ../rules/deck { Deck }
 import ../rules/fixtures { deck_of }
-import ./steps { answer, check, first_day, heading, open_deck, prompts }
+import ./steps { answer, check, come_back, first_day, heading, open_deck, prompts }
 
 with test_tabs
 with Intl = messages.English {}
@@ -15,13 +15,6 @@ fn deck_with(words: Str, week: Week) -> Deck {
   var deck = deck_of(words)
   deck.budget.week = week
   deck
-}
-
-// An open page reads the clock all night, which would make these tests slow.
-fn come_back(tab: BrowserTab, days_later: Int, address: Str = "/") -> BrowserTab {
-  tab.close()
-  wait(24h * days_later)
-  open_tab(address)
 }
 
 // Both are due on Thursday, which is a day off.

@@ -1,6 +1,6 @@
 // Steps that the page tests share.
 import json
-import test_tabs { BrowserTab, css, open_tab }
+import test_tabs { BrowserTab, css, open_tab, wait }
 import ../rules/deck { Deck }
 import ../rules/fixtures { deck_of }
 
@@ -14,6 +14,13 @@ pub fn open_deck(deck: Deck, address: Str = "/") -> BrowserTab {
 }
 
 pub fn open_with(words: Str) -> BrowserTab { open_deck(deck_of(words)) }
+
+// An open page reads the clock all night, which would make a test slow.
+pub fn come_back(tab: BrowserTab, days_later: Int, address: Str = "/") -> BrowserTab {
+  tab.close()
+  wait(24h * days_later)
+  open_tab(address)
+}
 
 pub fn heading(tab: BrowserTab) -> Text { tab.texts(css("h1")).join("|") }
 

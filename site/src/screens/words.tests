@@ -1,5 +1,5 @@
 import test_tabs { css, in_row, open_tab, role }
-import ./steps { after_a_break, check, heading, open_deck, open_with }
+import ./steps { after_a_break, check, come_back, heading, open_deck, open_with }
 
 with test_tabs
 
@@ -28,6 +28,24 @@ test "a card can be corrected, but not left blank or given another's prompt" {
   tab.click("Save")
   expect tab.texts(css("tbody .link, tbody .word")) == ["cat", "gato", "hound", "perro / can"]
   expect not tab.is_visible(role(:field, "You type"))
+}
+
+test "correcting only the prompt, or nothing, keeps a synonym that has a slash" {
+  tab = open_with("speed = kilómetros por hora")
+  tab.click("Start")
+  check(tab, "speed", "km/h")
+  tab.click("My answer is right too")
+  tab.click("Words")
+  tab.click("Edit speed")
+  prompt = each("kph", "speed")
+  if prompt != "speed" { tab.type(role(:field, "You see"), prompt) }
+  tab.click("Save")
+  expect tab.texts(css("tbody .link, tbody .word")) == [prompt, "kilómetros por hora / km/h"]
+
+  thursday = come_back(tab, 3, "/practice")
+  (typed, tag) = each(("km/h", "A valid synonym"), ("h", "Not this time"))
+  check(thursday, prompt, typed)
+  expect thursday.texts(css(".tag")) == [tag]
 }
 
 test "an edit that's canceled is forgotten" {
