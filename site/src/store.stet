@@ -68,8 +68,8 @@ pub fn add(entries: [Entry]) {
   })
 }
 
-pub fn reword(chosen: Wording, entry: Entry) {
-  @slot.change(saved => saved.deck.reword(chosen, entry))
+pub fn reword(chosen: Wording, prompt: Str, answers: Str) {
+  @slot.change(saved => saved.deck.reword(chosen, prompt, answers))
 }
 
 pub fn remove(chosen: [Wording]) {

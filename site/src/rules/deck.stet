@@ -10,6 +10,7 @@ import ./diary { Answered, Diary }
 import ./judge { Verdict, judge }
 import ./memory { Day, after_answer, gap_if_right }
 import ./mix_ups { MixUps, Pair }
+import ./spelling { tidy }
 import ./word_list { Entry }
 
 pub type Deck {
@@ -35,7 +36,7 @@ pub type Deck {
 pub Deck is Json
 
 pub type Addition = new_card | new_synonym | duplicate
-pub type RewordError = prompt_taken | card_changed
+pub type RewordError = blank | prompt_taken | card_changed
 
 // A backup is the deck as JSON.
 pub proof fn a_deck_reads_back(deck: Deck) {
@@ -108,7 +109,8 @@ pub fn Deck.add_synonym(edit self, id: Int, synonym: Text) {
   @cards[position].synonyms.push(synonym)
 }
 
-pub fn Deck.reword(edit self, chosen: Wording, entry: Entry) {
+// `prompt` and `answers` are the editor's two fields, as she left them.
+pub fn Deck.reword(edit self, chosen: Wording, prompt: Str, answers: Str) {
   // No words are overwritten but those that she saw, and her own are saved unless it fails.
   claim every i, before in old @cards {
     if fails or before.wording() != chosen { @cards[i] == before }
@@ -116,18 +118,30 @@ pub fn Deck.reword(edit self, chosen: Wording, entry: Entry) {
 
   claim if succeeds {
     any card in @cards {
-      (card.id, card.prompt, card.answer) == (chosen.id, entry.prompt, entry.answer)
-        and card.synonyms == entry.synonyms
+      (card.id, card.prompt) == (chosen.id, tidy(prompt))
+        and if answers != chosen.answers {
+          Entry.of(prompt, answers) is some(entry)
+            and (card.answer, card.synonyms) == (entry.answer, entry.synonyms)
+        }
     }
   }
 
-  Entry { prompt, answer, synonyms } = entry
-  if @cards.any(card => card.id != chosen.id and card.prompt == prompt) {
+  // A card's answers never change when she corrects only its prompt.
+  claim if answers == chosen.answers {
+    every i, before in old @cards {
+      (@cards[i].answer, @cards[i].synonyms) == (before.answer, before.synonyms)
+    }
+  }
+
+  entry = Entry.of(prompt, answers) else fail RewordError.blank
+  if @cards.any(card => card.id != chosen.id and card.prompt == entry.prompt) {
     fail RewordError.prompt_taken
   }
 
   position = @cards.find_where(card => card.has_wording(chosen)) else fail RewordError.card_changed
-  @cards[position] = Card { ..@cards[position], prompt, answer, synonyms }
+  @cards[position].prompt = entry.prompt
+  @cards[position].answer = entry.answer
+  @cards[position].synonyms = entry.synonyms
 }
 
 pub fn Deck.remove(edit self, chosen: Wording) {

@@ -10,12 +10,21 @@ test "a prompt that's pasted again gains a synonym, and no second card" {
 test "rewording keeps a card's progress, and can't take another's prompt" {
   var deck = deck_of("dog = pero\ncat = gato")
   _ = deck.answer(0, "pero", 100)
-  deck.reword(deck.cards[0].wording(), Entry { prompt: "dog", answer: "perro" })
+  deck.reword(deck.cards[0].wording(), "dog", "perro")
   expect deck.cards[0].answer == "perro" and due(deck, 0) == 103
-  expect deck.reword(deck.cards[0].wording(), Entry {
-    prompt: "cat",
-    answer: "perro",
-  }) fails RewordError.prompt_taken
+  expect deck.reword(deck.cards[0].wording(), "cat", "perro") fails RewordError.prompt_taken
+}
+
+test "whatever answers a card has, its prompt can be corrected alone" (
+  answer: Text,
+  others: List<Text>,
+) {
+  var deck = Deck()
+  _ = deck.add(Entry { prompt: "speed", answer, synonyms: others })
+  shown = deck.cards[0].wording()
+  deck.reword(shown, " kph ", shown.answers)
+  expect deck.cards == [Card { id: 0, prompt: "kph", answer, synonyms: others }]
+  expect deck.reword(deck.cards[0].wording(), " ", shown.answers) fails RewordError.blank
 }
 
 test "a removed card can't be answered, and its id isn't used again" {

@@ -10,7 +10,6 @@ import ../app { Layout }
 import ../days
 import ../rules/card { Card, Wording }
 import ../rules/plan { Booking }
-import ../rules/word_list { Entry }
 import ../store
 import ./backup { BackupButtons }
 
@@ -99,13 +98,9 @@ view Editor(card: Card, on.close) {
   var problem = ""
 
   fn save() {
-    entry = Entry.of(@prompt, @answers) else {
-      @problem = "A card needs a word on both sides."
-      return
-    }
-
-    store.reword(@when_opened, entry) catch error {
+    store.reword(@when_opened, @prompt, @answers) catch error {
       @problem = match error {
+        :blank => "A card needs a word on both sides."
         :prompt_taken =>
           "Another card already asks that. Add a hint in brackets to tell them apart."
         :card_changed => "This card has changed in another tab. Cancel, and open it again."
