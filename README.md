@@ -22,8 +22,6 @@ A host has to serve index.html for addresses such as /calendar.
   card has `Hola`, and `hola` is then pasted for another, each spelling is a mix-up on the other card.
 - **Should deleting all of the sample's words end the sample?** It doesn't, so words that she then
   pastes are part of it, and **Use my own words** deletes them, after a warning.
-- **Should correcting only a prompt leave the answers alone?** They're read again, so a synonym such
-  as `km/h` from **My answer is right too** becomes `km` and `h`.
 - **Is it worth moving the deck to sturdier storage?** A browser that's killed can lose the last
   minute's changes, and of two tabs that save within a few milliseconds, one may lose its change.
 
@@ -73,6 +71,9 @@ the brief's.
   only the chosen card, and only if it still has the words that they're given. Only answers change a
   card's progress, and they never change its words. That the screen gives the words that you saw is
   only tested, and so is passing the deck to and from the browser's storage.
+- **Correcting only a prompt never changes a card's answers.** If **You type** is saved as it was
+  shown, the card keeps exactly the answers that it had. That the correction is then accepted, and
+  that the screen passes on the field as you left it, are only tested.
 - **A wrong or missing article isn't a typo.** An answer's own word with a wrong, missing or added
   article is never "Just a typo", and "Mind the accent" needs every letter to be right. If the word
   has a slip too, a typo still has to begin with the right article, or differ only in its spaces.
@@ -159,8 +160,9 @@ slow/mistakes.txt in a copy of the project, which takes about five minutes.
 
   The limit is that `usted/tú` and `heureux/euse` are misread, and `roja` isn't worked out, nor is
   `la profesora` from `el/la profesor/a`. Write those in full with spaces, as `heureux / heureuse`.
-  The slash in `km/h` divides too. A saved card keeps its answers until you save it again under
-  **Words**, which keeps its progress.
+  The slash in `km/h` divides too, unless that comes from **My answer is right too**. A card keeps
+  its answers until you change **You type** under **Words**. The whole field is then read again, so
+  a `km/h` in it becomes `km` and `h`, even if you changed another answer. The card keeps its progress.
 - **Waits** grow as 1, 3, 8, 21 and 53 days, up to a year. A typo earns half the wait, and a miss
   starts again. Risk is an estimate from how long a word was expected to last, and isn't fitted to you.
 - **Time** isn't measured. A review is reckoned at 20 seconds and a new word at a minute, with their

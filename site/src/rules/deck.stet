@@ -133,15 +133,24 @@ pub fn Deck.reword(edit self, chosen: Wording, prompt: Str, answers: Str) {
     }
   }
 
-  entry = Entry.of(prompt, answers) else fail RewordError.blank
-  if @cards.any(card => card.id != chosen.id and card.prompt == entry.prompt) {
+  // Answers that she left alone aren't read again, since that would divide one such as "km/h".
+  var retyped: Entry? = none
+  if answers != chosen.answers {
+    retyped = Entry.of(prompt, answers) else fail RewordError.blank
+  }
+
+  new_prompt = tidy(prompt)
+  if new_prompt.is_empty() { fail RewordError.blank }
+  if @cards.any(card => card.id != chosen.id and card.prompt == new_prompt) {
     fail RewordError.prompt_taken
   }
 
   position = @cards.find_where(card => card.has_wording(chosen)) else fail RewordError.card_changed
-  @cards[position].prompt = entry.prompt
-  @cards[position].answer = entry.answer
-  @cards[position].synonyms = entry.synonyms
+  @cards[position].prompt = new_prompt
+  if retyped is some(entry) {
+    @cards[position].answer = entry.answer
+    @cards[position].synonyms = entry.synonyms
+  }
 }
 
 pub fn Deck.remove(edit self, chosen: Wording) {

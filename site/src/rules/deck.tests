@@ -27,6 +27,13 @@ test "whatever answers a card has, its prompt can be corrected alone" (
   expect deck.reword(deck.cards[0].wording(), " ", shown.answers) fails RewordError.blank
 }
 
+test "once she changes a card's answers, they're all read again" {
+  var deck = deck_of("speed = velocidad")
+  deck.add_synonym(0, "km/h")
+  deck.reword(deck.cards[0].wording(), "speed", "rapidez / km/h")
+  expect deck.cards[0].answers() == ["rapidez", "km", "h"]
+}
+
 test "a removed card can't be answered, and its id isn't used again" {
   var deck = deck_of("dog = perro\ncat = gato")
   deck.remove(deck.cards[1].wording())
