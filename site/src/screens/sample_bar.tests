@@ -1,4 +1,4 @@
-import test_tabs { open_tab }
+import test_tabs { BrowserTab, open_tab }
 import ./steps { heading }
 
 with test_tabs
@@ -35,4 +35,41 @@ test "a question that was left open in one tab doesn't clear the words that she 
 
   tab.click("Clear")
   expect tab.is_visible("Your 1 word") and other.is_visible("Your 1 word")
+}
+
+const bar = "You're trying a sample Spanish class."
+
+fn delete_selected(tab: BrowserTab) {
+  tab.click("Delete selected")
+  tab.click("Delete")
+}
+
+// The page has to be as it is for someone who never tried the sample.
+fn expect_to_start_afresh(tab: BrowserTab) {
+  expect not tab.is_visible(bar)
+  tab.visit("/")
+  tab.type("Word pairs", "dog = chien")
+  tab.click("Add 1 word")
+  for _ in 0..2 {
+    expect tab.is_visible("Monday, Mar 1") and tab.is_visible("Your 1 word")
+    expect tab.is_visible("10 minutes a day") and not tab.is_visible("Use my own words")
+    tab.reload()
+  }
+}
+
+test "deleting the sample's last word ends the sample" {
+  set_time_limit(120s)
+  tab = open_tab("/")
+  tab.click("Try a sample class")
+  tab.click("Skip to tomorrow")
+  tab.click("Words")
+  tab.click("Select all rows shown")
+  tab.click("Select all 84")
+  tab.click("Select the wave")
+  delete_selected(tab)
+  expect heading(tab) == "1 word" and tab.is_visible(bar)
+
+  tab.click("Select the wave")
+  delete_selected(tab)
+  expect_to_start_afresh(tab)
 }
