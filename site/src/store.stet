@@ -36,6 +36,9 @@ pub live diary = @deck.diary_on(@today)
 // What's left to do today.
 pub live load = load_on(@plan, @today, @today)
 
+// An empty sample would take in the words that she pastes next.
+tested claim not (@is_sample and @deck.cards.is_empty())
+
 pub fn replace_deck(deck: Deck) { @slot.set(Saved { deck }) }
 
 // It's false, and changes nothing, if she has any words.

@@ -1,5 +1,7 @@
+import json
 import test_tabs { BrowserTab, open_tab }
-import ./steps { heading }
+import ../rules/fixtures { deck_of }
+import ./steps { heading, open_with }
 
 with test_tabs
 
@@ -72,4 +74,53 @@ test "deleting the sample's last word ends the sample" {
   tab.click("Select the wave")
   delete_selected(tab)
   expect_to_start_afresh(tab)
+}
+
+// A sample that has only these words left, with five minutes a day and two days skipped.
+fn open_sample_of(words: Str) -> BrowserTab {
+  var deck = deck_of(words)
+  deck.budget.week = List.filled(7, 5)
+  tab = open_tab("/words")
+  tab.store(:local, "vocabulary", "\{\"deck\":{json.encode(deck)},\"days_skipped\":2}")
+  tab
+}
+
+fn delete_all(tab: BrowserTab) {
+  tab.click("Select all rows shown")
+  delete_selected(tab)
+}
+
+type Emptying = all_at_once | in_another_tab | by_an_older_page
+
+test "however the sample was emptied, the words that she pastes next are her own" {
+  how = Emptying.all[each(0..Emptying.all.size)]
+  tab = open_sample_of(if how == :by_an_older_page { "" } else { "cat = gato\ncow = vaca" })
+  match how {
+    :all_at_once => delete_all(tab)
+    :in_another_tab => delete_all(open_tab("/words"))
+    :by_an_older_page => tab.reload()
+  }
+
+  expect_to_start_afresh(tab)
+}
+
+test "it's still the sample while any word is left, even one that she added" {
+  tab = open_sample_of("cat = gato")
+  tab.click("Add words")
+  tab.type("Word pairs", "dog = chien")
+  tab.click("Add 1 word")
+  tab.click("Words")
+  tab.click("Select cat")
+  delete_selected(tab)
+  tab.click("Today")
+  expect tab.is_visible(bar) and tab.is_visible("Wednesday, Mar 3")
+}
+
+test "deleting the last of her own words keeps her minutes" {
+  tab = open_with("dog = chien")
+  tab.type("Minutes a day", "25")
+  tab.click("Words")
+  delete_all(tab)
+  tab.visit("/")
+  expect tab.is_visible("25 minutes a day")
 }
