@@ -20,8 +20,6 @@ A host has to serve index.html for addresses such as /calendar.
   says so. Keeping room would give a later day that moves less.
 - **Should a capital always tell two cards apart?** It has to for `Essen` and `essen`. But if one
   card has `Hola`, and `hola` is then pasted for another, each spelling is a mix-up on the other card.
-- **Should deleting all of the sample's words end the sample?** It doesn't, so words that she then
-  pastes are part of it, and **Use my own words** deletes them, after a warning.
 - **Is it worth moving the deck to sturdier storage?** A browser that's killed can lose the last
   minute's changes, and of two tabs that save within a few milliseconds, one may lose its change.
 
@@ -119,6 +117,7 @@ Beside what's named above:
   slash gives. Quotes are another matter, and are only removed as in CSV, beside a bare comma.
 - Reading pasted lists, storage that's full or unreadable, two tabs at once, and all that the
   screens show.
+- That the sample ends once it has no words.
 - That a half-typed list outlasts its tab, and a half-typed answer outlasts midnight.
 
 To see that these checks still notice a mistake, run slow/plant_mistakes.py. It plants each one in
@@ -163,6 +162,8 @@ slow/mistakes.txt in a copy of the project, which takes about five minutes.
   The slash in `km/h` divides too, unless that comes from **My answer is right too**. A card keeps
   its answers until you change **You type** under **Words**. The whole field is then read again, so
   a `km/h` in it becomes `km` and `h`, even if you changed another answer. The card keeps its progress.
+- **The sample** ends with **Use my own words**, or when you delete its last word. Either brings back
+  the real date and ten minutes a day. While any word is left, even one of yours, it's the sample.
 - **Waits** grow as 1, 3, 8, 21 and 53 days, up to a year. A typo earns half the wait, and a miss
   starts again. Risk is an estimate from how long a word was expected to last, and isn't fitted to you.
 - **Time** isn't measured. A review is reckoned at 20 seconds and a new word at a minute, with their

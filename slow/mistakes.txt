@@ -103,8 +103,8 @@ screens/practice.stet: test screens/pairs.tests
 
 Clearing the sample erases her own words
 store.stet: test screens/sample_bar.tests
-- if saved.days_skipped is not none { saved = Saved { deck: Deck() } }
-+ saved = Saved { deck: Deck() }
+- if @days_skipped is not none { self = Saved { deck: Deck() } }
++ self = Saved { deck: Deck() }
 
 A backup replaces her words when she says no
 screens/backup.stet: prove

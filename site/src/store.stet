@@ -19,9 +19,23 @@ data Saved is Json { deck: Deck, days_skipped: u16? = none }
 pub proof fn what_is_saved_reads_back(deck: Deck, days_skipped: u16?) {
   spec saved = Saved { deck, days_skipped }
   claim json.try_decode<Saved>(json.encode(saved)) == saved
+
+  // Only a sample that has no words is dropped as it's read.
+  claim if days_skipped is none or not deck.cards.is_empty() { read_saved(json.encode(saved)) == saved }
 }
 
-live slot = storage.slot("vocabulary", Saved { deck: Deck() })
+fn Saved.end_sample(edit self) {
+  if @days_skipped is not none { self = Saved { deck: Deck() } }
+}
+
+// An older page may have saved a sample that has no words left.
+fn read_saved(text: Str) -> Saved? {
+  var saved = try json.try_decode<Saved>(text)
+  if saved.deck.cards.is_empty() { saved.end_sample() }
+  saved
+}
+
+live slot = storage.slot("vocabulary", Saved { deck: Deck() }, from_text: read_saved)
 
 pub live deck = @slot.value.deck
 pub live is_unreadable = @slot.is_unreadable
@@ -55,11 +69,7 @@ pub fn start_sample() {
 }
 
 // Another tab may have put her own words in its place since she was asked.
-pub fn clear_sample() {
-  @slot.change(saved => {
-    if saved.days_skipped is not none { saved = Saved { deck: Deck() } }
-  })
-}
+pub fn clear_sample() { @slot.change(saved => saved.end_sample()) }
 
 pub fn skip_a_day() {
   @slot.change(saved => saved.days_skipped = saved.days_skipped.map(count => count + 1))
@@ -78,6 +88,7 @@ pub fn reword(chosen: Wording, prompt: Str, answers: Str) {
 pub fn remove(chosen: [Wording]) {
   @slot.change(saved => {
     for wording in chosen { saved.deck.remove(wording) }
+    if saved.deck.cards.is_empty() { saved.end_sample() }
   })
 }
 

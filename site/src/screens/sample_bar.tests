@@ -93,6 +93,7 @@ fn delete_all(tab: BrowserTab) {
 type Emptying = all_at_once | in_another_tab | by_an_older_page
 
 test "however the sample was emptied, the words that she pastes next are her own" {
+  set_time_limit(120s)
   how = Emptying.all[each(0..Emptying.all.size)]
   tab = open_sample_of(if how == :by_an_older_page { "" } else { "cat = gato\ncow = vaca" })
   match how {
