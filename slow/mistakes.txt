@@ -155,3 +155,8 @@ An open editor overwrites another tab's work
 screens/words.stet: test screens/words.tests
 - reword(@when_opened,
 + reword(card.wording(),
+
+A word that's missed on its retry is asked again at once
+screens/practice.stet: test screens/practice.tests
+- @begun = none
++

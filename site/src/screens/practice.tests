@@ -64,6 +64,18 @@ test "giving up ignores a half-typed word, and a reload doesn't take the miss ba
   expect tab.address() == "/"
 }
 
+test "words that she keeps missing take turns, so that she can't just echo one" {
+  tab = open_with("dog = perro\ncat = gato")
+  tab.click("Start")
+  var asked = List<Text>()
+  for turn in 0..6 {
+    asked.append(prompts(tab))
+    answer(tab, asked[turn], "?")
+  }
+
+  expect asked == ["dog", "cat", "dog", "cat", "dog", "cat"]
+}
+
 test "she can overrule a miss, which makes her answer a synonym" {
   tab = start()
   check(tab, "the car", "el coche")
