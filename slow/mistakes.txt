@@ -160,3 +160,13 @@ A word that's missed on its retry is asked again at once
 screens/practice.stet: test screens/practice.tests
 - @begun = none
 +
+
+After a skipped day, an answer goes to the real day
+store.stet: test screens/sample_bar.tests
+- question, typed, day)
++ question, typed, day - Int(saved.days_skipped else 0))
+
+After a skipped day, extra minutes go to the real day
+store.stet: test screens/sample_bar.tests
+- extend_day(day, minutes)
++ extend_day(day - Int(saved.days_skipped else 0), minutes)

@@ -23,6 +23,27 @@ test "the sample can skip ahead, and clearing it returns to the real date" {
   expect not tab.is_visible("Skip to tomorrow")
 }
 
+test "after skipping to tomorrow, an answer belongs to the day shown" {
+  tab = open_tab("/")
+  tab.click("Try a sample class")
+  tab.click("Skip to tomorrow")
+  tab.click("Start")
+  tab.click("Show me")
+  tab.click("Pause")
+  expect tab.is_visible("Carry on") and not tab.is_visible("Start")
+}
+
+test "after skipping to tomorrow, extra minutes belong to the day shown" {
+  tab = open_tab("/")
+  tab.click("Try a sample class")
+  tab.click("Some days are different")
+  tab.type("Minutes on Tuesday", "0")
+  tab.click("Skip to tomorrow")
+  expect heading(tab) == "It's your day off"
+  tab.click("I have 5 more minutes")
+  expect heading(tab) == "15 cards, about 5 minutes"
+}
+
 test "a question that was left open in one tab doesn't clear the words that she pasted in another" {
   set_time_limit(120s)
   tab = open_tab("/")
