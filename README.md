@@ -13,16 +13,6 @@ It's written in Stet, whose pages are experimental. This one has been tried only
 
 A host has to serve index.html for addresses such as /calendar.
 
-## Questions for the owner
-
-- **Should the catch-up day allow for mixed-up words?** No room is kept for rounds side by side that
-  aren't booked yet, so the day can slip by several even if every answer is right. The calendar
-  says so. Keeping room would give a later day that moves less.
-- **Should a capital always tell two cards apart?** It has to for `Essen` and `essen`. But if one
-  card has `Hola`, and `hola` is then pasted for another, each spelling is a mix-up on the other card.
-- **Is it worth moving the deck to sturdier storage?** A browser that's killed can lose the last
-  minute's changes, and of two tabs that save within a few milliseconds, one may lose its change.
-
 ## Using it
 
 1. Paste word pairs, such as `the car = el coche / el carro`, and set your minutes. Each weekday can
@@ -179,6 +169,15 @@ slow/mistakes.txt in a copy of the project, which takes about five minutes.
   still called overdue from its own due day, by the rule above.
 - **Apart** means on different days, until each word has been recalled at the first try. If both are
   missed on one day, both still come back that day. Two wins in a row side by side untangle them.
+
+## Limits
+
+- **The catch-up day is an estimate,** as the calendar says. It keeps no room for rounds side by side
+  that aren't booked yet, so it can slip by several days even if every answer is right.
+- **A capital tells two cards apart,** as with `Essen` and `essen`. So if one card has `Hola` and
+  another `hola`, each spelling is a mix-up on the other card.
+- **The backup is your safeguard.** A browser that's killed can lose the last minute's changes, and
+  of two tabs that save within a few milliseconds, one may lose its change.
 
 ## The code
 
