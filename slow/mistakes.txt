@@ -143,8 +143,8 @@ rules/spelling.stet: test rules/
 
 A typo joins the pile a day before a right answer would
 rules/memory.stet: test rules/
-- 2 * @strength + 1
-+ 2 * @strength
+- study_day_from(@seen + 2 * @strength + 1)
++ study_day_from(@seen + 2 * @strength)
 
 A selection passes to whichever word now has its id
 screens/words.stet: test screens/words.tests
@@ -170,3 +170,28 @@ After a skipped day, extra minutes go to the real day
 store.stet: test screens/sample_bar.tests
 - extend_day(day, minutes)
 + extend_day(day - Int(saved.days_skipped else 0), minutes)
+
+Days off keep a right answer ahead of the pile, but not a typo
+rules/memory.stet: test rules/session.tests
+- budget.study_day_from(@seen + 2 * @strength + 1)
++ min(budget.study_day_from(@seen + 2 * @strength + 1), @seen + 2 * @strength + 1)
+
+Days late count from a day off
+screens/backlog.stet: test screens/days_off.tests
+- known.days_late(store.deck.budget, store.today)
++ store.today - known.due()
+
+The pile's repeats are reckoned for days off
+rules/plan.stet: test rules/session.tests
+- if is_overdue {
++ if not is_overdue {
+
+The editor changes the answers on their way to the deck
+screens/words.stet: test screens/words.tests
+- @prompt, @answers) catch
++ @prompt, @answers + " ") catch
+
+A sample that an older page emptied takes in her words
+store.stet: test screens/sample_bar.tests
+- var saved = try json.try_decode<Saved>(text)
++ var saved = try json.try_decode<Saved>(text); if saved.days_skipped is not none { return saved }
