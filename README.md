@@ -47,9 +47,9 @@ the brief's.
   unchanged, and none in the past. None is planned before it's due, except to be asked side by side.
   The calendar's lists have each card exactly once too, on its planned day, alone or in a pair.
   Drawing those lists, and paging through the weeks, are only tested.
-- **A day off makes nothing overdue.** A card is overdue just when a day with minutes has ended, on or
-  after its due day. Until then it's counted as a review, and picks its day ahead of the pile. How
-  many days late it is, and what the screens call it, are only tested.
+- **A day off makes nothing overdue.** A card is overdue just when a day with minutes has ended, on
+  or after its due day. Until then it's counted as a review, and picks its day ahead of the pile.
+  How many days late it is, and what the screens call it, are only tested.
 - **My answer is right too** makes that answer right, adds it to the asked card alone, and loses no
   card. The other answer of a pair is judged again, under the first two rules. That it leaves no
   other trace of the miss, such as a confused pair, is only tested. So is that every answer which was
@@ -111,7 +111,7 @@ Beside what's named above:
 - That a half-typed list outlasts its tab, and a half-typed answer outlasts midnight.
 
 To see that these checks still notice a mistake, run slow/plant_mistakes.py. It plants each one in
-slow/mistakes.txt in a copy of the project, which takes about five minutes.
+slow/mistakes.txt in a copy of the project, which takes about fifteen minutes.
 
 ## What the brief left open
 
@@ -151,7 +151,7 @@ slow/mistakes.txt in a copy of the project, which takes about five minutes.
   `la profesora` from `el/la profesor/a`. Write those in full with spaces, as `heureux / heureuse`.
   The slash in `km/h` divides too, unless that comes from **My answer is right too**. A card keeps
   its answers until you change **You type** under **Words**. The whole field is then read again, so
-  a `km/h` in it becomes `km` and `h`, even if you changed another answer. The card keeps its progress.
+  a `km/h` in it becomes `km` and `h`, even if you changed another answer. Its progress is kept.
 - **The sample** ends with **Use my own words**, or when you delete its last word. Either brings back
   the real date and ten minutes a day. While any word is left, even one of yours, it's the sample.
 - **Waits** grow as 1, 3, 8, 21 and 53 days, up to a year. A typo earns half the wait, and a miss
@@ -162,6 +162,9 @@ slow/mistakes.txt in a copy of the project, which takes about five minutes.
   has some. After that it's overdue, whether you skipped that day or it was full, and **Days late**
   counts from it. This goes by your weekly minutes as they're set now, and not by **I have 5 more
   minutes**. Waits, due days and risk take no notice of days off.
+  - Days off don't make a miss or a typo come back later than a right answer would have, with one
+    exception. If you walk away from two misses that are confused with each other, they still get
+    different days, so the second waits for another evening.
 - **Who gets a day first:** misses, confused words, reviews that are on time, the overdue pile by
   risk, and then new words. Room is kept for cards that will come back while the pile is cleared.
   A typo is recent, and stays ahead of the pile, for twice its wait and a day, and then through any
