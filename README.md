@@ -22,6 +22,32 @@ A host has to serve index.html for addresses such as /calendar.
    Shift+Tab from the first word of a pair.
 3. **Calendar** has the catch-up plan and the overdue cards in order of risk. **Mix-ups** has the
    words that you confuse. **Words** lets you correct and delete cards, and save a backup.
+4. Give a list a **Class date** as you paste it, and its words become a lesson. **Today** then says
+   whether they'll be ready in time.
+
+## Lessons
+
+A lesson is a class date and its words, and a word can be in several. A new date has to be 1 to 365
+days after the day shown.
+
+- **Making one.** Every pair that's read from a list joins its date's lesson, even one that's already
+  there. The date stays in its field for as long as lines are left in the box, so a line that you
+  mend joins the same lesson. **Words** shows each word's dates and filters by one, and puts
+  selected words in a lesson or takes them out of all. **Calendar** marks class dates, and moves or
+  removes the chosen one. Moving onto another lesson joins them, and a lesson with no words goes.
+- **A lesson is near** when its class is 1 to 7 days away. Its overdue words, by risk, and then its
+  new words, oldest first, each take the first day with room before the class. They pick after the
+  reviews that are on time and ahead of the pile, and the soonest class goes first. A word that
+  finds no room gets no special place from that lesson, but may from another that it's in.
+  - Misses, words that are kept apart, rounds side by side and recent typos keep their places. A
+    confused word that's only waiting for its round is planned like any other.
+  - A later lesson only puts its new words ahead of other new words, soonest class first. From its
+    class date on, a lesson changes no plan.
+- **A word is ready** if you've met it, it awaits no retry, and left alone it wouldn't be overdue on
+  the class date. It **won't fit** if it's neither ready nor planned before that date.
+- **The minutes that would fit them** are added to each day that has some, so days off stay off. The
+  number is enough, and one fewer isn't. It's given even if it would take a day past the 60 minutes
+  that can be set, and the page then says so. If no number would do, it says that.
 
 ## The rules that it keeps
 
@@ -165,8 +191,9 @@ slow/mistakes.txt in a copy of the project, which takes about fifteen minutes.
   - Days off don't make a miss or a typo come back later than a right answer would have, with one
     exception. If you walk away from two misses that are confused with each other, they still get
     different days, so the second waits for another evening.
-- **Who gets a day first:** misses, confused words, reviews that are on time, the overdue pile by
-  risk, and then new words. Room is kept for cards that will come back while the pile is cleared.
+- **Who gets a day first:** misses, confused words, reviews that are on time, the words of near
+  lessons, the overdue pile by risk, and then new words. Room is kept for cards that will come back
+  while the pile is cleared.
   A typo is recent, and stays ahead of the pile, for twice its wait and a day, and then through any
   days off to your next day with minutes. By then a right answer would have been overdue too. It's
   still called overdue from its own due day, by the rule above.
@@ -177,6 +204,8 @@ slow/mistakes.txt in a copy of the project, which takes about fifteen minutes.
 
 - **The catch-up day is an estimate,** as the calendar says. It keeps no room for rounds side by side
   that aren't booked yet, so it can slip by several days even if every answer is right.
+- **A lesson that isn't near yet may put off the catch-up day later.** Its words only go ahead of
+  the pile from seven days before its class, and until then the calendar keeps no room for that.
 - **A capital tells two cards apart,** as with `Essen` and `essen`. So if one card has `Hola` and
   another `hola`, each spelling is a mix-up on the other card.
 - **The backup is your safeguard.** A browser that's killed can lose the last minute's changes, and
