@@ -21,7 +21,9 @@ pub proof fn what_is_saved_reads_back(deck: Deck, days_skipped: u16?) {
   claim json.try_decode<Saved>(json.encode(saved)) == saved
 
   // Only a sample that has no words is dropped as it's read.
-  claim if days_skipped is none or not deck.cards.is_empty() { read_saved(json.encode(saved)) == saved }
+  claim if days_skipped is none or not deck.cards.is_empty() {
+    read_saved(json.encode(saved)) == saved
+  }
 }
 
 fn Saved.end_sample(edit self) {
