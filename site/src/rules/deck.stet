@@ -8,6 +8,7 @@ import ./changes {
 }
 import ./diary { Answered, Diary }
 import ./judge { Verdict, judge }
+import ./lessons { ClassDate, Lessons }
 import ./memory { Day, after_answer, gap_if_right }
 import ./mix_ups { MixUps, Pair }
 import ./spelling { tidy }
@@ -16,6 +17,7 @@ import ./word_list { Entry }
 pub type Deck {
   pub readonly cards: List<Card> = [],
   pub readonly mix_ups: MixUps = MixUps(),
+  pub readonly lessons: Lessons = Lessons(),
   pub budget: Budget = Budget {},
   diary: Diary = Diary {},
   next_id: Int = 0,
@@ -49,6 +51,9 @@ pub fn Deck.from_backup(text: Str) -> Deck? {
   deck = try json.try_decode<Deck>(text)
   if deck.cards.is_empty() { return none }  // Any other JSON object reads as an empty deck.
   if deck.next_id > Int.max_value() / 2 { return none }  // New words would run out of ids.
+
+  ids = Set.of(deck.cards.map(card => card.id))
+  if deck.lessons.card_ids.any((_, words) => not ids.has_all(words)) { return none }
   deck
 }
 
@@ -162,6 +167,36 @@ pub fn Deck.remove(edit self, chosen: Wording) {
   position = @cards.find_where(card => card.has_wording(chosen)) else return
   _ = @cards.remove(position)
   @mix_ups.remove_card(chosen.id)
+  @lessons.remove_card(chosen.id)
+}
+
+// A lesson's cards, oldest first.
+pub fn Deck.words_for(self, class_day: Day) -> List<Card> {
+  @cards.filter(card => @lessons.has_word(class_day, card.id))
+}
+
+pub fn Deck.put_in_lesson(edit self, chosen: Wording, date: ClassDate) {
+  claim identical(self, Deck { ..old self, lessons: @lessons })
+
+  if @cards.any(card => card.has_wording(chosen)) { @lessons.put(chosen.id, date) }
+}
+
+pub fn Deck.take_out_of_lessons(edit self, chosen: Wording) {
+  claim identical(self, Deck { ..old self, lessons: @lessons })
+
+  if @cards.any(card => card.has_wording(chosen)) { @lessons.remove_card(chosen.id) }
+}
+
+pub fn Deck.move_lesson(edit self, from: Day, to: ClassDate) {
+  claim identical(self, Deck { ..old self, lessons: @lessons })
+
+  @lessons.move(from, to)
+}
+
+pub fn Deck.remove_lesson(edit self, class_day: Day) {
+  claim identical(self, Deck { ..old self, lessons: @lessons })
+
+  @lessons.remove(class_day)
 }
 
 pub fn Deck.dismiss_pair(edit self, first: Int, second: Int) { @mix_ups.dismiss(first, second) }
