@@ -175,6 +175,8 @@ pub fn Deck.words_for(self, class_day: Day) -> List<Card> {
   @cards.filter(card => @lessons.has_word(class_day, card.id))
 }
 
+pub fn Deck.without_lessons(self) -> Deck { Deck { ..self, lessons: Lessons() } }
+
 pub fn Deck.put_in_lesson(edit self, chosen: Wording, date: ClassDate) {
   claim identical(self, Deck { ..old self, lessons: @lessons })
 

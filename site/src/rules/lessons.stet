@@ -42,6 +42,18 @@ pub fn Lessons.has_word(self, day: Day, id: Int) -> Bool {
 // The class dates, soonest first.
 pub fn Lessons.days(self) -> List<Day> { @card_ids.keys().sorted() }
 
+// For each card that has a class which isn't near yet, the soonest of those.
+pub fn Lessons.later_classes(self, today: Day) -> Map<Int, Int> {
+  var soonest = Map<Int, Int>()
+  for day in @days().filter(day => day > today + near_days) {
+    for id in @card_ids[day] {
+      if not soonest.has(id) { soonest[id] = day }
+    }
+  }
+
+  soonest
+}
+
 pub fn Lessons.put(edit self, id: Int, date: ClassDate) {
   claim every day: Day, other: Int {
     @has_word(day, other) == (old @has_word(day, other) or (day == date.day and other == id))

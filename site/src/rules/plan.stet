@@ -3,6 +3,7 @@
 import ./budget { Budget }
 import ./card { Card }
 import ./deck { Deck, turns_to_ask }
+import ./lessons { is_near }
 import ./memory { Day, after_answer }
 import ./mix_ups { Pair }
 import ./priority { Priority, Request, can_have_any_day, is_in_pile, is_not_early }
@@ -20,6 +21,9 @@ pub data Plan {
   // Her weekly minutes, which say when a card becomes overdue.
   budget: Budget,
 }
+
+// A plan that's partly made.
+type Draft { timetable: Timetable, bookings: List<Booking> = [], repeats: Map<Int, Int> = Map() }
 
 pub fn spread(deck: Deck, today: Day) -> Plan {
   // Spreading a backlog never drops or duplicates a card.
@@ -39,11 +43,13 @@ pub fn spread(deck: Deck, today: Day) -> Plan {
   claim are_rivals_apart(result.bookings, deck, today)
   claim every booking in result.bookings { avoids_asked_rivals(booking, deck, today) }
 
-  // In the overdue pile, a riskier card never gets a later day.
+  // In the overdue pile, a riskier card never gets a later day, unless a lesson placed one of them.
   claim every one in result.bookings {
     every other in result.bookings {
       if is_in_pile(one.card, deck, today)
           and is_in_pile(other.card, deck, today)
+          and one.priority != :for_class
+          and other.priority != :for_class
           and one.card.risk(today) > other.card.risk(today) {
         one.day <= other.day
       }
@@ -59,40 +65,60 @@ pub fn spread(deck: Deck, today: Day) -> Plan {
 
   claim result.budget == deck.budget
 
-  var timetable = Timetable(Room.of(deck, today))
-  var bookings = List<Booking>(), repeats = Map<Int, Int>()
-  queue = priority.requests(deck, today)
-  for at, request in queue {
-    invariant bookings.map(booking => booking.card) == queue[..at].map(it => it.card)
-    invariant every booking in bookings { is_timely(booking, today) }
-    invariant identical(timetable.room, Room.of(deck, today))
-    invariant every day: Int {
-      turns_booked(bookings, day, today) + (repeats.get(day) else 0) == timetable.taken_on(day)
-    }
-
-    invariant every _, turns in repeats { turns >= 0 }
-    invariant every booking in bookings {
-      if booking.priority == :overdue { is_full_until(timetable, today, booking.day) }
-    }
-
-    invariant bookings.map(booking => booking.priority) == queue[..at].map(it => it.priority)
-    invariant is_pile_in_order(bookings)
-    invariant are_rivals_apart(bookings, deck, today)
-    invariant every booking in bookings { avoids_asked_rivals(booking, deck, today) }
-
-    card = request.card
-    day = choose_day(request, timetable, bookings, deck, today)
-    timetable.reserve(day, turns_to_ask(card, today))
-    bookings.push(Booking { card, day, pair: request.pair, priority: request.priority })
-    repeat_days = likely_repeats(card, day, deck.budget, today)
-    keep_room_for_repeats(edit timetable, edit repeats, repeat_days)
+  // These are booked from a deck that has no lessons, so a lesson can't move them.
+  (first, rest) = first_picks(deck.without_lessons(), today)
+  var draft = first, waiting = rest
+  for class_day in deck.lessons.days() {
+    if is_near(class_day, today) { waiting = draft.book_lesson(class_day, waiting, deck, today) }
   }
 
-  prove every booking in bookings {
-    if is_in_pile(booking.card, deck, today) { is_full_until(timetable, today, booking.day) }
-  }
-
+  draft.book_all(priority.after_near_lessons(waiting, deck.lessons, today), deck, today)
+  Draft { bookings, repeats, .. } = take draft
   Plan { bookings, repeats, budget: deck.budget }
+}
+
+// Books the cards that pick before any lesson, and returns the requests of the others.
+fn first_picks(deck: Deck, today: Day) -> (Draft, List<Request>) {
+  queue = priority.requests(deck, today)
+  var draft = Draft { timetable: Timetable(Room.of(deck, today)) }
+  draft.book_all(queue.filter(request => request.priority.is_before_lessons()), deck, today)
+  (draft, queue.filter(request => not request.priority.is_before_lessons()))
+}
+
+fn Draft.book_all(edit self, queue: [Request], deck: Deck, today: Day) {
+  for request in queue {
+    @book(request, choose_day(request, @timetable, @bookings, deck, today), deck, today)
+  }
+}
+
+// Books the lesson's words that have room before its class, and returns the other requests.
+fn Draft.book_lesson(
+  edit self,
+  class_day: Day,
+  take waiting: List<Request>,
+  deck: Deck,
+  today: Day,
+) -> List<Request> {
+  var left = List<Request>()
+  for request in take waiting {
+    if deck.lessons.has_word(class_day, request.card.id)
+        and @timetable.first_before(turns_to_ask(request.card, today), today, class_day)
+          is some(day) {
+      @book(Request { ..request, priority: :for_class }, day, deck, today)
+    } else {
+      left.push(request)
+    }
+  }
+
+  left
+}
+
+fn Draft.book(edit self, request: Request, day: Int, deck: Deck, today: Day) {
+  card = request.card
+  @timetable.reserve(day, turns_to_ask(card, today))
+  @bookings.push(Booking { card, day, pair: request.pair, priority: request.priority })
+  repeat_days = likely_repeats(card, day, deck.budget, today)
+  keep_room_for_repeats(edit @timetable, edit @repeats, repeat_days)
 }
 
 pub fn Plan.cards_on(self, day: Int) -> List<Card> {
@@ -164,7 +190,7 @@ fn follows(request: Request, last: Booking) -> Bool {
   match request.priority {
     :side_by_side => request.pair == last.pair
     :on_time | :overdue | :new_word => request.priority == last.priority
-    :retry | :unfinished | :apart => false
+    :retry | :unfinished | :apart | :for_class => false
   }
 }
 

@@ -1,5 +1,5 @@
 import ./budget { Budget, Week }
-import ./fixtures { deck_of }
+import ./fixtures { add_lesson, add_new_words, deck_of, old_words }
 import ./listing { Listing }
 import ./word_list
 
@@ -175,4 +175,67 @@ test "room for a repeat is kept on her next evening, even if that's six days on"
   deck.budget = Budget { week: [1, 0, 0, 0, 0, 0, 0] }
   repeats = spread(deck, monday).repeats
   expect repeats.keys() == [monday + 7, monday + 14] and repeats.values() == [2, 1]
+}
+
+fn prompts_today(deck: Deck) -> List<Text> {
+  spread(deck, monday).cards_on(monday).map(card => card.prompt)
+}
+
+test "a near lesson's new words go ahead of the pile, and their repeats get room" {
+  var deck = old_words(30, 5, monday)
+  add_lesson(edit deck, monday + 3, add_new_words(edit deck, 6))
+  planned = days(deck, monday)
+  expect planned[30..] == [0, 0, 0, 0, 0, 1]
+  expect [0, 1, 2, 3].map(day => planned[..30].count(it => it == day)) == [0, 7, 14, 9]
+}
+
+test "words that find no room before their class wait behind the pile" {
+  var deck = old_words(30, 5, monday)
+  add_lesson(edit deck, monday + 2, add_new_words(edit deck, 12))
+  planned = days(deck, monday)
+  expect planned[30..] == [0, 0, 0, 0, 0, 1, 1, 1, 4, 4, 5, 5] and planned[..30].max() == 4
+}
+
+test "a lesson's overdue word goes after a review that's on time, and ahead of riskier ones" {
+  var deck = deck_of("a = 1\nb = 2\nc = 3\nd = 4\ne = 5")
+  for id, days_ago in [28, 28, 28, 10, 3] { _ = deck.answer(id, "{id + 1}", monday - days_ago) }
+  deck.budget = Budget { week: List.filled(7, 1) }
+  expect prompts_today(deck) == ["e", "a", "b"]
+  add_lesson(edit deck, monday + 1, ["d"])
+  expect prompts_today(deck) == ["e", "d", "a"]
+  expect spread(deck, monday).backlog(monday).map(it => it.card.prompt) == ["a", "b", "c", "d"]
+}
+
+test "the soonest class goes first, and one that's eight days away only passes new words" {
+  var deck = old_words(9, 1, monday)
+  _ = add_new_words(edit deck, 4)
+  add_lesson(edit deck, monday + 8, ["new 1"])
+  add_lesson(edit deck, monday + 7, ["new 2", "new 3"])
+  add_lesson(edit deck, monday + 3, ["new 3"])
+  planned = days(deck, monday)
+  expect planned[9..] == [9, 7, 2, 0] and planned[..9].max() == 5
+}
+
+test "a word that has no room before one class can still be placed for the next" {
+  var deck = old_words(9, 1, monday)
+  add_lesson(edit deck, monday + 1, add_new_words(edit deck, 2))
+  expect days(deck, monday)[9..] == [0, 5]
+  add_lesson(edit deck, monday + 4, ["new 1"])
+  expect days(deck, monday)[9..] == [0, 2]
+}
+
+test "a later class doesn't change the order within a near one" {
+  var deck = old_words(0, 1, monday)
+  add_lesson(edit deck, monday + 1, add_new_words(edit deck, 3))
+  add_lesson(edit deck, monday + 20, ["new 2"])
+  planned = days(deck, monday)
+  expect planned[0] == 0 and planned[2] < planned[1]
+}
+
+test "from its class date on, a lesson changes no plan" {
+  var deck = old_words(9, 1, monday)
+  _ = add_new_words(edit deck, 2)
+  before = spread(deck, monday)
+  add_lesson(edit deck, monday - each(0, 1), ["old 8", "new 1"])
+  expect spread(deck, monday) == before
 }

@@ -2,12 +2,24 @@
 import ./budget { Budget }
 import ./card { Card }
 import ./deck { Deck, ids_are_distinct }
+import ./lessons { Lessons }
 import ./memory { Day, after_answer }
 import ./mix_ups { Pair }
 
 // The first case picks first. Cards that are on time keep their days, so that the overdue pile
 // doesn't refill as fast as it's cleared, and new words only get what's left after that.
-pub type Priority = retry | unfinished | apart | side_by_side | on_time | overdue | new_word
+// An overdue or new word only becomes `for_class` once a near lesson has found it a day.
+pub type Priority =
+  | retry
+  | unfinished
+  | apart
+  | side_by_side
+  | on_time
+  | for_class
+  | overdue
+  | new_word
+
+pub fn Priority.is_before_lessons(self) -> Bool { Int(self) < Int(Priority.for_class) }
 
 pub data Request {
   card: Card,
@@ -65,6 +77,27 @@ pub fn requests(deck: Deck, today: Day) -> List<Request> {
   proof ids_are_distinct(deck)
   prove unsorted.all_distinct(request => request.card.id)
   unsorted.sorted_by(request => (Int(request.priority), request.rank))
+}
+
+// The order of the words that no near lesson has placed. New words for a later class go ahead of
+// the other new words, soonest class first.
+pub fn after_near_lessons(
+  take waiting: List<Request>,
+  lessons: Lessons,
+  today: Day,
+) -> List<Request> {
+  later_classes = lessons.later_classes(today)
+  waiting.sort_by(request => {
+    class_day = if request.priority == :new_word {
+      later_classes.get(request.card.id)
+    } else {
+      none
+    }
+
+    (Int(request.priority), class_day else Int.max_value(), request.rank)
+  })
+
+  waiting
 }
 
 // Only a round side by side can come before a card is due, and never on the day it was answered.

@@ -45,3 +45,15 @@ pub fn Timetable.first_with_room(self, turns: Turns, earliest: Int, avoided: [In
 
   day
 }
+
+// The first day with room, from `earliest` up to but not including `end`.
+pub fn Timetable.first_before(self, turns: Turns, earliest: Int, end: Int) -> Int? {
+  claim if result is some(day) { earliest <= day < end and @has_room(day, turns) }
+  claim every passed in earliest..(result else end) { not @has_room(passed, turns) }
+
+  for day in earliest..end {
+    if @has_room(day, turns) { return day }
+  }
+
+  none
+}
