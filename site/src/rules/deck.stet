@@ -177,6 +177,11 @@ pub fn Deck.words_for(self, class_day: Day) -> List<Card> {
 
 pub fn Deck.without_lessons(self) -> Deck { Deck { ..self, lessons: Lessons() } }
 
+// The deck as it would be with just these cards.
+pub fn Deck.with_only(self, ids: Set<Int>) -> Deck {
+  Deck { ..self, cards: @cards.filter(card => ids.has(card.id)) }
+}
+
 pub fn Deck.put_in_lesson(edit self, chosen: Wording, date: ClassDate) {
   claim identical(self, Deck { ..old self, lessons: @lessons })
 

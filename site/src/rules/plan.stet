@@ -25,7 +25,10 @@ pub data Plan {
 // A plan that's partly made.
 type Draft { timetable: Timetable, bookings: List<Booking> = [], repeats: Map<Int, Int> = Map() }
 
-pub fn spread(deck: Deck, today: Day) -> Plan {
+// With `more_minutes`, it's the plan that she'd have with that many more on each of her study days.
+pub fn spread(deck: Deck, today: Day, more_minutes: Size = 0) -> Plan {
+  spec room = Room.of(deck, today, more_minutes: more_minutes)
+
   // Spreading a backlog never drops or duplicates a card.
   claim is_permutation(result.bookings.map(booking => booking.card), deck.cards)
 
@@ -33,11 +36,9 @@ pub fn spread(deck: Deck, today: Day) -> Plan {
   claim every booking in result.bookings { is_timely(booking, today) }
 
   // No day is given more cards than it has time for.
-  claim every day: Int {
-    turns_booked(result.bookings, day, today) <= Room.of(deck, today).on(day)
-  }
+  claim every day: Int { turns_booked(result.bookings, day, today) <= room.on(day) }
 
-  claim every day: Int { turns_left(result, day, deck, today) >= 0 }
+  claim every day: Int { turns_left(result, day, room, today) >= 0 }
 
   // Confused words get different days, counting the answers that she has given today.
   claim are_rivals_apart(result.bookings, deck, today)
@@ -59,14 +60,14 @@ pub fn spread(deck: Deck, today: Day) -> Plan {
   // The pile isn't put off. One of its cards only waits for days that are full.
   claim every booking in result.bookings {
     if is_in_pile(booking.card, deck, today) {
-      every day in today..booking.day { turns_left(result, day, deck, today) == 0 }
+      every day in today..booking.day { turns_left(result, day, room, today) == 0 }
     }
   }
 
   claim result.budget == deck.budget
 
   // These are booked from a deck that has no lessons, so a lesson can't move them.
-  (first, rest) = first_picks(deck.without_lessons(), today)
+  (first, rest) = first_picks(deck.without_lessons(), today, more_minutes)
   var draft = first, waiting = rest
   for class_day in deck.lessons.days() {
     if is_near(class_day, today) { waiting = draft.book_lesson(class_day, waiting, deck, today) }
@@ -78,9 +79,9 @@ pub fn spread(deck: Deck, today: Day) -> Plan {
 }
 
 // Books the cards that pick before any lesson, and returns the requests of the others.
-fn first_picks(deck: Deck, today: Day) -> (Draft, List<Request>) {
+fn first_picks(deck: Deck, today: Day, more_minutes: Size) -> (Draft, List<Request>) {
   queue = priority.requests(deck, today)
-  var draft = Draft { timetable: Timetable(Room.of(deck, today)) }
+  var draft = Draft { timetable: Timetable(Room.of(deck, today, more_minutes: more_minutes)) }
   draft.book_all(queue.filter(request => request.priority.is_before_lessons()), deck, today)
   (draft, queue.filter(request => not request.priority.is_before_lessons()))
 }
@@ -275,9 +276,9 @@ spec fn turns_booked(bookings: [Booking], day: Int, today: Day) -> Int {
   bookings.sum(booking => if booking.day == day { turns_to_ask(booking.card, today) } else { 0 })
 }
 
-spec fn turns_left(plan: Plan, day: Int, deck: Deck, today: Day) -> Int {
+spec fn turns_left(plan: Plan, day: Int, room: Room, today: Day) -> Int {
   taken = turns_booked(plan.bookings, day, today) + (plan.repeats.get(day) else 0)
-  Room.of(deck, today).on(day) - taken
+  room.on(day) - taken
 }
 
 // Two that both need a retry both come back today.

@@ -4,18 +4,30 @@ import ./deck { Deck }
 import ./diary { Turns }
 import ./memory { Day }
 
-pub type Room { budget: Budget, today: Day, turns_today: Int }
+// `more_minutes` are supposed on each day that has some already, to see what they'd change.
+pub type Room { budget: Budget, more_minutes: Size, today: Day, turns_today: Int }
 
-pub fn Room.of(deck: Deck, today: Day) -> Room {
+pub fn Room.of(deck: Deck, today: Day, more_minutes: Size = 0) -> Room {
   diary = deck.diary_on(today)
-  minutes = deck.budget.minutes_on(today) + Int(diary.extra_minutes)
-  Room { budget: deck.budget, today, turns_today: minutes * turns_a_minute - diary.turns_spent() }
+  minutes = minutes_with(deck.budget, more_minutes, today) + Int(diary.extra_minutes)
+  turns_today = minutes * turns_a_minute - diary.turns_spent()
+  Room { budget: deck.budget, more_minutes, today, turns_today }
 }
 
 pub fn Room.on(self, day: Int) -> Int {
-  claim if day != @today { result * 20 == @budget.minutes_on(day) * 60 }  // A turn is 20 seconds.
+  // A turn is 20 seconds, and a day off stays off.
+  spec usual = @budget.minutes_on(day)
+  claim if day != @today {
+    result * 20 == if usual == 0 { 0 } else { (usual + @more_minutes) * 60 }
+  }
 
-  if day == @today { max(@turns_today, 0) } else { @budget.minutes_on(day) * turns_a_minute }
+  if day == @today { return max(@turns_today, 0) }
+  minutes_with(@budget, @more_minutes, day) * turns_a_minute
+}
+
+fn minutes_with(budget: Budget, more_minutes: Size, day: Int) -> Int {
+  usual: Int = budget.minutes_on(day)
+  if usual == 0 { 0 } else { usual + more_minutes }
 }
 
 pub type Timetable { pub readonly room: Room, taken: Map<Int, Int> }
