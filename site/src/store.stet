@@ -6,6 +6,7 @@ import ./rules/attempt { Attempt }
 import ./rules/budget { Budget, Week }
 import ./rules/card { Wording }
 import ./rules/deck { Deck }
+import ./rules/lessons { ClassDate }
 import ./rules/memory { Day }
 import ./rules/mix_ups { Pair }
 import ./rules/plan { spread }
@@ -77,9 +78,16 @@ pub fn skip_a_day() {
   @slot.change(saved => saved.days_skipped = saved.days_skipped.map(count => count + 1))
 }
 
-pub fn add(entries: [Entry]) {
+// With a date, every entry's card joins that lesson, even if it was there already.
+pub fn add(entries: [Entry], date: ClassDate?) {
+  prompts = Set.of(entries.map(entry => entry.prompt))
   @slot.change(saved => {
     for entry in entries { _ = saved.deck.add(entry) }
+    if date is some(class_date) {
+      for card in saved.deck.cards.filter(card => prompts.has(card.prompt)) {
+        saved.deck.put_in_lesson(card.wording(), class_date)
+      }
+    }
   })
 }
 

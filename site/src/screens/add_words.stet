@@ -5,34 +5,51 @@ import router
 import storage
 import widgets/toasts
 import ../app { Layout }
+import ../days
 import ../rules/deck { Addition, Deck }
+import ../rules/lessons { ClassDate }
 import ../rules/word_list { Entry }
 import ../store
+import ./class_date
 
 const example = "the dog = el perro\nbut = pero\nthe car = el coche / el carro"
 
 // A list that she has yet to add.
-data Draft is Json { text: Text = "", is_swapped: Bool = false }
+data Draft is Json { text: Text = "", is_swapped: Bool = false, class_date: Text = "" }
 
 live draft = storage.slot("word-pairs", Draft {})
 live list = word_list.parse(@draft.value.text, is_swapped: @draft.value.is_swapped)
 live preview = try_adding(store.deck, @list.entries)
-live useful = @preview.count(((_, addition)) => addition != :duplicate)
+live has_date = not @draft.value.class_date.is_empty()
+
+// A word that's already there can still join a lesson.
+live useful = if @has_date {
+  Set.of(@list.entries.map(entry => entry.prompt)).size
+} else {
+  @preview.count(((_, addition)) => addition != :duplicate)
+}
 
 fn try_adding(take deck: Deck, entries: [Entry]) -> List<(Entry, Addition)> {
   entries.map(entry => (entry, deck.add(entry)))
 }
 
-// Lines that couldn't be read stay in the box, to be mended. They all stay if they weren't saved.
+// Lines that couldn't be read stay in the box, to be mended, and the date stays with them. They all
+// stay if they weren't saved.
 fn add_pasted() {
   if @useful == 0 { return }
+  date: ClassDate? = if @has_date { class_date.read(@draft.value.class_date) } else { none }
   words = @useful.with_noun("word", "words")
-  store.add(@list.entries)
+  store.add(@list.entries, date)
   if store.has_failed_to_save { return }
 
-  toasts.show("Added {words}.", kind: :success)
+  to_lesson = date.map(it => " to the lesson for {days.short(it.day)}") else ""
+  toasts.show("Added {words}{to_lesson}.", kind: :success)
   unread = @list.unread.join("\n")
-  @draft.change(it => it.text = copy unread)
+  @draft.change(it => {
+    it.text = copy unread
+    if unread.is_empty() { it.class_date = "" }
+  })
+
   if unread.is_empty() { router.push("/") } else { router.replace("/words/add") }
 }
 
@@ -45,7 +62,19 @@ view AddWords() at "/words/add" in Layout {
 }
 
 pub view PasteForm(children: view()) {
-  <form on.submit={add_pasted()}>
+  var problem = ""
+
+  fn submit() {
+    @problem = ""
+    add_pasted() catch error { @problem = class_date.reason(error) }
+  }
+
+  fn set_date(text: Text) {
+    @problem = ""
+    @draft.change(it => it.class_date = copy text)
+  }
+
+  <form on.submit={submit()}>
     <label>
       "Word pairs"
       <textarea
@@ -67,6 +96,12 @@ pub view PasteForm(children: view()) {
         if @list.unread.size > 1 { " and {@list.unread.size - 1} more" }
       </p>
     }
+    <class_date.Field
+      text={@draft.value.class_date}
+      hint="Optional. The plan will try to have these words ready by then."
+      problem={@problem}
+      on.change={set_date(value)}
+    />
     children()
     <footer>
       <button class="primary" disabled={@useful == 0}>

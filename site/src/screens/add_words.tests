@@ -1,5 +1,5 @@
 import test_tabs { css, open_tab }
-import ./steps { heading, open_with }
+import ./steps { heading, open_with, paste_for, saved_lessons }
 
 with test_tabs
 
@@ -76,4 +76,54 @@ test "whatever interrupts her, each line is in her words or still in the box" {
     expect later.value("Word pairs") == "perro = dog\ngato"
     expect later.texts(css(".preview .word")) == ["perro"]
   }
+}
+
+test "every pair that's read joins the date's lesson, even one that's already there" {
+  tab = open_with("dog = perro\ncar = coche\ncat = gato")
+  tab.visit("/words/add")
+  tab.type("Word pairs", "dog = perro\ncar = carro\ncow = vaca\ncow = vaca")
+  tab.type("Class date", "2027-03-04")
+  tab.click("Add 3 words")
+  expect tab.is_visible("Added 3 words to the lesson for Mar 4.")
+  expect saved_lessons(tab) == ["2027-03-04: dog car cow"] and tab.is_visible("Your 4 words")
+}
+
+test "a date that isn't 1 to 365 days away is refused, and nothing changes" {
+  set_time_limit(120s)
+  tab = open_tab("/")
+  (date, reason) = each(
+    ("2027-03-01", "A class date has to be after today, Mar 1, 2027."),
+    ("0027-03-04", "A class date has to be after today, Mar 1, 2027."),
+    ("2028-03-01", "A class date can be 365 days away at most, which is Feb 29, 2028."),
+    ("20270-03-04", "A class date can be 365 days away at most, which is Feb 29, 2028."),
+  )
+  tab.type("Word pairs", "dog = perro")
+  tab.type("Class date", date)
+  tab.click("Add 1 word")
+  expect tab.is_visible(reason) and tab.stored(:local, "vocabulary") is none
+  expect tab.value("Word pairs") == "dog = perro" and tab.value("Class date") == date
+
+  tab.type("Class date", "2028-02-29")
+  expect not tab.is_visible(reason)
+  tab.click("Add 1 word")
+  tab.visit("/words/add")
+  expect saved_lessons(tab) == ["2028-02-29: dog"] and tab.value("Class date") == ""
+}
+
+test "the date is kept with the list, so a line that she mends joins the same lesson" {
+  tab = open_with("cow = vaca")
+  paste_for(tab, "2027-03-04", "dog = perro\ncat gato")
+  tab.reload()
+  expect tab.value("Word pairs") == "cat gato" and tab.value("Class date") == "2027-03-04"
+  tab.type("Word pairs", "cat = gato")
+  tab.click("Add 1 word")
+  expect saved_lessons(tab) == ["2027-03-04: dog cat"]
+}
+
+test "a list that an older page kept has no date" {
+  tab = open_tab("/")
+  tab.store(:local, "word-pairs", `{"text":"dog = perro","is_swapped":false}`)
+  expect tab.value("Word pairs") == "dog = perro" and tab.value("Class date") == ""
+  tab.click("Add 1 word")
+  expect saved_lessons(tab).is_empty()
 }

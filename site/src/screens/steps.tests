@@ -1,11 +1,14 @@
 // Steps that the page tests share.
-import json
+import json { Json }
+import time
 import test_tabs { BrowserTab, css, open_tab, wait }
 import ../rules/deck { Deck }
 import ../rules/fixtures { deck_of }
 
 // A test's clock starts on Monday, March 1, 2027.
 pub const first_day = 20_878
+
+data Stored is Json { deck: Deck }
 
 pub fn open_deck(deck: Deck, address: Str = "/") -> BrowserTab {
   tab = open_tab(address)
@@ -34,6 +37,22 @@ pub fn check(tab: BrowserTab, prompt: Str, typed: Str) {
 pub fn answer(tab: BrowserTab, prompt: Str, typed: Str) {
   check(tab, prompt, typed)
   tab.click("Continue")
+}
+
+pub fn paste_for(tab: BrowserTab, class_date: Str, lines: Str) {
+  tab.visit("/words/add")
+  tab.type("Word pairs", lines)
+  tab.type("Class date", class_date)
+  tab.click(css("form .primary"))
+}
+
+// Each saved lesson's date and prompts.
+pub fn saved_lessons(tab: BrowserTab) -> List<Text> {
+  saved = json.try_decode<Stored>(tab.stored(:local, "vocabulary") else "") else panic("no deck")
+  saved.deck.lessons.days().map(day => {
+    prompts = saved.deck.words_for(day).map(card => card.prompt)
+    "{time.Date.from_day_number(day)}: {prompts.join(" ")}"
+  })
 }
 
 // Seven words were each known at first sight, from 27 days ago for "a" to 9 days ago for "g". So
