@@ -82,3 +82,11 @@ fn contends(booking: Booking, deck: Deck, class_day: Day, today: Day) -> Bool {
 fn is_kept_apart_in(booking: Booking, deck: Deck, class_day: Day) -> Bool {
   booking.priority is :unfinished | :apart and deck.lessons.has_word(class_day, booking.card.id)
 }
+
+// The day that the pile would be cleared with no lessons, if they've put that off.
+pub fn caught_up_without_lessons(deck: Deck, plan: Plan, today: Day) -> Int? {
+  if not plan.bookings.any(booking => booking.priority == :for_class) { return none }
+  with_them = try plan.backlog(today).map(booking => booking.day).max()
+  without = try spread(deck.without_lessons(), today).backlog(today).map(it => it.day).max()
+  if without < with_them { without } else { none }
+}

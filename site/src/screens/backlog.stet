@@ -3,6 +3,7 @@ import fields
 import locale
 import extra/data_table
 import ../days
+import ../rules/outlook { caught_up_without_lessons }
 import ../rules/plan { Booking }
 import ../store
 
@@ -37,6 +38,9 @@ pub view RiskRanking() {
     <h2>"Most at risk first"</h2>
     <p class="muted">
       "A word that you'd only just learned fades faster than one that you've known for months, so it goes first. Mixed-up words and recent typos keep their own days. The chances are estimates."
+      if store.backlog.any(booking => booking.priority == :for_class) {
+        " Words for this week's classes go ahead of riskier ones."
+      }
     </p>
     <data_table.Table table={@table} label="Overdue cards">
       view cell(row, field) {
@@ -61,9 +65,13 @@ view Risk(percent: Int) {
 // Each column is what's left of the pile as that day begins.
 pub view ShrinkingPile(last_day: Int) {
   live total = store.backlog.size
+  live sooner = caught_up_without_lessons(store.deck, store.plan, store.today)
 
   <div class="panel">
     <h2>"{@total} overdue, cleared {days.phrase(last_day, store.today)}"</h2>
+    if @sooner is some(day) {
+      <p class="muted">"Without lessons, it would be cleared {days.phrase(day, store.today)}."</p>
+    }
     <ol class="pile" aria-label="Overdue cards at the start of each day">
       for day in store.today..min(last_day + 2, store.today + most_days_charted) {
         left = store.backlog.count(booking => booking.day >= day)

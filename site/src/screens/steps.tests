@@ -55,6 +55,9 @@ pub fn saved_lessons(tab: BrowserTab) -> List<Text> {
   })
 }
 
+// The heading, the figures and the prompts of each lesson that's shown.
+pub fn lessons_shown(tab: BrowserTab) -> List<Text> { tab.texts(css(".lesson :is(h2, p, li)")) }
+
 // Seven words were each known at first sight, from 27 days ago for "a" to 9 days ago for "g". So
 // they've all been due for a while. "h" is due tomorrow, and "i" is new. She has a minute a day.
 pub fn after_a_break() -> Deck {

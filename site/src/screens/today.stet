@@ -8,6 +8,7 @@ import ../rules/plan { spread }
 import ../rules/session { load_on }
 import ../store
 import ./backlog { ShrinkingPile }
+import ./lesson { ComingLessons }
 import ./load_bar { LoadBar, LoadCounts }
 import ./minutes { MinutesPicker }
 import ./welcome { Welcome }
@@ -25,6 +26,7 @@ view Today() {
       <p class="date">{days.heading(store.today)}</p>
       if store.load.cards() > 0 { <Agenda/> } else { <Finished/> }
     </div>
+    <ComingLessons/>
     <div class="columns">
       if store.caught_up_on is some(day) { <ShrinkingPile last_day={day}/> }
       <div class="panel">

@@ -1,0 +1,63 @@
+// How many of a lesson's words are ready, and whether the rest fit before its class.
+import ../days
+import ../rules/budget { most_minutes }
+import ../rules/card { Card }
+import ../rules/lessons { is_near }
+import ../rules/memory { Day }
+import ../rules/outlook { Outlook, minutes_to_fit }
+import ../store
+
+pub view ComingLessons() {
+  live class_days =
+    store.deck.lessons.days().filter(day => { day == store.today or is_near(day, store.today) })
+
+  if not @class_days.is_empty() {
+    <div class="columns">
+      for day in @class_days {
+        <div class="panel lesson">
+          <h2>"Class {days.phrase(day, store.today)}"</h2>
+          <Readiness class_day={day}/>
+        </div>
+      }
+    </div>
+  }
+}
+
+pub view Readiness(class_day: Day) {
+  live outlook = Outlook.of(store.deck, store.plan, class_day, store.today)
+
+  <div class="readiness">
+    <p class="ready">"{@outlook.ready} of {@outlook.words.size} ready"</p>
+    <progress aria-label="Words ready" value={@outlook.ready} max={@outlook.words.size}></progress>
+    match @outlook.fit {
+      :untold => {}
+      :rest_fit => <p class="success">"The rest fit before class"</p>
+      :wont_fit(cards) => <WontFit class_day={class_day} cards={cards}/>
+    }
+  </div>
+}
+
+view WontFit(class_day: Day, cards: List<Card>) {
+  live minutes = minutes_to_fit(store.deck, store.plan, class_day, store.today)
+  live them = if cards.size == 1 { "it" } else { "them" }
+
+  <p class="danger">"{cards.size} won't fit"</p>
+  <Prompts label="Words that won't fit" cards={cards}/>
+  if @minutes is some(more) {
+    <p class="muted">
+      "{more.with_noun("more minute", "more minutes")} on each study day would fit {@them}."
+      if store.deck.budget.week.any(usual => usual + more > most_minutes) {
+        " But a day can only be set to {most_minutes} minutes."
+      }
+    </p>
+  } else {
+    <p class="muted">"No number of minutes on your study days would fit {@them}."</p>
+  }
+}
+
+// The answers are left out, so that none is given away.
+pub view Prompts(label: Str, cards: List<Card>) {
+  <ul class="lesson-words" aria-label={label} tabindex="0">
+    for card in cards { <li>{card.prompt}</li> }
+  </ul>
+}
