@@ -102,6 +102,12 @@ pub fn remove(chosen: [Wording]) {
   })
 }
 
+pub fn move_lesson(from: Day, to: ClassDate) {
+  @slot.change(saved => saved.deck.move_lesson(from, to))
+}
+
+pub fn remove_lesson(class_day: Day) { @slot.change(saved => saved.deck.remove_lesson(class_day)) }
+
 pub fn set_week(week: Week) { @slot.change(saved => saved.deck.budget = Budget { week }) }
 
 pub fn dismiss_pair(pair: Pair) {

@@ -33,7 +33,7 @@ pub Lessons is Json
 
 pub fn Lessons.new() -> Lessons { Lessons {} }
 
-pub fn Lessons.has_class(self, day: Day) -> Bool { @card_ids.has(day) }
+pub fn Lessons.has_class(self, day: Int) -> Bool { Day.of(day) is some(it) and @card_ids.has(it) }
 
 pub fn Lessons.has_word(self, day: Day, id: Int) -> Bool {
   @card_ids.get(day) is some(ids) and ids.has(id)

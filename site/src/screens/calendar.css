@@ -22,6 +22,7 @@
 .finish { color: var(--success) }
 .finish :global(svg) { display: block; fill: currentColor }
 .load { display: grid; align-self: end }
+.class { justify-self: start; margin-bottom: 0.15rem; padding: 0.05rem 0.3rem; border-radius: 4px; color: var(--card); background: var(--primary-text); font-size: 0.75rem; font-weight: 600 }
 .late { color: light-dark(#ad4c16, var(--overdue)); font-size: 1.1rem; font-weight: 700 }
 .late small { color: inherit; font-size: 0.75rem; font-weight: 400 }
 .time { color: var(--muted-foreground); font-size: 0.78rem }
@@ -51,5 +52,6 @@
   .day, .past { min-height: 5rem; padding: 0.25rem }
   .late small { display: none }
   .time { font-size: 0.68rem }
+  .class { padding-inline: 0.15rem; font-size: 0.62rem }
   .range { font-size: 1.2rem }
 }

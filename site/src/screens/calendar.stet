@@ -8,6 +8,7 @@ import ../rules/listing { Listing }
 import ../rules/session { load_on }
 import ../store
 import ./backlog { RiskRanking }
+import ./lesson { ChosenLesson }
 import ./load_bar { Legend, LoadBar, LoadCounts }
 import ./minutes { MinutesPicker }
 
@@ -34,6 +35,13 @@ view Calendar() at "/calendar" in Layout {
       <Weeks chosen={@chosen} on.choose={@days_ahead = value - store.today}/>
       <div class="beside">
         <div class="panel"><MinutesPicker/></div>
+        if store.deck.lessons.has_class(@chosen) {
+          <ChosenLesson
+            key={@chosen}
+            class_day={@chosen}
+            on.move={@days_ahead = value - store.today}
+          />
+        }
         <DayCards day={@chosen}/>
       </div>
     </div>
@@ -66,7 +74,7 @@ view Weeks(chosen: Int, on.choose: Int) {
         <span class="weekday">{locale.date(days.date(day), :short_weekday)}</span>
       }
       for day in @first..@first + days_shown {
-        if day < store.today {
+        if day < store.today and not store.deck.lessons.has_class(day) {
           <span class="past">{days.date(day).day}</span>
         } else {
           <DayCell day={day} is_chosen={day == chosen} on.choose={on.choose(day)}/>
@@ -94,6 +102,7 @@ view DayCell(day: Int, is_chosen: Bool, on.choose) {
       if store.caught_up_on == day { <span class="finish"><Icon name={icons.flag}/></span> }
     </span>
     <span class="load" id="load-{day}">
+      if store.deck.lessons.has_class(day) { <span class="class">"Class"</span> }
       if @load.overdue > 0 {
         <span class="late">{@load.overdue} <small>" overdue"</small></span>
       }

@@ -4,7 +4,10 @@ import test_tabs { BrowserTab, css, open_blank_tab }
 import ../rules/deck { Deck }
 import ../rules/fixtures { deck_of }
 import ../rules/sample
-import ./steps { after_a_break, first_day, heading, open_deck, open_with }
+import ./steps {
+  after_a_break, come_back, first_day, heading, lessons_shown, open_deck, open_with, saved_lessons,
+  three_lessons,
+}
 
 with test_tabs
 with Intl = messages.English {}
@@ -127,4 +130,59 @@ test "paging through the weeks shows each day once, and each of the sample's car
   expect listed.has("the shoulder + the man")
   prompts: List<Text> = listed.flat_map(item => item.split_text(" + ").map(it => copy it))
   expect prompts.sorted() == deck.cards.map(card => card.prompt).sorted()
+}
+
+fn class_dates(tab: BrowserTab) -> List<Text> { tab.texts(css(".day:has(.class) .date")) }
+
+fn move_lesson(tab: BrowserTab, from: Str, to: Str) {
+  tab.click(from)
+  tab.click("Move lesson")
+  tab.type("Class date", to)
+  tab.click("Move")
+}
+
+test "class dates are marked, and the chosen one has its prompts and its count" {
+  tab = open_deck(three_lessons(), "/calendar")
+  expect class_dates(tab) == ["4", "8", "9"] and lessons_shown(tab).is_empty()
+  tab.click("Monday, Mar 8")
+  expect lessons_shown(tab)
+    == ["Class on Mar 8", "y", "z", "0 of 2 ready", "The rest fit before class"]
+  tab.click("Tuesday, Mar 9")
+  expect lessons_shown(tab) == ["Class on Mar 9", "x", "0 of 1 ready"]
+}
+
+test "a lesson that's moved onto another joins it" {
+  tab = open_deck(three_lessons(), "/calendar")
+  move_lesson(tab, "Tuesday, Mar 9", "2027-03-08")
+  expect class_dates(tab) == ["4", "8"] and not tab.is_visible("Class date")
+  expect lessons_shown(tab)[..5] == ["Class on Mar 8", "x", "y", "z", "0 of 3 ready"]
+}
+
+test "a lesson can't be moved to today, too far away or nowhere" {
+  tab = open_deck(three_lessons(), "/calendar")
+  (date, reason) = each(
+    ("2027-03-01", "A class date has to be after today, Mar 1, 2027."),
+    ("2028-03-01", "A class date can be 365 days away at most, which is Feb 29, 2028."),
+    ("", "Choose a date."),
+  )
+  move_lesson(tab, "Tuesday, Mar 9", date)
+  expect tab.is_visible(reason) and tab.is_visible("Class date")
+  expect saved_lessons(tab) == ["2027-03-04: z", "2027-03-08: y z", "2027-03-09: x"]
+}
+
+test "a lesson is removed once she has agreed" {
+  tab = open_deck(three_lessons(), "/calendar")
+  tab.click("Monday, Mar 8")
+  tab.click("Remove lesson")
+  tab.click("Cancel")
+  expect class_dates(tab) == ["4", "8", "9"]
+  tab.click("Remove lesson")
+  tab.click("Remove")
+  expect class_dates(tab) == ["4", "9"] and lessons_shown(tab).is_empty()
+}
+
+test "a class from earlier this week can still be moved" {
+  friday = come_back(open_deck(three_lessons()), 4, "/calendar")
+  move_lesson(friday, "Thursday, Mar 4", "2027-03-11")
+  expect class_dates(friday) == ["8", "9", "11"]
 }

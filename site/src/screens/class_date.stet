@@ -1,6 +1,7 @@
 // The field for a class date, and why a date is refused.
 import locale
 import time
+import widgets/dialog
 import ../days
 import ../rules/lessons { ClassDate, DateError, most_days_ahead }
 import ../store
@@ -35,4 +36,40 @@ pub view Field(text: Text, hint: Str, problem: Str, on.change: Text) {
     <small>{hint}</small>
   </label>
   if not problem.is_empty() { <p class="alert danger" role="alert">{problem}</p> }
+}
+
+pub view Dialog(title: Str, accept: Str, first_text: Text = "", on.choose: ClassDate, on.close) {
+  var text = first_text
+  var problem = ""
+
+  fn submit() {
+    if @text.is_empty() {
+      @problem = "Choose a date."
+      return
+    }
+
+    date = read(@text) catch error {
+      @problem = reason(error)
+      return
+    }
+
+    on.choose(date)
+    on.close()
+  }
+
+  <dialog.Dialog aria-label={title} on.close={on.close()}>
+    <h2>{title}</h2>
+    <form on.submit={submit()}>
+      <Field
+        text={@text}
+        hint="If that date has a lesson already, these words join it."
+        problem={@problem}
+        on.change={(@text, @problem) = (value, "")}
+      />
+      <footer>
+        <button type="button" on.click={on.close()}>"Cancel"</button>
+        <button class="primary">{accept}</button>
+      </footer>
+    </form>
+  </dialog.Dialog>
 }
