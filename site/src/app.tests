@@ -1,5 +1,5 @@
-import test_tabs { css, open_blank_tab, open_tab }
-import ./screens/steps { heading }
+import test_tabs { css, in_row, open_blank_tab, open_tab, role }
+import ./screens/steps { heading, open_deck, paste_for, three_lessons }
 
 with test_tabs
 
@@ -14,6 +14,21 @@ test "every screen fits a phone" {
     expect not tab.overflows_horizontally(css("html"))
     expect tab.bounding_boxes(css(".panel, .index-card")).all(box => box.width > 300.0)
   }
+}
+
+test "lessons fit a phone, even with a long word that won't fit" {
+  set_time_limit(120s)
+  tab = open_deck(three_lessons())
+  tab.resize(360, 740)
+  paste_for(tab, "2027-03-02", "z = 4\n{"Donaudampfschiff".repeat(4)} = steamer")
+  expect tab.is_visible("1 won't fit") and not tab.overflows_horizontally(css("html"))
+  tab.visit("/calendar")
+  tab.click("Tuesday, Mar 2")
+  expect tab.is_visible("1 won't fit") and not tab.overflows_horizontally(css("html"))
+  expect not tab.overflows_horizontally(css(`[aria-label="Tuesday, Mar 2"]`))
+  tab.visit("/words")
+  tab.click(in_row("z", role(:checkbox)))
+  expect tab.is_visible("Put in a lesson") and not tab.overflows_horizontally(css("html"))
 }
 
 test "the day is the student's own, and not Greenwich's" {
@@ -47,5 +62,12 @@ test "nothing that she can press breaks the page" {
   tab = open_tab("/")
   tab.click("Try a sample class")
   tab.visit(each("/practice", "/calendar", "/mix-ups", "/words"))
+  tab.run_random_steps(40)
+}
+
+test "nothing that she can press breaks a page that has lessons" {
+  set_time_limit(120s)
+  tab = open_deck(three_lessons(), "/calendar")
+  if each(true, false) { tab.click("Monday, Mar 8") } else { tab.click("Words") }
   tab.run_random_steps(40)
 }

@@ -102,6 +102,18 @@ pub fn remove(chosen: [Wording]) {
   })
 }
 
+pub fn put_in_lesson(chosen: [Wording], date: ClassDate) {
+  @slot.change(saved => {
+    for wording in chosen { saved.deck.put_in_lesson(wording, date) }
+  })
+}
+
+pub fn take_out_of_lessons(chosen: [Wording]) {
+  @slot.change(saved => {
+    for wording in chosen { saved.deck.take_out_of_lessons(wording) }
+  })
+}
+
 pub fn move_lesson(from: Day, to: ClassDate) {
   @slot.change(saved => saved.deck.move_lesson(from, to))
 }

@@ -1,5 +1,8 @@
-import test_tabs { css, in_row, open_tab, role }
-import ./steps { after_a_break, check, come_back, heading, open_deck, open_with }
+import test_tabs { BrowserTab, css, in_row, open_tab, role }
+import ./steps {
+  after_a_break, check, come_back, four_new_words, heading, lessons_shown, open_deck, open_with,
+  saved_lessons, three_lessons,
+}
 
 with test_tabs
 
@@ -101,4 +104,132 @@ test "an editor that was left open doesn't overwrite what another tab has saved"
   tab.click("Save")
   expect tab.texts(css("tbody .word")) == [expected]
   expect tab.has_text(css("dialog"), "This card has changed in another tab.")
+}
+
+fn select(tab: BrowserTab, prompts: [Text]) {
+  for prompt in prompts { tab.click(in_row(prompt, role(:checkbox))) }
+}
+
+fn put_in_lesson(tab: BrowserTab, prompts: [Text], date: Str) {
+  select(tab, prompts)
+  tab.click("Put in a lesson")
+  tab.type("Class date", date)
+  tab.click("Put in lesson")
+}
+
+fn listed(tab: BrowserTab) -> List<Text> { tab.texts(css("tbody .link")) }
+
+fn next_asked(tab: BrowserTab) -> List<Text> { tab.texts(css("tbody td:nth-child(5)")) }
+
+fn class_dates(tab: BrowserTab) -> List<Text> { tab.texts(css("tbody td:nth-child(6)")) }
+
+test "selected words are put in lessons, and can be found by their dates" {
+  set_time_limit(120s)
+  tab = open_deck(four_new_words(), "/words")
+  expect not tab.is_visible("Filter by class date")
+  put_in_lesson(tab, ["x"], "2027-03-09")
+  put_in_lesson(tab, ["y", "z"], "2027-03-08")
+  put_in_lesson(tab, ["z"], "2027-03-04")
+  expect listed(tab)[..4] == ["z", "y", "x", "w"]
+  expect class_dates(tab)[..4] == ["Mar 4, 2027; Mar 8, 2027", "Mar 8, 2027", "Mar 9, 2027", ""]
+  expect next_asked(tab)[..4] == [1, 3, 8, 10].map(day => "Mar {day}, 2027")
+
+  tab.type("Filter by class date", "Mar 8, 2027")
+  expect listed(tab) == ["z", "y"] and heading(tab) == "13 words"
+  tab.type("Filter by class date", "Any class date")
+  expect listed(tab).size == 13
+
+  tab.click("Today")
+  expect tab.texts(css(".lesson h2")) == ["Class on Thursday", "Class on Mar 8"]
+  expect tab.is_visible("9 overdue, cleared on Saturday")
+}
+
+test "words aren't put in a lesson for today" {
+  tab = open_deck(four_new_words(), "/words")
+  put_in_lesson(tab, ["x"], "2027-03-01")
+  expect tab.is_visible("A class date has to be after today, Mar 1, 2027.")
+  expect saved_lessons(tab).is_empty()
+}
+
+test "a word is taken out of all its lessons, even while the list is filtered by one" {
+  tab = open_deck(three_lessons(), "/words")
+  tab.type("Filter by class date", "Mar 4, 2027")
+  select(tab, ["z"])
+  tab.click("Take out of all lessons")
+  expect saved_lessons(tab) == ["2027-03-08: y", "2027-03-09: x"] and listed(tab).is_empty()
+  tab.click("Reset")
+  expect listed(tab).size == 13
+  expect tab.texts(css("select[aria-label*=class] option"))
+    == ["Any class date", "Mar 8, 2027", "Mar 9, 2027"]
+}
+
+test "a selected word that the filter has hidden isn't deleted" {
+  tab = open_deck(three_lessons(), "/words")
+  select(tab, ["x"])
+  tab.type("Filter by class date", "Mar 8, 2027")
+  select(tab, ["y"])
+  tab.click("Delete selected")
+  tab.click("Delete")
+  expect saved_lessons(tab) == ["2027-03-04: z", "2027-03-08: z", "2027-03-09: x"]
+}
+
+test "a past class has left Today, but its date is still shown" {
+  friday = come_back(open_deck(three_lessons()), 4)
+  expect friday.texts(css(".lesson h2")) == ["Class on Monday", "Class on Tuesday"]
+  friday.click("Words")
+  expect class_dates(friday)[0] == "Mar 4, 2027; Mar 8, 2027"
+}
+
+test "a lesson doesn't get a word that another tab has put in the chosen one's place" {
+  tab = open_with("dog = perro\ncat = gato")
+  tab.click("Words")
+  select(tab, ["dog", "cat"])
+  tab.click("Put in a lesson")
+  _ = open_with("cow = vache\ncat = gato")
+  tab.type("Class date", "2027-03-04")
+  tab.click("Put in lesson")
+  expect saved_lessons(tab) == ["2027-03-04: cat"]
+  expect tab.is_visible("Words that have changed since you selected them were left as they are.")
+}
+
+test "two tabs that each make a lesson keep both" {
+  tab = open_deck(four_new_words(), "/words")
+  select(tab, ["x"])
+  tab.click("Put in a lesson")
+  put_in_lesson(open_tab("/words"), ["y"], "2027-03-08")
+  tab.type("Class date", "2027-03-09")
+  tab.click("Put in lesson")
+  expect saved_lessons(tab) == ["2027-03-08: y", "2027-03-09: x"]
+}
+
+test "lessons outlast a reload and a backup, and removing the last leaves the plan without any" {
+  set_time_limit(120s)
+  tab = open_deck(three_lessons(), "/calendar")
+  tab.click("Tuesday, Mar 9")
+  tab.click("Move lesson")
+  tab.type("Class date", "2027-03-08")
+  tab.click("Move")
+  tab.click("Words")
+  select(tab, ["z"])
+  tab.click("Delete selected")
+  tab.click("Delete")
+  tab.reload()
+  expect class_dates(tab)[..3] == ["Mar 8, 2027", "Mar 8, 2027", ""]
+  tab.click("Save a backup")
+
+  phone = open_tab("/", browser: "phone")
+  phone.add_file("backup.json", "application/json", tab.downloads()[0].body)
+  phone.type(css("input[type=file]"), "backup.json")
+  expect saved_lessons(phone) == ["2027-03-08: x y"]
+  expect lessons_shown(phone) == ["Class on Mar 8", "0 of 2 ready", "The rest fit before class"]
+  phone.click("Calendar")
+  phone.click("Monday, Mar 8")
+  phone.click("Remove lesson")
+  phone.click("Remove")
+  phone.click("Words")
+
+  var never_had_any = four_new_words()
+  never_had_any.remove(never_had_any.cards[12].wording())
+  expect listed(phone)[..3] == ["y", "x", "w"]
+  expect next_asked(phone) == next_asked(open_deck(never_had_any, "/words"))
 }
