@@ -96,12 +96,14 @@ pub proof fn a_miss_is_planned_sooner(attempt: Attempt, position: Int) {
   require 0 <= position < attempt.marks.size
 
   spec mark = attempt.marks[position]
-  claim every booking in spread(attempt.after, attempt.day).bookings {
-    if booking.card.id == mark.card.id {
-      match mark.verdict.grade() {
-        :missed => booking.day == attempt.day
-        :slipped => booking.day >= attempt.day
-        :right => booking.day > attempt.day
+  claim if spread(attempt.after, attempt.day) returns plan {
+    every booking in plan.bookings {
+      if booking.card.id == mark.card.id {
+        match mark.verdict.grade() {
+          :missed => booking.day == attempt.day
+          :slipped => booking.day >= attempt.day
+          :right => booking.day > attempt.day
+        }
       }
     }
   }

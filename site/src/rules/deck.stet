@@ -35,6 +35,15 @@ pub type Deck {
     every i, before in old @cards { @cards.get(i)?.memory == before.memory }
   }
 
+  // No answer, correction or pasted word touches a lesson.
+  claim every method except [
+    put_in_lesson,
+    take_out_of_lessons,
+    move_lesson,
+    remove_lesson,
+    remove,
+  ] { @lessons == old @lessons }
+
 pub Deck is Json
 
 pub type Addition = new_card | new_synonym | duplicate
@@ -164,6 +173,13 @@ pub fn Deck.remove(edit self, chosen: Wording) {
       == (old @cards.has(card) and (card.id != chosen.id or card.wording() != chosen))
   }
 
+  // A deleted word leaves its lessons, and no other word does.
+  spec is_there = any card in old @cards { card.has_wording(chosen) }
+  claim every day: Day, id: Int {
+    @lessons.has_word(day, id)
+      == (old @lessons.has_word(day, id) and not (is_there and id == chosen.id))
+  }
+
   position = @cards.find_where(card => card.has_wording(chosen)) else return
   _ = @cards.remove(position)
   @mix_ups.remove_card(chosen.id)
@@ -184,12 +200,22 @@ pub fn Deck.with_only(self, ids: Set<Int>) -> Deck {
 
 pub fn Deck.put_in_lesson(edit self, chosen: Wording, date: ClassDate) {
   claim identical(self, Deck { ..old self, lessons: @lessons })
+  spec is_there = any card in old @cards { card.has_wording(chosen) }
+  claim every day: Day, id: Int {
+    @lessons.has_word(day, id)
+      == (old @lessons.has_word(day, id) or (is_there and day == date.day and id == chosen.id))
+  }
 
   if @cards.any(card => card.has_wording(chosen)) { @lessons.put(chosen.id, date) }
 }
 
 pub fn Deck.take_out_of_lessons(edit self, chosen: Wording) {
   claim identical(self, Deck { ..old self, lessons: @lessons })
+  spec is_there = any card in old @cards { card.has_wording(chosen) }
+  claim every day: Day, id: Int {
+    @lessons.has_word(day, id)
+      == (old @lessons.has_word(day, id) and not (is_there and id == chosen.id))
+  }
 
   if @cards.any(card => card.has_wording(chosen)) { @lessons.remove_card(chosen.id) }
 }

@@ -43,13 +43,31 @@ pub spec fn Listing.times_listed(self, card: Card) -> Int {
 
 // Each of the deck's cards is listed once on one day, which isn't past, and nothing else is listed.
 pub proof fn every_card_is_listed_once(deck: Deck, today: Day, card: Card, day: Int) {
-  spec plan = spread(deck, today)
-  spec its_day = plan.bookings.first_where(it => it.card == card)?.day
-  claim deck.cards.has(card) == (its_day is some(planned) and planned >= today)
-  claim Listing.of(plan, day).times_listed(card)
-    == if deck.cards.has(card) and its_day == day { 1 } else { 0 }
+  claim if spread(deck, today) returns plan {
+    deck.cards.has(card) == (day_of(card, plan) is some(planned) and planned >= today)
+  }
+
+  claim if spread(deck, today) returns plan and Listing.of(plan, day) returns listing {
+    listing.times_listed(card)
+      == if deck.cards.has(card) and day_of(card, plan) == day { 1 } else { 0 }
+  }
 
   ids_are_distinct(deck)
   prove deck.cards.count(it => it == card) <= 1
+  is_booked_once(spread(deck, today), deck.cards, card, day)
+}
+
+proof fn is_booked_once(plan: Plan, cards: [Card], card: Card, day: Int) {
+  require is_permutation(plan.bookings.map(booking => booking.card), cards)
+  require cards.count(it => it == card) <= 1
+  claim plan.bookings.count(it => it.day == day and it.card == card)
+    == if cards.has(card) and day_of(card, plan) == day { 1 } else { 0 }
+
+  prove plan.bookings.map(booking => booking.card).count(it => it == card)
+    == cards.count(it => it == card)
   prove plan.bookings.count(it => it.card == card) <= 1
+}
+
+spec fn day_of(card: Card, plan: Plan) -> Int? {
+  plan.bookings.first_where(it => it.card == card)?.day
 }

@@ -12,6 +12,23 @@ pub type Fit = untold | rest_fit | wont_fit(List<Card>)
 pub data Outlook { words: List<Card>, ready: Int, fit: Fit }
 
 pub fn Outlook.of(deck: Deck, plan: Plan, class_day: Day, today: Day) -> Outlook {
+  // A lesson is only said to fit if each of its words is ready, or planned before the class.
+  claim if result.fit == :rest_fit {
+    every card in deck.cards { not is_left_out(card, deck, plan, class_day) }
+  }
+
+  // Those that won't fit are all named, and no others are.
+  claim if result.fit is :wont_fit(named) {
+    not named.is_empty() and every card: Card {
+      named.has(card) == (deck.cards.has(card) and is_left_out(card, deck, plan, class_day))
+    }
+  }
+
+  claim result.words == deck.cards.filter(card => deck.lessons.has_word(class_day, card.id))
+  claim result.ready == result.words.count(card => will_be_ready(card, deck.budget, class_day))
+  claim (result.fit == :untold)
+    == (result.ready == result.words.size or not (1 <= class_day - today <= 7))
+
   words = deck.words_for(class_day)
   ready = words.count(card => is_ready(card, deck.budget, class_day))
   if ready == words.size or not is_near(class_day, today) {
@@ -23,12 +40,26 @@ pub fn Outlook.of(deck: Deck, plan: Plan, class_day: Day, today: Day) -> Outlook
 }
 
 fn is_ready(card: Card, budget: Budget, class_day: Day) -> Bool {
+  claim result == will_be_ready(card, budget, class_day)
+
   not card.is_new() and not card.is_unfinished() and not card.is_overdue(budget, class_day)
 }
 
 // The lesson's words that are neither ready nor planned before its class.
 fn left_out(deck: Deck, plan: Plan, class_day: Day) -> List<Card> {
+  claim every card: Card {
+    result.has(card) == (deck.cards.has(card) and is_left_out(card, deck, plan, class_day))
+  }
+
   in_time = Set.of(plan.bookings.filter(it => it.day < class_day).map(it => it.card.id))
+  prove every booking in plan.bookings {
+    if booking.day < class_day { in_time.has(booking.card.id) }
+  }
+
+  prove every id in in_time {
+    any it in plan.bookings { it.card.id == id and it.day < class_day }
+  }
+
   deck.words_for(class_day).filter(card => {
     not is_ready(card, deck.budget, class_day) and not in_time.has(card.id)
   })
@@ -89,4 +120,17 @@ pub fn caught_up_without_lessons(deck: Deck, plan: Plan, today: Day) -> Int? {
   with_them = try plan.backlog(today).map(booking => booking.day).max()
   without = try spread(deck.without_lessons(), today).backlog(today).map(it => it.day).max()
   if without < with_them { without } else { none }
+}
+
+// She has met it, it awaits no retry, and no day with minutes comes between its due day and class.
+spec fn will_be_ready(card: Card, budget: Budget, class_day: Day) -> Bool {
+  card.memory is some(known)
+    and known.wait > 0
+    and not budget.has_study_day(known.seen + known.wait, class_day)
+}
+
+spec fn is_left_out(card: Card, deck: Deck, plan: Plan, class_day: Day) -> Bool {
+  deck.lessons.has_word(class_day, card.id)
+    and not will_be_ready(card, deck.budget, class_day)
+    and not any booking in plan.bookings { booking.card.id == card.id and booking.day < class_day }
 }

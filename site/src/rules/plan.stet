@@ -2,11 +2,13 @@
 // worked out afresh from the deck and never saved, so spreading a backlog doesn't touch a card.
 import ./budget { Budget }
 import ./card { Card }
-import ./deck { Deck, turns_to_ask }
+import ./deck { Deck, ids_are_distinct, turns_to_ask }
 import ./lessons { is_near }
 import ./memory { Day, after_answer }
 import ./mix_ups { Pair }
-import ./priority { Priority, Request, can_have_any_day, is_in_pile, is_not_early }
+import ./priority {
+  Priority, Request, can_have_any_day, is_in_pile, is_not_early, is_waiting, keeps_its_place,
+}
 import ./timetable { Room, Timetable }
 
 const repeats_foreseen = 3
@@ -27,8 +29,6 @@ type Draft { timetable: Timetable, bookings: List<Booking> = [], repeats: Map<In
 
 // With `more_minutes`, it's the plan that she'd have with that many more on each of her study days.
 pub fn spread(deck: Deck, today: Day, more_minutes: Size = 0) -> Plan {
-  spec room = Room.of(deck, today, more_minutes: more_minutes)
-
   // Spreading a backlog never drops or duplicates a card.
   claim is_permutation(result.bookings.map(booking => booking.card), deck.cards)
 
@@ -36,9 +36,11 @@ pub fn spread(deck: Deck, today: Day, more_minutes: Size = 0) -> Plan {
   claim every booking in result.bookings { is_timely(booking, today) }
 
   // No day is given more cards than it has time for.
-  claim every day: Int { turns_booked(result.bookings, day, today) <= room.on(day) }
+  claim every day: Int {
+    turns_booked(result.bookings, day, today) <= Room.of(deck, today, more_minutes).on(day)
+  }
 
-  claim every day: Int { turns_left(result, day, room, today) >= 0 }
+  claim every day: Int { turns_left(result, day, deck, today, more_minutes) >= 0 }
 
   // Confused words get different days, counting the answers that she has given today.
   claim are_rivals_apart(result.bookings, deck, today)
@@ -60,34 +62,149 @@ pub fn spread(deck: Deck, today: Day, more_minutes: Size = 0) -> Plan {
   // The pile isn't put off. One of its cards only waits for days that are full.
   claim every booking in result.bookings {
     if is_in_pile(booking.card, deck, today) {
-      every day in today..booking.day { turns_left(result, day, room, today) == 0 }
+      every day in today..booking.day { turns_left(result, day, deck, today, more_minutes) == 0 }
     }
   }
 
   claim result.budget == deck.budget
 
-  // These are booked from a deck that has no lessons, so a lesson can't move them.
+  // A word only gets a special place from a near lesson that it's in, and before that class.
+  claim every booking in result.bookings {
+    if booking.priority == :for_class { is_for_class(booking, deck, today) }
+  }
+
+  // The cards that keep their places are booked just as they'd be with no lessons.
+  claim first_picks(deck.without_lessons(), today, more_minutes) returns _
+  claim if first_picks(deck.without_lessons(), today, more_minutes) returns picks {
+    has_first_picks(result.bookings, picks.0.bookings, deck, today)
+  }
+
   (first, rest) = first_picks(deck.without_lessons(), today, more_minutes)
+  spec unmoved = first.bookings
   var draft = first, waiting = rest
   for class_day in deck.lessons.days() {
+    invariant draft.is_sound(deck, today)
+      and identical(draft.timetable.room, Room.of(deck, today, more_minutes))
+    invariant is_permutation(cards_of(draft.bookings, waiting), deck.cards)
+    invariant every request in waiting { is_waiting(request, deck, today) }
+    invariant every booking in unmoved { draft.bookings.has(booking) }
+    invariant every booking in draft.bookings {
+      unmoved.has(booking) or is_for_class(booking, deck, today)
+    }
+
     if is_near(class_day, today) { waiting = draft.book_lesson(class_day, waiting, deck, today) }
   }
 
-  draft.book_all(priority.after_near_lessons(waiting, deck.lessons, today), deck, today)
+  spec placed = draft.bookings
+  spec unsorted = waiting
+  queue = priority.after_near_lessons(waiting, deck.lessons, today)
+  prove is_permutation(cards_of(placed, queue), deck.cards) by {
+    permutation_map(queue, unsorted, request => request.card)
+    permutation_transitive(cards_of(placed, queue), cards_of(placed, unsorted), deck.cards)
+  }
+
+  prove cards_of(placed, queue).all_distinct(card => card.id) by {
+    ids_are_distinct(deck)
+    prove deck.cards.all_distinct(card => card.id)
+    permutation_distinct(cards_of(placed, queue), deck.cards, card => card.id)
+  }
+
+  prove every request in queue { is_waiting(request, deck, today) }
+  prove every booking in placed { booking.priority != :overdue }
+
+  draft.book_all(queue, deck, today)
+  prove every i, booking in draft.bookings {
+    if i < placed.size {
+      placed.has(booking)
+    } else {
+      booking.priority != :for_class
+        and not keeps_its_place(booking.card, booking.pair, deck, today)
+    }
+  }
+
+  prove every booking in draft.bookings {
+    if is_in_pile(booking.card, deck, today) { is_for_pile(booking) }
+  }
+
+  prove every later in 0..draft.bookings.size {
+    every earlier in 0..later {
+      if draft.bookings[earlier].priority == :overdue
+          and draft.bookings[later].priority == :overdue {
+        draft.bookings[earlier].card.risk(today) >= draft.bookings[later].card.risk(today)
+      }
+    }
+  }
+
   Draft { bookings, repeats, .. } = take draft
   Plan { bookings, repeats, budget: deck.budget }
 }
 
+// A lesson never changes the planned day of a miss, a word that's kept apart, a round side by side,
+// an on-time review or a recent typo.
+pub proof fn a_lesson_moves_no_first_pick(deck: Deck, other: Deck, today: Day) {
+  require identical(deck.without_lessons(), other.without_lessons())
+  claim if spread(deck, today) returns plan and spread(other, today) returns other_plan {
+    every booking in plan.bookings {
+      if keeps_its_place(booking.card, booking.pair, deck, today) {
+        other_plan.bookings.has(booking)
+      }
+    }
+  }
+}
+
 // Books the cards that pick before any lesson, and returns the requests of the others.
 fn first_picks(deck: Deck, today: Day, more_minutes: Size) -> (Draft, List<Request>) {
+  claim result.0.is_sound(deck, today)
+  claim identical(result.0.timetable.room, Room.of(deck, today, more_minutes))
+  claim is_permutation(cards_of(result.0.bookings, result.1), deck.cards)
+  claim every booking in result.0.bookings {
+    booking.priority.is_before_lessons() and not is_in_pile(booking.card, deck, today)
+  }
+
+  claim every request in result.1 { is_waiting(request, deck, today) }
+
   queue = priority.requests(deck, today)
-  var draft = Draft { timetable: Timetable(Room.of(deck, today, more_minutes: more_minutes)) }
-  draft.book_all(queue.filter(request => request.priority.is_before_lessons()), deck, today)
-  (draft, queue.filter(request => not request.priority.is_before_lessons()))
+  var draft = Draft { timetable: Timetable(Room.of(deck, today, more_minutes)) }
+  first = queue.filter(request => request.priority.is_before_lessons())
+  rest = queue.filter(request => not request.priority.is_before_lessons())
+  prove is_permutation(cards_of([], first + rest), deck.cards) by {
+    permutation_partition(
+      queue,
+      it => it.priority.is_before_lessons(),
+      it => not it.priority.is_before_lessons(),
+    )
+    permutation_map(first + rest, queue, request => request.card)
+  }
+
+  draft.book_all(first, deck, today)
+  prove cards_of(draft.bookings, rest) == cards_of([], first + rest)
+  (draft, rest)
 }
 
 fn Draft.book_all(edit self, queue: [Request], deck: Deck, today: Day) {
-  for request in queue {
+  proved require @is_sound(deck, today)
+  proved require cards_of(@bookings, queue).all_distinct(card => card.id)
+  proved require every request in queue {
+    is_not_early(request.card, request.pair, request.earliest)
+      and request.priority != :for_class
+      and if request.priority == :overdue { can_have_any_day(request, deck, today) }
+  }
+
+  // Retries can't move, so they're placed before any card that might have to avoid them.
+  proved require every at, request in queue {
+    if request.card.needs_retry(today) {
+      @bookings.is_empty() and every earlier in 0..at { queue[earlier].card.needs_retry(today) }
+    }
+  }
+
+  spec before = old @bookings
+  claim @is_sound(deck, today) and identical(@timetable.room, old @timetable.room)
+  claim adds_requests(before, @bookings, queue)
+
+  for at, request in queue {
+    invariant @is_sound(deck, today) and identical(@timetable.room, old @timetable.room)
+    invariant adds_requests(before, @bookings, queue[..at])
+
     @book(request, choose_day(request, @timetable, @bookings, deck, today), deck, today)
   }
 }
@@ -100,11 +217,27 @@ fn Draft.book_lesson(
   deck: Deck,
   today: Day,
 ) -> List<Request> {
+  proved require @is_sound(deck, today) and is_near(class_day, today)
+  proved require every request in waiting { is_waiting(request, deck, today) }
+  spec before = old @bookings
+  spec queue = old waiting
+  claim @is_sound(deck, today) and identical(@timetable.room, old @timetable.room)
+  claim is_permutation(cards_of(@bookings, result), cards_of(before, queue))
+  claim every request in result { is_waiting(request, deck, today) }
+  claim every booking in before { @bookings.has(booking) }
+  claim every booking in @bookings { before.has(booking) or is_for_class(booking, deck, today) }
+
   var left = List<Request>()
-  for request in take waiting {
+  for at, request in take waiting {
+    invariant @is_sound(deck, today) and identical(@timetable.room, old @timetable.room)
+    invariant is_permutation(cards_of(@bookings, left), cards_of(before, queue[..at]))
+    invariant every it in left { is_waiting(it, deck, today) }
+    invariant every it in before { @bookings.has(it) }
+    invariant every it in @bookings { before.has(it) or is_for_class(it, deck, today) }
+
+    turns = turns_to_ask(request.card, today)
     if deck.lessons.has_word(class_day, request.card.id)
-        and @timetable.first_before(turns_to_ask(request.card, today), today, class_day)
-          is some(day) {
+        and @timetable.first_before(turns, today, class_day) is some(day) {
       @book(Request { ..request, priority: :for_class }, day, deck, today)
     } else {
       left.push(request)
@@ -115,6 +248,20 @@ fn Draft.book_lesson(
 }
 
 fn Draft.book(edit self, request: Request, day: Int, deck: Deck, today: Day) {
+  spec booking = Booking { card: request.card, day, pair: request.pair, priority: request.priority }
+  proved require @is_sound(deck, today)
+    and @timetable.has_room(day, turns_to_ask(request.card, today))
+  proved require is_timely(booking, today) and avoids_asked_rivals(booking, deck, today)
+  proved require are_rivals_apart(@bookings + [booking], deck, today)
+  proved require if request.priority == :overdue { not request.card.needs_retry(today) }
+  proved require if is_for_pile(booking) { is_full_until(@timetable, today, day) }
+  claim @is_sound(deck, today) and identical(@timetable.room, old @timetable.room)
+  claim @bookings == old @bookings + [booking]
+
+  prove every earlier in @bookings {
+    if earlier.priority == :overdue and request.priority == :overdue { earlier.day <= day }
+  }
+
   card = request.card
   @timetable.reserve(day, turns_to_ask(card, today))
   @bookings.push(Booking { card, day, pair: request.pair, priority: request.priority })
@@ -143,10 +290,11 @@ pub fn Plan.backlog(self, today: Day) -> List<Booking> {
 
 // A card is overdue just when a day with minutes has ended, on or after its due day.
 pub proof fn a_day_off_makes_nothing_overdue(deck: Deck, today: Day, booking: Booking) {
-  spec plan = spread(deck, today)
   spec is_late =
     booking.card.memory is some(known) and deck.budget.has_study_day(known.seen + known.wait, today)
-  claim plan.backlog(today).has(booking) == (plan.bookings.has(booking) and is_late)
+  claim if spread(deck, today) returns plan {
+    plan.backlog(today).has(booking) == (plan.bookings.has(booking) and is_late)
+  }
 }
 
 fn choose_day(
@@ -267,6 +415,60 @@ fn likely_repeats(card: Card, day: Int, budget: Budget, today: Day) -> List<Day>
   days
 }
 
+// What holds of a plan however many of its cards have been booked.
+spec fn Draft.is_sound(self, deck: Deck, today: Day) -> Bool {
+  spec are_turns_counted = every day: Int {
+    turns_booked(@bookings, day, today) + (@repeats.get(day) else 0) == @timetable.taken_on(day)
+  }
+
+  are_turns_counted
+    and (every _, turns in @repeats { turns >= 0 })
+    and are_rivals_apart(@bookings, deck, today)
+    and is_pile_in_order(@bookings)
+    and every booking in @bookings {
+      is_timely(booking, today)
+        and avoids_asked_rivals(booking, deck, today)
+        and if is_for_pile(booking) { is_full_until(@timetable, today, booking.day) }
+    }
+}
+
+spec fn cards_of(bookings: [Booking], requests: [Request]) -> [Card] {
+  bookings.map(booking => booking.card) + requests.map(request => request.card)
+}
+
+// Whether `after` is `before`, followed by a booking for each request.
+spec fn adds_requests(before: [Booking], after: [Booking], requests: [Request]) -> Bool {
+  after.map(booking => booking.card) == cards_of(before, requests)
+    and after[..before.size] == before
+    and every i, request in requests {
+      spec booking = after[before.size + i]
+      booking.card == request.card
+        and booking.pair == request.pair
+        and booking.priority == request.priority
+    }
+}
+
+spec fn has_first_picks(bookings: [Booking], picks: [Booking], deck: Deck, today: Day) -> Bool {
+  (every booking in picks { bookings.has(booking) }) and every booking in bookings {
+    if keeps_its_place(booking.card, booking.pair, deck, today) { picks.has(booking) }
+  }
+}
+
+// Whether a card was booked as an overdue one, with or without a lesson's help.
+spec fn is_for_pile(booking: Booking) -> Bool {
+  booking.priority == :overdue or (booking.priority == :for_class and not booking.card.is_new())
+}
+
+spec fn is_for_class(booking: Booking, deck: Deck, today: Day) -> Bool {
+  booking.priority == :for_class
+    and not keeps_its_place(booking.card, booking.pair, deck, today)
+    and any class_day: Day {
+      deck.lessons.has_word(class_day, booking.card.id)
+        and is_near(class_day, today)
+        and booking.day < class_day
+    }
+}
+
 spec fn is_timely(booking: Booking, today: Day) -> Bool {
   if booking.card.needs_retry(today) { return booking.day == today }
   booking.day >= today and is_not_early(booking.card, booking.pair, booking.day)
@@ -276,9 +478,9 @@ spec fn turns_booked(bookings: [Booking], day: Int, today: Day) -> Int {
   bookings.sum(booking => if booking.day == day { turns_to_ask(booking.card, today) } else { 0 })
 }
 
-spec fn turns_left(plan: Plan, day: Int, room: Room, today: Day) -> Int {
+spec fn turns_left(plan: Plan, day: Int, deck: Deck, today: Day, more_minutes: Size) -> Int {
   taken = turns_booked(plan.bookings, day, today) + (plan.repeats.get(day) else 0)
-  room.on(day) - taken
+  Room.of(deck, today, more_minutes).on(day) - taken
 }
 
 // Two that both need a retry both come back today.

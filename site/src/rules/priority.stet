@@ -62,6 +62,10 @@ pub fn requests(deck: Deck, today: Day) -> List<Request> {
     if request.priority == :overdue { can_have_any_day(request, deck, today) }
   }
 
+  claim every request in result {
+    request.priority.is_before_lessons() or is_waiting(request, deck, today)
+  }
+
   // The pile's cards are next to each other, with the riskiest first.
   claim every later in 0..result.size {
     every earlier in 0..later {
@@ -86,6 +90,15 @@ pub fn after_near_lessons(
   lessons: Lessons,
   today: Day,
 ) -> List<Request> {
+  claim is_permutation(result, old waiting)
+  claim every later in 0..result.size {
+    every earlier in 0..later {
+      if result[earlier].priority == :overdue and result[later].priority == :overdue {
+        result[earlier].rank <= result[later].rank
+      }
+    }
+  }
+
   later_classes = lessons.later_classes(today)
   waiting.sort_by(request => {
     class_day = if request.priority == :new_word {
@@ -130,6 +143,24 @@ pub spec fn can_have_any_day(request: Request, deck: Deck, today: Day) -> Bool {
     and every other: Int { not deck.mix_ups.keeps_apart(request.card.id, other) }
 }
 
+// Whether a card is a miss, in a round side by side, on time, a recent typo or kept apart.
+pub spec fn keeps_its_place(card: Card, pair: Pair?, deck: Deck, today: Day) -> Bool {
+  card.memory?.wait == 0
+    or pair is not none
+    or is_ahead_of_pile(card, deck.budget, today)
+    or any other: Int { deck.mix_ups.keeps_apart(card.id, other) }
+}
+
+// Whether a request is one that a lesson may place, on any day from today.
+pub spec fn is_waiting(request: Request, deck: Deck, today: Day) -> Bool {
+  if keeps_its_place(request.card, request.pair, deck, today) { return false }
+  if request.priority == :new_word { return request.card.memory is none }
+  request.priority == :overdue
+    and request.rank == -request.card.risk(today)
+    and is_not_early(request.card, none, request.earliest)
+    and can_have_any_day(request, deck, today)
+}
+
 // A card has one booking, so a word that's confused with several others meets them one at a time.
 fn pairs_to_compare(deck: Deck) -> List<Pair> {
   claim every pair in result {
@@ -168,6 +199,8 @@ fn request_for(card: Card, pairs: [Pair], deck: Deck, today: Day) -> Request {
   claim if result.priority == :overdue {
     result.rank == -card.risk(today) and can_have_any_day(result, deck, today)
   }
+
+  claim result.priority.is_before_lessons() or is_waiting(result, deck, today)
 
   if pairs.first_where(pair => pair.has(card.id)) is some(pair) {
     partner_seen = deck.card(pair.other_than(card.id))?.last_seen() else 0

@@ -1,7 +1,7 @@
 // Steps that the page tests share.
 import json { Json }
-import time
 import test_tabs { BrowserTab, css, open_tab, wait }
+import time
 import ../rules/deck { Deck }
 import ../rules/fixtures { add_lesson, deck_of, old_words }
 import ../rules/word_list
