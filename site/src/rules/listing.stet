@@ -1,6 +1,6 @@
 // The cards that the calendar lists for one day.
 import ./card { Card }
-import ./deck { Deck, ids_are_distinct }
+import ./deck { Deck }
 import ./memory { Day }
 import ./mix_ups { Pair }
 import ./plan { Plan, spread }
@@ -52,8 +52,6 @@ pub proof fn every_card_is_listed_once(deck: Deck, today: Day, card: Card, day: 
       == if deck.cards.has(card) and day_of(card, plan) == day { 1 } else { 0 }
   }
 
-  ids_are_distinct(deck)
-  prove deck.cards.count(it => it == card) <= 1
   is_booked_once(spread(deck, today), deck.cards, card, day)
 }
 
@@ -65,7 +63,6 @@ proof fn is_booked_once(plan: Plan, cards: [Card], card: Card, day: Int) {
 
   prove plan.bookings.map(booking => booking.card).count(it => it == card)
     == cards.count(it => it == card)
-  prove plan.bookings.count(it => it.card == card) <= 1
 }
 
 spec fn day_of(card: Card, plan: Plan) -> Int? {

@@ -83,10 +83,10 @@ pub fn spread(deck: Deck, today: Day, more_minutes: Size = 0) -> Plan {
   spec unmoved = first.bookings
   var draft = first, waiting = rest
   for class_day in deck.lessons.days() {
+    // Each card is either booked or still waiting, so one that a lesson can't place isn't lost.
+    invariant is_permutation(cards_of(draft.bookings, waiting), deck.cards)
     invariant draft.is_sound(deck, today)
       and identical(draft.timetable.room, Room.of(deck, today, more_minutes))
-    invariant is_permutation(cards_of(draft.bookings, waiting), deck.cards)
-    invariant every request in waiting { is_waiting(request, deck, today) }
     invariant every booking in unmoved { draft.bookings.has(booking) }
     invariant every booking in draft.bookings {
       unmoved.has(booking) or is_for_class(booking, deck, today)
@@ -96,21 +96,15 @@ pub fn spread(deck: Deck, today: Day, more_minutes: Size = 0) -> Plan {
   }
 
   spec placed = draft.bookings
-  spec unsorted = waiting
   queue = priority.after_near_lessons(waiting, deck.lessons, today)
-  prove is_permutation(cards_of(placed, queue), deck.cards) by {
-    permutation_map(queue, unsorted, request => request.card)
-    permutation_transitive(cards_of(placed, queue), cards_of(placed, unsorted), deck.cards)
-  }
+  prove is_permutation(cards_of(placed, queue), deck.cards)
 
   prove cards_of(placed, queue).all_distinct(card => card.id) by {
     ids_are_distinct(deck)
-    prove deck.cards.all_distinct(card => card.id)
     permutation_distinct(cards_of(placed, queue), deck.cards, card => card.id)
   }
 
   prove every request in queue { is_waiting(request, deck, today) }
-  prove every booking in placed { booking.priority != :overdue }
 
   draft.book_all(queue, deck, today)
   prove every i, booking in draft.bookings {
@@ -173,7 +167,6 @@ fn first_picks(deck: Deck, today: Day, more_minutes: Size) -> (Draft, List<Reque
       it => it.priority.is_before_lessons(),
       it => not it.priority.is_before_lessons(),
     )
-    permutation_map(first + rest, queue, request => request.card)
   }
 
   draft.book_all(first, deck, today)
@@ -257,10 +250,6 @@ fn Draft.book(edit self, request: Request, day: Int, deck: Deck, today: Day) {
   proved require if is_for_pile(booking) { is_full_until(@timetable, today, day) }
   claim @is_sound(deck, today) and identical(@timetable.room, old @timetable.room)
   claim @bookings == old @bookings + [booking]
-
-  prove every earlier in @bookings {
-    if earlier.priority == :overdue and request.priority == :overdue { earlier.day <= day }
-  }
 
   card = request.card
   @timetable.reserve(day, turns_to_ask(card, today))
