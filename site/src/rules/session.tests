@@ -1,6 +1,7 @@
 import json
 import ./budget { Budget, Minutes, Week }
-import ./fixtures { deck_of }
+import ./fixtures { add_lesson, add_new_words, deck_of, old_words }
+import ./outlook { Outlook }
 import ./plan { spread }
 import ./word_list
 
@@ -185,6 +186,35 @@ test "however the days go, a miss returns sooner than a right answer, and a typo
   if_right = dog_returns(deck, "perro", days_away)
   expect dog_returns(deck, "", days_away) < if_right
   expect dog_returns(deck, "perrro", days_away) <= if_right
+}
+
+test "with lessons too, a miss returns sooner than a right answer, and a typo no later" (
+  pile: Few,
+  week: Week,
+  known_since: Few?,
+  classes: List<(Few, Bool)>,
+  skipped: List<Few>,
+) {
+  var deck = dog_and_a_pile(pile, week.map(minutes => min(minutes, 1)))
+  if known_since is some(days_ago) { _ = deck.answer(0, "perro", monday - 2 - days_ago) }
+  for n, (days_away, has_dog) in classes {
+    add_lesson(edit deck, monday + days_away, ["word {n}", if has_dog { "dog" } else { "word 0" }])
+  }
+
+  days_away = skipped.map(days => monday + 1 + days)
+  if_right = dog_returns(deck, "perro", days_away)
+  expect dog_returns(deck, "", days_away) < if_right
+  expect dog_returns(deck, "perrro", days_away) <= if_right
+}
+
+test "after a holiday, a student who keeps to the plan has her list ready for class" {
+  var deck = old_words(90, 5, monday)
+  class_day: Day = monday + each(4, 7)
+  add_lesson(edit deck, class_day, add_new_words(edit deck, 12) + ["old 88", "old 89"])
+  expect Outlook.of(deck, spread(deck, monday), class_day, monday).fit == :rest_fit
+  for today in monday..class_day { answer_all(edit deck, today) }
+
+  expect Outlook.of(deck, spread(deck, class_day), class_day, class_day).ready == 14
 }
 
 type Weekday = Int where 0 <= it < 7
