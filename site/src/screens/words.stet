@@ -57,9 +57,11 @@ view Words() at "/words" in Layout {
     on.query: @query = value,
   )
 
+  fn selected() -> List<Wording> { @table.rows_when_selected().map(word => word.wording()) }
+
   // With no date, they're taken out of all their lessons.
   fn set_class_of_selected(date: ClassDate?) {
-    chosen = @table.rows_when_selected().map(word => word.wording())
+    chosen = selected()
     if date is some(it) {
       store.put_in_lesson(chosen, it)
     } else {
@@ -75,7 +77,7 @@ view Words() at "/words" in Layout {
   action delete_selected() {
     skip if running
 
-    chosen = @table.rows_when_selected().map(word => word.wording())
+    chosen = selected()
     question = "Delete {chosen.size.with_noun("word", "words")}?"
     if await dialog.confirm(
       question,
