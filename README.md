@@ -67,8 +67,9 @@ the brief's.
     or one is confused with it.
   - A typo earns a shorter wait than a right answer, so it's *due* sooner. On every later day,
     whichever days you have off, it ranks at least as high when cards that are asked alone pick their
-    days. The two are often *planned* for the same day, as when the days between are full or have no
-    minutes, or a mix-up brings the card forward. That a typo is never asked later is only tested.
+    days, before lessons are counted. The two are often *planned* for the same day, as when the days
+    between are full or have no minutes, or a mix-up brings the card forward. That a typo is never
+    asked later, with lessons or without, is only tested.
 - **Spreading a backlog never drops or duplicates a card.** The plan has every card exactly once,
   unchanged, and none in the past. None is planned before it's due, except to be asked side by side.
   The calendar's lists have each card exactly once too, on its planned day, alone or in a pair.
@@ -101,8 +102,21 @@ the brief's.
   stops being apart is only tested, and so is that a mix-up side by side parts it again.
 - **A riskier overdue card never gets a later day,** and only waits for days that are full. That
   leaves out misses that were never retried, words that are still confused and recent typos, which
-  pick first. A day's room for likely repeats counts toward its being full, and how much is kept is
-  only tested.
+  pick first. Words that a near lesson places are out of that order too, but also only wait for full
+  days. A day's room for likely repeats counts toward its being full, and how much is kept is only
+  tested.
+- **A lesson is only said to fit if each of its words is ready or planned before the class.** The
+  count of ready words is right, and just the words that won't fit are named. One or the other is
+  said exactly when the lesson is near and not all are ready. Drawing this is only tested, and so are
+  the minutes that would fit them, and the catch-up day without lessons.
+- **A lesson never changes the planned day** of a miss, a word that's kept apart, a round side by
+  side, a review that's on time or a recent typo. A word that a lesson places is in a near lesson,
+  and is planned before that class. That lessons do place their words, in the right order, and what
+  later lessons do, are only tested, against a slow model.
+- **Making, moving or removing a lesson changes nothing but the lessons,** so no card or progress is
+  lost. No lesson is empty, a deleted word leaves its lessons, and answers and corrections leave them
+  alone. A date is accepted just when it's 1 to 365 days ahead. That the screens count from the day
+  shown, and which words a pasted list puts in its lesson, are only tested.
 - The ranking has just the plan's overdue cards, in order of their estimated risk.
 - No coming day is planned more cards than its minutes allow, and there's always a next question
   while a card is planned for today. That it's one of today's cards is only tested.
@@ -114,7 +128,8 @@ the other changes in site/src/store.stet never replace your words is only tested
 ### Checked as it runs
 
 - A saved deck or a backup is refused if two cards share an id, a word is confused with itself, a
-  wait, a day or the next id is out of range, or no day has any minutes.
+  wait, a day or the next id is out of range, no day has any minutes, or a lesson is empty. A
+  backup is also refused if a lesson has a word that isn't in it.
 - **My answer is right too** is refused if another tab has changed the deck since the answer.
 - Clearing the sample does nothing if another tab has put your own words in its place.
 - A question never asks one card twice.
@@ -134,6 +149,7 @@ Beside what's named above:
 - Reading pasted lists, storage that's full or unreadable, two tabs at once, and all that the
   screens show.
 - That the sample ends once it has no words.
+- That older decks and backups open with no lessons, and that a past lesson changes no plan.
 - That a half-typed list outlasts its tab, and a half-typed answer outlasts midnight.
 
 To see that these checks still notice a mistake, run slow/plant_mistakes.py. It plants each one in
@@ -206,6 +222,10 @@ slow/mistakes.txt in a copy of the project, which takes about fifteen minutes.
   that aren't booked yet, so it can slip by several days even if every answer is right.
 - **A lesson that isn't near yet may put off the catch-up day later.** Its words only go ahead of
   the pile from seven days before its class, and until then the calendar keeps no room for that.
+- **"The rest fit" means that each word is planned before the class.** One that you miss, or that
+  falls due again before the class, needs more room, so the page may change its mind as you answer.
+- **Calendar starts at this week,** so an older lesson can't be moved or removed there. Its date
+  stays under **Words** until its words are deleted or taken out of their lessons.
 - **A capital tells two cards apart,** as with `Essen` and `essen`. So if one card has `Hola` and
   another `hola`, each spelling is a mix-up on the other card.
 - **The backup is your safeguard.** A browser that's killed can lose the last minute's changes, and
@@ -214,8 +234,8 @@ slow/mistakes.txt in a copy of the project, which takes about fifteen minutes.
 ## The code
 
 site/src/rules has the rules, with no vars or views. Start with judge.stet, memory.stet and
-plan.stet. changes.stet says what an answer or an edit may do to the cards. site/src/store.stet
-saves the deck, and site/src/screens draws it.
+plan.stet. changes.stet says what an answer or an edit may do to the cards, and outlook.stet how a
+lesson stands. site/src/store.stet saves the deck, and site/src/screens draws it.
 
 The page uses Stet's look, data table, dialogs, toasts, file button and icons. It leaves out
 extra/diff_view, which compares documents and not the letters of a word; tabs, since each screen has
