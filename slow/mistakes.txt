@@ -195,3 +195,58 @@ A sample that an older page emptied takes in her words
 store.stet: test screens/sample_bar.tests
 - var saved = try json.try_decode<Saved>(text)
 + var saved = try json.try_decode<Saved>(text); if saved.days_skipped is not none { return saved }
+
+A class eight days away is near
+rules/lessons.stet: prove is_near
+- const near_days = 7
++ const near_days = 8
+
+A lesson's word is placed on the class date
+rules/plan.stet: test rules/
+- first_before(turns, today, class_day)
++ first_before(turns, today, class_day + 1)
+
+The latest class picks first
+rules/lessons.stet: test rules/lesson_model.tests
+- @card_ids.keys().sorted()
++ @card_ids.keys().sorted().reversed()
+
+A near lesson that has no room still puts its new words ahead of others
+rules/lessons.stet: test rules/lesson_model.tests
+- day => day > today + near_days
++ day => day > today
+
+A later lesson reorders the pile
+rules/priority.stet: test rules/lesson_model.tests
+- class_day = if request.priority == :new_word {
++ class_day = if request.priority != :for_class {
+
+The minutes leave out the reviews that come before a class
+rules/outlook.stet: test rules/outlook.tests
+- known.due() < class_day
++ known.due() < today
+
+The minutes leave out a sooner class
+rules/outlook.stet: test rules/outlook.tests
+- today < day <= class_day
++ today < day and day == class_day
+
+The minutes are added to a day off
+rules/timetable.stet: test rules/outlook.tests
+- if usual == 0 { 0 } else { usual + more_minutes }
++ usual + more_minutes
+
+A word that's already there doesn't join the lesson
+store.stet: test screens/add_words.tests
+- prompts.has(card.prompt))
++ prompts.has(card.prompt) and card.id > 0)
+
+In the sample, a class date counts from the real day
+screens/class_date.stet: test screens/lesson.tests
+- date.day_number(), store.today)
++ date.day_number(), days.current)
+
+A lesson leaves Today on its class date
+screens/lesson.stet: test screens/lesson.tests
+- day == store.today or is_near
++ is_near
