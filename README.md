@@ -107,8 +107,9 @@ the brief's.
   tested.
 - **A lesson is only said to fit if each of its words is ready or planned before the class.** The
   count of ready words is right, and just the words that won't fit are named. One or the other is
-  said exactly when the lesson is near and not all are ready. Drawing this is only tested, and so are
-  the minutes that would fit them, and the catch-up day without lessons.
+  said exactly when the lesson is near and not all are ready. That the screens draw this, from the
+  current plan, is only tested. So are the minutes that would fit them, and the catch-up day without
+  lessons.
 - **A lesson never changes the planned day** of a miss, a word that's kept apart, a round side by
   side, a review that's on time or a recent typo. A word that a lesson places is in a near lesson,
   and is planned before that class. That lessons do place their words, in the right order, and what
