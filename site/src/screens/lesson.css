@@ -3,4 +3,4 @@
 .readiness progress { width: 100% }
 .ready, .success, .danger { font-weight: 600 }
 .lesson-words { display: flex; flex-wrap: wrap; gap: 0.3rem; max-height: 10rem; margin: 0; padding: 0; overflow: auto; list-style: none }
-.lesson-words li { margin: 0; padding: 0.1rem 0.55rem; border-radius: 6px; background: var(--muted); font-size: 0.9rem; overflow-wrap: anywhere }
+.lesson-words li { margin: 0; padding: 0.1rem 0.55rem; border-radius: 6px; background: var(--secondary); font-size: 0.9rem; overflow-wrap: anywhere }
