@@ -49,6 +49,26 @@ days after the day shown.
   number is enough, and one fewer isn't. It's given even if it would take a day past the 60 minutes
   that can be set, and the page then says so. If no number would do, it says that.
 
+## Parts in brackets
+
+A part is a pair of round brackets in an answer or a synonym, with what's between them, as in
+`acordarse (de)` or `lavar(se)`. Brackets in a prompt, and other kinds of bracket, are just letters.
+
+- **Each part may be left out,** or typed with or without its brackets, whatever you do with the
+  others. Each such *form* gets the verdict and the wait of the answer as written. No space is added,
+  so `lavar(se)` gives `lavar` and `lavarse`.
+- **An answer has no parts** if its brackets are unmatched or nested, are more than three pairs, or
+  leave nothing outside but a sentence's punctuation. They then count as letters.
+- **Slips and accents** are judged against the forms. But another word of up to three letters in a
+  part's place is a miss, as `acordarse a` is. It has to stand as a word, so `lavarme` is a typo.
+- **A form counts as its card's answer** everywhere. On another card it's a mix-up, unless that card
+  has it too, and pasting it again adds no synonym.
+- **Slashes and semicolons** are read as if the parts weren't there, so none inside a part divides
+  anything. `cansado/a (adj.)` is `cansado (adj.)` or `cansado/a (adj.)`. The limit is that
+  `pensar (en/de)` doesn't give `pensar en`. Write `pensar (en) / pensar (de)` for that.
+- **Only the answer as written** is saved and listed, so older cards and backups have their forms
+  too. After a slip, the feedback also shows the form that you were nearest to.
+
 ## The rules that it keeps
 
 ### Proved
@@ -162,8 +182,9 @@ slow/mistakes.txt in a copy of the project, which takes about fifteen minutes.
   is a typo. A misspelling that's as near to another card's word is a miss, unless the asked card has
   that word too. A mix-up names the nearest card.
   - Capitals and a sentence's punctuation, in any script, count only where they tell two cards
-    apart. So `15` passes for `1,5`. Quotes, brackets and hyphens count as letters, and `ß` and `œ`
-    as two. Invisible characters in an answer never count, including Persian's non-joiner.
+    apart. So `15` passes for `1,5`. Quotes, hyphens and brackets that make no part count as
+    letters, and `ß` and `œ` as two. Invisible characters in an answer never count, including
+    Persian's non-joiner.
   - A slip in any word of up to three letters is a miss, even in a long phrase, as in
     `la pomme d terre`. That's only seen if you typed as many words as the answer has, so
     `la pomme dterre` is a typo with two slips.
