@@ -1,0 +1,73 @@
+test "a part is kept, typed without its brackets, or left out, and no space is added" {
+  expect forms("acordarse (de)") == ["acordarse (de)", "acordarse de", "acordarse"]
+  expect forms("lavar(se)") == ["lavar(se)", "lavarse", "lavar"]
+  expect forms("darse ( la ) vuelta") == ["darse ( la ) vuelta", "darse la vuelta", "darse vuelta"]
+}
+
+test "each part is treated by itself, up to three" {
+  expect forms("(sich) freuen (auf)") == [
+    "(sich) freuen (auf)", "sich freuen (auf)", "freuen (auf)",
+    "(sich) freuen auf", "sich freuen auf", "freuen auf",
+    "(sich) freuen", "sich freuen", "freuen",
+  ]
+
+  expect Set.of(forms("hablar (a) (de) (con)")).size == 27
+}
+
+test "brackets that make no part count as letters" {
+  answer = each(
+    "mano",
+    "(nada)",
+    "(no) (nada)",
+    "¿(nada)?",
+    "sonrisa (f",
+    "sonrisa f)",
+    "a) sonrisa (f)",
+    "sonrisa (f))",
+    "sonrisa )f(",
+    "casa (de (la) playa)",
+    "hablar (a) (de) (con) (por)",
+    "mano [f.]",
+    "手（て）",
+  )
+
+  expect forms(answer) == [answer] and not has_parts(answer)
+}
+
+table Token | text: Str {
+  open      | "("
+  close     | ")"
+  part      | "(de)"
+  word      | "sol"
+  space     | " "
+  mark      | "?"
+}
+
+// The ticket's rule, read a character at a time. Each digit of `choices` is for one part.
+fn slow_form(answer: Str, take choices: Int) -> Text {
+  var form = "", outside = "", depth = 0, pairs = 0
+  for letter in answer.chars {
+    if letter == '(' { depth += 1 }
+    if depth > 1 or (letter == ')' and depth == 0) { return answer }
+    if depth == 0 { outside.push_char(letter) }
+    is_bracket = letter is '(' | ')'
+    if depth == 0 or choices % 3 == 0 or (choices % 3 == 1 and not is_bracket) {
+      form.push_char(letter)
+    }
+
+    if letter == ')' {
+      depth -= 1
+      pairs += 1
+      choices /= 3
+    }
+  }
+
+  if depth == 0 and 1 <= pairs <= 3 and outside.contains("sol") { tidy(form) } else { answer }
+}
+
+test "the forms are those of a slow model" (tokens: List<Token>) {
+  for count in 0..=min(tokens.size, 9) {
+    answer = tokens[..count].map(token => token.text).join("")
+    expect Set.of(forms(answer)) == Set.of(List.filled_by(27, n => slow_form(answer, n)))
+  }
+}
