@@ -36,7 +36,8 @@ pub fn Phrase.outside(self) -> Text { @start + @parts.map(part => part.after).jo
 
 pub fn has_parts(answer: Str) -> Bool { not Phrase.of(answer).parts.is_empty() }
 
-// Each part may be as it's written, without its brackets, or left out.
+// Each part may be as it's written, without its brackets, or left out. The answer itself comes
+// first.
 pub fn forms(answer: Str) -> List<Text> {
   phrase = Phrase.of(answer)
   if phrase.parts.is_empty() { return [answer] }
@@ -48,5 +49,11 @@ pub fn forms(answer: Str) -> List<Text> {
       + found.map(it => "{it}{part.after}")
   }
 
-  found.map(form => tidy(form))
+  [answer] + found[1..].map(form => tidy(form))
+}
+
+// Whether `typed` is one of the answer's forms, but for capitals and punctuation.
+pub fn is_loose_form(typed: Str, answer: Str) -> Bool {
+  spelled = relaxed(typed)
+  forms(answer).any(form => relaxed(form) == spelled)
 }

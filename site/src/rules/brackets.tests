@@ -62,6 +62,7 @@ fn slow_form(answer: Str, take choices: Int) -> Text {
     }
   }
 
+  if form == answer { return answer }
   if depth == 0 and 1 <= pairs <= 3 and outside.contains("sol") { tidy(form) } else { answer }
 }
 

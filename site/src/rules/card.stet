@@ -1,4 +1,5 @@
 import json { Json }
+import ./brackets
 import ./budget { Budget }
 import ./memory { Day, Memory }
 import ./spelling { visible }
@@ -23,16 +24,25 @@ pub fn Card.has_wording(self, wording: Wording) -> Bool {
   @id == wording.id and @wording() == wording
 }
 
-// Everything that counts as right, with the main answer first.
+// The answers as they're written, with the main one first.
 pub fn Card.answers(self) -> List<Text> { [@answer] + @synonyms }
 
-// Whether `typed` is one of the card's answers, letter for letter.
+// Everything that counts as right.
+pub fn Card.forms(self) -> List<Text> { @answers().flat_map(answer => brackets.forms(answer)) }
+
+// The answer with parts that `form` comes from. Any other word is left as it is.
+pub fn Card.as_written(self, form: Str) -> Text {
+  source = @answers().first_where(it => brackets.is_loose_form(form, it)) else return form
+  if brackets.has_parts(source) { source } else { form }
+}
+
+// Whether `typed` is a form of one of the card's answers, letter for letter.
 pub fn Card.is_spelled(self, typed: Str) -> Bool {
   claim if typed == @answer or @synonyms.has(typed) { result }
-  claim result == any answer in @answers() { visible(answer) == visible(typed) }
+  claim result == any form in @forms() { visible(form) == visible(typed) }
 
   spelled = visible(typed)
-  visible(@answer) == spelled or @synonyms.any(synonym => visible(synonym) == spelled)
+  @forms().any(form => visible(form) == spelled)
 }
 
 pub fn Card.is_new(self) -> Bool { @memory is none }

@@ -1,9 +1,11 @@
 // Decides what a typed answer was: right, a synonym, a typo, another card's answer, or just wrong.
 import json { Json }
+import ./brackets
 import ./card { Card }
 import ./memory { Grade }
-import ./spelling { bare, differs_by_article, has_article_of, relaxed }
+import ./spelling { bare, differs_by_article, has_article_of, relaxed, visible }
 
+// `meant` is the form that she was nearest to.
 pub type Verdict =
   | right
   | synonym
@@ -43,7 +45,7 @@ pub fn judge(typed: Str, asked: Card, cards: [Card]) -> Verdict {
 
   // Nothing is marked right but the card's own answers.
   claim if result.grade() == :right {
-    asked.is_spelled(typed) or any answer in asked.answers() { relaxed(answer) == relaxed(typed) }
+    asked.is_spelled(typed) or any form in asked.forms() { relaxed(form) == relaxed(typed) }
   }
 
   // A right answer is never marked down, and no card is blamed that isn't in the deck.
@@ -70,8 +72,7 @@ pub fn judge(typed: Str, asked: Card, cards: [Card]) -> Verdict {
 
 pub spec fn is_loosely_right(typed: Str, card: Card) -> Bool {
   spelled = relaxed(typed)
-  not spelled.is_empty()
-    and (relaxed(card.answer) == spelled or any it in card.synonyms { relaxed(it) == spelled })
+  not spelled.is_empty() and any form in card.forms() { relaxed(form) == spelled }
 }
 
 // How the deck already writes `typed`, if it does. A second spelling would seem to tell two cards
@@ -84,12 +85,11 @@ pub fn usual_spelling(typed: Str, cards: [Card]) -> Text {
 
   spelled = relaxed(typed)
   if spelled.is_empty() or cards.any(card => card.is_spelled(typed)) { return typed }
-  cards.flat_map(card => card.answers()).first_where(answer => relaxed(answer) == spelled)
-    else typed
+  cards.flat_map(card => card.forms()).first_where(form => relaxed(form) == spelled) else typed
 }
 
 spec fn forgives_no_article(verdict: Verdict, typed: Str, asked: Card) -> Bool {
-  answers = asked.answers()
+  answers = asked.forms()
   match verdict {
     :accent(meant) => answers.has(meant) and bare(typed) == bare(meant)
     :typo(meant) => answers.has(meant)
@@ -100,12 +100,12 @@ spec fn forgives_no_article(verdict: Verdict, typed: Str, asked: Card) -> Bool {
 }
 
 fn accepted(typed: Str, asked: Card) -> Verdict {
-  if relaxed(typed) == relaxed(asked.answer) { :right } else { :synonym }
+  if brackets.is_loose_form(typed, asked.answer) { :right } else { :synonym }
 }
 
 fn is_loosely_spelled(typed: Str, card: Card) -> Bool {
   spelled = relaxed(typed)
-  card.answers().any(answer => relaxed(answer) == spelled)
+  card.forms().any(form => relaxed(form) == spelled)
 }
 
 // A misspelling is only forgiven if it's nearer to this card than to any other.
@@ -117,12 +117,12 @@ fn judge_misspelling(typed: Str, asked: Card, cards: [Card]) -> Verdict {
   claim forgives_no_article(result, typed, asked)
 
   own = misspelled_answer(typed, asked)
-  if own is none and answer_but_for_article(typed, asked.answers()) is some(meant) {
+  if own is none and answer_but_for_article(typed, asked.forms()) is some(meant) {
     return :article(meant)
   }
 
   if nearest_other(typed, asked, cards) is some((other_slips, other_id)) {
-    (own_slips, _) = resemblance(typed, asked.answers()) else return :mix_up(other_id)
+    (own_slips, _) = resemblance(typed, asked.forms()) else return :mix_up(other_id)
     if other_slips < own_slips { return :mix_up(other_id) }
     if other_slips == own_slips { return :wrong }
   }
@@ -137,12 +137,13 @@ fn nearest_other(typed: Str, asked: Card, cards: [Card]) -> (Int, Int)? {
     id != asked.id and any other in cards { other.id == id }
   }
 
+  own = Set.of(asked.forms().map(form => visible(form)))
   var near = List<(Int, Int)>()
   for other in cards {
     if other.id == asked.id { continue }
 
     // A word that both cards accept can't be confused with itself.
-    unshared = other.answers().filter(answer => not asked.is_spelled(answer))
+    unshared = other.forms().filter(form => not own.has(visible(form)))
     if resemblance(typed, unshared) is some((slips, _)) { near.push((slips, other.id)) }
   }
 
@@ -164,8 +165,8 @@ fn answer_but_for_article(typed: Str, answers: [Text]) -> Text? {
 // The nearest answer, unless a wrong article explains `typed` better. So "la amigo" is a miss of
 // "el amigo", and not a typo of the same card's "la amiga".
 fn misspelled_answer(typed: Str, card: Card) -> (Int, Text)? {
-  (slips, meant) = try nearest_answer(typed, card.answers())
-  for answer in card.answers() {
+  (slips, meant) = try nearest_answer(typed, card.forms())
+  for answer in card.forms() {
     if spelling.slips_after_other_article(typed, answer) is some(count) and count < slips {
       return none
     }

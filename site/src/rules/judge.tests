@@ -297,3 +297,38 @@ test "punctuation doesn't matter in other scripts either" {
   expect verdict_alone(typed, [answer]) == :right
   expect verdict_alone("？", [answer]) == :blank
 }
+
+test "a form of another card's answer is a mix-up, unless the asked card has it too" {
+  wash = Card { id: 0, prompt: "to wash", answer: "lavar(se)" }
+  carry = Card { id: 1, prompt: "to raise", answer: "levar" }
+  expect judge("lavar", carry, []) == :typo("levar")
+  expect judge("lavar", carry, [wash]) == :mix_up(0)
+  expect judge("Lavarse!", carry, [wash]) == :mix_up(0)
+  expect judge("lavarze", carry, [wash]) == :mix_up(0)
+  expect judge("lovar", carry, [wash]) == :wrong
+
+  clean = Card { id: 2, prompt: "to clean", answer: "lavar" }
+  expect judge("lavar", wash, [clean]) == :right and judge("lavar", clean, [wash]) == :right
+  expect judge("lavr", wash, [clean]) == :typo("lavar")
+  expect judge("lavr", clean, [wash]) == :typo("lavar")
+}
+
+test "a capital tells two cards' forms apart" {
+  food = Card { id: 0, prompt: "food", answer: "Essen (n.)" }
+  eat = Card { id: 1, prompt: "to eat", answer: "essen (v.)" }
+  expect judge("Essen", eat, [food]) == :mix_up(0) and judge("ESSEN", eat, [food]) == :right
+}
+
+test "a form of the main answer is right, even if it's a synonym too" {
+  expect verdict_alone("acordarse", ["acordarse (de)", "acordarse"]) == :right
+}
+
+test "a form's own length earns it slips, and its article still counts" {
+  expect verdict_alone("mas", ["mes(es)"]) == :wrong
+  expect verdict_alone("mesez", ["mes(es)"]) == :typo("meses")
+  expect verdict_alone("mano", ["la mano (f.)"]) == :article("la mano")
+  expect verdict_alone("el mano", ["la mano (f.)"]) == :article("la mano")
+  expect verdict_alone("agua", ["(el) agua"]) == :right
+  expect verdict_alone("la agua", ["(el) agua"]).grade() == :missed
+  expect verdict_alone("el agau", ["(el) agua"]) == :typo("el agua")
+}

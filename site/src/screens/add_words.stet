@@ -87,6 +87,7 @@ pub view PasteForm(children: view()) {
       ></textarea>
       <small>
         "One pair to a line, divided by =, a dash, a comma or a tab. Put / between synonyms."
+        " In an answer, a part in brackets is optional."
       </small>
     </label>
     if not @preview.is_empty() { <Preview/> }

@@ -23,11 +23,8 @@ pub view Feedback(mark: Marked, on.overrule) {
   <IndexCard prompt={mark.card.prompt} tag={title(mark.verdict)} grade={mark.verdict.grade()}>
     match mark.verdict {
       :right | :blank => <Solution mark={mark} word={mark.card.answer}/>
-      :synonym => <Solution mark={mark} word={mark.typed}/>
-      :accent(meant) | :typo(meant) | :article(meant) => {
-        <Solution mark={mark} word={meant} against={mark.typed}/>
-        <p class="typed">"You typed " <Contrast word={mark.typed} against={meant}/></p>
-      }
+      :synonym => <Solution mark={mark} word={mark.card.as_written(mark.typed)}/>
+      :accent(meant) | :typo(meant) | :article(meant) => <NearMiss mark={mark} meant={meant}/>
       :mix_up(other_id) => {
         <Solution mark={mark} word={mark.card.answer} against={mark.typed}/>
         <OtherCard typed={mark.typed} id={other_id}/>
@@ -51,13 +48,26 @@ view Solution(mark: Marked, word: Str, against: Str = "") {
   if not @others.is_empty() { <p class="others muted">"or {@others.join(" / ")}"</p> }
 }
 
+// A part that she left out was no mistake, so letters are only marked in the form that she meant.
+view NearMiss(mark: Marked, meant: Str) {
+  live written = mark.card.as_written(meant)
+
+  <Solution mark={mark} word={@written} against={if @written == meant { mark.typed } else { "" }}/>
+  <p class="typed">
+    "You typed " <Contrast word={mark.typed} against={meant}/>
+    if @written != meant and mark.verdict.grade() == :slipped {
+      " for " <Contrast word={meant} against={mark.typed}/>
+    }
+  </p>
+}
+
 view OtherCard(typed: Str, id: Int) {
   other = store.deck.card(id) else return
 
   <p class="typed">
     "You typed " <span class="word">{typed}</span>
-    if not other.is_spelled(typed) and resemblance(typed, other.answers()) is some((_, meant)) {
-      ". That looks like " <span class="word">{meant}</span>
+    if not other.is_spelled(typed) and resemblance(typed, other.forms()) is some((_, meant)) {
+      ". That looks like " <span class="word">{other.as_written(meant)}</span>
     }
     ", which means “{other.prompt}”."
   </p>

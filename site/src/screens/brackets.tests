@@ -1,0 +1,133 @@
+// Answers that have a part in brackets, from pasting them to a backup.
+import test_tabs { BrowserTab, css, open_tab, role }
+import ../rules/deck { Deck }
+import ./steps { check, first_day, open_with }
+
+with test_tabs
+
+const right: Text = "Right | Due again in 3 days"
+const synonym: Text = "A valid synonym | Due again in 3 days"
+const typo: Text = "Just a typo | Due again tomorrow"
+const accent: Text = "Mind the accent | Due again tomorrow"
+const miss: Text = "Not this time | Comes back today"
+
+fn first_try(lines: Str, typed: Str) -> BrowserTab {
+  tab = open_with(lines)
+  tab.click("Start")
+  check(tab, tab.texts(css(".prompt"))[0], typed)
+  tab
+}
+
+fn verdict(tab: BrowserTab) -> Text { tab.texts(css(".tag, .returns")).join(" | ") }
+
+fn words_shown(tab: BrowserTab) -> List<Text> { tab.texts(css(".solution, .others, .typed")) }
+
+test "a part may be left out or typed, and the feedback has the answer as written" {
+  tab = first_try(
+    "to remember = acordarse (de)",
+    each("acordarse", "Acordarse de", "acordarse (de)"),
+  )
+  expect verdict(tab) == right and words_shown(tab) == ["acordarse (de)"]
+}
+
+test "answers are judged against the forms" {
+  (line, typed, expected): (Text, Text, Text) = each(
+    ("to remember = acordarse (de)", "acordrse", typo),
+    ("to remember = acordarse (de)", "acordrse de", typo),
+    ("to remember = acordarse (de)", "de", miss),
+    ("to wash = lavar(se)", "lavar", right),
+    ("to wash = lavar(se)", "lavarse", right),
+    ("the lesson = la lección (f.)", "la lección", right),
+    ("the lesson = la lección (f.)", "la leccion", accent),
+    ("the lesson = la lección (f.)", "f", miss),
+    ("to look forward = (sich) freuen (auf)", "freuen", right),
+    ("to look forward = (sich) freuen (auf)", "sich freuen", right),
+    ("to look forward = (sich) freuen (auf)", "freuen auf", right),
+    ("to look forward = (sich) freuen (auf)", "sich freuen auf", right),
+    ("to look forward = (sich) freuen (auf)", "sich freuen an", miss),
+    ("to look forward = (sich) freuen (auf)", "sich auf", miss),
+  )
+
+  expect verdict(first_try(line, typed)) == expected
+}
+
+test "a synonym has forms too, which are never listed" {
+  (typed, expected, shown): (Text, Text, Text) = each(
+    ("subir", right, "subir (a) or montar (en)"),
+    ("subir a", right, "subir (a) or montar (en)"),
+    ("montar", synonym, "montar (en) or subir (a)"),
+    ("montar en", synonym, "montar (en) or subir (a)"),
+  )
+
+  tab = first_try("to get on = subir (a) / montar (en)", typed)
+  expect verdict(tab) == expected and words_shown(tab).join(" ") == shown
+  tab.visit("/words")
+  expect tab.texts(css("tbody .word")) == ["subir (a) / montar (en)"]
+}
+
+test "brackets that make no part have to be typed" {
+  (line, typed, expected): (Text, Text, Text) = each(
+    ("nothing = (nada)", "(nada)", right),
+    ("nothing = (nada)", "nada", miss),
+    ("smile = sonrisa (f", "sonrisa", miss),
+    ("house = casa (de (la) playa)", "casa", miss),
+    ("to talk = hablar (a) (de) (con) (por)", "hablar", miss),
+    ("hand = mano [f.]", "mano", miss),
+  )
+
+  expect verdict(first_try(line, typed)) == expected
+}
+
+test "a slip is marked in the nearest form, and a part that's left out isn't marked" {
+  tab = first_try("to remember = acordarse (de)", "acordrse")
+  expect words_shown(tab) == ["acordarse (de)", "You typed acordrse for acordarse"]
+  expect tab.texts(css("mark")) == ["a"]
+}
+
+test "a miss shows only answers as they're written" {
+  (typed, said): (Text, Text) = each(
+    ("mano", "You typed mano"),
+    ("lavarse", "You typed lavarse, which means “to wash”."),
+    ("lavarze", "You typed lavarze. That looks like lavar(se), which means “to wash”."),
+  )
+
+  tab = first_try("the hand = la mano (f.)\nto wash = lavar(se)", typed)
+  expect words_shown(tab) == ["la mano (f.)", said]
+}
+
+// The page wrote this before it had parts. The word was known at first sight on February 26.
+const old_backup: Text = `{"cards":[{"id":0,"prompt":"to remember","answer":"acordarse (de)",`
+  + `"synonyms":[],"memory":{"seen":20875,"strength":3,"wait":3,"lapses":0,"had_typo":false}}],`
+  + `"mix_ups":{"pairs":[]},"lessons":{"card_ids":[]},"budget":{"week":[10,10,10,10,10,10,10]},`
+  + `"diary":{"day":20875,"answers":[{"card_id":0,"verdict":"right","turns":3}],`
+  + `"extra_minutes":0},"next_id":1}`
+
+test "a card from an older backup has its forms, and keeps its brackets and its progress" {
+  tab = open_tab("/")
+  tab.add_file("backup.json", "application/json", old_backup)
+  tab.type(css("input[type=file]"), "backup.json")
+  tab.click("Start")
+  check(tab, "to remember", "acordarse")
+  expect verdict(tab) == "Right | Due again in 8 days"
+
+  tab.visit("/words")
+  tab.click("Edit to remember")
+  tab.type(role(:field, "You see"), "to recall")
+  tab.click("Save")
+  tab.reload()
+  tab.click("Edit to recall")
+  expect tab.value(role(:field, "You type")) == "acordarse (de)"
+  tab.click("Cancel")
+  tab.click("Save a backup")
+  saved = Deck.from_backup(tab.downloads()[0].body.utf8_lossy()) else panic("it's a backup")
+  expect saved.cards.map(card => card.answers()) == [["acordarse (de)"]]
+  expect saved.cards[0].memory?.due() == first_day + 8
+}
+
+test "the hint says that a part is optional, and pasting a form adds no synonym" {
+  tab = open_with("to remember = acordarse (de)\nto wash = lavar")
+  tab.visit("/words/add")
+  expect tab.has_text(css("textarea + small"), "a part in brackets is optional")
+  tab.type("Word pairs", "to remember = acordarse\nto wash = lavar(se)")
+  expect tab.texts(css(".preview .badge")) == ["already there", "adds a synonym"]
+}
