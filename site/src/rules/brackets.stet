@@ -1,5 +1,6 @@
 // Finds an answer's parts in round brackets, and the forms that they give it.
-import ./spelling { relaxed, tidy }
+import unicode
+import ./spelling { bare, distance, is_short, relaxed, tidy }
 
 const most_parts = 3
 
@@ -40,16 +41,18 @@ pub fn has_parts(answer: Str) -> Bool { not Phrase.of(answer).parts.is_empty() }
 // first.
 pub fn forms(answer: Str) -> List<Text> {
   phrase = Phrase.of(answer)
-  if phrase.parts.is_empty() { return [answer] }
+  if phrase.parts.is_empty() { [answer] } else { [answer] + phrase.forms()[1..] }
+}
 
-  var found: List<Text> = [phrase.start]
-  for part in phrase.parts {
+fn Phrase.forms(self) -> List<Text> {
+  var found: List<Text> = [@start]
+  for part in @parts {
     found = found.map(it => "{it}({part.inside}){part.after}")
       + found.map(it => "{it}{part.inside}{part.after}")
       + found.map(it => "{it}{part.after}")
   }
 
-  [answer] + found[1..].map(form => tidy(form))
+  found.map(form => tidy(form))
 }
 
 // Whether `typed` is one of the answer's forms, but for capitals and punctuation.
@@ -57,3 +60,36 @@ pub fn is_loose_form(typed: Str, answer: Str) -> Bool {
   spelled = relaxed(typed)
   forms(answer).any(form => relaxed(form) == spelled)
 }
+
+// Whether `typed` has another short word in a part's place, as "acordarse a" has for
+// "acordarse (de)". It has if putting that word there brings an answer nearer than any form is.
+pub fn swaps_a_part(typed: Str, answers: [Text]) -> Bool {
+  got = plain(typed)
+  short_words = Set.of(unicode.words(got).filter(word => is_short(word)).map(word => "{word}"))
+  swapped = answers.flat_map(answer => Phrase.of(answer).forms_with_one_of(short_words))
+  if_swapped = fewest_slips(got, swapped) else return false
+  if_not = fewest_slips(got, answers.flat_map(answer => forms(answer)))
+  if_swapped < (if_not else panic("every answer has a form"))
+}
+
+fn Phrase.forms_with_one_of(self, words: Set<Text>) -> List<Text> {
+  var found = List<Text>()
+  for i, part in @parts {
+    for word in words {
+      if word == plain(part.inside) { continue }
+      var swapped = self
+      swapped.parts[i].inside = " {word} "
+      found.append(swapped.forms())
+    }
+  }
+
+  found
+}
+
+fn fewest_slips(got: Str, candidates: [Text]) -> Int? {
+  distinct = Set.of(candidates.map(candidate => plain(candidate)))
+  distinct.map(wanted => distance(got.chars.list(), wanted.chars.list())).min()
+}
+
+// Just the words. An apostrophe ends one, as in "s'asseoir".
+fn plain(text: Str) -> Text { tidy(bare(text).replace("(", "").replace(")", "").replace("'", " ")) }

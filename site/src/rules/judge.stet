@@ -128,7 +128,8 @@ fn judge_misspelling(typed: Str, asked: Card, cards: [Card]) -> Verdict {
   }
 
   (slips, meant) = own else return :wrong
-  if slips == 0 { :accent(meant) } else { :typo(meant) }
+  if slips == 0 { return :accent(meant) }
+  if brackets.swaps_a_part(typed, asked.answers()) { :wrong } else { :typo(meant) }
 }
 
 // How many slips away the nearest other card is, and its id.

@@ -332,3 +332,64 @@ test "a form's own length earns it slips, and its article still counts" {
   expect verdict_alone("la agua", ["(el) agua"]).grade() == :missed
   expect verdict_alone("el agau", ["(el) agua"]) == :typo("el agua")
 }
+
+test "another short word in a part's place is a miss, however it's written" {
+  (answer, typed): (Text, Text) = each(
+    ("acordarse (de)", "acordarse d"),
+    ("acordarse (de)", "Acordarse (a)."),
+    ("acordarse (de)", "acordars a"),
+    ("acordarse (algo)", "acordarse a"),
+    ("la lección (f.)", "la lección (m.)"),
+    ("acostumbrar(se)", "acostumbrar me"),
+    ("acordar(se) (de)", "acordarse a"),
+    ("erinnern (sich)", "erinnern ich"),
+    ("(s')asseoir", "m'asseoir"),
+    ("tener ganas (de) dormir", "tener ganas a dormir"),
+  )
+
+  expect verdict_alone(typed, [answer]) == :wrong
+}
+
+// A short first word counts as an article, so that miss has a name.
+expect verdict_alone("ich freuen", ["(sich) freuen (auf)"]) == :article("freuen")
+
+test "a short word in a part's place is no typo of a synonym, unless that has the word" {
+  expect verdict_alone("acordarse a", ["acordarse (de)", "acordarse"]) == :wrong
+  expect verdict_alone("acordrse a", ["acordarse (de)", "acordarse (a)"]) == :typo("acordarse a")
+}
+
+test "a slip that's only near a part is still forgiven" {
+  (answer, typed, meant): (Text, Text, Text) = each(
+    ("acordarse (de)", "acordarsede", "acordarse de"),
+    ("acordarse (de)", "acordars e", "acordarse"),
+    ("acordarse (de)", "acordarse (de", "acordarse (de)"),
+    ("acordarse (algo)", "acordarse alog", "acordarse algo"),
+    ("acostumbrar(se)", "acostumbrar se", "acostumbrarse"),
+    ("lavar(se)", "lavarme", "lavarse"),
+    ("hablar (a) (de)", "hablr de", "hablar de"),
+    ("pensar (en) mi casa", "pensar mi csa", "pensar mi casa"),
+  )
+
+  expect verdict_alone(typed, [answer]) == :typo(meant)
+  expect verdict_alone("acordarse dé", ["acordarse (de)"]) == :accent("acordarse de")
+}
+
+const short_words: List<Text> = ["a", "y", "de", "da", "en", "con", "des"]
+
+test "no short word passes for another, wherever the part is" {
+  (before, after): (Text, Text) = each(
+    ("", " acostumbrarse"),
+    ("acostumbrarse ", ""),
+    ("tener ganas ", " dormir"),
+    ("¿te acuerdas ", "?"),
+  )
+
+  for part in short_words {
+    answers: List<Text> = ["{before}({part}){after}"]
+    for word in short_words {
+      expected: Grade = if word == part { :right } else { :missed }
+      expect verdict_alone("{before}{word}{after}", answers).grade() == expected
+      expect verdict_alone("{before}({word}){after}", answers).grade() == expected
+    }
+  }
+}

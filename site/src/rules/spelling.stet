@@ -107,7 +107,7 @@ fn slips_allowed(letters: Int) -> Int {
   if letters <= short_word_letters { 0 } else if letters <= 8 { 1 } else { 2 }
 }
 
-fn is_short(word: Str) -> Bool { word.char_count() <= short_word_letters }
+pub fn is_short(word: Str) -> Bool { word.char_count() <= short_word_letters }
 
 // Whether the article and the word are both right, and only what joins them isn't.
 fn is_only_misjoined(typed: Str, answer: Str) -> Bool {
@@ -149,7 +149,7 @@ fn changes_a_short_word(typed: Str, answer: Str) -> Bool {
 }
 
 // The fewest letters to add, drop, replace or swap with a neighbor to turn one into the other.
-fn distance(from: [Char], to: [Char]) -> Int {
+pub fn distance(from: [Char], to: [Char]) -> Int {
   claim result >= 0 and (result == 0) == (from == to)
 
   // costs[i][j] is the distance between the first i letters of one and the first j of the other.

@@ -34,6 +34,7 @@ test "answers are judged against the forms" {
   (line, typed, expected): (Text, Text, Text) = each(
     ("to remember = acordarse (de)", "acordrse", typo),
     ("to remember = acordarse (de)", "acordrse de", typo),
+    ("to remember = acordarse (de)", "acordarse a", miss),
     ("to remember = acordarse (de)", "de", miss),
     ("to wash = lavar(se)", "lavar", right),
     ("to wash = lavar(se)", "lavarse", right),
