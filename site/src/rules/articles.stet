@@ -34,7 +34,6 @@ pub fn cut(phrase: Str) -> (Str, Str) {
   if is_article(first) { (first, rest) } else { ("", phrase) }
 }
 
-pub fn join(article: Str, rest: Str) -> Text {
-  is_elided = elided.any(it => article.equals_no_case_ascii(it))
-  if is_elided { "{article}{rest}" } else { "{article} {rest}" }
+pub fn space_after(article: Str) -> Text {
+  if elided.any(it => article.equals_no_case_ascii(it)) { "" } else { " " }
 }

@@ -33,7 +33,9 @@ fn with_pairs(answer: Str) -> Phrase? {
 }
 
 // All that isn't in a part, with its spacing as it is.
-pub fn Phrase.outside(self) -> Text { @start + @parts.map(part => part.after).join("") }
+fn Phrase.outside(self) -> Text { @start + @parts.map(part => part.after).join("") }
+
+pub fn outside(answer: Str) -> Text { Phrase.of(answer).outside() }
 
 pub fn has_parts(answer: Str) -> Bool { not Phrase.of(answer).parts.is_empty() }
 
@@ -93,3 +95,31 @@ fn fewest_slips(got: Str, candidates: [Text]) -> Int? {
 
 // Just the words. An apostrophe ends one, as in "s'asseoir".
 fn plain(text: Str) -> Text { tidy(bare(text).replace("(", "").replace(")", "").replace("'", " ")) }
+
+// Divides `text` at each `sign`, but for those in a pair of brackets that has no other inside it.
+pub fn split(text: Str, sign: Ascii) -> List<Text> {
+  var pieces: List<Text> = [""]
+  for i, stretch in text.split_inclusive('(') {
+    (inside, after) = stretch.cut(')')
+    paired = if i > 0 and after is not none { inside } else { "" }
+    pieces[pieces.size - 1] += paired
+    for j, piece in stretch.trim_prefix(paired).split(sign).list() {
+      if j == 0 { pieces[pieces.size - 1] += piece } else { pieces.push(piece) }
+    }
+  }
+
+  pieces
+}
+
+// What follows the first `size` bytes that aren't in a part.
+pub fn skip(answer: Str, size: Int) -> Text {
+  phrase = Phrase.of(answer)
+  var end = size, passed = phrase.start.size
+  for part in phrase.parts {
+    if passed >= size { break }
+    end += "({part.inside})".size
+    passed += part.after.size
+  }
+
+  answer.last_bytes(answer.size - end)
+}

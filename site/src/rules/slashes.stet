@@ -1,7 +1,9 @@
 // Reads the answers that are written with slashes. A slash divides whole answers, unless it has no
-// space beside it, and either joins two articles or gives an ending.
+// space beside it, and either joins two articles or gives an ending. All that is
+// decided by what's outside the parts in brackets, which then stay where they were written.
 import unicode
-import ./articles { is_article }
+import ./articles { is_article, space_after }
+import ./brackets { outside }
 import ./spelling { relaxed, tidy }
 
 const most_ending_letters = 2
@@ -9,12 +11,34 @@ const fewest_stem_letters = 3
 
 // The main answer comes first. Some may be empty or repeated.
 pub fn answers(written: Str) -> List<Text> {
-  parts = tidy(written).replace("/ ", " /").split_text(" /").map(part => tidy(part))
-  parts.flat_map(part => answers_between(part.split_text("/")))
+  var found = List<Text>(), joined = List<Text>()
+  for piece in pieces_of(written) {
+    if joined.last() is some(before) and has_space_between(outside(before), outside(piece)) {
+      found.append(answers_between(joined))
+      joined.clear()
+    }
+
+    joined.push(piece)
+  }
+
+  found + answers_between(joined)
 }
 
-// `pieces` are divided by slashes that have no space beside them.
-fn answers_between(pieces: [Str]) -> List<Text> {
+// Divides at each slash and semicolon that isn't in a part. A semicolon is a slash with spaces.
+fn pieces_of(written: Str) -> List<Text> {
+  brackets.split(brackets.split(written, ';').join(" / "), '/').flat_map(piece => {
+    if brackets.has_parts(piece) { return [piece] }
+    piece.replace(";", " / ").split_text("/").map(it => "{it}")
+  })
+}
+
+fn has_space_between(before: Str, after: Str) -> Bool {
+  tidy("/{before}/").ends_with(" /") or tidy("/{after}/").starts_with("/ ")
+}
+
+// The pieces are divided by slashes that have no space beside them.
+fn answers_between(untidy: [Text]) -> List<Text> {
+  pieces = untidy.map(piece => tidy(piece))
   var found = List<Text>(), next = 0
   while next < pieces.size {
     start = next
@@ -25,8 +49,8 @@ fn answers_between(pieces: [Str]) -> List<Text> {
       next += 1
     }
 
-    if next < pieces.size and after_ending(pieces[next - 1], pieces[next]) is some(punctuation) {
-      forms = forms.map(form => form + punctuation) + forms.map(form => "{form}/{pieces[next]}")
+    if next < pieces.size and after_ending(pieces[next - 1], pieces[next]) is some(tail) {
+      forms = forms.map(form => form + tail) + forms.map(form => "{form}/{pieces[next]}")
       next += 1
       forms.push(pieces[start..next].join("/"))  // "el/la profesor/a" counts as written, too.
     }
@@ -39,18 +63,30 @@ fn answers_between(pieces: [Str]) -> List<Text> {
 
 // Reads "el" and "la estudiante" as "el estudiante" and "la estudiante".
 fn with_each_article(before: Str, after: Str) -> List<Text>? {
-  (article, rest) = articles.cut(after)
-  if article.is_empty() or before.has(' ') or not is_article(relaxed(before)) { return none }
-  [articles.join(before, rest), after]
+  (first, second) = (tidy(outside(before)), tidy(outside(after)))
+  (article, _) = articles.cut(second)
+  if article.is_empty() or first.has(' ') or not is_article(relaxed(first)) { return none }
+
+  rest = brackets.skip(after, article.size + space_after(article).size)
+
+  // A part that stands before the articles goes with both.
+  shared = before.trim_suffix(try brackets.split(before, ' ').last())
+  ["{before}{space_after(first)}{rest.trim_start()}", shared + after]
 }
 
-// If `after` is an ending for the last word of `before`, this is the punctuation that follows it.
+// If `after` is an ending for the last word of `before`, this is the punctuation and the parts that
+// follow it.
 fn after_ending(before: Str, after: Str) -> Text? {
-  (_, stem) = articles.cut(try unicode.words(before).last())
-  (ending, punctuation) = unicode.split_prefix_where(after, is_letter)
+  (first, second) = (tidy(outside(before)), tidy(outside(after)))
+  (_, stem) = articles.cut(try unicode.words(first).last())
+  (ending, punctuation) = unicode.split_prefix_where(second, is_letter)
   if stem.chars.list().count(is_letter) < fewest_stem_letters { return none }
   if not (1 <= ending.char_count() <= most_ending_letters) { return none }
-  if relaxed(punctuation).is_empty() { punctuation } else { none }
+  if not relaxed(punctuation).is_empty() { return none }
+
+  // In "bueno(s)/a(s)", the word and its ending each have a part of their own.
+  tail = brackets.skip(after, ending.size)
+  if before.ends_with(")") and tail.starts_with("(") { try tail.cut(')').1 } else { tail }
 }
 
 // Some scripts write a vowel as a mark.

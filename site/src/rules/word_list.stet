@@ -25,10 +25,11 @@ pub fn parse(text: Str, is_swapped: Bool = false) -> WordList {
   list
 }
 
-// Slashes divide the answers. It's none if there's nothing to ask, or nothing to type.
+// Slashes, semicolons and tabs divide the answers. It's none if there's nothing to ask, or nothing
+// to type.
 pub fn Entry.of(prompt: Str, answers: Str) -> Entry? {
   var distinct = List<Text>()
-  for answer in slashes.answers(answers.replace("\t", " / ").replace(";", " / ")) {
+  for answer in answers.split_text("\t").flat_map(cell => slashes.answers(cell)) {
     if not relaxed(answer).is_empty() and not distinct.has(answer) { distinct.push(answer) }
   }
 

@@ -152,3 +152,57 @@ test "a pair reads the same whatever gaps are beside its bullet and its sign" {
     }
   }
 }
+
+test "slashes and semicolons are read as if the parts weren't there" {
+  (written, expected): (Text, Text) = each(
+    ("estudiante (m/f)", "estudiante (m/f)"),
+    ("pensar (en / de; sobre)", "pensar (en / de; sobre)"),
+    ("subir (a)/montar (en); ir (en)", "subir (a)|montar (en)|ir (en)"),
+    ("lavar(se)/duchar(se)", "lavar(se)|duchar(se)"),
+    ("usted (formal)/tú", "usted (formal)|tú"),
+    ("cansado/a (adj.)", "cansado (adj.)|cansado/a (adj.)"),
+    ("¡(muy) bueno/a (m/f)!", "¡(muy) bueno (m/f)!|¡(muy) bueno/a (m/f)!"),
+    ("amigo/a(s)", "amigo(s)|amigo/a(s)"),
+    ("bueno(s)/a(s) (adj.)", "bueno(s) (adj.)|bueno(s)/a(s) (adj.)"),
+    ("el/la (buen) jefe (m/f)", "el (buen) jefe (m/f)|la (buen) jefe (m/f)"),
+    ("(ir con) el/la jefe", "(ir con) el jefe|(ir con) la jefe"),
+    ("el/un(a) artista", "el artista|un(a) artista"),
+    ("un/l'(autre) artiste", "un (autre) artiste|l'(autre) artiste"),
+    ("l'(m.)/la artiste", "l'(m.)artiste|la artiste"),
+    ("el/la (art.)", "el|la (art.)"),
+    ("ir (a) (de) / ver (a) (m/f)", "ir (a) (de)|ver (a) (m/f)"),
+    ("sonrisa (f / risa (m/f)", "sonrisa (f|risa (m/f)"),
+  )
+
+  answers = expected.split_text("|").map(it => "{it}")
+  expect Entry.of("word", written).map(answers_of) == answers
+  expect Entry.of("word", answers.join(" / ")).map(answers_of) == answers
+}
+
+test "a slash or a semicolon still divides between brackets that make no part" {
+  (written, expected): (Text, Text) = each(
+    ("(nada/nadie)", "(nada|nadie)"),
+    ("(nada; nadie)", "(nada|nadie)"),
+    ("casa (de (la/una) playa)", "casa (de (la|una) playa)"),
+    ("ir (a) (de) (con) (por/para)", "ir (a) (de) (con) (por|para)"),
+    ("mano [m/f]", "mano [m|f]"),
+  )
+
+  expect Entry.of("word", written).map(answers_of) == expected.split_text("|").map(it => "{it}")
+}
+
+test "a part, wherever it's put, changes nothing in the answers but itself" (
+  first: Notation,
+  slash: Slash,
+  second: Notation,
+) {
+  written = first.written + slash.text + second.written
+  expected = Entry.of("word", written).map(answers_of)
+  for count in 0..=written.char_count() {
+    before = written.first_chars(count)
+    entry = Entry.of("word", "{before}(m/f; pl.){written.trim_prefix(before)}")
+    answers = answers_of(entry else panic("it has an answer"))
+    expect answers.any(answer => answer.contains("(m/f; pl.)"))
+    expect Set.of(answers.map(it => tidy(it.replace("(m/f; pl.)", "")))) == Set.of(expected else [])
+  }
+}

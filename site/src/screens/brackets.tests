@@ -132,3 +132,32 @@ test "the hint says that a part is optional, and pasting a form adds no synonym"
   tab.type("Word pairs", "to remember = acordarse\nto wash = lavar(se)")
   expect tab.texts(css(".preview .badge")) == ["already there", "adds a synonym"]
 }
+
+test "a slash in a part divides nothing, and a prompt keeps its brackets" {
+  tab = open_tab("/")
+  tab.type("Word pairs", "student (at college) = estudiante (m/f)")
+  expect tab.texts(css(".preview li span")) == ["student (at college)", "estudiante (m/f)"]
+  tab.click("Add 1 word")
+  tab.click("Start")
+  (typed, expected): (Text, Text) = each(("estudiante", right), ("f)", miss))
+  check(tab, "student (at college)", typed)
+  expect verdict(tab) == expected
+}
+
+test "an ending is read before a part" {
+  (typed, expected): (Text, Text) = each(("cansado", right), ("cansado/a", synonym), ("a", miss))
+  expect verdict(first_try("tired = cansado/a (adj.)", typed)) == expected
+}
+
+test "a correction is read as a pasted answer is" {
+  tab = open_with("to think = pensar")
+  tab.visit("/words")
+  tab.click("Edit to think")
+  tab.type(role(:field, "You type"), "pensar (en/de); creer (que)")
+  tab.click("Save")
+  expect tab.texts(css("tbody .word")) == ["pensar (en/de) / creer (que)"]
+  tab.visit("/practice")
+  (typed, expected): (Text, Text) = each(("pensar", right), ("pensar en", miss))
+  check(tab, "to think", typed)
+  expect verdict(tab) == expected
+}
