@@ -1,6 +1,7 @@
 // Reads the word pairs that a student pastes from her notes or a spreadsheet.
 import csv
 import unicode
+import ./brackets
 import ./slashes
 import ./spelling { relaxed, tidy }
 
@@ -38,19 +39,32 @@ pub fn Entry.of(prompt: Str, answers: Str) -> Entry? {
 }
 
 fn parse_line(line: Str, is_swapped: Bool) -> Entry? {
-  (left, right) = try sides(without_bullet(line.replace("\u{a0}", " ").trim()))
+  (left, right) = try sides(without_bullet(line.replace("\u{a0}", " ").trim()), is_swapped)
   if is_swapped { Entry.of(right, left) } else { Entry.of(left, right) }
 }
 
-fn sides(line: Str) -> (Text, Text)? {
+fn sides(line: Str, is_swapped: Bool) -> (Text, Text)? {
   if line.starts_with("\"") or line.contains(",\"") {
     rows = csv.rows(line, ',') catch _ { [] }  // The quotes may just be part of a phrase.
     if rows is [[left, right]] { return (left, right) }
   }
 
   separator = try separators.first_where(it => line.contains(it))
+  if separator == ";" and sides_around_parts(line, is_swapped) is some(both) { return both }
   (left, right) = line.cut_text(separator)
   if separator == "\t" { without_sign(left.trim(), (try right).trim()) } else { (left, try right) }
+}
+
+// A semicolon in one of the answers' parts doesn't divide the pair. It's none if there's no such
+// semicolon, or one in the prompt comes first.
+fn sides_around_parts(line: Str, is_swapped: Bool) -> (Text, Text)? {
+  first = brackets.split(line, ';')[0]
+  left = if first == line { line.cut(',').0 } else { first[..] }
+  if left == line or (left.has(';') and not is_swapped) { return none }
+
+  right = line.last_bytes(line.size - left.size - 1)
+  answers = slashes.answers(if is_swapped { left } else { right })
+  if answers.any(answer => answer.has(';')) { (left, right) } else { none }
 }
 
 // Tabs may only be there to line up a sign, which then stands by itself on one side of the first.

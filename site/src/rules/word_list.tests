@@ -206,3 +206,16 @@ test "a part, wherever it's put, changes nothing in the answers but itself" (
     expect Set.of(answers.map(it => tidy(it.replace("(m/f; pl.)", "")))) == Set.of(expected else [])
   }
 }
+
+test "a semicolon in a part doesn't divide the pair either" {
+  expected = [Entry { prompt: "to think", answer: "pensar (en; de)" }]
+  for sign in separators {
+    expect parse("to think{sign}pensar (en; de)").entries == expected
+    expect parse("pensar (en; de){sign}to think", is_swapped: true).entries == expected
+  }
+}
+
+test "a prompt's brackets hide no sign" {
+  expect parse("to think (of; about); pensar").entries
+    == [Entry { prompt: "to think (of", answer: "about)", synonyms: ["pensar"] }]
+}
