@@ -41,7 +41,7 @@ pub fn has_parts(answer: Str) -> Bool { not Phrase.of(answer).parts.is_empty() }
 
 // Each part may be as it's written, without its brackets, or left out. The answer itself comes
 // first.
-pub fn forms(answer: Str) -> List<Text> {
+fn literal_forms(answer: Str) -> List<Text> {
   phrase = Phrase.of(answer)
   if phrase.parts.is_empty() { [answer] } else { [answer] + phrase.forms()[1..] }
 }
@@ -55,6 +55,31 @@ fn Phrase.forms(self) -> List<Text> {
   }
 
   found.map(form => tidy(form))
+}
+
+// The forms as she would write them: "¿qué tal?" for "¿qué tal (estás)?", and not "¿qué tal ?".
+pub fn forms(answer: Str) -> List<Text> {
+  if not answer.has('(') { return [answer] }
+  after_parts = Phrase.of(answer).parts.map(part => " {part.after.first_chars(1)}")
+  gaps = (after_parts + ["¿ ", "¡ "]).filter(gap => not answer.contains(gap))
+  literal_forms(answer).map(form => closed_up(form, gaps))
+}
+
+// A gap only closes if that changes nothing but where the punctuation stands.
+fn closed_up(take form: Text, gaps: [Text]) -> Text {
+  for gap in gaps {
+    closed = form.replace(gap, gap.trim())
+    if closed != form and relaxed(closed) == relaxed(form) { form = closed }
+  }
+
+  form
+}
+
+// Every way to type the answer letter for letter, whether or not she closes those gaps.
+pub fn spellings(answer: Str) -> List<Text> {
+  if not answer.has('(') { return [answer] }
+  closed = forms(answer)
+  closed + literal_forms(answer).filter(form => not closed.has(form))
 }
 
 // Whether `typed` is one of the answer's forms, but for capitals and punctuation.
@@ -94,7 +119,9 @@ fn fewest_slips(got: Str, candidates: [Text]) -> Int? {
 }
 
 // Just the words. An apostrophe ends one, as in "s'asseoir".
-fn plain(text: Str) -> Text { tidy(bare(text).replace("(", "").replace(")", "").replace("'", " ")) }
+fn plain(text: Str) -> Text {
+  tidy(bare(text).replace("(", "").replace(")", "").replace("'", " "))
+}
 
 // Divides `text` at each `sign`, but for those in a pair of brackets that has no other inside it.
 pub fn split(text: Str, sign: Ascii) -> List<Text> {

@@ -14,6 +14,18 @@ test "each part is treated by itself, up to three" {
   expect Set.of(forms("hablar (a) (de) (con)")).size == 27
 }
 
+test "a part that's left out leaves no gap beside punctuation, unless the answer has one" {
+  (answer, expected): (Text, Text) = each(
+    ("¿(y) qué tal (estás)?", "¿qué tal?"),
+    ("oui (merci), et toi (aussi) ?", "oui, et toi ?"),
+    ("كيف حالك (اليوم)؟", "كيف حالك؟"),
+    ("uno (1),dos", "uno ,dos"),
+    ("de (des)hecho", "de hecho"),
+  )
+
+  expect forms(answer).last() == expected
+}
+
 test "brackets that make no part count as letters" {
   answer = each(
     "mano",
@@ -69,6 +81,10 @@ fn slow_form(answer: Str, take choices: Int) -> Text {
 test "the forms are those of a slow model" (tokens: List<Token>) {
   for count in 0..=min(tokens.size, 9) {
     answer = tokens[..count].map(token => token.text).join("")
-    expect Set.of(forms(answer)) == Set.of(List.filled_by(27, n => slow_form(answer, n)))
+    expected = List.filled_by(27, n => slow_form(answer, n))
+    expect Set.of(literal_forms(answer)) == Set.of(expected)
+    expect expected.all(form => spellings(answer).has(form))
+    expect Set.of(spellings(answer).map(it => relaxed(it)))
+      == Set.of(expected.map(it => relaxed(it)))
   }
 }

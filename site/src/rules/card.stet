@@ -30,6 +30,8 @@ pub fn Card.answers(self) -> List<Text> { [@answer] + @synonyms }
 // Everything that counts as right.
 pub fn Card.forms(self) -> List<Text> { @answers().flat_map(answer => brackets.forms(answer)) }
 
+pub fn Card.spellings(self) -> List<Text> { @answers().flat_map(it => brackets.spellings(it)) }
+
 // The answer with parts that `form` comes from. Any other word is left as it is.
 pub fn Card.as_written(self, form: Str) -> Text {
   source = @answers().first_where(it => brackets.is_loose_form(form, it)) else return form
@@ -39,10 +41,10 @@ pub fn Card.as_written(self, form: Str) -> Text {
 // Whether `typed` is a form of one of the card's answers, letter for letter.
 pub fn Card.is_spelled(self, typed: Str) -> Bool {
   claim if typed == @answer or @synonyms.has(typed) { result }
-  claim result == any form in @forms() { visible(form) == visible(typed) }
+  claim result == any it in @spellings() { visible(it) == visible(typed) }
 
   spelled = visible(typed)
-  @forms().any(form => visible(form) == spelled)
+  @spellings().any(it => visible(it) == spelled)
 }
 
 pub fn Card.is_new(self) -> Bool { @memory is none }

@@ -138,7 +138,7 @@ fn nearest_other(typed: Str, asked: Card, cards: [Card]) -> (Int, Int)? {
     id != asked.id and any other in cards { other.id == id }
   }
 
-  own = Set.of(asked.forms().map(form => visible(form)))
+  own = Set.of(asked.spellings().map(it => visible(it)))
   var near = List<(Int, Int)>()
   for other in cards {
     if other.id == asked.id { continue }

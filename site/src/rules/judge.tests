@@ -393,3 +393,16 @@ test "no short word passes for another, wherever the part is" {
     }
   }
 }
+
+test "leaving out a part beside punctuation is right, even if that spells another card" {
+  long = Card { id: 0, prompt: "how are you?", answer: "¿qué tal (estás)?" }
+  short = Card { id: 1, prompt: "how's it going?", answer: each("¿qué tal?", "¿qué tal ?") }
+  expect judge(short.answer, long, [short]) == :right
+  expect judge("que tal", long, [short]) == :accent("¿qué tal?")
+}
+
+test "a slip is still a slip if another card has the same answer and a part" {
+  long = Card { id: 0, prompt: "how are you?", answer: "¿qué tal (estás)?" }
+  short = Card { id: 1, prompt: "how's it going?", answer: "¿qué tal?" }
+  expect judge("que tal", short, [long]) == :accent("¿qué tal?")
+}
