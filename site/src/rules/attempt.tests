@@ -47,6 +47,18 @@ test "overruling another card's word with a capital doesn't make that wrong for 
   expect after.answer(1, "grande", 103) == :synonym
 }
 
+test "an overruled answer's forms are spelled as the deck already has them" {
+  deck = deck_of("hello = ¡Buenos días!\nhi = hola")
+  (typed, saved): (Text, Text) = each(
+    ("buenos (y felices) días", "¡Buenos (y felices) días!"),
+    ("¡Buenos días (Sra.)!", "¡Buenos días (Sra.)!"),
+    ("Buenas (fam.)", "Buenas (fam.)"),
+  )
+
+  overruled = Attempt.of(deck, :single(deck.cards[1]), [typed], 100)?.with_synonym(0)
+  expect overruled?.after.cards[1].synonyms == [saved]
+}
+
 table Spelling | text: Str {
   plain        | "grande"
   capital      | "Grande"
@@ -56,6 +68,10 @@ table Spelling | text: Str {
   either       | "ESSEN."
   unknown      | "ancho"
   sentence     | "Ancho."
+  with_part    | "Grande (m.)"
+  plural       | "Ancho(s)"
+  small        | "pequeño"
+  small_again  | "Pequeño"
 }
 
 type Position = Int where 0 <= it < 4
@@ -63,7 +79,7 @@ type Position = Int where 0 <= it < 4
 test "an answer that's right stays right, whatever she overrules" (
   steps: List<(Position, Spelling)>,
 ) {
-  var deck = deck_of("big = grande\nlarge = amplio\nfood = Essen\nto eat = essen")
+  var deck = deck_of("big = grande\nlarge = amplio / pequeño (m.)\nfood = Essen\nto eat = essen")
   for (position, typed) in steps {
     attempt = Attempt.of(deck, :single(deck.cards[position]), [typed.text], 100)
     if attempt?.marks[0].verdict.grade() == :right { continue }  // There's no button to press.

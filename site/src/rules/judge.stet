@@ -85,7 +85,16 @@ pub fn usual_spelling(typed: Str, cards: [Card]) -> Text {
 
   spelled = relaxed(typed)
   if spelled.is_empty() or cards.any(card => card.is_spelled(typed)) { return typed }
-  cards.flat_map(card => card.forms()).first_where(form => relaxed(form) == spelled) else typed
+  known = cards.flat_map(card => card.forms())
+  if known.first_where(form => relaxed(form) == spelled) is some(form) { return form }
+
+  // If it has parts, its other forms mustn't be second spellings either.
+  unknown = brackets.forms(typed).filter(form => not known.has(form))
+  loose = Set.of(unknown.map(form => relaxed(form)))
+  usual = known.first_where(form => loose.has(relaxed(form))) else return typed
+  var respelled = copy spelled
+  for word in usual.words() { respelled = respelled.replace_first(relaxed(word), word) }
+  if relaxed(respelled) == spelled { respelled } else { typed }
 }
 
 spec fn forgives_no_article(verdict: Verdict, typed: Str, asked: Card) -> Bool {
