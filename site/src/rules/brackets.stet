@@ -59,27 +59,33 @@ fn Phrase.forms(self) -> List<Text> {
 
 // The forms as she would write them: "¿qué tal?" for "¿qué tal (estás)?", and not "¿qué tal ?".
 pub fn forms(answer: Str) -> List<Text> {
-  if not answer.has('(') { return [answer] }
-  after_parts = Phrase.of(answer).parts.map(part => " {part.after.first_chars(1)}")
-  gaps = (after_parts + ["¿ ", "¡ "]).filter(gap => not answer.contains(gap))
-  literal_forms(answer).map(form => closed_up(form, gaps))
+  gaps = gaps_left(answer)
+  if gaps.is_empty() { return literal_forms(answer) }
+  [answer] + literal_forms(answer)[1..].map(form => closed_up(form, gaps))
+}
+
+// Every way to type the answer letter for letter, whether or not she closes those gaps.
+pub fn spellings(answer: Str) -> List<Text> {
+  if gaps_left(answer).is_empty() { forms(answer) } else { forms(answer) + literal_forms(answer) }
+}
+
+// Each is a space and the character beside it, which only meet once a part is left out.
+fn gaps_left(answer: Str) -> List<Text> {
+  if not answer.has('(') { return [] }
+  phrase = Phrase.of(answer)
+  shortest = phrase.outside()
+  gaps = phrase.parts.map(part => " {part.after.first_chars(1)}") + ["¿ ", "¡ "]
+  gaps.filter(gap => not gap.is_blank() and shortest.contains(gap) and not answer.contains(gap))
 }
 
 // A gap only closes if that changes nothing but where the punctuation stands.
 fn closed_up(take form: Text, gaps: [Text]) -> Text {
   for gap in gaps {
     closed = form.replace(gap, gap.trim())
-    if closed != form and relaxed(closed) == relaxed(form) { form = closed }
+    if relaxed(closed) == relaxed(form) { form = closed }
   }
 
   form
-}
-
-// Every way to type the answer letter for letter, whether or not she closes those gaps.
-pub fn spellings(answer: Str) -> List<Text> {
-  if not answer.has('(') { return [answer] }
-  closed = forms(answer)
-  closed + literal_forms(answer).filter(form => not closed.has(form))
 }
 
 // Whether `typed` is one of the answer's forms, but for capitals and punctuation.
