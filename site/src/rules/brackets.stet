@@ -8,6 +8,71 @@ const most_parts = 3
 pub data Part { inside: Text, after: Text }
 pub data Phrase { start: Text, parts: List<Part> = [] }
 
+// What she does with a part as she types.
+pub type Choice = as_written | unbracketed | left_out
+
+pub spec fn Part.typed(self, choice: Choice) -> [u8] {
+  match choice {
+    :as_written => "(".bytes + @inside.bytes + ")".bytes + @after.bytes
+    :unbracketed => @inside.bytes + @after.bytes
+    :left_out => @after.bytes
+  }
+}
+
+// The phrase up to the end of its first `count` parts, with a choice for each.
+pub spec fn Phrase.typed(self, choices: [Choice], count: Int) -> [u8] {
+  if not (0 < count <= @parts.size and count <= choices.size) { return @start.bytes }
+  @typed(choices, count - 1) + @parts[count - 1].typed(choices[count - 1])
+}
+
+spec fn has_no_brackets(text: Str) -> Bool { not text.has('(') and not text.has(')') }
+
+// Whether `answer` is this phrase, with one to three pairs that are all matched, none nested, and a
+// word outside.
+pub spec fn Phrase.is_written_as(self, answer: Str) -> Bool {
+  1 <= @parts.size <= 3
+    and answer.bytes == @typed([:as_written, :as_written, :as_written], @parts.size)
+    and has_no_brackets(@start)
+    and (every part in @parts { has_no_brackets(part.inside) and has_no_brackets(part.after) })
+    and not relaxed(@outside()).is_empty()
+}
+
+pub proof fn parts_are_found(phrase: Phrase, answer: Str) {
+  require phrase.is_written_as(answer)
+  claim Phrase.of(answer) == phrase
+
+  splits_at_parts(phrase, answer, phrase.parts.size)
+  prove answer.has('(')
+  prove with_pairs(answer) == phrase
+}
+
+proof fn splits_at_parts(phrase: Phrase, answer: Str, count: Int) {
+  require phrase.is_written_as(answer) and 0 <= count <= phrase.parts.size
+
+  spec pieces = phrase.typed([:as_written, :as_written, :as_written], count).parts('(')
+  claim pieces.size == count + 1 and pieces[0] == phrase.start.bytes
+  claim every i in 0..count {
+    pieces[i + 1] == phrase.parts[i].inside.bytes + [')'] + phrase.parts[i].after.bytes
+  }
+
+  if count == 0 {
+    parts_one(phrase.start.bytes, '(')
+  } else {
+    splits_at_parts(phrase, answer, count - 1)
+    part = phrase.parts[count - 1]
+    before = phrase.typed([:as_written, :as_written, :as_written], count - 1)
+    parts_join(before, '(', part.inside.bytes + [')'] + part.after.bytes)
+  }
+}
+
+pub proof fn every_choice_is_a_form(phrase: Phrase, answer: Str, choices: [Choice], typed: Str) {
+  require phrase.is_written_as(answer) and choices.size == phrase.parts.size
+  require typed.bytes == phrase.typed(choices, choices.size)
+  claim if tidy(typed) returns form and literal_forms(answer) returns all { all.has(form) }
+
+  parts_are_found(phrase, answer)
+}
+
 // Brackets that make no part count as letters, so the whole answer is then the `start`.
 pub fn Phrase.of(answer: Str) -> Phrase {
   phrase = with_pairs(answer) else return Phrase { start: answer }
@@ -19,7 +84,7 @@ pub fn Phrase.of(answer: Str) -> Phrase {
 // It's none if there are no brackets, or they're unmatched, nested or too many.
 fn with_pairs(answer: Str) -> Phrase? {
   if not answer.has('(') { return none }
-  pieces = answer.split_text("(")
+  pieces = answer.split('(').list()
   if pieces.size > most_parts + 1 or pieces[0].has(')') { return none }
 
   var parts = List<Part>()
@@ -41,14 +106,30 @@ pub fn has_parts(answer: Str) -> Bool { not Phrase.of(answer).parts.is_empty() }
 
 // Each part may be as it's written, without its brackets, or left out. The answer itself comes
 // first.
-fn literal_forms(answer: Str) -> List<Text> {
+pub fn literal_forms(answer: Str) -> List<Text> {
   phrase = Phrase.of(answer)
-  if phrase.parts.is_empty() { [answer] } else { [answer] + phrase.forms()[1..] }
+  if phrase.parts.is_empty() {
+    [answer]
+  } else {
+    [answer] + phrase.forms().filter(form => form != answer)
+  }
 }
 
 fn Phrase.forms(self) -> List<Text> {
+  claim every choices: List<Choice>, typed: Text {
+    if choices.size == @parts.size and typed.bytes == @typed(choices, choices.size) {
+      result.has(tidy(typed))
+    }
+  }
+
   var found: List<Text> = [@start]
-  for part in @parts {
+  for done, part in @parts {
+    invariant every choices: List<Choice> {
+      if choices.size == @parts.size {
+        any it in found { it.bytes == @typed(choices, done) }
+      }
+    }
+
     found = found.map(it => "{it}({part.inside}){part.after}")
       + found.map(it => "{it}{part.inside}{part.after}")
       + found.map(it => "{it}{part.after}")
@@ -59,6 +140,13 @@ fn Phrase.forms(self) -> List<Text> {
 
 // The forms as she would write them: "¿qué tal?" for "¿qué tal (estás)?", and not "¿qué tal ?".
 pub fn forms(answer: Str) -> List<Text> {
+  claim result.first() == answer
+  claim every form in literal_forms(answer) {
+    any it in result { relaxed(it) == relaxed(form) }
+  }
+
+  claim if not answer.has('(') { result == [answer] }
+
   gaps = gaps_left(answer)
   if gaps.is_empty() { return literal_forms(answer) }
   [answer] + literal_forms(answer)[1..].map(form => closed_up(form, gaps))
@@ -66,7 +154,11 @@ pub fn forms(answer: Str) -> List<Text> {
 
 // Every way to type the answer letter for letter, whether or not she closes those gaps.
 pub fn spellings(answer: Str) -> List<Text> {
-  if gaps_left(answer).is_empty() { forms(answer) } else { forms(answer) + literal_forms(answer) }
+  claim result.has(answer) and every form in literal_forms(answer) { result.has(form) }
+  claim if not answer.has('(') { result == [answer] }
+
+  literal = literal_forms(answer)
+  if gaps_left(answer).is_empty() { literal } else { literal + forms(answer) }
 }
 
 // Each is a space and the character beside it, which only meet once a part is left out.
@@ -80,6 +172,8 @@ fn gaps_left(answer: Str) -> List<Text> {
 
 // A gap only closes if that changes nothing but where the punctuation stands.
 fn closed_up(take form: Text, gaps: [Text]) -> Text {
+  claim relaxed(result) == relaxed(old form)
+
   for gap in gaps {
     closed = form.replace(gap, gap.trim())
     if relaxed(closed) == relaxed(form) { form = closed }
@@ -90,6 +184,8 @@ fn closed_up(take form: Text, gaps: [Text]) -> Text {
 
 // Whether `typed` is one of the answer's forms, but for capitals and punctuation.
 pub fn is_loose_form(typed: Str, answer: Str) -> Bool {
+  claim if literal_forms(answer).has(typed) { result }
+
   spelled = relaxed(typed)
   forms(answer).any(form => relaxed(form) == spelled)
 }
@@ -97,6 +193,9 @@ pub fn is_loose_form(typed: Str, answer: Str) -> Bool {
 // Whether `typed` has another short word in a part's place, as "acordarse a" has for
 // "acordarse (de)". It has if putting that word there brings an answer nearer than any form is.
 pub fn swaps_a_part(typed: Str, answers: [Text]) -> Bool {
+  claim if every answer in answers { not answer.has('(') } { not result }
+
+  if not answers.any(answer => has_parts(answer)) { return false }
   got = plain(typed)
   short_words = Set.of(unicode.words(got).filter(word => is_short(word)).map(word => "{word}"))
   swapped = answers.flat_map(answer => Phrase.of(answer).forms_with_one_of(short_words))

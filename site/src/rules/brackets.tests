@@ -74,14 +74,13 @@ fn slow_form(answer: Str, take choices: Int) -> Text {
     }
   }
 
-  if form == answer { return answer }
   if depth == 0 and 1 <= pairs <= 3 and outside.contains("sol") { tidy(form) } else { answer }
 }
 
 test "the forms are those of a slow model" (tokens: List<Token>) {
   for count in 0..=min(tokens.size, 9) {
     answer = tokens[..count].map(token => token.text).join("")
-    expected = List.filled_by(27, n => slow_form(answer, n))
+    expected = List.filled_by(27, n => slow_form(answer, n)) + [answer]
     expect Set.of(literal_forms(answer)) == Set.of(expected)
     expect expected.all(form => spellings(answer).has(form))
     expect Set.of(spellings(answer).map(it => relaxed(it)))

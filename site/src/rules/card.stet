@@ -28,9 +28,27 @@ pub fn Card.has_wording(self, wording: Wording) -> Bool {
 pub fn Card.answers(self) -> List<Text> { [@answer] + @synonyms }
 
 // Everything that counts as right.
-pub fn Card.forms(self) -> List<Text> { @answers().flat_map(answer => brackets.forms(answer)) }
+pub fn Card.forms(self) -> List<Text> {
+  claim result.has(@answer) and every synonym in @synonyms { result.has(synonym) }
+  claim if @has_no_brackets() { result == @answers() }
 
-pub fn Card.spellings(self) -> List<Text> { @answers().flat_map(it => brackets.spellings(it)) }
+  @answers().flat_map(answer => brackets.forms(answer))
+}
+
+pub fn Card.spellings(self) -> List<Text> {
+  claim result.has(@answer) and every synonym in @synonyms { result.has(synonym) }
+  claim every answer in @answers() {
+    every it in brackets.spellings(answer) { result.has(it) }
+  }
+
+  claim if @has_no_brackets() { result == @answers() }
+
+  @answers().flat_map(answer => brackets.spellings(answer))
+}
+
+spec fn Card.has_no_brackets(self) -> Bool {
+  every answer in @answers() { not answer.has('(') }
+}
 
 // The answer with parts that `form` comes from. Any other word is left as it is.
 pub fn Card.as_written(self, form: Str) -> Text {
@@ -41,6 +59,10 @@ pub fn Card.as_written(self, form: Str) -> Text {
 // Whether `typed` is a form of one of the card's answers, letter for letter.
 pub fn Card.is_spelled(self, typed: Str) -> Bool {
   claim if typed == @answer or @synonyms.has(typed) { result }
+  claim every answer in @answers() {
+    if brackets.literal_forms(answer).has(typed) { result }
+  }
+
   claim result == any it in @spellings() { visible(it) == visible(typed) }
 
   spelled = visible(typed)

@@ -1,9 +1,9 @@
 // Decides what a typed answer was: right, a synonym, a typo, another card's answer, or just wrong.
 import json { Json }
-import ./brackets
+import ./brackets { Choice, Phrase }
 import ./card { Card }
 import ./memory { Grade }
-import ./spelling { bare, differs_by_article, has_article_of, relaxed, visible }
+import ./spelling { bare, differs_by_article, has_article_of, relaxed, tidy, visible }
 
 // `meant` is the form that she was nearest to.
 pub type Verdict =
@@ -51,6 +51,10 @@ pub fn judge(typed: Str, asked: Card, cards: [Card]) -> Verdict {
   // A right answer is never marked down, and no card is blamed that isn't in the deck.
   claim if asked.is_spelled(typed) { result.grade() == :right }
   claim if not is_anothers and is_loosely_right(typed, asked) { result.grade() == :right }
+  claim if result.grade() == :right {
+    (result == :right) == brackets.is_loose_form(typed, asked.answer)
+  }
+
   claim if result is :mix_up(id) {
     id != asked.id and any other in cards { other.id == id }
   }
@@ -70,9 +74,30 @@ pub fn judge(typed: Str, asked: Card, cards: [Card]) -> Verdict {
   judge_misspelling(typed, asked, cards)
 }
 
+// Leaving out a part, or typing it without its brackets, is never marked down, whatever the other
+// cards are.
+pub proof fn a_form_is_never_marked_down(
+  asked: Card,
+  cards: [Card],
+  answer: Text,
+  phrase: Phrase,
+  choices: [Choice],
+  typed: Str,
+) {
+  require asked.answers().has(answer) and phrase.is_written_as(answer)
+  require choices.size == phrase.parts.size and typed.bytes == phrase.typed(choices, choices.size)
+  require brackets.literal_forms(answer) returns _
+  claim if tidy(typed) returns form and judge(form, asked, cards) returns verdict {
+    verdict.grade() == :right and if answer == asked.answer { verdict == :right }
+  }
+
+  brackets.every_choice_is_a_form(phrase, answer, choices, typed)
+}
+
 pub spec fn is_loosely_right(typed: Str, card: Card) -> Bool {
   spelled = relaxed(typed)
-  not spelled.is_empty() and any form in card.forms() { relaxed(form) == spelled }
+  is_answer = relaxed(card.answer) == spelled or any it in card.synonyms { relaxed(it) == spelled }
+  not spelled.is_empty() and (is_answer or any form in card.forms() { relaxed(form) == spelled })
 }
 
 // How the deck already writes `typed`, if it does. A second spelling would seem to tell two cards
