@@ -55,9 +55,7 @@ proof fn splits_at_parts(phrase: Phrase, answer: Str, count: Int) {
     pieces[i + 1] == phrase.parts[i].inside.bytes + [')'] + phrase.parts[i].after.bytes
   }
 
-  if count == 0 {
-    parts_one(phrase.start.bytes, '(')
-  } else {
+  if count > 0 {
     splits_at_parts(phrase, answer, count - 1)
     part = phrase.parts[count - 1]
     before = phrase.typed([:as_written, :as_written, :as_written], count - 1)
