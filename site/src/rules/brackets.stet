@@ -8,69 +8,6 @@ const most_parts = 3
 pub data Part { inside: Text, after: Text }
 pub data Phrase { start: Text, parts: List<Part> = [] }
 
-// What she does with a part as she types.
-pub type Choice = as_written | unbracketed | left_out
-
-pub spec fn Part.typed(self, choice: Choice) -> [u8] {
-  match choice {
-    :as_written => "(".bytes + @inside.bytes + ")".bytes + @after.bytes
-    :unbracketed => @inside.bytes + @after.bytes
-    :left_out => @after.bytes
-  }
-}
-
-// The phrase up to the end of its first `count` parts, with a choice for each.
-pub spec fn Phrase.typed(self, choices: [Choice], count: Int) -> [u8] {
-  if not (0 < count <= @parts.size and count <= choices.size) { return @start.bytes }
-  @typed(choices, count - 1) + @parts[count - 1].typed(choices[count - 1])
-}
-
-spec fn has_no_brackets(text: Str) -> Bool { not text.has('(') and not text.has(')') }
-
-// Whether `answer` is this phrase, with one to three pairs that are all matched, none nested, and a
-// word outside.
-pub spec fn Phrase.is_written_as(self, answer: Str) -> Bool {
-  1 <= @parts.size <= 3
-    and answer.bytes == @typed([:as_written, :as_written, :as_written], @parts.size)
-    and has_no_brackets(@start)
-    and (every part in @parts { has_no_brackets(part.inside) and has_no_brackets(part.after) })
-    and not relaxed(@outside()).is_empty()
-}
-
-pub proof fn parts_are_found(phrase: Phrase, answer: Str) {
-  require phrase.is_written_as(answer)
-  claim Phrase.of(answer) == phrase
-
-  splits_at_parts(phrase, answer, phrase.parts.size)
-  prove answer.has('(')
-  prove with_pairs(answer) == phrase
-}
-
-proof fn splits_at_parts(phrase: Phrase, answer: Str, count: Int) {
-  require phrase.is_written_as(answer) and 0 <= count <= phrase.parts.size
-
-  spec pieces = phrase.typed([:as_written, :as_written, :as_written], count).parts('(')
-  claim pieces.size == count + 1 and pieces[0] == phrase.start.bytes
-  claim every i in 0..count {
-    pieces[i + 1] == phrase.parts[i].inside.bytes + [')'] + phrase.parts[i].after.bytes
-  }
-
-  if count > 0 {
-    splits_at_parts(phrase, answer, count - 1)
-    part = phrase.parts[count - 1]
-    before = phrase.typed([:as_written, :as_written, :as_written], count - 1)
-    parts_join(before, '(', part.inside.bytes + [')'] + part.after.bytes)
-  }
-}
-
-pub proof fn every_choice_is_a_form(phrase: Phrase, answer: Str, choices: [Choice], typed: Str) {
-  require phrase.is_written_as(answer) and choices.size == phrase.parts.size
-  require typed.bytes == phrase.typed(choices, choices.size)
-  claim if tidy(typed) returns form and literal_forms(answer) returns all { all.has(form) }
-
-  parts_are_found(phrase, answer)
-}
-
 // Brackets that make no part count as letters, so the whole answer is then the `start`.
 pub fn Phrase.of(answer: Str) -> Phrase {
   phrase = with_pairs(answer) else return Phrase { start: answer }
@@ -252,4 +189,67 @@ pub fn skip(answer: Str, size: Int) -> Text {
   }
 
   answer.last_bytes(answer.size - end)
+}
+
+// The rest is for claims. A Choice is what she does with a part as she types.
+pub type Choice = as_written | unbracketed | left_out
+
+pub spec fn Part.typed(self, choice: Choice) -> [u8] {
+  match choice {
+    :as_written => "(".bytes + @inside.bytes + ")".bytes + @after.bytes
+    :unbracketed => @inside.bytes + @after.bytes
+    :left_out => @after.bytes
+  }
+}
+
+// The phrase up to the end of its first `count` parts, with a choice for each.
+pub spec fn Phrase.typed(self, choices: [Choice], count: Int) -> [u8] {
+  if not (0 < count <= @parts.size and count <= choices.size) { return @start.bytes }
+  @typed(choices, count - 1) + @parts[count - 1].typed(choices[count - 1])
+}
+
+spec fn has_no_brackets(text: Str) -> Bool { not text.has('(') and not text.has(')') }
+
+// Whether `answer` is this phrase, with one to three pairs that are all matched, none nested, and a
+// word outside.
+pub spec fn Phrase.is_written_as(self, answer: Str) -> Bool {
+  1 <= @parts.size <= 3
+    and answer.bytes == @typed([:as_written, :as_written, :as_written], @parts.size)
+    and has_no_brackets(@start)
+    and (every part in @parts { has_no_brackets(part.inside) and has_no_brackets(part.after) })
+    and not relaxed(@outside()).is_empty()
+}
+
+pub proof fn parts_are_found(phrase: Phrase, answer: Str) {
+  require phrase.is_written_as(answer)
+  claim Phrase.of(answer) == phrase
+
+  splits_at_parts(phrase, answer, phrase.parts.size)
+  prove answer.has('(')
+  prove with_pairs(answer) == phrase
+}
+
+proof fn splits_at_parts(phrase: Phrase, answer: Str, count: Int) {
+  require phrase.is_written_as(answer) and 0 <= count <= phrase.parts.size
+
+  spec pieces = phrase.typed([:as_written, :as_written, :as_written], count).parts('(')
+  claim pieces.size == count + 1 and pieces[0] == phrase.start.bytes
+  claim every i in 0..count {
+    pieces[i + 1] == phrase.parts[i].inside.bytes + [')'] + phrase.parts[i].after.bytes
+  }
+
+  if count > 0 {
+    splits_at_parts(phrase, answer, count - 1)
+    part = phrase.parts[count - 1]
+    before = phrase.typed([:as_written, :as_written, :as_written], count - 1)
+    parts_join(before, '(', part.inside.bytes + [')'] + part.after.bytes)
+  }
+}
+
+pub proof fn every_choice_is_a_form(phrase: Phrase, answer: Str, choices: [Choice], typed: Str) {
+  require phrase.is_written_as(answer) and choices.size == phrase.parts.size
+  require typed.bytes == phrase.typed(choices, choices.size)
+  claim if tidy(typed) returns form and literal_forms(answer) returns all { all.has(form) }
+
+  parts_are_found(phrase, answer)
 }

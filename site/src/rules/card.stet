@@ -35,6 +35,7 @@ pub fn Card.forms(self) -> List<Text> {
   @answers().flat_map(answer => brackets.forms(answer))
 }
 
+// The forms, and those that still have a gap where a part was left out.
 pub fn Card.spellings(self) -> List<Text> {
   claim result.has(@answer) and every synonym in @synonyms { result.has(synonym) }
   claim every answer in @answers() {

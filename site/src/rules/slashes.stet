@@ -1,6 +1,6 @@
 // Reads the answers that are written with slashes. A slash divides whole answers, unless it has no
-// space beside it, and either joins two articles or gives an ending. All that is
-// decided by what's outside the parts in brackets, which then stay where they were written.
+// space beside it, and either joins two articles or gives an ending. That's decided as if the parts
+// in brackets weren't there, and they then stay where they were written.
 import unicode
 import ./articles { is_article, space_after }
 import ./brackets { outside }
