@@ -56,7 +56,8 @@ A part is a pair of round brackets in an answer or a synonym, with what's betwee
 
 - **Each part may be left out,** or typed with or without its brackets, whatever you do with the
   others. Each such *form* gets the verdict and the wait of the answer as written. No space is added,
-  so `lavar(se)` gives `lavar` and `lavarse`.
+  so `lavar(se)` gives `lavar` and `lavarse`, and none need stay beside punctuation, so
+  `¿qué tal (estás)?` gives `¿qué tal?`.
 - **An answer has no parts** if its brackets are unmatched or nested, are more than three pairs, or
   leave nothing outside but a sentence's punctuation. They then count as letters.
 - **Slips and accents** are judged against the forms. But another word of up to three letters in a
@@ -64,8 +65,8 @@ A part is a pair of round brackets in an answer or a synonym, with what's betwee
 - **A form counts as its card's answer** everywhere. On another card it's a mix-up, unless that card
   has it too, and pasting it again adds no synonym.
 - **Slashes and semicolons** are read as if the parts weren't there, so none inside a part divides
-  anything. `cansado/a (adj.)` is `cansado (adj.)` or `cansado/a (adj.)`. The limit is that
-  `pensar (en/de)` doesn't give `pensar en`. Write `pensar (en) / pensar (de)` for that.
+  answers, or a pasted pair. `cansado/a (adj.)` is `cansado (adj.)` or `cansado/a (adj.)`. The limit
+  is that `pensar (en/de)` doesn't give `pensar en`. Write `pensar (en) / pensar (de)` for that.
 - **Only the answer as written** is saved and listed, so older cards and backups have their forms
   too. After a slip, the feedback also shows the form that you were nearest to.
 
@@ -109,9 +110,19 @@ the brief's.
 - **Correcting only a prompt never changes a card's answers.** If **You type** is saved as it was
   shown, the card keeps exactly the answers that it had. That the correction is then accepted, and
   that the screen passes on the field as you left it, are only tested.
+- **Leaving out a part, or typing it without its brackets, is never marked down,** whatever you do
+  with the other parts, and whatever the other cards are. A form of the main answer is "Right", and
+  every form earns a right answer's wait. A card keeps its brackets and its progress, by the rules
+  for the saved deck above.
+  - Only tested: which answers have no parts, that no other text counts as a form, closing a gap
+    beside punctuation, another word in a part's place, and how slashes and semicolons are read.
+- **A card with no round brackets in its answers has no other forms,** and the rule for another word
+  in a part's place never applies to it. That such a deck is judged just as it was before there were
+  parts is only tested.
 - **A wrong or missing article isn't a typo.** An answer's own word with a wrong, missing or added
   article is never "Just a typo", and "Mind the accent" needs every letter to be right. If the word
   has a slip too, a typo still has to begin with the right article, or differ only in its spaces.
+  Here each form counts as an answer, so an article in brackets may be left out.
   - Where you typed no separate article, the proof only says that the first letters are the right
     ones. So it's only tested that `ordenadorx` is a miss for `o ordenador`, and `lascasa` for
     `la casa`. So is an added article before a word that has a slip.
@@ -250,14 +261,22 @@ slow/mistakes.txt in a copy of the project, which takes about fifteen minutes.
   stays under **Words** until its words are deleted or taken out of their lessons.
 - **A capital tells two cards apart,** as with `Essen` and `essen`. So if one card has `Hola` and
   another `hola`, each spelling is a mix-up on the other card.
+  - That goes for forms too. A synonym with a part that you add by **My answer is right too** is
+    respelled to agree with one word of the deck, so it can still clash with a second.
+- **A card that was divided inside its brackets stays divided.** An older page saved
+  `estudiante (m/f)` as `estudiante (m` and `f)`, and `cansado/a (adj.)` as `cansado` and `a (adj.)`,
+  which now accepts `a`. Correct **You type** under **Words**, and the card keeps its progress.
+- **A slip or a miss is compared with every form in the deck.** With 3,000 cards that takes about
+  0.1 seconds, or 0.4 if they all have a part, and 3.5 if they all have three.
 - **The backup is your safeguard.** A browser that's killed can lose the last minute's changes, and
   of two tabs that save within a few milliseconds, one may lose its change.
 
 ## The code
 
 site/src/rules has the rules, with no vars or views. Start with judge.stet, memory.stet and
-plan.stet. changes.stet says what an answer or an edit may do to the cards, and outlook.stet how a
-lesson stands. site/src/store.stet saves the deck, and site/src/screens draws it.
+plan.stet. changes.stet says what an answer or an edit may do to the cards, outlook.stet how a lesson
+stands, and brackets.stet what forms an answer has. site/src/store.stet saves the deck, and
+site/src/screens draws it.
 
 The page uses Stet's look, data table, dialogs, toasts, file button and icons. It leaves out
 extra/diff_view, which compares documents and not the letters of a word; tabs, since each screen has
