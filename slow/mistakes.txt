@@ -250,3 +250,43 @@ A lesson leaves Today on its class date
 screens/lesson.stet: test screens/lesson.tests
 - day == store.today or is_near
 + is_near
+
+A part can't be typed without its brackets
+rules/brackets.stet: prove Phrase.forms
+- "{it}{part.inside}{part.after}"
++ "{it} {part.inside}{part.after}"
+
+A third part makes the brackets letters
+rules/brackets.stet: prove parts_are_found
+- const most_parts = 3
++ const most_parts = 2
+
+Punctuation alone is enough outside a part
+rules/brackets.stet: test rules/brackets.tests
+- if relaxed(phrase.outside()).is_empty()
++ if tidy(phrase.outside()).is_empty()
+
+A part's own word counts as another
+rules/brackets.stet: test rules/judge.tests
+- if word == plain(part.inside) { continue }
++
+
+A stray space passes for another word in a part's place
+rules/brackets.stet: test rules/judge.tests
+- if_swapped < (if_not
++ if_swapped <= (if_not
+
+An overruled answer's part hides a second spelling
+rules/judge.stet: test rules/attempt.tests
+- if relaxed(respelled) == spelled { respelled } else { typed }
++ typed
+
+A part hides the space beside a slash
+rules/slashes.stet: test rules/word_list.tests
+- has_space_between(outside(before), outside(piece))
++ has_space_between(before, piece)
+
+The feedback shows a synonym without its part
+screens/feedback.stet: test screens/brackets.tests
+- mark.card.as_written(mark.typed)
++ mark.typed
