@@ -75,87 +75,92 @@ A part is a pair of round brackets in an answer or a synonym, with what's betwee
 ### Proved
 
 These are proved of the code in site/src/rules, for every call that returns. The first three are
-the brief's.
+the brief's. They share three gaps, which are only tested:
+
+- **The screens and storage.** That covers what's drawn, and that the screens give the rules the
+  right words, plan and day.
+- **Reading a pasted list or a corrected answer.** The proofs start from the answers that were saved.
+- **Which spellings count as the same.** That covers spacing, invisible characters, capitals,
+  punctuation and accents.
+
+The rules are:
 
 - **An answer that exactly matches a different card is never forgiven as a typo,** alone or side by
   side. It's a mix-up, unless it's one of the asked card's own answers too, which are always
-  accepted. That a match ignores spacing, invisible characters and the encoding of an accent is only
-  tested.
+  accepted.
 - **A missed card returns sooner than it would have if answered correctly.** A miss is planned for
   the same day, even if the day's time is used up, and a right answer for a later one.
+  - Once you've retried it rightly, it's an ordinary review. If that becomes overdue, it can wait
+    longer than a right answer would have.
   - A miss that you walk away from picks its day before any card that wasn't missed. That it gets
-    your next day is only tested, and it can still wait for other such misses, if they fill the day
-    or one is confused with it.
-  - A typo earns a shorter wait than a right answer, so it's *due* sooner. On every later day,
-    whichever days you have off, it ranks at least as high when cards that are asked alone pick their
-    days, before lessons are counted. The two are often *planned* for the same day, as when the days
-    between are full or have no minutes, or a mix-up brings the card forward. That a typo is never
-    asked later, with lessons or without, is only tested.
+    your next day is only tested. It can still wait for other such misses, if they fill the day or
+    one is confused with it.
+  - A typo is *due* sooner than a right answer. Leaving aside lessons and rounds side by side, it
+    also picks its day at least as early, whichever days you have off. The two are often *planned*
+    for the same day, and that a typo is never planned later is only tested.
 - **Spreading a backlog never drops or duplicates a card.** The plan has every card exactly once,
   unchanged, and none in the past. None is planned before it's due, except to be asked side by side.
   The calendar's lists have each card exactly once too, on its planned day, alone or in a pair.
-  Drawing those lists, and paging through the weeks, are only tested.
 - **A day off makes nothing overdue.** A card is overdue just when a day with minutes has ended, on
   or after its due day. Until then it's counted as a review, and picks its day ahead of the pile.
-  How many days late it is, and what the screens call it, are only tested.
+  The count of days late is only tested.
 - **My answer is right too** makes that answer right, adds it to the asked card alone, and loses no
-  card. The other answer of a pair is judged again, under the first two rules. That it leaves no
-  other trace of the miss, such as a confused pair, is only tested. So is that every answer which was
-  right before stays right.
-- **The saved deck,** and a backup, read back from their JSON as the same deck. Of the changes to a
-  deck, only deleting loses a card, and pasting takes no word away. Deleting and correcting touch
-  only the chosen card, and only if it still has the words that they're given. Only answers change a
-  card's progress, and they never change its words. That the screen gives the words that you saw is
-  only tested, and so is passing the deck to and from the browser's storage.
+  card. The other answer of a pair is judged again, under the first two rules.
+  - Only tested: that it leaves no other trace of the miss, such as a confused pair, and that answers
+    which were right stay right. Limits has an exception to that.
+- **A saved deck or a backup reads back as the same deck.** That **Restore a backup** then accepts
+  it is only tested.
+- **Only deleting takes a card out of a deck,** and pasting takes no word away. Deleting and
+  correcting touch only the chosen card, and only if its words haven't changed since it was chosen.
+  Only answers change a card's progress, and they never change its words.
 - **Correcting only a prompt never changes a card's answers.** If **You type** is saved as it was
-  shown, the card keeps exactly the answers that it had. That the correction is then accepted, and
-  that the screen passes on the field as you left it, are only tested.
+  shown, the card keeps exactly the answers that it had. That the correction is then accepted is
+  only tested.
 - **Leaving out a part, or typing it without its brackets, is never marked down,** whatever you do
-  with the other parts, and whatever the other cards are. A form of the main answer is "Right", and
-  every form earns a right answer's wait. A card keeps its brackets and its progress, by the rules
-  for the saved deck above.
+  with the other parts. It earns a right answer's wait, and is "Right" for the main answer. If the
+  rest is typed as written, with its capitals and punctuation, no other card can change that.
   - Only tested: which answers have no parts, that no other text counts as a form, closing a gap
-    beside punctuation, another word in a part's place, and how slashes and semicolons are read.
+    beside punctuation, and another word in a part's place.
 - **A card with no round brackets in its answers has no other forms,** and the rule for another word
   in a part's place never applies to it. That such a deck is judged just as it was before there were
   parts is only tested.
-- **A wrong or missing article isn't a typo.** An answer's own word with a wrong, missing or added
-  article is never "Just a typo", and "Mind the accent" needs every letter to be right. If the word
-  has a slip too, a typo still has to begin with the right article, or differ only in its spaces.
-  Here each form counts as an answer, so an article in brackets may be left out.
-  - Where you typed no separate article, the proof only says that the first letters are the right
-    ones. So it's only tested that `ordenadorx` is a miss for `o ordenador`, and `lascasa` for
-    `la casa`. So is an added article before a word that has a slip.
-  - Removing capitals, punctuation and accents comes before all this, and is only tested.
+- **A wrong or missing article isn't a typo.** The right word with a wrong, missing or added article
+  is never "Just a typo", and "Mind the accent" needs every letter to be right. If the word has a
+  slip too, a typo still has to begin with the right article, or differ only in its spaces. An
+  article in brackets may be left out.
+  - The proof doesn't cover an article that you type in brackets, and `(unos) gafas` does pass as a
+    typo of `(unas) gafas`.
+  - Only tested: an added article before a word that has a slip, and a wrong or missing article
+    that leaves the first letters right, as in `lascasa` for `la casa`.
 - **Confused words get different days.** A mix-up puts its two words apart. While they're apart,
-  they're never planned for one day, and one isn't planned for a day when the other was answered.
-  The exception is a word that has to be retried today, which always comes back today. When a pair
-  stops being apart is only tested, and so is that a mix-up side by side parts it again.
-- **A riskier overdue card never gets a later day,** and only waits for days that are full. That
-  leaves out misses that were never retried, words that are still confused and recent typos, which
-  pick first. Words that a near lesson places are out of that order too, but also only wait for full
-  days. A day's room for likely repeats counts toward its being full, and how much is kept is only
-  tested.
-- **A lesson is only said to fit if each of its words is ready or planned before the class.** The
-  count of ready words is right, and just the words that won't fit are named. One or the other is
-  said exactly when the lesson is near and not all are ready. That the screens draw this, from the
-  current plan, is only tested. So are the minutes that would fit them, and the catch-up day without
-  lessons.
+  they're never planned for one day, and neither is planned for today once the other has been
+  answered today. The exception is a word that has to be retried, which always comes back today.
+  - Only tested: keeping track of which words were answered today, when a pair stops being apart,
+    and that a mix-up side by side parts it again.
+- **A riskier overdue card never gets a later day,** and only waits for days that are full. A full
+  day includes the room kept for likely repeats, and how much is kept is only tested.
+  - This leaves out misses that were never retried, words that are still confused and recent typos.
+  - Words that a near lesson places are out of the order by risk, but also only wait for full days.
+- **A lesson is only said to fit if each of its words is ready or planned before the class.**
+  Otherwise just the words that won't fit are named. One or the other is said exactly when the lesson
+  is near and not all its words are ready, and the count of ready words is right.
+  - Only tested: the minutes that would fit them, and the catch-up day without lessons.
 - **A lesson never changes the planned day** of a miss, a word that's kept apart, a round side by
-  side, a review that's on time or a recent typo. A word that a lesson places is in a near lesson,
-  and is planned before that class. That lessons do place their words, in the right order, and what
-  later lessons do, are only tested, against a slow model.
+  side, a review that's on time or a recent typo. A word only gets a special place from a near lesson
+  that it's in, and then before that class.
+  - Only tested, against a slow model: that lessons do place their words, in the right order, and
+    what later lessons do.
 - **Making, moving or removing a lesson changes nothing but the lessons,** so no card or progress is
   lost. No lesson is empty, a deleted word leaves its lessons, and answers and corrections leave them
-  alone. A date is accepted just when it's 1 to 365 days ahead. That the screens count from the day
-  shown, and which words a pasted list puts in its lesson, are only tested.
+  alone. A date is accepted just when it's 1 to 365 days ahead. Which words a pasted list puts in its
+  lesson is only tested.
 - The ranking has just the plan's overdue cards, in order of their estimated risk.
-- No coming day is planned more cards than its minutes allow, and there's always a next question
-  while a card is planned for today. That it's one of today's cards is only tested.
+- No day after today is planned more cards than its minutes allow. While a card is planned for
+  today, there's always a next question. That it's one of today's cards is only tested.
 
 One rule is proved of the whole page, on Stet's experimental model of pages. Deleting words,
 replacing them with a backup and clearing the sample each come only after a yes in a dialog. That
-the other changes in site/src/store.stet never replace your words is only tested.
+nothing else on the page replaces your words is only tested.
 
 ### Checked as it runs
 
