@@ -97,3 +97,86 @@ Earlier tickets accept these limits, which are still as README.md gives them:
 - Chromium, killed two seconds after a first list was added, opened again with no words.
 - `Hola` and `hola` are mix-ups of each other. `usted/tú`, `heureux/euse`, `km/h` and
   `pensar (en/de)` are misread.
+
+## January 8, 2027, a second review, at eda35fb
+
+Three more bugs, in reading a list or judging an answer. None loses a saved card or crashes the page.
+The code hasn't changed since the review above, and I didn't try its six again.
+
+### What I tried
+
+All of it was on the release build, in Chromium, with the clock moved where days had to pass.
+
+- Double clicks and double taps on **Check**, **Continue**, **Start** and **Dismiss**, Back with a
+  dialog open, typing through an input method, six browser languages, and Arabic and Hebrew words.
+- Two tabs saving at once, a frozen tab, a clock that jumps, and a change of time zone.
+- Backups that were cut short, doubled, empty, random bytes, UTF-16 or too big to save. Each was
+  refused, or came with the notice that it couldn't be saved. One with a byte order mark restored.
+- 3,000 cards with 600 confused pairs or a lesson of 1,500 words, and 10,000 cards. No screen or
+  answer took over 0.7 seconds. Pasting 20,000 lines took 3 seconds, and a key in that box took 12.
+- About 80 lists and answers, as word processors and spreadsheets write them, and in other scripts.
+
+### Bugs, worst first
+
+Each was seen by pasting the lines into an empty deck, pressing **Start** and answering the first
+card. `⇥` stands for a tab.
+
+1. **Any bullet but `-`, `*` and `•` is read as a word, and can turn a whole list into one card.**
+   Paste `●⇥dog = perro`, `●⇥cat = gato` and `●⇥house = casa`, and type `perro`.
+   - Right: three cards, and "Right", as with `•`. README.md says that a line may have a bullet or a
+     number, and that a tab after one doesn't divide the pair.
+   - Seen: "Added 3 words", but there's one card. It asks "●", its answers are `dog = perro`,
+     `cat = gato` and `house = casa`, and `perro` is "Not this time". The preview shows this, but with
+     no warning.
+   - `◦`, `·`, `o` and U+F0B7 go the same way. `a)`, `(1)` and a bare `1` also become the prompt.
+   - With a space after it, the bullet stays in the word. For `● perro = dog` with **Swap**, `perro`
+     is a miss, with "Mind the first word". So it is after `◦` and `–`.
+2. **Two prompts that look the same make two cards, and a right answer is then a mix-up.** Paste
+   `the window = la ventana`, with a soft hyphen (U+00AD) inside "window", as text from a web page can
+   have. Below it paste a plain `the window = la ventanilla`. Type `la ventanilla`.
+   - Right: one card, and "A valid synonym", as without the soft hyphen. README.md says that lines
+     with the same prompt become one card. Nothing on the page shows which of the two is being asked.
+   - Seen: asked "the window", she's told "That's another card. You typed la ventanilla, which means
+     “the window”". It's a miss, and the two are put apart.
+   - A zero-width space does the same, and so do the prompts `it's` and `it’s`. Pasting the same pair
+     again without the soft hyphen doubles the card.
+3. **Dots between two words run them together.** Paste `not = ne...pas` and type `ne pas`.
+   - Right: "Right", as it is for the card `ne ... pas`. Every letter is right, and README.md says
+     that punctuation counts only where it tells two cards apart.
+   - Seen: "Just a typo", while `nepas` is "Right". After a miss, three retries of `ne pas` in a row
+     each got "Comes back today".
+   - So are `ne ... pas` for that card, `ni ni` for `ni…ni`, and `entweder oder` for
+     `entweder...oder`. For `o...o`, both `o o` and `o... o` are "Not this time".
+
+### For the owner to decide
+
+I saw each of these. They may be meant, but could hurt a student.
+
+1. **Show me can throw away a right answer side by side.** In the sample's round, type `el hombro`
+   for "the shoulder", type `?` or `el hom` for "the man", and press **Show me**. Both are misses, and
+   neither can be overruled. With the second field empty, `el hombro` is "Right" and waits 19 days.
+2. **One mix-up tells a student who keeps to her plan that she's behind.** With just `dog = perro`
+   and `but = pero`, both due, type `pero` for "dog" and retry it rightly. It says "Due again
+   tomorrow", but isn't asked then. Each of the next two days says "1 overdue" and "Catching up",
+   though she skipped nothing and no day was full.
+   - If she studies one day a week and both words are new, "dog" is next planned in 14 days, where a
+     right answer is planned in 7. Only that day's retry keeps the rule that days off never make a
+     miss come back later.
+3. **Some ordinary lines are misread, with only the preview to show it.**
+   - An ordinal is taken for the line's number. `1. Stock = first floor` and `2. Stock = second floor`
+     become one card, "Stock", that accepts both. With **Swap**, `1. Stock` is a miss.
+   - A third column is a synonym, so for `dog⇥perro⇥noun`, `noun` is "A valid synonym".
+   - `dog => perro` has the answer `> perro`, and `perro` is a miss.
+   - `Dog = perro` and `dog = can` are two cards, and `can` for "Dog" is a mix-up.
+4. **Marks that only a textbook writes have to be typed.** `молоко` is "Mind the accent" for
+   `молоко́`, and so is `كتاب` for `كِتَاب`. The accent keys are for Latin letters only.
+5. **On a phone, My answer is right too can appear just where Check was.** At 390 by 844, with
+   `dog = perro`, `but = pero` and `year = el año`, type `pero` and tap **Check** twice, 0.55 seconds
+   apart. `pero` is saved as a synonym of "dog". A quicker second tap is ignored.
+6. **The page can be on the wrong day.** For up to 20 seconds after the clock jumps, as it may when a
+   laptop wakes, answers go to the old day. After a jump of three weeks, a right answer said "Due
+   again in 8 days", and was overdue moments later. And after a mix-up in Auckland, a right answer on
+   the day before in Los Angeles didn't count as recalled, which left the pair apart for three weeks.
+7. **Two tabs can lose a change over more than README.md's "few milliseconds".** With 3,000 cards, a
+   word added up to 0.1 seconds after a miss in the other tab was lost, or 0.3 if every card has a
+   part. The page said "Added 1 word" and emptied the box. With six cards, 5 milliseconds was safe.
