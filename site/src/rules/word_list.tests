@@ -219,3 +219,24 @@ test "a prompt's brackets hide no sign" {
   expect parse("to think (of; about); pensar").entries
     == [Entry { prompt: "to think (of", answer: "about)", synonyms: ["pensar"] }]
 }
+
+test "a bullet with a space after it doesn't stay in the word" {
+  expect parse("– house – casa").entries == [Entry { prompt: "house", answer: "casa" }]
+  expect parse("● perro = dog", is_swapped: true).entries
+    == [Entry { prompt: "dog", answer: "perro" }]
+}
+
+test "what only looks like a bullet is the word to learn" {
+  (line, prompt, answer): (Text, Text, Text) = each(
+    ("1\tuno", "1", "uno"),
+    ("1\t=\tuno", "1", "uno"),
+    ("o\tor", "o", "or"),
+    ("o = or", "o", "or"),
+    ("– = el guion", "–", "el guion"),
+    ("(1) = uno", "(1)", "uno"),
+    ("€\tel euro", "€", "el euro"),
+    ("$ 5 = cinco dólares", "$ 5", "cinco dólares"),
+  )
+
+  expect parse(line).entries == [Entry { prompt, answer }]
+}

@@ -1,5 +1,5 @@
 import test_tabs { css, open_tab }
-import ./steps { heading, open_with, paste_for, saved_lessons }
+import ./steps { check, heading, open_with, paste_for, saved_lessons }
 
 with test_tabs
 
@@ -126,4 +126,16 @@ test "a list that an older page kept has no date" {
   expect tab.value("Word pairs") == "dog = perro" and tab.value("Class date") == ""
   tab.click("Add 1 word")
   expect saved_lessons(tab).is_empty()
+}
+
+test "a bulleted list makes a card of each line" {
+  set_time_limit(120s)
+  bullet = each("●", "\u{f0b7}", "◦", "o", "a)", "(1)", "7")
+  tab = open_tab("/")
+  tab.paste("Word pairs", "{bullet}\tdog = perro\n{bullet}\tcat = gato\n{bullet}\thouse = casa")
+  tab.click("Add 3 words")
+  expect heading(tab) == "3 cards, about 3 minutes"
+  tab.click("Start")
+  check(tab, "dog", "perro")
+  expect tab.texts(css(".tag")) == ["Right"]
 }
