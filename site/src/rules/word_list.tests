@@ -240,3 +240,56 @@ test "what only looks like a bullet is the word to learn" {
 
   expect parse(line).entries == [Entry { prompt, answer }]
 }
+
+const bullets: List<Text> = [
+  "-", "*", "•", "●", "○", "◦", "·", "▪", "■", "–", "—",
+  "\u{e000}", "\u{f0b7}", "\u{f8ff}", "\u{f0000}", "\u{10fffd}",
+  "12.", "3)", "a)", "B)", "б)", "(1)", "(25)",
+]
+
+// Some of these begin as a bullet or a sign does.
+const prompts: List<Text> = [
+  "the dog", "yes, please", "1", "1.", "(1)", "a)", "o", "o cão", "€", "$ 5",
+  "–", "●", "*", "-ito", "–er", ":)", "1. Stock",
+]
+
+test "a bullet in front of a pair never changes the card that it makes" {
+  set_time_limit(120s)
+  is_swapped = each(false, true)
+  starts = bullets.flat_map(it => [" ", "\t", "\u{a0}", " \t "].map(gap => it + gap))
+  pairs = prompts.flat_map(prompt => separators.map(sign => "{prompt}{sign}el perro"))
+    + prompts.map(prompt => "{prompt} = el perro")
+    + [`"the dog","el perro"`, "the dog\t=\tel perro", "1\t=\tuno", "a) the dog = el perro"]
+
+  for pair in pairs {
+    expected = parse(pair, is_swapped).entries
+    if expected.is_empty() { continue }
+    for start in if pair.has('=') { starts + ["o\t", "7\t", "12 \t"] } else { starts } {
+      expect (start + pair, parse(start + pair, is_swapped).entries) == (start + pair, expected)
+    }
+  }
+}
+
+test "a bullet that's all that stands before the sign is the word to learn" {
+  for bullet in bullets.filter(it => it != "–" and it != "—") + ["o", "7"] {
+    for sign in ["=", "–", "—", "→", ":", ";", ","] {
+      for gap in [" ", "\t"] {
+        expect parse("{bullet}{gap}{sign}{gap}uno, una").entries
+          == [Entry { prompt: bullet, answer: "uno, una" }]
+      }
+    }
+  }
+}
+
+test "nothing else is a bullet" {
+  for first in ["►", "+", "●●", "a.", "ab)", "(a)", "(1", "?)", "O", "x", "7a"] {
+    expect parse("{first} dog = perro").entries.map(it => it.prompt) == ["{first} dog"]
+    expect parse("{first}\tdog = perro").entries.map(it => it.prompt) == [first]
+  }
+
+  for first in ["o", "7"] {
+    expect parse("{first} dog\t= perro").entries.map(it => it.prompt) == ["{first} dog"]
+    expect parse("{first}\tdog - perro").entries.map(it => it.prompt) == [first]
+    expect parse("{first}\tdog\tperro").entries.map(it => it.prompt) == [first]
+  }
+}
