@@ -183,6 +183,7 @@ Beside what's named above:
   no mixed-up words. In others it took an evening or two longer.
 - That the sign that divides a pasted pair, and the spaces around it, never change which answers a
   slash gives. Quotes are another matter, and are only removed as in CSV, beside a bare comma.
+- That a bullet in front of a pair never changes the card that it makes.
 - Reading pasted lists, storage that's full or unreadable, two tabs at once, and all that the
   screens show.
 - That the sample ends once it has no words.
@@ -220,6 +221,11 @@ slow/mistakes.txt in a copy of the project, which takes about fifteen minutes.
 - **Pasted lines** may have a bullet or a number. A tab divides the pair, unless it follows one of
   those, or is beside a sign that stands by itself. A tab at either end is ignored, so a row that
   has only `yes, please` is divided at its comma. The preview shows what was read.
+  - A bullet is one of `- * • ● ○ ◦ · ▪ ■ – —` or a private-use character, and a number is written as
+    `1.`, `1)`, `(1)` or `a)`. Each needs a space or a tab after it. `o` and a bare number count too,
+    but only before a tab, in a line that has `=`. That list is the limit.
+  - What follows is read as it would be alone, so `• 1. Stock = first floor` loses its `1.` too. But
+    if the sign that divides the line comes next, as in `– = el guion`, the bullet is the word.
 - **Slashes** divide whole answers, in a pasted list and in a corrected card, whichever sign divides
   the pair. There are two exceptions, both only for a slash with no space beside it.
   - Two articles that begin an answer each go with all that follows. So `el/la estudiante` is

@@ -7,6 +7,7 @@ import ./spelling { relaxed, tidy }
 
 // The first of these that a line has is the one that divides it, so a phrase may hold a comma.
 const separators: List<Text> = ["\t", "=", " - ", "–", "—", "→", ":", ";", ","]
+const bullet_marks = "-*•●○◦·▪■–—"
 
 pub data Entry { prompt: Text, answer: Text, synonyms: List<Text> = [] }
 pub data WordList { entries: List<Entry> = [], unread: List<Text> = [] }
@@ -39,7 +40,7 @@ pub fn Entry.of(prompt: Str, answers: Str) -> Entry? {
 }
 
 fn parse_line(line: Str, is_swapped: Bool) -> Entry? {
-  (left, right) = try sides(without_bullet(line.replace("\u{a0}", " ").trim()), is_swapped)
+  (left, right) = try sides(without_bullets(line.replace("\u{a0}", " ").trim()), is_swapped)
   if is_swapped { Entry.of(right, left) } else { Entry.of(left, right) }
 }
 
@@ -78,14 +79,45 @@ fn without_sign(left: Str, right: Str) -> (Text, Text) {
 
 fn is_sign(word: Str) -> Bool { separators.any(it => it.trim() == word) }
 
-fn without_bullet(line: Str) -> Str {
-  (first, rest) = cut_first_word(line)
+// What follows a bullet is read as a line of its own, so it may have another.
+fn without_bullets(line: Str) -> Str {
+  var rest = line
+  while after_bullet(rest) is some(after) { rest = after }
 
-  // In "1. = primero", the number is the word to learn, and so it is if just a tab divides the two.
-  if separators.any(it => rest.starts_with(it)) { return line }
-  number = first.strip_suffix(".") else first.strip_suffix(")") else ""
-  is_numbered = number.to_int() is not none and separators.any(it => rest.contains(it))
-  if is_numbered or first is "-" | "*" | "•" { rest } else { line }
+  rest
+}
+
+// It's none if the line's first word is no bullet. In "1. = primero", the number is the word to
+// learn, and so it is if just a tab divides the two.
+fn after_bullet(line: Str) -> Str? {
+  (first, rest) = cut_first_word(line)
+  is_before_tab = line.trim_suffix(rest).has('\t')
+  is_label =
+    is_numbering(first) or ((first == "o" or is_number(first)) and is_before_tab and rest.has('='))
+
+  is_bullet = is_bullet_mark(first) or (is_label and separators.any(it => rest.contains(it)))
+  if is_bullet and not begins_with_its_sign(rest) { rest } else { none }
+}
+
+// A word processor's own bullets are private-use characters.
+fn is_bullet_mark(word: Str) -> Bool {
+  [mark] = word.char_list() else return false
+  bullet_marks.contains(word) or unicode.category(mark) == :private_use
+}
+
+// As in "1.", "1)", "(1)" and "a)".
+fn is_numbering(word: Str) -> Bool {
+  if word.strip_suffix(".") is some(number) { return is_number(number) }
+  label = word.strip_suffix(")") else return false
+  is_number(label.trim_prefix("(")) or (label.char_list() is [letter] and unicode.is_letter(letter))
+}
+
+fn is_number(word: Str) -> Bool { word.to_int() is not none }
+
+// "= uno" does, but "– = el guion" is a whole pair. Tabs may only be there to line up the sign.
+fn begins_with_its_sign(text: Str) -> Bool {
+  (first, _) = cut_first_word(text)
+  sides(if is_sign(first) { text.replace("\t", " ") } else { text }, false) is some(("", _))
 }
 
 fn cut_first_word(text: Str) -> (Str, Str) {
