@@ -293,3 +293,24 @@ test "nothing else is a bullet" {
     expect parse("{first}\tdog\tperro").entries.map(it => it.prompt) == [first]
   }
 }
+
+test "a sign in brackets doesn't cut the pair" {
+  (line, prompt, answer): (Text, Text, Text) = each(
+    ("to go – gehen (ging - gegangen)", "to go", "gehen (ging - gegangen)"),
+    ("hand, la mano (pl.: manos)", "hand", "la mano (pl.: manos)"),
+    ("to be (temporary, location), estar", "to be (temporary, location)", "estar"),
+    ("sad :( = triste", "sad :(", "triste"),
+  )
+
+  expect parse(line).entries == [Entry { prompt, answer }]
+}
+
+test "nor does it with Swap" {
+  expect parse("das Haus (–er) – house\ngehen (ging, gegangen), to go", is_swapped: true).entries
+    == [
+      Entry { prompt: "house", answer: "das Haus (–er)" },
+      Entry { prompt: "to go", answer: "gehen (ging, gegangen)" },
+    ]
+}
+
+expect parse("gehen (ging - gegangen)") == WordList { unread: ["gehen (ging - gegangen)"] }

@@ -161,3 +161,10 @@ test "a correction is read as a pasted answer is" {
   check(tab, "to think", typed)
   expect verdict(tab) == expected
 }
+
+test "a part that has a sign in it may be left out too" {
+  (line, typed): (Text, Text) =
+    each(("to go – gehen (ging - gegangen)", "gehen"), ("hand, la mano (pl.: manos)", "la mano"))
+
+  expect verdict(first_try(line, typed)) == right
+}
