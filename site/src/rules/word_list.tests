@@ -215,11 +215,6 @@ test "a semicolon in a part doesn't divide the pair either" {
   }
 }
 
-test "a prompt's brackets hide no sign" {
-  expect parse("to think (of; about); pensar").entries
-    == [Entry { prompt: "to think (of", answer: "about)", synonyms: ["pensar"] }]
-}
-
 test "a bullet with a space after it doesn't stay in the word" {
   expect parse("– house – casa").entries == [Entry { prompt: "house", answer: "casa" }]
   expect parse("● perro = dog", is_swapped: true).entries
@@ -314,3 +309,60 @@ test "nor does it with Swap" {
 }
 
 expect parse("gehen (ging - gegangen)") == WordList { unread: ["gehen (ging - gegangen)"] }
+
+test "no sign between matched brackets divides a pair, on either side" {
+  signs = separators.filter(it => it != "\t")
+  for hidden in signs {
+    for word in [
+      "ir (a{hidden}b)",
+      "(a{hidden}b) ir",
+      "ir (a (b){hidden}c) (d)",
+      "a) ir ({hidden})",
+    ] {
+      line = "un {word}"
+      expect parse(line).unread == [line] and parse("• {line}").entries.is_empty()
+      for sign in separators {
+        expect parse("{line}{sign}go").entries == [Entry { prompt: tidy(line), answer: "go" }]
+        expect parse("go{sign}{line}", is_swapped: true) == parse("{line}{sign}go")
+        expect parse("go{sign}{line}").entries.first() == Entry.of("go", line)
+        expect parse("{line}{sign}go", is_swapped: true) == parse("go{sign}{line}")
+      }
+    }
+  }
+}
+
+table Piece | text: Str {
+  open      | "("
+  close     | ")"
+  word      | "sí"
+  equals    | "="
+  dash      | "–"
+  comma     | ","
+}
+
+fn line_of(pieces: [Piece]) -> Text { pieces.map(it => it.text).join("") }
+
+// Rubs out the innermost pair of brackets until none is left, and cuts at the first sign in sight.
+fn slow_entry(pieces: [Piece]) -> Entry? {
+  var seen = pieces.map(it => it)
+  for close in 0..seen.size {
+    if seen[close] == :close and seen[..close].find_last_where(it => it == :open) is some(open) {
+      seen[open..=close].fill(:word)
+    }
+  }
+
+  at = seen.find(:equals) else seen.find(:dash) else try seen.find(:comma)
+  Entry.of(line_of(pieces[..at]), line_of(pieces[at + 1..]))
+}
+
+test "a line is divided where a slow model divides it" (pieces: List<Piece>) {
+  for count in 0..=min(pieces.size, 12) {
+    expect parse(line_of(pieces[..count])).entries.first() == slow_entry(pieces[..count])
+  }
+}
+
+test "a tab divides a pair even between brackets" {
+  expect parse("sad :(\ttriste :)").entries == [Entry { prompt: "sad :(", answer: "triste :)" }]
+  expect parse("1.\tuno (a, b)").entries == [Entry { prompt: "1.", answer: "uno (a, b)" }]
+  expect parse("1\tuno (= 1)").entries == [Entry { prompt: "1", answer: "uno (= 1)" }]
+}
