@@ -52,7 +52,7 @@ days after the day shown.
 ## Parts in brackets
 
 A part is a pair of round brackets in an answer or a synonym, with what's between them, as in
-`acordarse (de)` or `lavar(se)`. Brackets in a prompt, and other kinds of bracket, are just letters.
+`acordarse (de)` or `lavar(se)`. Brackets in a prompt, and other kinds of bracket, make no part.
 
 - **Each part may be left out,** or typed with or without its brackets, whatever you do with the
   others. Each such *form* gets the verdict and the wait of the answer as written. No space is added,
@@ -65,8 +65,8 @@ A part is a pair of round brackets in an answer or a synonym, with what's betwee
 - **A form counts as its card's answer** everywhere. On another card it's a mix-up, unless that card
   has it too, and pasting it again adds no synonym.
 - **Slashes and semicolons** are read as if the parts weren't there, so none inside a part divides
-  answers, or a pasted pair. `cansado/a (adj.)` is `cansado (adj.)` or `cansado/a (adj.)`. The limit
-  is that `pensar (en/de)` doesn't give `pensar en`. Write `pensar (en) / pensar (de)` for that.
+  answers. `cansado/a (adj.)` is `cansado (adj.)` or `cansado/a (adj.)`. The limit is that
+  `pensar (en/de)` doesn't give `pensar en`. Write `pensar (en) / pensar (de)` for that.
 - **Only the answer as written** is saved and listed, so older cards and backups have their forms
   too. After a slip, the feedback also shows the form that you were nearest to.
 
@@ -183,7 +183,8 @@ Beside what's named above:
   no mixed-up words. In others it took an evening or two longer.
 - That the sign that divides a pasted pair, and the spaces around it, never change which answers a
   slash gives. Quotes are another matter, and are only removed as in CSV, beside a bare comma.
-- That a bullet in front of a pair never changes the card that it makes.
+- That a bullet in front of a pair never changes the card that it makes, and that no sign between
+  matched brackets divides one.
 - Reading pasted lists, storage that's full or unreadable, two tabs at once, and all that the
   screens show.
 - That the sample ends once it has no words.
@@ -226,6 +227,8 @@ slow/mistakes.txt in a copy of the project, which takes about fifteen minutes.
     but only before a tab, in a line that has `=`. That list is the limit.
   - What follows is read as it would be alone, so `• 1. Stock = first floor` loses its `1.` too. But
     if the sign that divides the line comes next, as in `– = el guion`, the bullet is the word.
+  - No sign between matched round brackets divides a pair, on either side, even if they make no
+    part. A tab still does. So `gehen (ging - gegangen)` isn't a pair, and stays in the box.
 - **Slashes** divide whole answers, in a pasted list and in a corrected card, whichever sign divides
   the pair. There are two exceptions, both only for a slash with no space beside it.
   - Two articles that begin an answer each go with all that follows. So `el/la estudiante` is

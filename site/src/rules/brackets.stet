@@ -178,6 +178,25 @@ pub fn split(text: Str, sign: Ascii) -> List<Text> {
   pieces
 }
 
+// Cuts `text` at the first `sign` that isn't between matched brackets, whether or not they make a
+// part.
+pub fn cut_outside(text: Str, sign: Str) -> (Str, Str)? {
+  if not text.contains(sign) { return none }
+  var found: Int? = none, unclosed = List<Int>()
+  for at, byte in text.bytes {
+    if byte == '(' {
+      unclosed.push(at)
+    } else if byte == ')' {
+      if unclosed.pop() is some(open) and found is some(start) and open < start { found = none }
+    } else if found is none and text.bytes[at..].starts_with(sign) {
+      found = at
+    }
+  }
+
+  before = text.first_bytes(try found)
+  (before, text.trim_prefix(before).trim_prefix(sign))
+}
+
 // What follows the first `size` bytes that aren't in a part.
 pub fn skip(answer: Str, size: Int) -> Text {
   phrase = Phrase.of(answer)

@@ -6,6 +6,7 @@ import ./slashes
 import ./spelling { relaxed, tidy }
 
 // The first of these that a line has is the one that divides it, so a phrase may hold a comma.
+// Only a tab counts between matched brackets.
 const separators: List<Text> = ["\t", "=", " - ", "–", "—", "→", ":", ";", ","]
 const bullet_marks = "-*•●○◦·▪■–—"
 
@@ -40,32 +41,22 @@ pub fn Entry.of(prompt: Str, answers: Str) -> Entry? {
 }
 
 fn parse_line(line: Str, is_swapped: Bool) -> Entry? {
-  (left, right) = try sides(without_bullets(line.replace("\u{a0}", " ").trim()), is_swapped)
+  (left, right) = try sides(without_bullets(line.replace("\u{a0}", " ").trim()))
   if is_swapped { Entry.of(right, left) } else { Entry.of(left, right) }
 }
 
-fn sides(line: Str, is_swapped: Bool) -> (Text, Text)? {
+fn sides(line: Str) -> (Text, Text)? {
   if line.starts_with("\"") or line.contains(",\"") {
     rows = csv.rows(line, ',') catch _ { [] }  // The quotes may just be part of a phrase.
     if rows is [[left, right]] { return (left, right) }
   }
 
-  separator = try separators.first_where(it => line.contains(it))
-  if separator == ";" and sides_around_parts(line, is_swapped) is some(both) { return both }
-  (left, right) = line.cut_text(separator)
-  if separator == "\t" { without_sign(left.trim(), (try right).trim()) } else { (left, try right) }
-}
+  if line.cut('\t') is (left, some(right)) { return without_sign(left.trim(), right.trim()) }
+  for separator in separators {
+    if brackets.cut_outside(line, separator) is some((left, right)) { return (left, right) }
+  }
 
-// A semicolon in one of the answers' parts doesn't divide the pair. It's none if there's no such
-// semicolon, or one in the prompt comes first.
-fn sides_around_parts(line: Str, is_swapped: Bool) -> (Text, Text)? {
-  first = brackets.split(line, ';')[0]
-  left = if first == line { line.cut(',').0 } else { first[..] }
-  if left == line or (left.has(';') and not is_swapped) { return none }
-
-  right = line.last_bytes(line.size - left.size - 1)
-  answers = slashes.answers(if is_swapped { left } else { right })
-  if answers.any(answer => answer.has(';')) { (left, right) } else { none }
+  none
 }
 
 // Tabs may only be there to line up a sign, which then stands by itself on one side of the first.
@@ -95,7 +86,7 @@ fn after_bullet(line: Str) -> Str? {
   is_label =
     is_numbering(first) or ((first == "o" or is_number(first)) and is_before_tab and rest.has('='))
 
-  is_bullet = is_bullet_mark(first) or (is_label and separators.any(it => rest.contains(it)))
+  is_bullet = is_bullet_mark(first) or (is_label and sides(rest) is not none)
   if is_bullet and not begins_with_its_sign(rest) { rest } else { none }
 }
 
@@ -117,7 +108,7 @@ fn is_number(word: Str) -> Bool { word.to_int() is not none }
 // "= uno" does, but "– = el guion" is a whole pair. Tabs may only be there to line up the sign.
 fn begins_with_its_sign(text: Str) -> Bool {
   (first, _) = cut_first_word(text)
-  sides(if is_sign(first) { text.replace("\t", " ") } else { text }, false) is some(("", _))
+  sides(if is_sign(first) { text.replace("\t", " ") } else { text }) is some(("", _))
 }
 
 fn cut_first_word(text: Str) -> (Str, Str) {
