@@ -68,6 +68,44 @@ test "giving up on one word of a pair still counts the other" {
   expect prompts(tab) == ["tired"]
 }
 
+// "tired" and "married" have reached their first round side by side.
+fn first_round() -> BrowserTab {
+  var deck = deck_of("tired = cansado / agotado\nmarried = casado / desposado\nsad = triste")
+  _ = deck.answer(0, "casado", first_day - 3)
+  _ = deck.answer(1, "casado", first_day - 2)
+  _ = deck.answer(0, "cansado", first_day - 1)
+  _ = deck.answer(2, "triste", first_day - 1)
+  tab = open_deck(deck)
+  tab.click("Start")
+  tab
+}
+
+// Each card's verdict, and when it returns.
+fn press(button: Str, tab: BrowserTab, tired: Str, married: Str) -> List<Text> {
+  tab.type("Translation of tired", tired)
+  tab.type("Translation of married", married)
+  tab.click(button)
+  tab.texts(css(".tag, .returns")).chunks(2).map(it => it.join(" | "))
+}
+
+const given_up: Text = "Here it is | Comes back today"
+
+test "Show me keeps the word that she knew, whatever she put for the other" {
+  tab = first_round()
+  expect press("Show me", tab, each("", "?", "can"), "casado")
+    == [given_up, "Right | Due again in 6 days"]
+
+  tab.click("Continue")
+  expect prompts(tab) == ["tired"] and tab.is_visible("1 to go")
+}
+
+test "Show me gives up on both words if neither is right, and on neither if both are" {
+  (tired, married, tag) = each(("can", "cas", "Here it is"), ("cansado", "casado", "Right"))
+  tab = first_round()
+  _ = press("Show me", tab, tired, married)
+  expect tab.texts(css(".tag")) == [tag, tag]
+}
+
 test "overruling the second answer of a pair leaves the first one missed" {
   var deck = deck_of("big = grande\nlarge = amplio")
   _ = deck.answer(0, "amplio", first_day - 3)
