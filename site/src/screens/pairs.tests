@@ -106,6 +106,38 @@ test "Show me gives up on both words if neither is right, and on neither if both
   expect tab.texts(css(".tag")) == [tag, tag]
 }
 
+// Each kind of answer, for either word. `checked` is its verdict under Check.
+table Try | tired: Str   | married: Str | checked: Str          | is_right: Bool {
+  right   | "¡Cansado!"  | "casado"     | "Right"               | true
+  synonym | "agotado"    | "desposado"  | "A valid synonym"     | true
+  accent  | "cansádo"    | "casádo"     | "Mind the accent"     | false
+  typo    | "agotdo"     | "desposdo"   | "Just a typo"         | false
+  mix_up  | "casado"     | "triste"     | "That's another card" | false
+  article | "el cansado" | "el casado"  | "Mind the first word" | false
+  wrong   | "can"        | "cas"        | "Not this time"       | false
+  unknown | "?"          | "?"          | "Here it is"          | false
+  empty   | ""           | " "          | "Here it is"          | false
+}
+
+test "Show me counts each right answer of a pair, and beside an empty field it counts any" {
+  set_time_limit(240s)
+  (first, second) = (Try.all[each(0..Try.all.size)], Try.all[each(0..Try.all.size)])
+  tab = first_round()
+  _ = press("Show me", tab, first.tired, second.married)
+  has_empty_field = first == :empty or second == :empty
+  counted = [first, second].map(it => if it.is_right or has_empty_field { it } else { Try.unknown })
+  expect tab.texts(css(".tag")) == counted.map(it => "{it.checked}")
+
+  // What's saved is just what Check saves, with a "?" for each answer that isn't right.
+  if not has_empty_field {
+    saved = tab.stored(:local, "vocabulary")
+    tab.close()
+    checked = first_round()
+    _ = press("Check", checked, counted[0].tired, counted[1].married)
+    expect saved == checked.stored(:local, "vocabulary")
+  }
+}
+
 test "overruling the second answer of a pair leaves the first one missed" {
   var deck = deck_of("big = grande\nlarge = amplio")
   _ = deck.answer(0, "amplio", first_day - 3)
