@@ -108,6 +108,8 @@ The rules are:
   card. The other answer of a pair is judged again, under the first two rules.
   - Only tested: that it leaves no other trace of the miss, such as a confused pair, and that answers
     which were right stay right. Limits has an exception to that.
+- **Giving up on one word of a pair never marks down a right answer for the other.** That it gets
+  the same wait as under **Check**, and that no other answer counts, is only tested.
 - **A saved deck or a backup reads back as the same deck.** That **Restore a backup** then accepts
   it is only tested.
 - **Only deleting takes a card out of a deck,** and pasting takes no word away. Deleting and
@@ -216,6 +218,9 @@ slow/mistakes.txt in a copy of the project, which takes about fifteen minutes.
     `lascasa` for `la casa` or `eineMann` for `ein Mann`. Otherwise it's a typo, as `uneepomme` and
     `dieaKirche` are. A space in place of the apostrophe is a miss, as in `un amica` for `un'amica`.
   - For `el amigo / la amiga`, `la amigo` has the wrong article, and isn't a typo of `la amiga`.
+- **Show me** gives up on a single card, whatever you've typed. Side by side, it gives up on an empty
+  field and judges the other. With text in both, a right answer or a synonym counts as it would under
+  **Check**, and anything else is "Here it is".
 - **Synonyms** come from your list or from you, since there's no dictionary. Two pasted lines with
   the same prompt become one card, so give "to be" a hint if it should be two. If another card
   already has the synonym that you add, it's saved with that card's capitals and punctuation.

@@ -2,7 +2,7 @@
 import ./card { Card }
 import ./changes { gains_synonym, has_same_words, is_judged, is_scheduled }
 import ./deck { Deck }
-import ./judge { Verdict, usual_spelling }
+import ./judge { Verdict, judge, usual_spelling }
 import ./memory { Day }
 import ./plan { spread }
 import ./session { Question }
@@ -82,6 +82,41 @@ pub fn Attempt.with_synonym(self, position: Int) -> Attempt? {
   var deck = copy @before
   deck.add_synonym(@marks[position].card.id, usual_spelling(@marks[position].typed, @before.cards))
   Attempt.of(deck, @question, @marks.map(it => it.typed), @day)
+}
+
+// What's left of her answers when she presses Show me. An empty field shows which word she means to
+// give up on. If a pair has none, she's giving up on each word that isn't right.
+pub fn kept_on_giving_up(deck: Deck, question: Question, typed: [Text]) -> List<Text> {
+  require typed.size == question.cards().size
+
+  if typed.any(text => text.is_blank()) { return typed }
+  :side_by_side(left, right) = question else return [""]
+  [kept_if_right(typed[0], left, deck), kept_if_right(typed[1], right, deck)]
+}
+
+fn kept_if_right(typed: Text, asked: Card, deck: Deck) -> Text {
+  if judge(typed, asked, deck.cards).grade() == :right { typed } else { "" }
+}
+
+// A right answer is never marked down because she gave up on the word beside it.
+pub proof fn giving_up_spares_a_right_answer(
+  deck: Deck,
+  left: Card,
+  right: Card,
+  typed: [Text],
+  position: Int,
+  day: Day,
+) {
+  require deck.cards.has(left) and deck.cards.has(right) and left.id != right.id
+  require typed.size == 2 and 0 <= position < 2
+
+  spec question = Question.side_by_side(left, right)
+  spec asked = if position == 0 { left } else { right }
+  claim if judge(typed[position], asked, deck.cards) returns verdict
+    and kept_on_giving_up(deck, question, typed) returns kept
+    and Attempt.of(deck, question, kept, day) returns attempt {
+    attempt is some(it) and if verdict.grade() == :right { it.marks[position].verdict.grade() == :right }
+  }
 }
 
 spec fn Attempt.is_judged_by_the_rules(self, typed: [Text]) -> Bool {

@@ -120,7 +120,7 @@ table Try | tired: Str   | married: Str | checked: Str          | is_right: Bool
 }
 
 test "Show me counts each right answer of a pair, and beside an empty field it counts any" {
-  set_time_limit(240s)
+  set_time_limit(120s)
   (first, second) = (Try.all[each(0..Try.all.size)], Try.all[each(0..Try.all.size)])
   tab = first_round()
   _ = press("Show me", tab, first.tired, second.married)

@@ -3,7 +3,7 @@ import icons { Icon }
 import router
 import widgets/toasts
 import ../app { Layout }
-import ../rules/attempt { Attempt }
+import ../rules/attempt { Attempt, kept_on_giving_up }
 import ../rules/session { Question, next_question }
 import ../store
 import ./accent_keys { AccentKeys }
@@ -109,10 +109,7 @@ view Ask(question: Question, on.begin, on.answer: List<Text>) {
     on.begin()
   }
 
-  // If she knows just one word of a pair, that one still counts.
-  fn give_up() {
-    on.answer(if @typed.any(text => text.is_blank()) { @typed } else { @typed.map(_ => "") })
-  }
+  fn give_up() { on.answer(kept_on_giving_up(store.deck, question, @typed)) }
 
   <form on.submit={check()} on.input={on.begin()}>
     if @are_keys_first {
