@@ -263,3 +263,24 @@ test "a question that she has begun stays until it's answered, however the plan 
   tab.click("Show me")
   expect prompts(tab) == asked and tab.is_visible("Continue")
 }
+
+test "dots between two words count as a space" {
+  (answer, typed, expected): (Text, Text, Text) = each(
+    ("ne...pas", "ne pas", "Right | ne...pas | Due again in 3 days"),
+    ("ne...pas", "ne ... pas", "Right | ne...pas | Due again in 3 days"),
+    ("ne...pas", "ne…pas", "Right | ne...pas | Due again in 3 days"),
+    ("ne...pas", "ne...pas", "Right | ne...pas | Due again in 3 days"),
+    ("ne...pas", "nepas", "Just a typo | ne...pas | Due again tomorrow"),
+    ("ne ... pas", "ne...pas", "Right | ne ... pas | Due again in 3 days"),
+    ("o...o", "o o", "Right | o...o | Due again in 3 days"),
+    ("ni…ni", "ni ni", "Right | ni…ni | Due again in 3 days"),
+    ("z.B.", "zB", "Right | z.B. | Due again in 3 days"),
+  )
+
+  expect verdict(first_try("not = {answer}", typed)) == expected
+}
+
+test "dots still tell two cards apart" {
+  expect verdict(first_try("not = ne...pas\nnot to = ne pas", "ne pas"))
+    == "That's another card | ne...pas | Comes back today"
+}
