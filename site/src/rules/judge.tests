@@ -406,3 +406,46 @@ test "a slip is still a slip if another card has the same answer and a part" {
   short = Card { id: 1, prompt: "how's it going?", answer: "¿qué tal?" }
   expect judge("que tal", short, [long]) == :accent("¿qué tal?")
 }
+
+table Dots | text: Str {
+  space    | " "
+  two      | ".."
+  three    | "..."
+  five     | "....."
+  ellipsis | "…"
+  doubled  | "……"
+  mixed    | ".…"
+  spaced   | " ... "
+  before   | "… "
+  after    | " ..."
+  hidden   | ".\u{200b}."
+}
+
+// Each has a _ where dots may stand between its words.
+const frames: List<Text> = [
+  "ne_pas", "o_o", "entweder_oder", "ni_ni_ni", "¿no_nada?", "n'_jamais", "sowohl_(als) auch",
+  "и_и", "因为_所以", "de 1_10",
+]
+
+test "an answer is graded the same with dots between its words as with a space" (
+  on_card: Dots,
+  in_answer: Dots,
+  slips: Slips,
+) {
+  for frame in frames {
+    (answer, spaced) = (frame.replace("_", on_card.text), frame.replace("_", " "))
+    expect verdict_alone(frame.replace("_", in_answer.text), [answer]) == :right
+    for typed in [misspell(spaced, slips), frame.replace("_", ""), frame.replace("_", ".")] {
+      expect verdict_alone(typed, [answer]).grade() == verdict_alone(typed, [spaced]).grade()
+    }
+  }
+}
+
+test "dots that aren't between two words add no space" (dots: Dots) {
+  if dots.text.has(' ') { return }
+  for frame in ["_y", "pues_", "¿_qué_?", "«bueno_»", "\"_y\"", "ne [_] pas", "si_, no"] {
+    (with_dots, without) = (frame.replace("_", dots.text), frame.replace("_", ""))
+    expect verdict_alone(without, [with_dots]) == :right
+    expect verdict_alone(with_dots, [without]) == :right
+  }
+}
