@@ -205,6 +205,8 @@ slow/mistakes.txt in a copy of the project, which takes about fifteen minutes.
     apart. So `15` passes for `1,5`. Quotes, hyphens and brackets that make no part count as
     letters, and `ß` and `œ` as two. Invisible characters in an answer never count, including
     Persian's non-joiner.
+  - Between two words, `…` or two or more dots count as a space, so `ne pas` is right for `ne...pas`.
+    A single dot doesn't, so `zB` is right for `z.B.`.
   - A slip in any word of up to three letters is a miss, even in a long phrase, as in
     `la pomme d terre`. That's only seen if you typed as many words as the answer has, so
     `la pomme dterre` is a typo with two slips.

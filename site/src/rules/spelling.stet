@@ -30,7 +30,7 @@ pub fn visible(text: Str) -> Text {
 // Also ignores capitals and a sentence's punctuation. Accents still count.
 pub fn relaxed(text: Str) -> Text {
   var kept = ""
-  for letter in text.chars {
+  for letter in spaced_at_dots(text).chars {
     match letter {
       '¡' | '¿' | '…' => {}
       '’' => kept.push_char('\'')
@@ -39,6 +39,16 @@ pub fn relaxed(text: Str) -> Text {
   }
 
   unicode.lower(visible(kept))
+}
+
+// Between two words, an ellipsis or two or more dots stand for a space, as in "ne...pas".
+fn spaced_at_dots(text: Str) -> Text {
+  if not text.contains("…") and text.count(".") < 2 { return text }
+  unicode.words(visible(text)).map(stretch => {
+    (before, rest) = unicode.split_prefix_where(stretch, it => not unicode.is_word_char(it))
+    (words, after) = unicode.split_suffix_where(rest, it => not unicode.is_word_char(it))
+    "{before}{words.replace("…", " ").replace("..", " ")}{after}"
+  }).join(" ")
 }
 
 // Also ignores accents.
