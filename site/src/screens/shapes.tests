@@ -1,0 +1,46 @@
+// Characters that only look different, as lists from a PDF have them.
+import test_tabs { css, open_tab }
+import ./steps { check, open_with }
+
+with test_tabs
+
+// The page wrote this when these characters still counted as others.
+const old_backup: Text = `{"cards":[{"id":0,"prompt":"the building","answer":"el ediﬁcio",`
+  + `"synonyms":[]},{"id":1,"prompt":"perhaps","answer":"peut‑être","synonyms":[]}],`
+  + `"mix_ups":{"pairs":[]},"lessons":{"card_ids":[]},"budget":{"week":[10,10,10,10,10,10,10]},`
+  + `"diary":{"day":0,"answers":[],"extra_minutes":0},"next_id":2}`
+
+test "a saved card's ligature or hyphen needn't be typed, and stays as it was written" {
+  tab = open_tab("/")
+  tab.add_file("backup.json", "application/json", old_backup)
+  tab.type(css("input[type=file]"), "backup.json")
+  tab.click("Start")
+  check(tab, "the building", "el edificio")
+  expect tab.texts(css(".tag, .solution")) == ["Right", "el edi\u{fb01}cio"]
+  tab.click("Continue")
+
+  (typed, tag): (Text, Text) = each(("peut-être", "Right"), ("peut-etre", "Mind the accent"))
+  check(tab, "perhaps", typed)
+  expect tab.texts(css(".tag, .solution")) == [tag, "peut\u{2011}être"]
+}
+
+test "an apostrophe's shape doesn't tell two cards apart" {
+  typed = each("s’il vous plaît", "s'il vous plaît")
+  tab = open_with("please = s’il vous plaît\nif you please = s'il vous plaît")
+  tab.click("Start")
+  for prompt in ["please", "if you please"] {
+    check(tab, prompt, typed)
+    expect tab.texts(css(".tag")) == ["Right"]
+    tab.click("Continue")
+  }
+
+  tab.visit("/mix-ups")
+  expect tab.count(css(".empty")) == 1
+}
+
+test "œ is still a letter of its own" {
+  tab = open_with("the heart = le cœur")
+  tab.click("Start")
+  check(tab, "the heart", "le coeur")
+  expect tab.texts(css(".tag")) == ["Mind the accent"]
+}
