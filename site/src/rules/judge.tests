@@ -449,3 +449,55 @@ test "dots that aren't between two words add no space" (dots: Dots) {
     expect verdict_alone(with_dots, [without]) == :right
   }
 }
+
+// The longer ligatures come first, so that they get a turn.
+const shapes: List<(Text, Text)> = [
+  ("ffi", "\u{fb03}"), ("ffl", "\u{fb04}"), ("ff", "\u{fb00}"), ("fi", "\u{fb01}"),
+  ("fl", "\u{fb02}"), ("st", "\u{fb05}"), ("st", "\u{fb06}"),
+  ("-", "\u{2010}"), ("-", "\u{2011}"), ("'", "’"),
+]
+
+// Each bit of `chosen` is for one of the shapes.
+fn reshaped(word: Str, chosen: Int) -> Text {
+  var text: Text = word
+  for bit, (plain, shape) in shapes {
+    if (chosen >> bit) % 2 == 1 { text = text.replace(plain, shape) }
+  }
+
+  text
+}
+
+fn without_meant(verdict: Verdict) -> Verdict {
+  match verdict {
+    :accent(_) => :accent("")
+    :typo(_) => :typo("")
+    :article(_) => :article("")
+    else => verdict
+  }
+}
+
+test "a character's shape never changes a verdict" (on_cards: u16, in_answer: u16, slips: Slips) {
+  words = [
+    "l'office", "l'office", "souffler", "siffler", "la flor (f.)", "fin", "effet", "c'est-à-dire",
+    "c'est-à-dire", "Stift", "stift",
+  ]
+
+  plain = List.filled_by(words.size, id => Card { id, prompt: "{id}", answer: words[id] })
+  pasted = plain.map(it => Card { ..it, answer: reshaped(it.answer, Int(on_cards) * (it.id + 1)) })
+  for i, card in plain {
+    for typed in [card.answer, misspell(card.answer, slips), words[(i + 1) % words.size]] {
+      expect without_meant(judge(reshaped(typed, in_answer), pasted[i], pasted))
+        == without_meant(judge(typed, card, plain))
+    }
+  }
+}
+
+test "each shape is right for its letters, either way round" {
+  for (plain, shape) in shapes {
+    expect verdict_alone("a{plain}e", ["a{shape}e"]) == :right
+    expect verdict_alone("a{shape}e", ["a{plain}e"]) == :right
+  }
+}
+
+expect verdict_alone("fí", ["\u{fb01}\u{301}"]) == :right
+expect verdict_alone("Strasse", ["Straße"]) == :accent("Straße")

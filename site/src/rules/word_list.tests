@@ -366,3 +366,10 @@ test "a tab divides a pair even between brackets" {
   expect parse("1.\tuno (a, b)").entries == [Entry { prompt: "1.", answer: "uno (a, b)" }]
   expect parse("1\tuno (= 1)").entries == [Entry { prompt: "1", answer: "uno (= 1)" }]
 }
+
+test "a ligature counts as its letters beside a slash" {
+  written = each("fin/e", "le/la fin/e", "fil/le", "sol/flor roja", "flor/la rosa", "rojo/ffi")
+  pasted = written.replace("ffi", "\u{fb03}").replace("fi", "\u{fb01}").replace("fl", "\u{fb02}")
+  expect Entry.of("word", pasted).map(it => answers_of(it).map(answer => unicode.nfkc(answer)))
+    == Entry.of("word", written).map(answers_of)
+}

@@ -44,3 +44,18 @@ test "œ is still a letter of its own" {
   check(tab, "the heart", "le coeur")
   expect tab.texts(css(".tag")) == ["Mind the accent"]
 }
+
+test "a shape is never marked as a slip, and gets no accent key" {
+  (word, typed, marks): (Text, Text, List<Text>) = each(
+    ("el edi\u{fb01}cio", "el edificia", ["o", "a"]),
+    ("el edificio", "el edi\u{fb01}cia", ["o", "a"]),
+    ("el edi\u{fb01}cio", "el ediicio", ["\u{fb01}"]),
+    ("l’arc\u{2011}en\u{2010}ciel", "l'arc-en-cial", ["e", "a"]),
+  )
+
+  tab = open_with("word = {word}\nyear = el año")
+  tab.click("Start")
+  expect tab.texts(css(".keys button")) == ["ñ"]
+  check(tab, "word", typed)
+  expect tab.texts(css("mark")) == marks
+}
