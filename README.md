@@ -80,8 +80,8 @@ the brief's. They share three gaps, which are only tested:
 - **The screens and storage.** That covers what's drawn, and that the screens give the rules the
   right words, plan and day.
 - **Reading a pasted list or a corrected answer.** The proofs start from the answers that were saved.
-- **Which spellings count as the same.** That covers spacing, invisible characters, capitals,
-  punctuation and accents.
+- **Which spellings count as the same.** That covers spacing, invisible characters, a character's
+  shape, capitals, punctuation, dots between words and accents.
 
 The rules are:
 
@@ -205,6 +205,8 @@ slow/mistakes.txt in a copy of the project, which takes about fifteen minutes.
     apart. So `15` passes for `1,5`. Quotes, hyphens and brackets that make no part count as
     letters, and `ß` and `œ` as two. Invisible characters in an answer never count, including
     Persian's non-joiner.
+  - In an answer, the ligatures U+FB00 to U+FB06 count as their letters, U+2010 and U+2011 as `-`, and
+    `’` as `'`, so none of them tells two cards apart. A card is saved and shown as it was written.
   - Between two words, `…` or two or more dots count as a space, so `ne pas` is right for `ne...pas`.
     A single dot doesn't, so `zB` is right for `z.B.`.
   - A slip in any word of up to three letters is a miss, even in a long phrase, as in
@@ -284,6 +286,7 @@ slow/mistakes.txt in a copy of the project, which takes about fifteen minutes.
   another `hola`, each spelling is a mix-up on the other card.
   - That goes for forms too. A synonym with a part that you add by **My answer is right too** is
     respelled to agree with one word of the deck, so it can still clash with a second.
+- **Prompts are compared letter for letter,** so `it's` and `it’s` make two cards.
 - **A card that was divided inside its brackets stays divided.** An older page saved
   `estudiante (m/f)` as `estudiante (m` and `f)`, and `cansado/a (adj.)` as `cansado` and `a (adj.)`,
   which now accepts `a`. Correct **You type** under **Words**, and the card keeps its progress.

@@ -113,9 +113,10 @@ pub proof fn giving_up_spares_a_right_answer(
   spec question = Question.side_by_side(left, right)
   spec asked = if position == 0 { left } else { right }
   claim if judge(typed[position], asked, deck.cards) returns verdict
-    and kept_on_giving_up(deck, question, typed) returns kept
-    and Attempt.of(deck, question, kept, day) returns attempt {
-    attempt is some(it) and if verdict.grade() == :right { it.marks[position].verdict.grade() == :right }
+      and kept_on_giving_up(deck, question, typed) returns kept
+      and Attempt.of(deck, question, kept, day) returns attempt {
+    attempt is some(it)
+      and if verdict.grade() == :right { it.marks[position].verdict.grade() == :right }
   }
 }
 

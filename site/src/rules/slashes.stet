@@ -4,7 +4,7 @@
 import unicode
 import ./articles { is_article, space_after }
 import ./brackets { outside }
-import ./spelling { relaxed, tidy }
+import ./spelling { plain_shapes, relaxed, tidy }
 
 const most_ending_letters = 2
 const fewest_stem_letters = 3
@@ -65,7 +65,8 @@ fn answers_between(untidy: [Text]) -> List<Text> {
 fn with_each_article(before: Str, after: Str) -> List<Text>? {
   (first, second) = (tidy(outside(before)), tidy(outside(after)))
   (article, _) = articles.cut(second)
-  if article.is_empty() or first.has(' ') or not is_article(relaxed(first)) { return none }
+  if first.has(' ') or not is_article(relaxed(first)) { return none }
+  if not is_article(plain_shapes(article)) { return none }
 
   rest = brackets.skip(after, article.size + space_after(article).size)
 
@@ -80,14 +81,16 @@ fn after_ending(before: Str, after: Str) -> Text? {
   (first, second) = (tidy(outside(before)), tidy(outside(after)))
   (_, stem) = articles.cut(try unicode.words(first).last())
   (ending, punctuation) = unicode.split_prefix_where(second, is_letter)
-  if stem.chars.list().count(is_letter) < fewest_stem_letters { return none }
-  if not (1 <= ending.char_count() <= most_ending_letters) { return none }
+  if count_letters(stem) < fewest_stem_letters { return none }
+  if not (1 <= count_letters(ending) <= most_ending_letters) { return none }
   if not relaxed(punctuation).is_empty() { return none }
 
   // In "bueno(s)/a(s)", the word and its ending each have a part of their own.
   tail = brackets.skip(after, ending.size)
   if before.ends_with(")") and tail.starts_with("(") { try tail.cut(')').1 } else { tail }
 }
+
+fn count_letters(text: Str) -> Int { plain_shapes(text).char_list().count(is_letter) }
 
 // Some scripts write a vowel as a mark.
 fn is_letter(character: Char) -> Bool {

@@ -22,9 +22,25 @@ fn codes_with(property: Str) -> Set<Int> {
 // Evens out the spacing, and how an accent is encoded. This is the form that's saved and shown.
 pub fn tidy(text: Str) -> Text { unicode.words(unicode.nfc(text)).join(" ") }
 
-// Also ignores what a reader can't see, such as a soft hyphen that was copied from a web page.
+// Also ignores what a reader can't see, such as a soft hyphen that was copied from a web page, and
+// the shapes that she can't tell from what she types.
 pub fn visible(text: Str) -> Text {
-  tidy(unicode.split_where(text, unicode.is_default_ignorable).join(""))
+  tidy(plain_shapes(unicode.split_where(text, unicode.is_default_ignorable).join("")))
+}
+
+// Writes a typesetter's ligatures, hyphens and apostrophe as a keyboard does.
+pub fn plain_shapes(text: Str) -> Text {
+  var plain = ""
+  for letter in text.chars {
+    match letter {
+      '\u{fb00}'..='\u{fb06}' => plain.add(unicode.nfkc("{letter}"))
+      '\u{2010}' | '\u{2011}' => plain.add("-")
+      '’' => plain.add("'")
+      else => plain.push_char(letter)
+    }
+  }
+
+  plain
 }
 
 // Also ignores capitals and a sentence's punctuation. Accents still count.
@@ -33,7 +49,6 @@ pub fn relaxed(text: Str) -> Text {
   for letter in spaced_at_dots(text).chars {
     match letter {
       '¡' | '¿' | '…' => {}
-      '’' => kept.push_char('\'')
       else => if not clause_endings.has(Int(letter)) { kept.push_char(letter) }
     }
   }
@@ -44,11 +59,13 @@ pub fn relaxed(text: Str) -> Text {
 // Between two words, an ellipsis or two or more dots stand for a space, as in "ne...pas".
 fn spaced_at_dots(text: Str) -> Text {
   if not text.contains("…") and text.count(".") < 2 { return text }
-  unicode.words(visible(text)).map(stretch => {
-    (before, rest) = unicode.split_prefix_where(stretch, it => not unicode.is_word_char(it))
-    (words, after) = unicode.split_suffix_where(rest, it => not unicode.is_word_char(it))
-    "{before}{words.replace("…", " ").replace("..", " ")}{after}"
-  }).join(" ")
+  unicode.words(visible(text))
+    .map(stretch => {
+      (before, rest) = unicode.split_prefix_where(stretch, it => not unicode.is_word_char(it))
+      (words, after) = unicode.split_suffix_where(rest, it => not unicode.is_word_char(it))
+      "{before}{words.replace("…", " ").replace("..", " ")}{after}"
+    })
+    .join(" ")
 }
 
 // Also ignores accents.

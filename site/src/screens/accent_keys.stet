@@ -4,6 +4,7 @@ import browser
 import locale
 import unicode
 import ../rules/card { Card }
+import ../rules/spelling { plain_shapes }
 import ../store
 
 // `on.type` sends all that the field holds, once the letter is in it.
@@ -27,7 +28,7 @@ pub view AccentKeys(field_id: Str, on.type: Text) {
 fn accented_letters(cards: [Card]) -> List<Text> {
   var found = Set<Char>()
   for answer in cards.flat_map(card => card.answers()) {
-    for letter in answer.chars {
+    for letter in plain_shapes(answer).chars {
       if letter > 'z' and unicode.script(letter) == :latin { found.add(unicode.lower_char(letter)) }
     }
   }
