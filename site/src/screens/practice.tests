@@ -284,3 +284,20 @@ test "dots still tell two cards apart" {
   expect verdict(first_try("not = ne...pas\nnot to = ne pas", "ne pas"))
     == "That's another card | ne...pas | Comes back today"
 }
+
+test "two articles and an ending don't make up a form" {
+  tab = open_tab("/")
+  tab.type("Word pairs", "teacher = el/la profesor/a")
+  expect tab.texts(css(".preview .word")) == ["el profesor / el/la profesor/a"]
+  tab.click("Add 1 word")
+  tab.click("Start")
+  (typed, expected) = each(
+    ("el profesor", "Right | el profesor | Due again in 3 days"),
+    ("el/la profesor/a", "A valid synonym | el/la profesor/a | Due again in 3 days"),
+    ("la profesor", "Mind the first word | el profesor | Comes back today"),
+    ("la profesora", "Not this time | el profesor | Comes back today"),
+  )
+
+  check(tab, "teacher", typed)
+  expect verdict(tab) == expected
+}
