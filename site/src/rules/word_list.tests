@@ -37,12 +37,19 @@ test "an ending gives the word without it, and the whole as written" {
     == [Entry { prompt: "friend", answer: "amigo", synonyms: ["amigo/a"] }]
 }
 
-test "two articles and an ending can be in one answer" {
-  expected: List<Text> = [
-    "el profesor", "la profesor", "el profesor/a", "la profesor/a", "el/la profesor/a",
-  ]
-  expect Entry.of("teacher", "el/la profesor/a").map(answers_of) == expected
-  expect Entry.of("teacher", expected.join(" / ")).map(answers_of) == expected
+test "two articles and an ending give just the first article's word, and the whole as written" {
+  for (first, second) in [("el ", "la "), ("der ", "die "), ("Unos ", "Unas "), ("un ", "l'")] {
+    for word in ["profesor", "buen amigo", "(buen) jefe"] {
+      for ending in ["a", "in"] {
+        for tail in ["", "!", " (m/f)"] {
+          written = "{first.trim()}/{second}{word}/{ending}{tail}"
+          expected: List<Text> = ["{first}{word}{tail}", written]
+          expect Entry.of("teacher", written).map(answers_of) == expected
+          expect Entry.of("teacher", expected.join(" / ")).map(answers_of) == expected
+        }
+      }
+    }
+  }
 }
 
 test "the slashes that README.md warns of are misread, unless they have spaces" {
@@ -74,22 +81,23 @@ test "no line goes missing" (text: Text, is_swapped: Bool) {
 }
 
 // Ways to write an answer. A bare slash beside one that `needs_space` would mean something else.
-table Notation       | written: Str                | accepted: Str                                 | needs_space: Bool {
-  word               | "coche"                     | "coche"                                       | false
-  phrases            | "el coche/el carro"         | "el coche|el carro"                           | false
-  short_first        | "tú/usted"                  | "tú|usted"                                    | true
-  only_articles      | "el/la"                     | "el|la"                                       | true
-  articles           | "der/die junge Angestellte" | "der junge Angestellte|die junge Angestellte" | false
-  long_articles      | "Unos/Unas jóvenes"         | "Unos jóvenes|Unas jóvenes"                   | false
-  elided_second      | "un/un’artista"             | "un artista|un’artista"                       | true
-  elided_first       | "un'/un artista"            | "un'artista|un artista"                       | false
-  spaced_articles    | "el/ la estudiante"         | "el|la estudiante"                            | true
-  ending             | "mío/a"                     | "mío|mío/a"                                   | false
-  two_letter_ending  | "très bon/ne"               | "très bon|très bon/ne"                        | false
-  ending_in_sentence | "¡Encantado/a!"             | "¡Encantado!|¡Encantado/a!"                   | false
-  spaced_ending      | "usted /tú"                 | "usted|tú"                                    | true
-  three_letters      | "nunca/más"                 | "nunca|más"                                   | true
-  digits             | "100/5"                     | "100|5"                                       | true
+table Notation        | written: Str                | accepted: Str                                 | needs_space: Bool {
+  word                | "coche"                     | "coche"                                       | false
+  phrases             | "el coche/el carro"         | "el coche|el carro"                           | false
+  short_first         | "tú/usted"                  | "tú|usted"                                    | true
+  only_articles       | "el/la"                     | "el|la"                                       | true
+  articles            | "der/die junge Angestellte" | "der junge Angestellte|die junge Angestellte" | false
+  long_articles       | "Unos/Unas jóvenes"         | "Unos jóvenes|Unas jóvenes"                   | false
+  elided_second       | "un/un’artista"             | "un artista|un’artista"                       | true
+  elided_first        | "un'/un artista"            | "un'artista|un artista"                       | false
+  spaced_articles     | "el/ la estudiante"         | "el|la estudiante"                            | true
+  ending              | "mío/a"                     | "mío|mío/a"                                   | false
+  articles_and_ending | "el/la profesor/a"          | "el profesor|el/la profesor/a"                | false
+  two_letter_ending   | "très bon/ne"               | "très bon|très bon/ne"                        | false
+  ending_in_sentence  | "¡Encantado/a!"             | "¡Encantado!|¡Encantado/a!"                   | false
+  spaced_ending       | "usted /tú"                 | "usted|tú"                                    | true
+  three_letters       | "nunca/más"                 | "nunca|más"                                   | true
+  digits              | "100/5"                     | "100|5"                                       | true
 }
 
 table Slash | text: Str {
