@@ -245,6 +245,9 @@ slow/mistakes.txt in a copy of the project, which takes about fifteen minutes.
   - One or two letters that end an answer, after a word of three or more, are an ending, even with
     punctuation after them. For `rojo/a`, `rojo` is right and `rojo/a` is accepted, but `a` isn't.
 
+  An answer that has both gives only the first article with the word, and the whole as written. So
+  `el/la profesor/a` gives `el profesor`, but not `la profesor`.
+
   The limit is that `usted/tú` and `heureux/euse` are misread, and `roja` isn't worked out, nor is
   `la profesora` from `el/la profesor/a`. Write those in full with spaces, as `heureux / heureuse`.
   The slash in `km/h` divides too, unless that comes from **My answer is right too**. A card keeps
@@ -290,6 +293,8 @@ slow/mistakes.txt in a copy of the project, which takes about fifteen minutes.
 - **A card that was divided inside its brackets stays divided.** An older page saved
   `estudiante (m/f)` as `estudiante (m` and `f)`, and `cansado/a (adj.)` as `cansado` and `a (adj.)`,
   which now accepts `a`. Correct **You type** under **Words**, and the card keeps its progress.
+- **A card that an older page read from `el/la profesor/a` keeps `la profesor`,** until you take that
+  out of **You type**.
 - **A slip or a miss is compared with every form in the deck.** With 3,000 cards that takes about
   0.1 seconds, or 0.4 if they all have a part, and 3.5 if they all have three.
 - **The backup is your safeguard.** A browser that's killed can lose the last minute's changes, and

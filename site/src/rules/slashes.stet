@@ -50,9 +50,9 @@ fn answers_between(untidy: [Text]) -> List<Text> {
     }
 
     if next < pieces.size and after_ending(pieces[next - 1], pieces[next]) is some(tail) {
-      forms = forms.map(form => form + tail) + forms.map(form => "{form}/{pieces[next]}")
+      // The second article goes with the ending, and that word isn't worked out.
       next += 1
-      forms.push(pieces[start..next].join("/"))  // "el/la profesor/a" counts as written, too.
+      forms = [forms[0] + tail, pieces[start..next].join("/")]
     }
 
     found.append(forms)
