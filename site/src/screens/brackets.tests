@@ -168,3 +168,22 @@ test "a part that has a sign in it may be left out too" {
 
   expect verdict(first_try(line, typed)) == right
 }
+
+test "a part doesn't hide the letters that she mixed up" {
+  (lines, typed, shown, in_feedback, in_list): (Text, Text, Text, Text, Text) = each(
+    ("dog = perro (m.)\nbut = pero (conj.)", "pero", "perro (m.)", "r", "r"),
+    (
+      "to remember = acordarse (de)\nto go to bed = acostarse",
+      "acostarse",
+      "acordarse (de)",
+      "rd",
+      "rdst",
+    ),
+  )
+
+  tab = first_try(lines, typed)
+  expect tab.texts(css(".tag, .solution")) == ["That's another card", shown]
+  expect tab.texts(css("mark")).join("") == in_feedback
+  tab.visit("/mix-ups")
+  expect tab.texts(css("mark")).join("") == in_list
+}
