@@ -92,7 +92,7 @@ table Notation        | written: Str                | accepted: Str             
   elided_first        | "un'/un artista"            | "un'artista|un artista"                       | false
   spaced_articles     | "el/ la estudiante"         | "el|la estudiante"                            | true
   ending              | "mío/a"                     | "mío|mío/a"                                   | false
-  articles_and_ending | "el/la profesor/a"          | "el profesor|el/la profesor/a"                | false
+  articles_and_ending | "el/la profesor/a"          | "el profesor|el/la profesor/a"                | true
   two_letter_ending   | "très bon/ne"               | "très bon|très bon/ne"                        | false
   ending_in_sentence  | "¡Encantado/a!"             | "¡Encantado!|¡Encantado/a!"                   | false
   spaced_ending       | "usted /tú"                 | "usted|tú"                                    | true
