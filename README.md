@@ -67,6 +67,8 @@ A part is a pair of round brackets in an answer or a synonym, with what's betwee
 - **Slashes and semicolons** are read as if the parts weren't there, so none inside a part divides
   answers. `cansado/a (adj.)` is `cansado (adj.)` or `cansado/a (adj.)`. The limit is that
   `pensar (en/de)` doesn't give `pensar en`. Write `pensar (en) / pensar (de)` for that.
+- **A mix-up marks the letters that it would without the parts,** in the feedback and under
+  **Mix-ups**. Parts are only marked if the two words are the same outside them.
 - **Only the answer as written** is saved and listed, so older cards and backups have their forms
   too. After a slip, the feedback also shows the form that you were nearest to.
 

@@ -87,6 +87,10 @@ pub fn forms(answer: Str) -> List<Text> {
   [answer] + literal_forms(answer)[1..].map(form => closed_up(form, gaps))
 }
 
+pub fn without_parts(answer: Str) -> Text {
+  forms(answer).last() else panic("every answer has a form")
+}
+
 // Every way to type the answer letter for letter, whether or not she closes those gaps.
 pub fn spellings(answer: Str) -> List<Text> {
   claim result.has(answer) and every form in literal_forms(answer) { result.has(form) }

@@ -207,23 +207,22 @@ test "words that differ outside their parts are marked as they are without them"
   set_time_limit(120s)
   (word, other) = each(("casa", "caso"), ("acordarse", "acostarse"), ("gato", "perro"))
   expected = marks_of(word, other, other)
+  framed = frames[each(0..frames.size)].replace("_", word)
   for frame in frames {
-    for other_frame in frames {
-      // She may type the other word's parts too, with or without their brackets.
-      written = other_frame.replace("_", other)
-      for typed in Set.of([other, written, written.replace("(", "").replace(")", "")]) {
-        expect (frame, typed, marks_of(frame.replace("_", word), written, typed))
-          == (frame, typed, expected)
-      }
+    // She may type the other word's parts too, with or without their brackets.
+    written = frame.replace("_", other)
+    for typed in Set.of([other, written, written.replace("(", "").replace(")", "")]) {
+      expect (written, typed, marks_of(framed, written, typed)) == (written, typed, expected)
     }
   }
 }
 
-test "the gap that a part leaves isn't marked, and nor is a slip in the other word's part" {
+test "that holds beside punctuation too, and if she misspells the other word" {
   (word, other, typed, expected): (Text, Text, Text, Text) = each(
     ("¿(y) qué tal (estás)?", "¿qué mal?", "¿qué mal?", "t t m"),
     ("tener (muchas) ganas", "tener canas", "tener canas", "g g c"),
-    ("acordarse (de)", "acostarse (a)", "acostrse", "r|d|a r|d s|t"),
+    ("acordarse", "acostarse", "acostrse", "d|a|r r|d s|t"),
+    ("acordarse (de)", "acostarse (a)", "acostrse", "d|a|r r|d s|t"),
     ("acordarse", "acostarse (dar)", "acostarsa dar", "r|d r|d s|t"),
   )
 

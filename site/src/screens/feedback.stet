@@ -6,7 +6,7 @@ import ../rules/judge { Verdict, resemblance }
 import ../rules/spelling { relaxed }
 import ../store
 import ./index_card { IndexCard }
-import ./letters { Contrast }
+import ./letters { Contrast, MixedUp }
 
 table title(verdict: Verdict) -> Str {
   :right      => "Right"
@@ -26,7 +26,10 @@ pub view Feedback(mark: Marked, on.overrule) {
       :synonym => <Solution mark={mark} word={mark.card.as_written(mark.typed)}/>
       :accent(meant) | :typo(meant) | :article(meant) => <NearMiss mark={mark} meant={meant}/>
       :mix_up(other_id) => {
-        <Solution mark={mark} word={mark.card.answer} against={mark.typed}/>
+        <p class="solution">
+          <MixedUp word={mark.card.answer} other={word_meant(mark.typed, other_id)} typed={mark.typed}/>
+        </p>
+        <OtherAnswers card={mark.card} word={mark.card.answer}/>
         <OtherCard typed={mark.typed} id={other_id}/>
       }
       :wrong => {
@@ -42,9 +45,13 @@ pub view Feedback(mark: Marked, on.overrule) {
 }
 
 view Solution(mark: Marked, word: Str, against: Str = "") {
-  live others = mark.card.answers().filter(answer => relaxed(answer) != relaxed(word))
-
   <p class="solution"><Contrast word={word} against={against}/></p>
+  <OtherAnswers card={mark.card} word={word}/>
+}
+
+view OtherAnswers(card: Card, word: Str) {
+  live others = card.answers().filter(answer => relaxed(answer) != relaxed(word))
+
   if not @others.is_empty() { <p class="others muted">"or {@others.join(" / ")}"</p> }
 }
 
@@ -66,12 +73,23 @@ view OtherCard(typed: Str, id: Int) {
 
   <p class="typed">
     "You typed " <span class="word">{typed}</span>
-    if not other.is_spelled(typed) and resemblance(typed, other.forms()) is some((_, meant)) {
-      ". That looks like " <span class="word">{other.as_written(meant)}</span>
+    if not other.is_spelled(typed) and answer_like(typed, other) is some(answer) {
+      ". That looks like " <span class="word">{answer}</span>
     }
     ", which means “{other.prompt}”."
   </p>
   <p class="muted">"You'll practice these two apart, and then side by side."</p>
+}
+
+// The card's answer that `typed` looks most like, as it's written.
+fn answer_like(typed: Str, card: Card) -> Text? {
+  (_, meant) = try resemblance(typed, card.forms())
+  card.as_written(meant)
+}
+
+// Another tab may have changed or deleted the card since she answered.
+fn word_meant(typed: Str, id: Int) -> Text {
+  answer_like(typed, store.deck.card(id) else return typed) else typed
 }
 
 fn describe_return(card: Card) -> Text {

@@ -1,14 +1,54 @@
 import diff
 import unicode
-import ../rules/spelling { plain_shapes }
+import ../rules/brackets
+import ../rules/judge { resemblance }
+import ../rules/spelling { plain_shapes, visible }
 
 // Shows a word, with the letters that set it apart from another one marked.
 pub view Contrast(word: Str, against: Str) {
+  <Letters letters={compare(word, against)}/>
+}
+
+// The same for two answers that she mixed up, where `typed` is her try at the `other`.
+pub view MixedUp(word: Str, other: Str, typed: Str) {
+  <Letters letters={compare_outside_parts(word, other, typed)}/>
+}
+
+view Letters(letters: List<(Text, Bool)>) {
   <span class="word" dir="auto">
-    for i, (letter, differs) in compare(word, against) key i {
+    for i, (letter, differs) in letters key i {
       if differs { <mark>{letter}</mark> } else { {letter} }
     }
   </span>
+}
+
+// Parts are only compared if nothing else tells the two answers apart.
+fn compare_outside_parts(word: Str, other: Str, typed: Str) -> List<(Text, Bool)> {
+  (short, other_short) = (brackets.without_parts(word), brackets.without_parts(other))
+  if visible(short) == visible(other_short) { return compare(word, typed) }
+
+  has_typed_a_part =
+    resemblance(typed, brackets.forms(other)) is some((_, meant)) and meant != other_short
+  put_back_parts(compare(short, if has_typed_a_part { other_short } else { typed }), word)
+}
+
+// `short` has the letters of `word`, but for its parts and the gaps that they leave.
+fn put_back_parts(short: [(Text, Bool)], word: Str) -> List<(Text, Bool)> {
+  has_parts = brackets.has_parts(word)
+  var letters = List<(Text, Bool)>(), next = 0, is_in_part = false
+  for letter in unicode.graphemes(word) {
+    if has_parts and letter.has('(') { is_in_part = true }
+    if not is_in_part and short.get(next) is some((kept, differs)) and kept == letter {
+      letters.push((letter, differs))
+      next += 1
+    } else {
+      letters.push((letter, false))
+    }
+
+    if letter.has(')') { is_in_part = false }
+  }
+
+  letters
 }
 
 fn compare(word: Str, against: Str) -> List<(Text, Bool)> {

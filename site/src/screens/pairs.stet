@@ -5,7 +5,7 @@ import ../days
 import ../rules/card { Card }
 import ../rules/mix_ups { Pair, Stage }
 import ../store
-import ./letters { Contrast }
+import ./letters { MixedUp }
 
 const step_names: List<Text> = ["Apart", "Side by side", "Untangled"]
 
@@ -70,7 +70,9 @@ view PairPanel(pair: Pair) {
 
 view Side(card: Card, other: Card) {
   <div class="side">
-    <span class="spelling"><Contrast word={card.answer} against={other.answer}/></span>
+    <span class="spelling">
+      <MixedUp word={card.answer} other={other.answer} typed={other.answer}/>
+    </span>
     <span class="muted">{card.prompt}</span>
   </div>
 }
