@@ -207,8 +207,8 @@ slow/mistakes.txt in a copy of the project, which takes about fifteen minutes.
     apart. So `15` passes for `1,5`. Quotes, hyphens and brackets that make no part count as
     letters, and `ß` and `œ` as two. Invisible characters in an answer never count, including
     Persian's non-joiner.
-  - In an answer, the ligatures U+FB00 to U+FB06 count as their letters, U+2010 and U+2011 as `-`, and
-    `’` as `'`, so none of them tells two cards apart. A card is saved and shown as it was written.
+  - In an answer, the ligatures U+FB00 to U+FB06 count as their letters, U+2010 and U+2011 as `-`,
+    and `’` as `'`, so none of them tells two cards apart. A card is still shown as it was written.
   - Between two words, `…` or two or more dots count as a space, so `ne pas` is right for `ne...pas`.
     A single dot doesn't, so `zB` is right for `z.B.`.
   - A slip in any word of up to three letters is a miss, even in a long phrase, as in
@@ -237,7 +237,8 @@ slow/mistakes.txt in a copy of the project, which takes about fifteen minutes.
     `1.`, `1)`, `(1)` or `a)`. Each needs a space or a tab after it. `o` and a bare number count too,
     but only before a tab, in a line that has `=`. That list is the limit.
   - What follows is read as it would be alone, so `• 1. Stock = first floor` loses its `1.` too. But
-    if the sign that divides the line comes next, as in `– = el guion`, the bullet is the word.
+    if the sign that divides the line comes next, as in `– = el guion`, the bullet is the word. A
+    hyphen there may be taken for a second bullet.
   - No sign between matched round brackets divides a pair, on either side, even if they make no
     part. A tab still does. So `gehen (ging - gegangen)` isn't a pair, and stays in the box.
 - **Slashes** divide whole answers, in a pasted list and in a corrected card, whichever sign divides
@@ -295,8 +296,8 @@ slow/mistakes.txt in a copy of the project, which takes about fifteen minutes.
 - **A card that was divided inside its brackets stays divided.** An older page saved
   `estudiante (m/f)` as `estudiante (m` and `f)`, and `cansado/a (adj.)` as `cansado` and `a (adj.)`,
   which now accepts `a`. Correct **You type** under **Words**, and the card keeps its progress.
-- **A card that an older page read from `el/la profesor/a` keeps `la profesor`,** until you take that
-  out of **You type**.
+- **A card that an older page read from `el/la profesor/a` keeps `la profesor`,** until you correct
+  **You type**.
 - **A slip or a miss is compared with every form in the deck.** With 3,000 cards that takes about
   0.1 seconds, or 0.4 if they all have a part, and 3.5 if they all have three.
 - **The backup is your safeguard.** A browser that's killed can lose the last minute's changes, and

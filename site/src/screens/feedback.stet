@@ -26,9 +26,8 @@ pub view Feedback(mark: Marked, on.overrule) {
       :synonym => <Solution mark={mark} word={mark.card.as_written(mark.typed)}/>
       :accent(meant) | :typo(meant) | :article(meant) => <NearMiss mark={mark} meant={meant}/>
       :mix_up(other_id) => {
-        <p class="solution">
-          <MixedUp word={mark.card.answer} other={word_meant(mark.typed, other_id)} typed={mark.typed}/>
-        </p>
+        other = word_meant(mark.typed, other_id)
+        <p class="solution"><MixedUp word={mark.card.answer} other={other} typed={mark.typed}/></p>
         <OtherAnswers card={mark.card} word={mark.card.answer}/>
         <OtherCard typed={mark.typed} id={other_id}/>
       }
