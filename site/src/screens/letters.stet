@@ -27,9 +27,10 @@ fn compare_outside_parts(word: Str, other: Str, typed: Str) -> List<(Text, Bool)
   (short, other_short) = (brackets.without_parts(word), brackets.without_parts(other))
   if visible(short) == visible(other_short) { return compare(word, typed) }
 
-  has_typed_a_part =
-    resemblance(typed, brackets.forms(other)) is some((_, meant)) and meant != other_short
-  put_back_parts(compare(short, if has_typed_a_part { other_short } else { typed }), word)
+  // What she typed stands for the other word, unless it has one of that word's parts.
+  meant = if typed == other { none } else { resemblance(typed, brackets.forms(other)) }
+  against = if meant?.1 == other_short { typed } else { other_short[..] }
+  put_back_parts(compare(short, against), word)
 }
 
 // `short` has the letters of `word`, but for its parts and the gaps that they leave.
