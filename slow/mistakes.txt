@@ -290,3 +290,38 @@ The feedback shows a synonym without its part
 screens/feedback.stet: test screens/brackets.tests
 - mark.card.as_written(mark.typed)
 + mark.typed
+
+A bare number is a bullet in any line
+rules/word_list.stet: test rules/word_list.tests
+- is_before_tab and rest.has('=')
++ is_before_tab
+
+A bullet stays in front of a pair that begins with a sign
+rules/word_list.stet: test rules/word_list.tests
+- is some(("", _))
++ is some(("", _)) or is_sign(first)
+
+Brackets hide a sign that comes before them
+rules/brackets.stet: test rules/word_list.tests
+- and open < start { found = none }
++ and open != start { found = none }
+
+Show me throws away a synonym
+rules/attempt.stet: prove giving_up_spares_a_right_answer
+- deck.cards).grade() == :right { typed }
++ deck.cards) == :right { typed }
+
+Dots beside a quote leave a space
+rules/spelling.stet: test rules/judge.tests
+- .replace("..", " ")}{after}"
++ .replace("..", " ")}{after.replace("..", " ")}"
+
+The last ligature isn't its letters
+rules/spelling.stet: test rules/judge.tests
+- ..='\u{fb06}'
++ ..='\u{fb05}'
+
+A part that she typed hides a mix-up's letters
+screens/letters.stet: test screens/brackets.tests
+- if meant?.1 == other_short { typed }
++ if meant is not none { typed }
