@@ -1,5 +1,6 @@
 import test_tabs { css, in_row, open_blank_tab, open_tab, role }
-import ./screens/steps { heading, open_deck, paste_for, three_lessons }
+import ./rules/fixtures { three_lessons }
+import ./screens/steps { first_day, heading, open_deck, paste_for }
 
 with test_tabs
 
@@ -18,7 +19,7 @@ test "every screen fits a phone" {
 
 test "lessons fit a phone, even with a long word that won't fit" {
   set_time_limit(120s)
-  tab = open_deck(three_lessons())
+  tab = open_deck(three_lessons(first_day))
   tab.resize(360, 740)
   paste_for(tab, "2027-03-02", "z = 4\n{"Donaudampfschiff".repeat(4)} = steamer")
   expect tab.is_visible("1 won't fit") and not tab.overflows_horizontally(css("html"))
@@ -67,7 +68,7 @@ test "nothing that she can press breaks the page" {
 
 test "nothing that she can press breaks a page that has lessons" {
   set_time_limit(120s)
-  tab = open_deck(three_lessons(), "/calendar")
+  tab = open_deck(three_lessons(first_day), "/calendar")
   if each(true, false) { tab.click("Monday, Mar 8") } else { tab.click("Words") }
   tab.run_random_steps(40)
 }

@@ -55,7 +55,8 @@ table Token | text: Str {
   mark      | "?"
 }
 
-// The ticket's rule, read a character at a time. Each digit of `choices` is for one part.
+// The rule under "Parts in brackets" in README.md, read a character at a time. Each digit of
+// `choices`, in base three, is for one part.
 fn slow_form(answer: Str, take choices: Int) -> Text {
   var form = "", outside = "", depth = 0, pairs = 0
   for letter in answer.chars {

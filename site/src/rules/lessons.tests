@@ -1,16 +1,8 @@
 import ./deck { Deck }
-import ./fixtures { add_lesson, class_on, deck_of }
+import ./fixtures { add_lesson, class_on, deck_of, monday, three_lessons }
 
 fn listed(deck: Deck) -> List<Text> {
   deck.lessons.days().map(day => "{day}: {deck.words_for(day).map(it => it.prompt).join(" ")}")
-}
-
-fn three_lessons() -> Deck {
-  var deck = deck_of("w = 1\nx = 2\ny = 3\nz = 4")
-  add_lesson(edit deck, 109, ["x"])
-  add_lesson(edit deck, 108, ["y", "z"])
-  add_lesson(edit deck, 104, ["z"])
-  deck
 }
 
 expect ClassDate.of(99, 100) fails DateError.too_soon
@@ -19,51 +11,51 @@ expect ClassDate.of(101, 100).day == 101 and ClassDate.of(465, 100).day == 465
 expect ClassDate.of(466, 100) fails DateError.too_far
 
 test "a word can be in several lessons, but only once in each" {
-  var deck = three_lessons()
-  add_lesson(edit deck, 108, ["w", "z"])
-  expect listed(deck) == ["104: z", "108: w y z", "109: x"]
+  var deck = three_lessons(monday)
+  add_lesson(edit deck, 109, ["w", "z"])
+  expect listed(deck) == ["105: z", "109: w y z", "110: x"]
 }
 
 test "a lesson moves to a free date, joins another, or stays where it is" {
-  var deck = three_lessons()
+  var deck = three_lessons(monday)
   (from, to, expected): (Day, Day, List<Text>) = each(
-    (104, 110, ["108: y z", "109: x", "110: z"]),
-    (109, 108, ["104: z", "108: x y z"]),
-    (104, 108, ["108: y z", "109: x"]),
-    (108, 108, ["104: z", "108: y z", "109: x"]),
-    (105, 106, ["104: z", "108: y z", "109: x"]),
+    (105, 111, ["109: y z", "110: x", "111: z"]),
+    (110, 109, ["105: z", "109: x y z"]),
+    (105, 109, ["109: y z", "110: x"]),
+    (109, 109, ["105: z", "109: y z", "110: x"]),
+    (106, 107, ["105: z", "109: y z", "110: x"]),
   )
   deck.move_lesson(from, class_on(to))
   expect listed(deck) == expected
 }
 
 test "a lesson goes with its last word, whether that's deleted or taken out" {
-  var deck = three_lessons()
-  z = deck.cards[3].wording()
+  var deck = three_lessons(monday)
+  z = deck.cards[12].wording()
   if each(true, false) { deck.remove(z) } else { deck.take_out_of_lessons(z) }
 
-  expect listed(deck) == ["108: y", "109: x"]
+  expect listed(deck) == ["109: y", "110: x"]
 }
 
 test "removing a lesson leaves its words, and their other lessons" {
-  var deck = three_lessons()
-  deck.remove_lesson(108)
-  expect listed(deck) == ["104: z", "109: x"] and deck.cards == three_lessons().cards
+  var deck = three_lessons(monday)
+  deck.remove_lesson(109)
+  expect listed(deck) == ["105: z", "110: x"] and deck.cards == three_lessons(monday).cards
 }
 
 test "a card that has changed since she chose it keeps its lessons, and gains none" {
-  var deck = three_lessons()
-  chosen = deck.cards[1].wording()
+  var deck = three_lessons(monday)
+  chosen = deck.cards[10].wording()
   deck.reword(chosen, "ex", "2")
-  deck.put_in_lesson(chosen, class_on(104))
+  deck.put_in_lesson(chosen, class_on(105))
   deck.take_out_of_lessons(chosen)
-  expect listed(deck) == ["104: z", "108: y z", "109: ex"]
+  expect listed(deck) == ["105: z", "109: y z", "110: ex"]
 }
 
 test "a backup keeps its lessons, and is refused if one is empty or has an unknown word" {
-  saved = json.encode(three_lessons())
-  expect Deck.from_backup(saved) == three_lessons()
-  expect Deck.from_backup(saved.replace("[109,[1]]", each("[109,[]]", "[109,[1,4]]"))) is none
+  saved = json.encode(three_lessons(monday))
+  expect Deck.from_backup(saved) == three_lessons(monday)
+  expect Deck.from_backup(saved.replace("[110,[10]]", each("[110,[]]", "[110,[10,13]]"))) is none
 }
 
 test "a backup from before there were lessons has none" {

@@ -1,7 +1,5 @@
-import ./fixtures { add_lesson, add_new_words, deck_of, old_words }
+import ./fixtures { add_lesson, add_new_words, daily, deck_of, monday, pile }
 import ./terms { some_term }
-
-const monday = 102
 
 fn outlook(deck: Deck, class_day: Day, today: Day = monday) -> Outlook {
   Outlook.of(deck, spread(deck, today), class_day, today)
@@ -46,7 +44,7 @@ test "only a class that's one to seven days away is told whether it fits" {
 }
 
 test "the words that won't fit are named, with the minutes that would fit them" {
-  var deck = old_words(30, 5, monday)
+  var deck = pile(30, daily(5), _ => monday - 28)
   add_lesson(edit deck, monday + 2, add_new_words(edit deck, 12))
   expect wont_fit(deck, monday + 2) == ["new 8", "new 9", "new 10", "new 11"]
   expect minutes(deck, monday + 2) == 3
@@ -57,14 +55,14 @@ test "the words that won't fit are named, with the minutes that would fit them" 
 }
 
 test "the minutes are given even if no day can be set to that many" {
-  var deck = old_words(0, 10, monday)
+  var deck = deck_of("", daily(10))
   add_lesson(edit deck, monday + 1, add_new_words(edit deck, 200))
   expect minutes(deck, monday + 1) == 190
 }
 
 test "the minutes make up for those that she has overspent today" {
-  var deck = old_words(30, 1, monday)
-  for id in 0..30 { _ = deck.answer(id, "viejo {id}", monday) }
+  var deck = pile(30, daily(1), _ => monday - 28)
+  for id in 0..30 { _ = deck.answer(id, "palabra {id}", monday) }
   add_lesson(edit deck, monday + 1, add_new_words(edit deck, 1))
   expect minutes(deck, monday + 1) == 10
 }

@@ -1,18 +1,7 @@
 import ./budget { Budget, Week }
-import ./fixtures { add_lesson, add_new_words, deck_of, old_words }
+import ./fixtures { add_lesson, add_new_words, bring_side_by_side, daily, deck_of, monday, pile }
 import ./listing { Listing }
 import ./word_list
-
-// Day 102 is a Monday.
-const monday = 102
-
-// Word n is known at first sight on day n, so the lower its id, the longer it has been overdue.
-fn overdue_words(count: Int, week: Week) -> Deck {
-  var deck = deck_of(List.filled_by(count, n => "word {n} = palabra {n}").join("\n"))
-  for n in 0..count { _ = deck.answer(n, "palabra {n}", n) }
-  deck.budget = Budget { week }
-  deck
-}
 
 fn days(deck: Deck, today: Day) -> List<Int> {
   plan = spread(deck, today)
@@ -20,7 +9,7 @@ fn days(deck: Deck, today: Day) -> List<Int> {
 }
 
 test "a backlog fills the days in order of risk, and skips a day off" {
-  deck = overdue_words(10, [1, 0, 2, 1, 1, 1, 1])
+  deck = pile(10, [1, 0, 2, 1, 1, 1, 1], n => n)
   expect days(deck, monday) == [0, 0, 0, 2, 2, 2, 2, 2, 2, 3]
 }
 
@@ -34,7 +23,7 @@ test "a shaky word goes ahead of a solid one that's more days late" {
 }
 
 test "a card that's on time keeps its day, and new words wait for the pile" {
-  var deck = overdue_words(5, [1, 1, 1, 1, 1, 1, 1])
+  var deck = pile(5, daily(1), n => n)
   _ = deck.answer(4, "", monday - 1)
   _ = deck.answer(4, "palabra 4", monday - 1)
   _ = deck.add(word_list.Entry { prompt: "new", answer: "nuevo" })
@@ -42,13 +31,13 @@ test "a card that's on time keeps its day, and new words wait for the pile" {
 }
 
 test "time that's spent is gone, but a missed card still comes back today" {
-  var deck = overdue_words(5, [1, 1, 1, 1, 1, 1, 1])
+  var deck = pile(5, daily(1), n => n)
   for id in 0..3 { _ = deck.answer(id, "", monday) }
   expect days(deck, monday) == [0, 0, 0, 2, 2]  // Tuesday is kept for the three to come back.
 }
 
 test "confused words get different days, and the one that has waited longer goes first" {
-  var deck = overdue_words(2, [5, 5, 5, 5, 5, 5, 5])
+  var deck = pile(2, daily(5), n => n)
   _ = deck.answer(0, "palabra 1", monday)
   expect days(deck, monday) == [0, 1]
   _ = deck.answer(0, "palabra 0", monday)
@@ -56,27 +45,24 @@ test "confused words get different days, and the one that has waited longer goes
 }
 
 test "a miss that she walked away from is first the next day, even ahead of its rival" {
-  var deck = overdue_words(9, [1, 1, 1, 1, 1, 1, 1])
+  var deck = pile(9, daily(1), n => n)
   _ = deck.answer(0, "palabra 1", monday)
   expect days(deck, monday + 1)[..2] == [0, 1]
 }
 
 test "a pair is asked side by side the day after both words were recalled" {
-  var deck = overdue_words(2, [5, 5, 5, 5, 5, 5, 5])
+  var deck = pile(2, daily(5), n => n)
   _ = deck.answer(0, "palabra 1", 100)
   _ = deck.answer(1, "palabra 1", 101)
   expect spread(deck, 101).bookings.all(booking => booking.pair is none)
-  _ = deck.answer(0, "palabra 0", 102)
-  expect days(deck, 102) == [1, 1] and Listing.of(spread(deck, 102), 103).pairs.size == 1
+  _ = deck.answer(0, "palabra 0", monday)
+  expect days(deck, monday) == [1, 1]
+    and Listing.of(spread(deck, monday), monday + 1).pairs.size == 1
 }
 
 test "a pair isn't split by a day that has room for only one of its words" {
-  var deck = overdue_words(4, [1, 1, 1, 1, 1, 1, 1])
-  for id in [0, 2] {
-    _ = deck.answer(id, "palabra {id + 1}", 99)
-    _ = deck.answer(id + 1, "palabra {id + 1}", 100)
-    _ = deck.answer(id, "palabra {id}", 101)
-  }
+  var deck = pile(4, daily(1), n => n)
+  for id in [0, 2] { bring_side_by_side(edit deck, id, id + 1, monday) }
 
   expect days(deck, monday) == [0, 0, 1, 1]
 }
@@ -85,7 +71,7 @@ expect spread(Deck(), monday).bookings.is_empty()
 
 test "three thousand overdue cards at a minute a day are all planned, three at most to a day" {
   set_time_limit(120s)
-  plan = spread(overdue_words(3000, [1, 1, 1, 1, 1, 1, 1]), 4000)
+  plan = spread(pile(3000, daily(1), n => n), 4000)
   var per_day = Map<Int, Int>()
   for booking in plan.backlog(4000) { per_day.get_or_insert(booking.day, 0) += 1 }
 
@@ -97,7 +83,7 @@ test "room is kept for a new word's first three reviews" {
 }
 
 test "an extra minute is a whole minute, even if she has spent more than her budget" {
-  var deck = overdue_words(12, [1, 1, 1, 1, 1, 1, 1])
+  var deck = pile(12, daily(1), n => n)
   for id in 0..6 { _ = deck.answer(id, "palabra {id}", monday) }
   deck.extend_day(monday, 1)
   expect spread(deck, monday).cards_on(monday).size == 3
@@ -118,19 +104,15 @@ test "a typo is due sooner than a right answer, but days off can plan both for t
 }
 
 test "a pair takes a day that has room for just its two words" {
-  var deck = overdue_words(3, [1, 1, 1, 1, 1, 1, 1])
-  _ = deck.answer(0, "palabra 1", 99)
-  _ = deck.answer(1, "palabra 1", 100)
-  _ = deck.answer(0, "palabra 0", 101)
+  var deck = pile(3, daily(1), n => n)
+  bring_side_by_side(edit deck, 0, 1, monday)
   _ = deck.answer(2, "palabra 2", monday)
   expect days(deck, monday)[..2] == [0, 0]
 }
 
 test "a word that's missed side by side comes back today, by itself" {
-  var deck = overdue_words(2, [5, 5, 5, 5, 5, 5, 5])
-  _ = deck.answer(0, "palabra 1", 99)
-  _ = deck.answer(1, "palabra 1", 100)
-  _ = deck.answer(0, "palabra 0", 101)
+  var deck = pile(2, daily(5), n => n)
+  bring_side_by_side(edit deck, 0, 1, monday)
   (missed, known) = each((0, 1), (1, 0))
   _ = deck.answer_pair((missed, ""), (known, "palabra {known}"), monday)
   booked = spread(deck, monday).bookings.filter(booking => booking.day == monday)
@@ -138,7 +120,7 @@ test "a word that's missed side by side comes back today, by itself" {
 }
 
 test "a word that's confused with two others meets them one at a time" {
-  var deck = overdue_words(3, [5, 5, 5, 5, 5, 5, 5])
+  var deck = pile(3, daily(5), n => n)
   for id in [0, 2] { _ = deck.answer(id, "palabra 1", 98) }
   for id in 0..3 { _ = deck.answer(id, "palabra {id}", 99 + id) }
   expect deck.mix_ups.ready_to_compare().size == 2
@@ -147,7 +129,7 @@ test "a word that's confused with two others meets them one at a time" {
 }
 
 test "a word that avoids its rival doesn't put off the next confused pair" {
-  var deck = overdue_words(4, [5, 5, 5, 5, 5, 5, 5])
+  var deck = pile(4, daily(5), n => n)
   for id in [0, 2] {
     _ = deck.answer(id, "palabra {id + 1}", 90 + id)
     for each_id in [id, id + 1] { _ = deck.answer(each_id, "", 90 + id) }
@@ -157,10 +139,8 @@ test "a word that avoids its rival doesn't put off the next confused pair" {
 }
 
 test "a word that she missed side by side, and walked away from, is back on her next day" {
-  var deck = overdue_words(6, [1, 1, 1, 1, 1, 1, 1])
-  _ = deck.answer(0, "palabra 1", 99)
-  _ = deck.answer(1, "palabra 1", 100)
-  _ = deck.answer(0, "palabra 0", 101)
+  var deck = pile(6, daily(1), n => n)
+  bring_side_by_side(edit deck, 0, 1, monday)
   for id in [2, 4] {
     _ = deck.answer(id, "palabra {id + 1}", 101)
     _ = deck.answer(id, "palabra {id}", 101)
@@ -182,7 +162,7 @@ fn prompts_today(deck: Deck) -> List<Text> {
 }
 
 test "a near lesson's new words go ahead of the pile, and their repeats get room" {
-  var deck = old_words(30, 5, monday)
+  var deck = pile(30, daily(5), _ => monday - 28)
   add_lesson(edit deck, monday + 3, add_new_words(edit deck, 6))
   planned = days(deck, monday)
   expect planned[30..] == [0, 0, 0, 0, 0, 1]
@@ -190,7 +170,7 @@ test "a near lesson's new words go ahead of the pile, and their repeats get room
 }
 
 test "words that find no room before their class wait behind the pile" {
-  var deck = old_words(30, 5, monday)
+  var deck = pile(30, daily(5), _ => monday - 28)
   add_lesson(edit deck, monday + 2, add_new_words(edit deck, 12))
   planned = days(deck, monday)
   expect planned[30..] == [0, 0, 0, 0, 0, 1, 1, 1, 4, 4, 5, 5] and planned[..30].max() == 4
@@ -207,7 +187,7 @@ test "a lesson's overdue word goes after a review that's on time, and ahead of r
 }
 
 test "the soonest class goes first, and one that's eight days away only passes new words" {
-  var deck = old_words(9, 1, monday)
+  var deck = pile(9, daily(1), _ => monday - 28)
   _ = add_new_words(edit deck, 4)
   add_lesson(edit deck, monday + 8, ["new 1"])
   add_lesson(edit deck, monday + 7, ["new 2", "new 3"])
@@ -217,7 +197,7 @@ test "the soonest class goes first, and one that's eight days away only passes n
 }
 
 test "a word that has no room before one class can still be placed for the next" {
-  var deck = old_words(9, 1, monday)
+  var deck = pile(9, daily(1), _ => monday - 28)
   add_lesson(edit deck, monday + 1, add_new_words(edit deck, 2))
   expect days(deck, monday)[9..] == [0, 5]
   add_lesson(edit deck, monday + 4, ["new 1"])
@@ -225,7 +205,7 @@ test "a word that has no room before one class can still be placed for the next"
 }
 
 test "a later class doesn't change the order within a near one" {
-  var deck = old_words(0, 1, monday)
+  var deck = deck_of("", daily(1))
   add_lesson(edit deck, monday + 1, add_new_words(edit deck, 3))
   add_lesson(edit deck, monday + 20, ["new 2"])
   planned = days(deck, monday)
@@ -233,9 +213,9 @@ test "a later class doesn't change the order within a near one" {
 }
 
 test "from its class date on, a lesson changes no plan" {
-  var deck = old_words(9, 1, monday)
+  var deck = pile(9, daily(1), _ => monday - 28)
   _ = add_new_words(edit deck, 2)
   before = spread(deck, monday)
-  add_lesson(edit deck, monday - each(0, 1), ["old 8", "new 1"])
+  add_lesson(edit deck, monday - each(0, 1), ["word 8", "new 1"])
   expect spread(deck, monday) == before
 }

@@ -1,6 +1,6 @@
 import json
 import ./budget { Budget, Minutes, Week }
-import ./fixtures { add_lesson, add_new_words, deck_of, old_words }
+import ./fixtures { add_lesson, add_new_words, daily, deck_of, monday, numbered_pairs, pile }
 import ./outlook { Outlook }
 import ./plan { spread }
 import ./word_list
@@ -63,7 +63,7 @@ test "a day's time counts its likely repeats as well as its cards" {
 }
 
 fn expect_caught_up_as_promised(words: Int, week: Week) {
-  var deck = deck_of(List.filled_by(words, n => "word {n} = palabra {n}").join("\n"))
+  var deck = deck_of(numbered_pairs(words))
   for card in copy deck.cards {
     if card.id % 3 > 0 { _ = deck.answer(card.id, "", 80 + card.id % 15) }
     _ = deck.answer(card.id, card.answer, 80 + card.id % 15)
@@ -139,15 +139,7 @@ fn expect_a_typo_never_later(deck: Deck, today: Day) {
   expect days[0] == today and days[0] < days[2] and days[0] <= days[1] <= days[2]
 }
 
-const monday = 102
-
-// "dog" is new, and the others have been overdue for weeks.
-fn dog_and_a_pile(size: Int, week: Week) -> Deck {
-  var deck = deck_of("dog = perro\n" + List.filled_by(size, n => "word {n} = {n}").join("\n"))
-  for n in 0..size { _ = deck.answer(n + 1, "{n}", 50 + n) }
-  deck.budget = Budget { week }
-  deck
-}
+const dog = "dog = perro"
 
 // The day that she next sees "dog", if she types this for it on Monday and gets all the rest right.
 fn dog_returns(take deck: Deck, typed: Str, days_away: [Int] = []) -> Int {
@@ -164,7 +156,7 @@ fn dog_returns(take deck: Deck, typed: Str, days_away: [Int] = []) -> Int {
 }
 
 test "a typo that falls due on a day off doesn't go to the back of the pile" {
-  deck = dog_and_a_pile(9, [1, 0, 0, 1, 0, 0, 0])
+  deck = pile(9, [1, 0, 0, 1, 0, 0, 0], n => 50 + n, after: dog)
   expect dog_returns(deck, "perro") == monday + 3
   expect dog_returns(deck, "perrro") == monday + 3
 }
@@ -172,13 +164,13 @@ test "a typo that falls due on a day off doesn't go to the back of the pile" {
 type Few = Int where 0 <= it <= 24
 
 test "however the days go, a miss returns sooner than a right answer, and a typo no later" (
-  pile: Few,
+  pile_size: Few,
   week: Week,
   known_since: Few?,
   is_confused: Bool,
   skipped: List<Few>,
 ) {
-  var deck = dog_and_a_pile(pile, week.map(minutes => min(minutes, 1)))
+  var deck = pile(pile_size, week.map(minutes => min(minutes, 1)), n => 50 + n, after: dog)
   if known_since is some(days_ago) { _ = deck.answer(0, "perro", monday - 2 - days_ago) }
   if is_confused { _ = deck.answer(1, "perro", monday - 1) }
 
@@ -189,13 +181,13 @@ test "however the days go, a miss returns sooner than a right answer, and a typo
 }
 
 test "with lessons too, a miss returns sooner than a right answer, and a typo no later" (
-  pile: Few,
+  pile_size: Few,
   week: Week,
   known_since: Few?,
   classes: List<(Few, Bool)>,
   skipped: List<Few>,
 ) {
-  var deck = dog_and_a_pile(pile, week.map(minutes => min(minutes, 1)))
+  var deck = pile(pile_size, week.map(minutes => min(minutes, 1)), n => 50 + n, after: dog)
   if known_since is some(days_ago) { _ = deck.answer(0, "perro", monday - 2 - days_ago) }
   for n, (days_away, has_dog) in classes {
     add_lesson(edit deck, monday + days_away, ["word {n}", if has_dog { "dog" } else { "word 0" }])
@@ -208,9 +200,9 @@ test "with lessons too, a miss returns sooner than a right answer, and a typo no
 }
 
 test "after a holiday, a student who keeps to the plan has her list ready for class" {
-  var deck = old_words(90, 5, monday)
+  var deck = pile(90, daily(5), _ => monday - 28)
   class_day: Day = monday + each(4, 7)
-  add_lesson(edit deck, class_day, add_new_words(edit deck, 12) + ["old 88", "old 89"])
+  add_lesson(edit deck, class_day, add_new_words(edit deck, 12) + ["word 88", "word 89"])
   expect Outlook.of(deck, spread(deck, monday), class_day, monday).fit == :rest_fit
   for today in monday..class_day { answer_all(edit deck, today) }
 
@@ -247,7 +239,7 @@ test "whichever evenings she has, a break puts off no miss or typo more than a r
   known_since: Few?,
   break_days: Few,
 ) {
-  var deck = dog_and_a_pile(12, week_of(evening, other_evenings, 1))
+  var deck = pile(12, week_of(evening, other_evenings, 1), n => 50 + n, after: dog)
   if known_since is some(days_ago) { _ = deck.answer(0, "perro", monday - 1 - days_ago) }
 
   // She leaves at once, so a miss gets no retry.

@@ -2,11 +2,10 @@ import json
 import messages
 import test_tabs { BrowserTab, css, open_blank_tab }
 import ../rules/deck { Deck }
-import ../rules/fixtures { deck_of }
+import ../rules/fixtures { bring_side_by_side, deck_of, three_lessons }
 import ../rules/sample
 import ./steps {
   after_a_break, come_back, first_day, heading, lessons_shown, open_deck, open_with, saved_lessons,
-  three_lessons,
 }
 
 with test_tabs
@@ -86,9 +85,7 @@ test "the calendar opens on today, and marks the day that she chooses" {
 
 test "a word that's to be asked side by side isn't also listed by itself" {
   var deck = deck_of("dog = perro\nbut = pero")
-  _ = deck.answer(0, "pero", first_day - 9)
-  _ = deck.answer(1, "pero", first_day - 8)
-  _ = deck.answer(0, "perro", first_day - 7)
+  bring_side_by_side(edit deck, 0, 1, first_day - 6)
   tab = open_deck(deck, "/calendar")
   expect cards_on(tab, "Monday, Mar 1") == ["dog + but"]
   expect tab.texts(css(".counts li")) == ["2 overdue", "including 1 pair side by side"]
@@ -142,7 +139,7 @@ fn move_lesson(tab: BrowserTab, from: Str, to: Str) {
 }
 
 test "class dates are marked, and the chosen one has its prompts and its count" {
-  tab = open_deck(three_lessons(), "/calendar")
+  tab = open_deck(three_lessons(first_day), "/calendar")
   expect class_dates(tab) == ["4", "8", "9"] and lessons_shown(tab).is_empty()
   tab.click("Monday, Mar 8")
   expect lessons_shown(tab)
@@ -152,14 +149,14 @@ test "class dates are marked, and the chosen one has its prompts and its count" 
 }
 
 test "a lesson that's moved onto another joins it" {
-  tab = open_deck(three_lessons(), "/calendar")
+  tab = open_deck(three_lessons(first_day), "/calendar")
   move_lesson(tab, "Tuesday, Mar 9", "2027-03-08")
   expect class_dates(tab) == ["4", "8"] and not tab.is_visible("Class date")
   expect lessons_shown(tab)[..5] == ["Class on Mar 8", "x", "y", "z", "0 of 3 ready"]
 }
 
 test "a lesson can't be moved to today, too far away or nowhere" {
-  tab = open_deck(three_lessons(), "/calendar")
+  tab = open_deck(three_lessons(first_day), "/calendar")
   (date, reason) = each(
     ("2027-03-01", "A class date has to be after today, Mar 1, 2027."),
     ("2028-03-01", "A class date can be 365 days away at most, which is Feb 29, 2028."),
@@ -171,7 +168,7 @@ test "a lesson can't be moved to today, too far away or nowhere" {
 }
 
 test "a lesson is removed once she has agreed" {
-  tab = open_deck(three_lessons(), "/calendar")
+  tab = open_deck(three_lessons(first_day), "/calendar")
   tab.click("Monday, Mar 8")
   tab.click("Remove lesson")
   tab.click("Cancel")
@@ -182,7 +179,7 @@ test "a lesson is removed once she has agreed" {
 }
 
 test "a class from earlier this week can still be moved" {
-  friday = come_back(open_deck(three_lessons()), 4, "/calendar")
+  friday = come_back(open_deck(three_lessons(first_day)), 4, "/calendar")
   move_lesson(friday, "Thursday, Mar 4", "2027-03-11")
   expect class_dates(friday) == ["8", "9", "11"]
 }

@@ -1,9 +1,7 @@
 // What each screen shows of a card that falls due on a day with no minutes.
 import messages
 import test_tabs { BrowserTab, css }
-import ../rules/budget { Week }
-import ../rules/deck { Deck }
-import ../rules/fixtures { deck_of }
+import ../rules/fixtures { add_words, deck_of, pile }
 import ./steps { answer, check, come_back, first_day, heading, open_deck, prompts }
 
 with test_tabs
@@ -11,15 +9,9 @@ with Intl = messages.English {}
 
 const february_first = first_day - 28
 
-fn deck_with(words: Str, week: Week) -> Deck {
-  var deck = deck_of(words)
-  deck.budget.week = week
-  deck
-}
-
 // Both are due on Thursday, which is a day off.
 fn learn_dog_and_cat() -> BrowserTab {
-  tab = open_deck(deck_with("dog = perro\ncat = gato", [10, 0, 10, 0, 10, 0, 0]))
+  tab = open_deck(deck_of("dog = perro\ncat = gato", [10, 0, 10, 0, 10, 0, 0]))
   tab.click("Start")
   for (prompt, typed) in [("dog", "perro"), ("cat", "gato")] {
     check(tab, prompt, typed)
@@ -73,7 +65,7 @@ test "five more minutes don't make a day off count as a study day" {
 }
 
 fn learn_dog_on_mondays() -> BrowserTab {
-  tab = open_deck(deck_with("dog = perro", [10, 0, 0, 0, 0, 0, 0]))
+  tab = open_deck(deck_of("dog = perro", [10, 0, 0, 0, 0, 0, 0]))
   tab.click("Start")
   answer(tab, "dog", "perro")
   tab
@@ -96,31 +88,25 @@ test "what's overdue goes by her minutes as they're set now" {
   expect heading(sunday) == "Nothing is overdue"
 }
 
-// "a", "b" and "c" were known at first sight four weeks ago, and `line` is new.
-fn old_pile_and(line: Str, week: Week) -> Deck {
-  var deck = deck_with("a = 1\nb = 2\nc = 3\n{line}", week)
-  for id in 0..3 { _ = deck.answer(id, "{id + 1}", february_first) }
-
-  deck
-}
-
 test "a card that fell due on a day off picks its day ahead of the pile" {
-  var deck = old_pile_and("d = 4", [1, 0, 1, 0, 1, 0, 0])
+  var deck = pile(3, [1, 0, 1, 0, 1, 0, 0], _ => february_first)
+  add_words(edit deck, "d = 4")
   _ = deck.answer(3, "4", first_day)
   friday = come_back(open_deck(deck), 4)
   expect friday.is_visible("3 overdue, cleared on Monday")
   friday.click("Calendar")
-  expect friday.texts(css(".prompts li")) == ["d", "a", "b"]
+  expect friday.texts(css(".prompts li")) == ["d", "word 0", "word 1"]
 }
 
 test "a typo stays ahead of the pile for as long as a right answer would" {
-  var deck = old_pile_and("window = ventana", [1, 1, 0, 0, 0, 0, 0])
+  var deck = pile(3, [1, 1, 0, 0, 0, 0, 0], _ => february_first)
+  add_words(edit deck, "window = ventana")
   _ = deck.answer(3, each("ventana", "vetnana"), first_day)
   monday = come_back(open_deck(deck), 7, "/calendar")
   monday.click("Tuesday, Mar 9")
-  expect monday.texts(css(".prompts li")) == ["c"]
+  expect monday.texts(css(".prompts li")) == ["word 2"]
 
   monday.visit("/practice")
-  for (prompt, typed) in [("a", "1"), ("b", "2")] { answer(monday, prompt, typed) }
+  for n in 0..2 { answer(monday, "word {n}", "palabra {n}") }
   expect prompts(monday) == ["window"]
 }

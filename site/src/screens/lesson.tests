@@ -1,5 +1,5 @@
 import test_tabs { BrowserTab, css, open_tab }
-import ../rules/fixtures { add_lesson, add_new_words, deck_of, old_words }
+import ../rules/fixtures { add_lesson, add_new_words, daily, deck_of, pile }
 import ./steps { answer, come_back, first_day, lessons_shown, open_deck, paste_for, saved_lessons }
 
 with test_tabs
@@ -20,7 +20,7 @@ fn cards_on(tab: BrowserTab, day: Str) -> List<Text> {
 
 test "a lesson goes ahead of the pile, and Today says what that costs" {
   set_time_limit(120s)
-  tab = open_deck(old_words(30, 5, first_day))
+  tab = open_deck(pile(30, daily(5), _ => first_day - 28))
   expect tab.is_visible("30 overdue, cleared tomorrow") and lessons_shown(tab).is_empty()
   paste_for(tab, "2027-03-04", new_pairs(6))
   expect lessons_shown(tab) == ["Class on Thursday", "0 of 6 ready", "The rest fit before class"]
@@ -37,7 +37,7 @@ test "a lesson goes ahead of the pile, and Today says what that costs" {
 
 test "Today names the words that won't fit, and follows her minutes" {
   set_time_limit(120s)
-  tab = open_deck(old_words(30, 5, first_day))
+  tab = open_deck(pile(30, daily(5), _ => first_day - 28))
   paste_for(tab, "2027-03-03", new_pairs(12))
   expect lessons_shown(tab) == [
     "Class on Wednesday",
@@ -135,7 +135,7 @@ test "she's told if the minutes that would fit a lesson are more than she can se
       "51 more minutes on each study day would fit them. But a day can only be set to 60 minutes.",
     ),
   )
-  var deck = old_words(0, 10, first_day)
+  var deck = deck_of("", daily(10))
   add_lesson(edit deck, first_day + 1, add_new_words(edit deck, count))
   expect lessons_shown(open_deck(deck)).last() == advice
 }

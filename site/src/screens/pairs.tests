@@ -1,5 +1,5 @@
 import test_tabs { BrowserTab, css, wait }
-import ../rules/fixtures { deck_of }
+import ../rules/fixtures { bring_side_by_side, deck_of }
 import ./steps { answer, check, first_day, open_deck, open_with, prompts }
 
 with test_tabs
@@ -68,17 +68,18 @@ test "giving up on one word of a pair still counts the other" {
   expect prompts(tab) == ["tired"]
 }
 
-// "tired" and "married" have reached their first round side by side.
-fn first_round() -> BrowserTab {
-  var deck = deck_of("tired = cansado / agotado\nmarried = casado / desposado\nsad = triste")
-  _ = deck.answer(0, "casado", first_day - 3)
-  _ = deck.answer(1, "casado", first_day - 2)
-  _ = deck.answer(0, "cansado", first_day - 1)
-  _ = deck.answer(2, "triste", first_day - 1)
+// Starts the first round side by side of the list's first two words. She has confused the `asked`
+// one with the other, and any further word isn't due.
+fn first_round(lines: Str, asked: Int = 0) -> BrowserTab {
+  var deck = deck_of(lines)
+  bring_side_by_side(edit deck, asked, 1 - asked, first_day)
+  for card in copy deck.cards[2..] { _ = deck.answer(card.id, card.answer, first_day - 1) }
   tab = open_deck(deck)
   tab.click("Start")
   tab
 }
+
+const tired_and_married = "tired = cansado / agotado\nmarried = casado / desposado\nsad = triste"
 
 // Each card's verdict, and when it returns.
 fn press(button: Str, tab: BrowserTab, tired: Str, married: Str) -> List<Text> {
@@ -91,7 +92,7 @@ fn press(button: Str, tab: BrowserTab, tired: Str, married: Str) -> List<Text> {
 const given_up: Text = "Here it is | Comes back today"
 
 test "Show me keeps the word that she knew, whatever she put for the other" {
-  tab = first_round()
+  tab = first_round(tired_and_married)
   expect press("Show me", tab, each("", "?", "can"), "casado")
     == [given_up, "Right | Due again in 6 days"]
 
@@ -101,7 +102,7 @@ test "Show me keeps the word that she knew, whatever she put for the other" {
 
 test "Show me gives up on both words if neither is right, and on neither if both are" {
   (tired, married, tag) = each(("can", "cas", "Here it is"), ("cansado", "casado", "Right"))
-  tab = first_round()
+  tab = first_round(tired_and_married)
   _ = press("Show me", tab, tired, married)
   expect tab.texts(css(".tag")) == [tag, tag]
 }
@@ -122,7 +123,7 @@ table Try | tired: Str   | married: Str | checked: Str          | is_right: Bool
 test "Show me counts each right answer of a pair, and beside an empty field it counts any" {
   set_time_limit(120s)
   (first, second) = (Try.all[each(0..Try.all.size)], Try.all[each(0..Try.all.size)])
-  tab = first_round()
+  tab = first_round(tired_and_married)
   _ = press("Show me", tab, first.tired, second.married)
   has_empty_field = first == :empty or second == :empty
   counted = [first, second].map(it => if it.is_right or has_empty_field { it } else { Try.unknown })
@@ -132,19 +133,14 @@ test "Show me counts each right answer of a pair, and beside an empty field it c
   if not has_empty_field {
     saved = tab.stored(:local, "vocabulary")
     tab.close()
-    checked = first_round()
+    checked = first_round(tired_and_married)
     _ = press("Check", checked, counted[0].tired, counted[1].married)
     expect saved == checked.stored(:local, "vocabulary")
   }
 }
 
 test "overruling the second answer of a pair leaves the first one missed" {
-  var deck = deck_of("big = grande\nlarge = amplio")
-  _ = deck.answer(0, "amplio", first_day - 3)
-  _ = deck.answer(1, "amplio", first_day - 2)
-  _ = deck.answer(0, "grande", first_day - 1)
-  tab = open_deck(deck)
-  tab.click("Start")
+  tab = first_round("big = grande\nlarge = amplio")
   check(tab, "big", "alto")
   check(tab, "large", "ancho")
   tab.click(css("#verdicts > :last-child button"))
@@ -154,12 +150,7 @@ test "overruling the second answer of a pair leaves the first one missed" {
 }
 
 test "an accent key types into whichever of the two fields she's in" {
-  var deck = deck_of("dad = papá\npotato = papa")
-  _ = deck.answer(1, "papá", first_day - 3)
-  _ = deck.answer(0, "papá", first_day - 2)
-  _ = deck.answer(1, "papa", first_day - 1)
-  tab = open_deck(deck)
-  tab.click("Start")
+  tab = first_round("dad = papá\npotato = papa", asked: 1)
   check(tab, "potato", "papa")
   tab.type("Translation of dad", "pap")
   tab.click("á")
@@ -186,12 +177,7 @@ test "every pair is shown, with the latest first, even if they share a word" {
 }
 
 test "the keyboard alone can put an accent in either field of a pair" {
-  var deck = deck_of("dad = papá\npotato = papa")
-  _ = deck.answer(1, "papá", first_day - 3)
-  _ = deck.answer(0, "papá", first_day - 2)
-  _ = deck.answer(1, "papa", first_day - 1)
-  tab = open_deck(deck)
-  tab.click("Start")
+  tab = first_round("dad = papá\npotato = papa", asked: 1)
 
   // Each field is left in the direction that doesn't pass through the other.
   (prompt, key) = each(("potato", "shift+tab"), ("dad", "tab"))

@@ -3,8 +3,7 @@ import json { Json }
 import test_tabs { BrowserTab, css, open_tab, wait }
 import time
 import ../rules/deck { Deck }
-import ../rules/fixtures { add_lesson, deck_of, old_words }
-import ../rules/word_list
+import ../rules/fixtures { deck_of }
 
 // A test's clock starts on Monday, March 1, 2027.
 pub const first_day = 20_878
@@ -68,20 +67,5 @@ pub fn after_a_break() -> Deck {
   }
 
   deck.budget.week = List.filled(7, 1)
-  deck
-}
-
-// She has a minute a day, nine overdue words, and then the new words "w", "x", "y" and "z".
-pub fn four_new_words() -> Deck {
-  var deck = old_words(9, 1, first_day)
-  for entry in word_list.parse("w = 1\nx = 2\ny = 3\nz = 4").entries { _ = deck.add(entry) }
-  deck
-}
-
-pub fn three_lessons() -> Deck {
-  var deck = four_new_words()
-  add_lesson(edit deck, first_day + 8, ["x"])
-  add_lesson(edit deck, first_day + 7, ["y", "z"])
-  add_lesson(edit deck, first_day + 3, ["z"])
   deck
 }

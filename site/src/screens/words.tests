@@ -1,7 +1,8 @@
 import test_tabs { BrowserTab, css, in_row, open_tab, role }
+import ../rules/fixtures { four_new_words, three_lessons }
 import ./steps {
-  after_a_break, check, come_back, four_new_words, heading, lessons_shown, open_deck, open_with,
-  saved_lessons, three_lessons,
+  after_a_break, check, come_back, first_day, heading, lessons_shown, open_deck, open_with,
+  saved_lessons,
 }
 
 with test_tabs
@@ -125,7 +126,7 @@ fn class_dates(tab: BrowserTab) -> List<Text> { tab.texts(css("tbody td:nth-chil
 
 test "selected words are put in lessons, and can be found by their dates" {
   set_time_limit(120s)
-  tab = open_deck(four_new_words(), "/words")
+  tab = open_deck(four_new_words(first_day), "/words")
   expect not tab.is_visible("Filter by class date")
   put_in_lesson(tab, ["x"], "2027-03-09")
   put_in_lesson(tab, ["y", "z"], "2027-03-08")
@@ -145,14 +146,14 @@ test "selected words are put in lessons, and can be found by their dates" {
 }
 
 test "words aren't put in a lesson for today" {
-  tab = open_deck(four_new_words(), "/words")
+  tab = open_deck(four_new_words(first_day), "/words")
   put_in_lesson(tab, ["x"], "2027-03-01")
   expect tab.is_visible("A class date has to be after today, Mar 1, 2027.")
   expect saved_lessons(tab).is_empty()
 }
 
 test "a word is taken out of all its lessons, even while the list is filtered by one" {
-  tab = open_deck(three_lessons(), "/words")
+  tab = open_deck(three_lessons(first_day), "/words")
   tab.type("Filter by class date", "Mar 4, 2027")
   select(tab, ["z"])
   tab.click("Take out of all lessons")
@@ -164,7 +165,7 @@ test "a word is taken out of all its lessons, even while the list is filtered by
 }
 
 test "a selected word that the filter has hidden isn't deleted" {
-  tab = open_deck(three_lessons(), "/words")
+  tab = open_deck(three_lessons(first_day), "/words")
   select(tab, ["x"])
   tab.type("Filter by class date", "Mar 8, 2027")
   select(tab, ["y"])
@@ -174,7 +175,7 @@ test "a selected word that the filter has hidden isn't deleted" {
 }
 
 test "a past class has left Today, but its date is still shown" {
-  friday = come_back(open_deck(three_lessons()), 4)
+  friday = come_back(open_deck(three_lessons(first_day)), 4)
   expect friday.texts(css(".lesson h2")) == ["Class on Monday", "Class on Tuesday"]
   friday.click("Words")
   expect class_dates(friday)[0] == "Mar 4, 2027; Mar 8, 2027"
@@ -193,7 +194,7 @@ test "a lesson doesn't get a word that another tab has put in the chosen one's p
 }
 
 test "two tabs that each make a lesson keep both" {
-  tab = open_deck(four_new_words(), "/words")
+  tab = open_deck(four_new_words(first_day), "/words")
   select(tab, ["x"])
   tab.click("Put in a lesson")
   put_in_lesson(open_tab("/words"), ["y"], "2027-03-08")
@@ -204,7 +205,7 @@ test "two tabs that each make a lesson keep both" {
 
 test "lessons outlast a reload and a backup, and removing the last leaves the plan without any" {
   set_time_limit(120s)
-  tab = open_deck(three_lessons(), "/calendar")
+  tab = open_deck(three_lessons(first_day), "/calendar")
   tab.click("Tuesday, Mar 9")
   tab.click("Move lesson")
   tab.type("Class date", "2027-03-08")
@@ -228,7 +229,7 @@ test "lessons outlast a reload and a backup, and removing the last leaves the pl
   phone.click("Remove")
   phone.click("Words")
 
-  var never_had_any = four_new_words()
+  var never_had_any = four_new_words(first_day)
   never_had_any.remove(never_had_any.cards[12].wording())
   expect listed(phone)[..3] == ["y", "x", "w"]
   expect next_asked(phone) == next_asked(open_deck(never_had_any, "/words"))
