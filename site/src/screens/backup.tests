@@ -1,12 +1,7 @@
-import test_tabs { BrowserTab, css, open_tab }
-import ./steps { after_a_break, check, heading, open_deck, open_with }
+import test_tabs { css, open_tab }
+import ./steps { after_a_break, check, choose_file, heading, open_deck, open_with }
 
 with test_tabs
-
-fn choose_file(tab: BrowserTab, contents: [u8]) {
-  tab.add_file("backup.json", "application/json", contents)
-  tab.type(css("input[type=file]"), "backup.json")
-}
 
 test "a backup brings the words, their progress and the minutes to another browser" {
   tab = open_deck(after_a_break(), "/words")

@@ -1,24 +1,20 @@
 // Answers that have a part in brackets, from pasting them to a backup.
 import test_tabs { BrowserTab, css, open_tab, role }
 import ../rules/deck { Deck }
-import ./steps { check, first_day, open_with }
+import ./steps { check, choose_file, first_day, first_try, open_with, verdict }
 
 with test_tabs
 
-const right: Text = "Right | Due again in 3 days"
-const synonym: Text = "A valid synonym | Due again in 3 days"
-const typo: Text = "Just a typo | Due again tomorrow"
-const accent: Text = "Mind the accent | Due again tomorrow"
-const miss: Text = "Not this time | Comes back today"
-
-fn first_try(lines: Str, typed: Str) -> BrowserTab {
-  tab = open_with(lines)
-  tab.click("Start")
-  check(tab, tab.texts(css(".prompt"))[0], typed)
-  tab
+table Outcome | title: Str        | returns: Str {
+  right       | "Right"           | "Due again in 3 days"
+  synonym     | "A valid synonym" | "Due again in 3 days"
+  typo        | "Just a typo"     | "Due again tomorrow"
+  accent      | "Mind the accent" | "Due again tomorrow"
+  miss        | "Not this time"   | "Comes back today"
 }
 
-fn verdict(tab: BrowserTab) -> Text { tab.texts(css(".tag, .returns")).join(" | ") }
+// The verdict of a new card, with the answer that's shown.
+fn Outcome.showing(self, answer: Str) -> Text { "{@title} | {answer} | {@returns}" }
 
 fn words_shown(tab: BrowserTab) -> List<Text> { tab.texts(css(".solution, .others, .typed")) }
 
@@ -27,56 +23,57 @@ test "a part may be left out or typed, and the feedback has the answer as writte
     "to remember = acordarse (de)",
     each("acordarse", "Acordarse de", "acordarse (de)"),
   )
-  expect verdict(tab) == right and words_shown(tab) == ["acordarse (de)"]
+  expect verdict(tab) == Outcome.right.showing("acordarse (de)")
+    and words_shown(tab) == ["acordarse (de)"]
 }
 
 test "answers are judged against the forms" {
-  (line, typed, expected): (Text, Text, Text) = each(
-    ("to remember = acordarse (de)", "acordrse", typo),
-    ("to remember = acordarse (de)", "acordrse de", typo),
-    ("to remember = acordarse (de)", "acordarse a", miss),
-    ("to remember = acordarse (de)", "de", miss),
-    ("to wash = lavar(se)", "lavar", right),
-    ("to wash = lavar(se)", "lavarse", right),
-    ("the lesson = la lección (f.)", "la lección", right),
-    ("the lesson = la lección (f.)", "la leccion", accent),
-    ("the lesson = la lección (f.)", "f", miss),
-    ("to look forward = (sich) freuen (auf)", "freuen", right),
-    ("to look forward = (sich) freuen (auf)", "sich freuen", right),
-    ("to look forward = (sich) freuen (auf)", "freuen auf", right),
-    ("to look forward = (sich) freuen (auf)", "sich freuen auf", right),
-    ("to look forward = (sich) freuen (auf)", "sich freuen an", miss),
-    ("to look forward = (sich) freuen (auf)", "sich auf", miss),
+  (answer, typed, expected): (Text, Text, Outcome) = each(
+    ("acordarse (de)", "acordrse", :typo),
+    ("acordarse (de)", "acordrse de", :typo),
+    ("acordarse (de)", "acordarse a", :miss),
+    ("acordarse (de)", "de", :miss),
+    ("lavar(se)", "lavar", :right),
+    ("lavar(se)", "lavarse", :right),
+    ("la lección (f.)", "la lección", :right),
+    ("la lección (f.)", "la leccion", :accent),
+    ("la lección (f.)", "f", :miss),
+    ("(sich) freuen (auf)", "freuen", :right),
+    ("(sich) freuen (auf)", "sich freuen", :right),
+    ("(sich) freuen (auf)", "freuen auf", :right),
+    ("(sich) freuen (auf)", "sich freuen auf", :right),
+    ("(sich) freuen (auf)", "sich freuen an", :miss),
+    ("(sich) freuen (auf)", "sich auf", :miss),
   )
 
-  expect verdict(first_try(line, typed)) == expected
+  expect verdict(first_try("word = {answer}", typed)) == expected.showing(answer)
 }
 
 test "a synonym has forms too, which are never listed" {
-  (typed, expected, shown): (Text, Text, Text) = each(
-    ("subir", right, "subir (a) or montar (en)"),
-    ("subir a", right, "subir (a) or montar (en)"),
-    ("montar", synonym, "montar (en) or subir (a)"),
-    ("montar en", synonym, "montar (en) or subir (a)"),
+  (typed, expected, answer, other): (Text, Outcome, Text, Text) = each(
+    ("subir", :right, "subir (a)", "montar (en)"),
+    ("subir a", :right, "subir (a)", "montar (en)"),
+    ("montar", :synonym, "montar (en)", "subir (a)"),
+    ("montar en", :synonym, "montar (en)", "subir (a)"),
   )
 
   tab = first_try("to get on = subir (a) / montar (en)", typed)
-  expect verdict(tab) == expected and words_shown(tab).join(" ") == shown
+  expect verdict(tab) == expected.showing(answer) and words_shown(tab) == [answer, "or {other}"]
   tab.visit("/words")
   expect tab.texts(css("tbody .word")) == ["subir (a) / montar (en)"]
 }
 
 test "brackets that make no part have to be typed" {
-  (line, typed, expected): (Text, Text, Text) = each(
-    ("nothing = (nada)", "(nada)", right),
-    ("nothing = (nada)", "nada", miss),
-    ("smile = sonrisa (f", "sonrisa", miss),
-    ("house = casa (de (la) playa)", "casa", miss),
-    ("to talk = hablar (a) (de) (con) (por)", "hablar", miss),
-    ("hand = mano [f.]", "mano", miss),
+  (answer, typed, expected): (Text, Text, Outcome) = each(
+    ("(nada)", "(nada)", :right),
+    ("(nada)", "nada", :miss),
+    ("sonrisa (f", "sonrisa", :miss),
+    ("casa (de (la) playa)", "casa", :miss),
+    ("hablar (a) (de) (con) (por)", "hablar", :miss),
+    ("mano [f.]", "mano", :miss),
   )
 
-  expect verdict(first_try(line, typed)) == expected
+  expect verdict(first_try("word = {answer}", typed)) == expected.showing(answer)
 }
 
 test "a slip is marked in the nearest form, and a part that's left out isn't marked" {
@@ -105,11 +102,10 @@ const old_backup: Text = `{"cards":[{"id":0,"prompt":"to remember","answer":"aco
 
 test "a card from an older backup has its forms, and keeps its brackets and its progress" {
   tab = open_tab("/")
-  tab.add_file("backup.json", "application/json", old_backup)
-  tab.type(css("input[type=file]"), "backup.json")
+  choose_file(tab, old_backup)
   tab.click("Start")
   check(tab, "to remember", "acordarse")
-  expect verdict(tab) == "Right | Due again in 8 days"
+  expect verdict(tab) == "Right | acordarse (de) | Due again in 8 days"
 
   tab.visit("/words")
   tab.click("Edit to remember")
@@ -139,14 +135,19 @@ test "a slash in a part divides nothing, and a prompt keeps its brackets" {
   expect tab.texts(css(".preview li span")) == ["student (at college)", "estudiante (m/f)"]
   tab.click("Add 1 word")
   tab.click("Start")
-  (typed, expected): (Text, Text) = each(("estudiante", right), ("f)", miss))
+  (typed, expected): (Text, Outcome) = each(("estudiante", :right), ("f)", :miss))
   check(tab, "student (at college)", typed)
-  expect verdict(tab) == expected
+  expect verdict(tab) == expected.showing("estudiante (m/f)")
 }
 
 test "an ending is read before a part" {
-  (typed, expected): (Text, Text) = each(("cansado", right), ("cansado/a", synonym), ("a", miss))
-  expect verdict(first_try("tired = cansado/a (adj.)", typed)) == expected
+  (typed, expected, shown): (Text, Outcome, Text) = each(
+    ("cansado", :right, "cansado (adj.)"),
+    ("cansado/a", :synonym, "cansado/a (adj.)"),
+    ("a", :miss, "cansado (adj.)"),
+  )
+
+  expect verdict(first_try("tired = cansado/a (adj.)", typed)) == expected.showing(shown)
 }
 
 test "a correction is read as a pasted answer is" {
@@ -157,16 +158,18 @@ test "a correction is read as a pasted answer is" {
   tab.click("Save")
   expect tab.texts(css("tbody .word")) == ["pensar (en/de) / creer (que)"]
   tab.visit("/practice")
-  (typed, expected): (Text, Text) = each(("pensar", right), ("pensar en", miss))
+  (typed, expected): (Text, Outcome) = each(("pensar", :right), ("pensar en", :miss))
   check(tab, "to think", typed)
-  expect verdict(tab) == expected
+  expect verdict(tab) == expected.showing("pensar (en/de)")
 }
 
 test "a part that has a sign in it may be left out too" {
-  (line, typed): (Text, Text) =
-    each(("to go – gehen (ging - gegangen)", "gehen"), ("hand, la mano (pl.: manos)", "la mano"))
+  (line, typed, answer): (Text, Text, Text) = each(
+    ("to go – gehen (ging - gegangen)", "gehen", "gehen (ging - gegangen)"),
+    ("hand, la mano (pl.: manos)", "la mano", "la mano (pl.: manos)"),
+  )
 
-  expect verdict(first_try(line, typed)) == right
+  expect verdict(first_try(line, typed)) == Outcome.right.showing(answer)
 }
 
 test "a part doesn't hide the letters that she mixed up" {

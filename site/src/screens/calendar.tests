@@ -5,16 +5,12 @@ import ../rules/deck { Deck }
 import ../rules/fixtures { bring_side_by_side, deck_of, three_lessons }
 import ../rules/sample
 import ./steps {
-  after_a_break, come_back, first_day, heading, lessons_shown, open_deck, open_with, saved_lessons,
+  after_a_break, cards_on, come_back, first_day, heading, lessons_shown, open_deck, open_with,
+  saved_lessons,
 }
 
 with test_tabs
 with Intl = messages.English {}
-
-fn cards_on(tab: BrowserTab, day: Str) -> List<Text> {
-  tab.click(day)
-  tab.texts(css(".prompts li"))
-}
 
 test "every card is on the calendar once, with the pile fitted around a review" {
   tab = open_deck(after_a_break(), "/calendar")

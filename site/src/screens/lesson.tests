@@ -1,6 +1,8 @@
 import test_tabs { BrowserTab, css, open_tab }
 import ../rules/fixtures { add_lesson, add_new_words, daily, deck_of, pile }
-import ./steps { answer, come_back, first_day, lessons_shown, open_deck, paste_for, saved_lessons }
+import ./steps {
+  answer, cards_on, come_back, first_day, lessons_shown, open_deck, paste_for, saved_lessons,
+}
 
 with test_tabs
 
@@ -10,12 +12,6 @@ fn new_pairs(count: Int) -> Text { List.filled_by(count, n => "new {n} = nuevo {
 fn days_planned(tab: BrowserTab, count: Int) -> List<Text> {
   tab.click("Words")
   tab.texts(css("tbody td:nth-child(5)"))[..count].reversed()
-}
-
-fn cards_on(tab: BrowserTab, day: Str) -> List<Text> {
-  tab.click("Calendar")
-  tab.click(day)
-  tab.texts(css(".prompts li"))
 }
 
 test "a lesson goes ahead of the pile, and Today says what that costs" {

@@ -1,5 +1,5 @@
 import test_tabs { BrowserTab, css, open_tab, wait }
-import ./steps { answer, check, open_with, prompts }
+import ./steps { answer, check, first_try, open_with, prompts, verdict }
 
 with test_tabs
 
@@ -8,8 +8,6 @@ fn start() -> BrowserTab {
   tab.click("Start")
   tab
 }
-
-fn verdict(tab: BrowserTab) -> Text { tab.texts(css(".tag, .solution, .returns")).join(" | ") }
 
 test "each kind of answer gets its own verdict, and its own wait" {
   (typed, expected) = each(
@@ -130,14 +128,6 @@ test "a double click on Check neither skips the verdict nor overrules it" {
   _ = tab.bounding_box("Check")  // Measuring moves the test to Chromium, where clicks have places.
   tab.double_click("Check")
   expect tab.texts(css(".solution, .returns")) == ["perro", "Comes back today"]
-}
-
-// Answers the first card of a newly pasted list.
-fn first_try(words: Str, typed: Str) -> BrowserTab {
-  tab = open_with(words)
-  tab.click("Start")
-  check(tab, prompts(tab)[0], typed)
-  tab
 }
 
 test "a missing article is a miss, but a missing space after it is a typo" {

@@ -1,6 +1,6 @@
 // Characters that only look different, as lists from a PDF have them.
 import test_tabs { css, open_tab }
-import ./steps { check, open_with }
+import ./steps { check, choose_file, first_try, open_with }
 
 with test_tabs
 
@@ -12,8 +12,7 @@ const old_backup: Text = `{"cards":[{"id":0,"prompt":"the building","answer":"el
 
 test "a saved card's ligature or hyphen needn't be typed, and stays as it was written" {
   tab = open_tab("/")
-  tab.add_file("backup.json", "application/json", old_backup)
-  tab.type(css("input[type=file]"), "backup.json")
+  choose_file(tab, old_backup)
   tab.click("Start")
   check(tab, "the building", "el edificio")
   expect tab.texts(css(".tag, .solution")) == ["Right", "el edi\u{fb01}cio"]
@@ -39,9 +38,7 @@ test "an apostrophe's shape doesn't tell two cards apart" {
 }
 
 test "œ is still a letter of its own" {
-  tab = open_with("the heart = le cœur")
-  tab.click("Start")
-  check(tab, "the heart", "le coeur")
+  tab = first_try("the heart = le cœur", "le coeur")
   expect tab.texts(css(".tag")) == ["Mind the accent"]
 }
 

@@ -39,6 +39,30 @@ pub fn answer(tab: BrowserTab, prompt: Str, typed: Str) {
   tab.click("Continue")
 }
 
+// Answers the first card of a newly pasted list.
+pub fn first_try(lines: Str, typed: Str) -> BrowserTab {
+  tab = open_with(lines)
+  tab.click("Start")
+  check(tab, prompts(tab)[0], typed)
+  tab
+}
+
+// The feedback's title, the answer that it shows, and when the card returns.
+pub fn verdict(tab: BrowserTab) -> Text { tab.texts(css(".tag, .solution, .returns")).join(" | ") }
+
+// The prompts that Calendar lists for a day such as "Monday, Mar 1".
+pub fn cards_on(tab: BrowserTab, day: Str) -> List<Text> {
+  if tab.address() != "/calendar" { tab.click("Calendar") }
+  tab.click(day)
+  tab.texts(css(".prompts li"))
+}
+
+// Gives Restore a backup a file.
+pub fn choose_file(tab: BrowserTab, contents: [u8]) {
+  tab.add_file("backup.json", "application/json", contents)
+  tab.type(css("input[type=file]"), "backup.json")
+}
+
 pub fn paste_for(tab: BrowserTab, class_date: Str, lines: Str) {
   tab.visit("/words/add")
   tab.type("Word pairs", lines)

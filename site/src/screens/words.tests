@@ -1,8 +1,8 @@
 import test_tabs { BrowserTab, css, in_row, open_tab, role }
 import ../rules/fixtures { four_new_words, three_lessons }
 import ./steps {
-  after_a_break, check, come_back, first_day, heading, lessons_shown, open_deck, open_with,
-  saved_lessons,
+  after_a_break, check, choose_file, come_back, first_day, heading, lessons_shown, open_deck,
+  open_with, saved_lessons,
 }
 
 with test_tabs
@@ -219,8 +219,7 @@ test "lessons outlast a reload and a backup, and removing the last leaves the pl
   tab.click("Save a backup")
 
   phone = open_tab("/", browser: "phone")
-  phone.add_file("backup.json", "application/json", tab.downloads()[0].body)
-  phone.type(css("input[type=file]"), "backup.json")
+  choose_file(phone, tab.downloads()[0].body)
   expect saved_lessons(phone) == ["2027-03-08: x y"]
   expect lessons_shown(phone) == ["Class on Mar 8", "0 of 2 ready", "The rest fit before class"]
   phone.click("Calendar")
