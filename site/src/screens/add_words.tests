@@ -39,6 +39,14 @@ test "a line that isn't a pair stays in the box" {
   expect tab.is_visible("1 line isn't a pair, and will be left in the box: “cat gato”")
 }
 
+test "several such lines are counted, and stay in their order" {
+  tab = open_tab("/")
+  tab.paste("Word pairs", "Lesson 4\ndog = perro\ncat gato")
+  expect tab.is_visible("2 lines aren't pairs, and will be left in the box: “Lesson 4” and 1 more")
+  tab.click("Add 1 word")
+  expect tab.value("Word pairs") == "Lesson 4\ncat gato"
+}
+
 test "a list that she's still typing survives a reload" {
   tab = open_tab("/")
   tab.type("Word pairs", "dog = perro\ncat =")

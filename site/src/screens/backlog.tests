@@ -1,5 +1,6 @@
 import test_tabs { css }
-import ./steps { after_a_break, answer, open_deck }
+import ../rules/fixtures { daily, pile }
+import ./steps { after_a_break, answer, first_day, open_deck, paste_for }
 
 with test_tabs
 
@@ -8,6 +9,19 @@ test "overdue cards are ranked by their risk" {
   tab = open_deck(after_a_break(), "/calendar")
   expect tab.texts(css(".risk")) == ["50%", "47%", "43%", "40%", "35%", "30%", "25%"]
   expect tab.texts(css("tbody td"))[..4] == ["a", "50%", "24", "Mar 1"]
+}
+
+test "the ranking says that a class goes ahead of riskier words, once that class is near" {
+  (class_date, ending) = each(
+    ("2027-03-08", "Words for this week's classes go ahead of riskier ones."),
+    ("2027-03-09", "The chances are estimates."),
+  )
+
+  tab = open_deck(pile(9, daily(1), _ => first_day - 28))
+  paste_for(tab, class_date, "word 8 = palabra 8")
+  tab.click("Calendar")
+  expect tab.texts(css(".panel:has(.risk) > :is(h2, p)")) is ["Most at risk first", note]
+    and note.ends_with(ending)
 }
 
 test "the riskiest cards are asked first, and the pile shrinks as it was drawn" {

@@ -11,6 +11,16 @@ test "a backup brings the words, their progress and the minutes to another brows
   expect phone.is_visible("7 overdue, cleared on Wednesday") and phone.is_visible("Your 9 words")
 }
 
+test "a backup is named for its day, and restoring it counts the words" {
+  tab = open_with("dog = perro\ncat = gato")
+  tab.click("Words")
+  tab.click("Save a backup")
+  expect tab.downloads().map(file => file.name) == ["vocabulary-2027-03-01.json"]
+  phone = open_tab("/", browser: "phone")
+  choose_file(phone, tab.downloads()[0].body)
+  expect phone.is_visible("Restored 2 words.")
+}
+
 test "a backup replaces her words only once she has agreed" {
   tab = open_with("dog = perro")
   tab.click("Words")

@@ -1,7 +1,7 @@
 // Answers that have a part in brackets, from pasting them to a backup.
 import test_tabs { BrowserTab, css, open_tab, role }
 import ../rules/deck { Deck }
-import ./steps { check, choose_file, first_day, first_try, open_with, verdict }
+import ./steps { check, choose_file, first_day, first_try, open_with, prompts, verdict }
 
 with test_tabs
 
@@ -170,6 +170,27 @@ test "a part that has a sign in it may be left out too" {
   )
 
   expect verdict(first_try(line, typed)) == Outcome.right.showing(answer)
+}
+
+const to_think = "a)\tto think – pensar (en; de) / creer (que)"
+
+test "a line may have a bullet, a dash, a semicolon in a part and a synonym, all at once" {
+  (typed, expected, shown): (Text, Outcome, Text) = each(
+    ("pensar", :right, "pensar (en; de)"),
+    ("creer", :synonym, "creer (que)"),
+    ("creer que", :synonym, "creer (que)"),
+    ("creer de", :miss, "pensar (en; de)"),
+  )
+
+  tab = first_try(to_think, typed)
+  expect prompts(tab) == ["to think"] and verdict(tab) == expected.showing(shown)
+}
+
+test "a slip in a synonym is marked in that synonym's nearest form" {
+  tab = first_try(to_think, "crer que")
+  expect verdict(tab) == Outcome.typo.showing("creer (que)")
+  expect tab.texts(css(".typed")) == ["You typed crer que for creer que"]
+  expect tab.texts(css("mark")) == ["e"]
 }
 
 test "a part doesn't hide the letters that she mixed up" {

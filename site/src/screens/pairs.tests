@@ -167,6 +167,19 @@ test "a dismissed pair is no longer kept apart" {
   expect prompts(tab) == ["married"]
 }
 
+test "a pair's round waits while one of its words is kept from a third" {
+  var deck = deck_of("dog = perro\nbut = pero\npear = pera")
+  for typed in ["pero", "perro"] { _ = deck.answer(0, typed, first_day - 3) }
+  _ = deck.answer(1, "pero", first_day - 2)
+  _ = deck.answer(0, "perro", first_day - 1)
+  expect status(open_deck(deck)) == "Side by side: Round 1 of 2 is today."
+
+  _ = deck.answer(2, "pero", first_day)
+  tab = open_deck(deck, "/mix-ups")
+  expect tab.texts(css(".pairs > :last-child :is(.side .muted, .outlook)"))
+    == ["dog", "but", "This pair is waiting for one of its words."]
+}
+
 test "every pair is shown, with the latest first, even if they share a word" {
   var deck = deck_of("dog = perro\nbut = pero\npear = pera")
   _ = deck.answer(0, "pero", first_day - 3)

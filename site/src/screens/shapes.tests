@@ -56,3 +56,14 @@ test "a shape is never marked as a slip, and gets no accent key" {
   check(tab, "word", typed)
   expect tab.texts(css("mark")) == marks
 }
+
+test "a ligature or dots count the same in an answer that has a part" {
+  (line, typed, tag, marks): (Text, Text, Text, List<Text>) = each(
+    ("office = la o\u{fb01}cina (f.)", "la oficna", "Just a typo", ["i"]),
+    ("office = la o\u{fb01}cina (f.)", "el oficina", "Mind the first word", ["e"]),
+    ("neither = ni…ni (tampoco)", "ni ni", "Right", []),
+  )
+
+  tab = first_try(line, typed)
+  expect tab.texts(css(".tag")) == [tag] and tab.texts(css("mark")) == marks
+}

@@ -1,4 +1,4 @@
-import test_tabs { BrowserTab, css, in_row, open_tab, role }
+import test_tabs { BrowserTab, css, in_row, open_tab, role, wait }
 import ../rules/fixtures { four_new_words, three_lessons }
 import ./steps {
   after_a_break, check, choose_file, come_back, first_day, heading, lessons_shown, open_deck,
@@ -13,6 +13,18 @@ test "the list has the newest word first, with the day that the calendar gives i
   cells = tab.texts(css("tbody td")).filter(text => not text.is_empty())
   expect cells[..4] == ["i", "9", "New", "Mar 4, 2027"]
   expect cells[32..] == ["g", "7", "Learning", "Mar 3, 2027"]
+}
+
+test "a search looks at prompts and answers, but not at a word's standing" {
+  tab = open_with("dog = perro\ncat = gato\nthe car = el coche / el carro")
+  tab.click("Words")
+  searches: List<(Text, List<Text>)> = [("carro", ["the car"]), ("dog", ["dog"]), ("New", [])]
+  expect tab.count(css("tbody td", text: "New")) == 3
+  for (words, found) in searches {
+    tab.type("Search", words)
+    wait(1s)
+    expect listed(tab) == found and heading(tab) == "3 words"
+  }
 }
 
 test "a card can be corrected, but not left blank or given another's prompt" {
