@@ -3,7 +3,7 @@ the wrong code. Paths start from site/src. plant_mistakes.py tries them all.
 
 Stray spaces hide another card's answer
 rules/card.stet: test rules/
-- spelled = visible(typed)
+- spelled = exact_key(typed)
 + spelled = typed
 
 A slip is put down to the furthest answer
@@ -17,17 +17,17 @@ rules/judge.stet: test rules/
 + (1, answer_but_for_article(
 
 A slip in a three-letter word of a phrase is forgiven
-rules/spelling.stet: test rules/
+rules/slips.stet: test rules/
 - word.char_count() <= short_word_letters
 + word.char_count() < short_word_letters
 
 Swapping the first two letters is two slips
-rules/spelling.stet: test rules/
+rules/slips.stet: test rules/
 - if i > 0 and j > 0
 + if i > 1 and j > 0
 
 A longer article passes for the one that it begins with
-rules/spelling.stet: prove slips
+rules/slips.stet: prove slips_between
 - if not typed_article.is_empty() { return typed_article == article }
 +
 
@@ -138,7 +138,7 @@ screens/minutes.stet: test screens/minutes.tests
 
 An invisible character hides another card's answer
 rules/spelling.stet: test rules/
-- unicode.lower(visible(kept))
+- unicode.lower(exact_key(kept))
 + unicode.lower(tidy(kept))
 
 A typo joins the pile a day before a right answer would
@@ -263,7 +263,7 @@ rules/brackets.stet: prove parts_are_found
 
 Punctuation alone is enough outside a part
 rules/brackets.stet: test rules/brackets.tests
-- if relaxed(phrase.outside()).is_empty()
+- if loose_key(phrase.outside()).is_empty()
 + if tidy(phrase.outside()).is_empty()
 
 A part's own word counts as another
@@ -278,7 +278,7 @@ rules/brackets.stet: test rules/judge.tests
 
 An overruled answer's part hides a second spelling
 rules/judge.stet: test rules/attempt.tests
-- if relaxed(respelled) == spelled { respelled } else { typed }
+- if loose_key(respelled) == spelled { respelled } else { typed }
 + typed
 
 A part hides the space beside a slash

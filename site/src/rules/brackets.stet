@@ -1,6 +1,7 @@
 // Finds an answer's parts in round brackets, and the forms that they give it.
 import unicode
-import ./spelling { bare, distance, is_short, relaxed, tidy }
+import ./slips { distance, is_short }
+import ./spelling { loose_key, loosest_key, tidy }
 
 const most_parts = 3
 
@@ -13,7 +14,7 @@ pub fn Phrase.of(answer: Str) -> Phrase {
   phrase = with_pairs(answer) else return Phrase { start: answer }
 
   // Punctuation alone is no word, and a typed "?" means that she doesn't know.
-  if relaxed(phrase.outside()).is_empty() { Phrase { start: answer } } else { phrase }
+  if loose_key(phrase.outside()).is_empty() { Phrase { start: answer } } else { phrase }
 }
 
 // It's none if there are no brackets, or they're unmatched, nested or too many.
@@ -77,7 +78,7 @@ fn Phrase.forms(self) -> List<Text> {
 pub fn forms(answer: Str) -> List<Text> {
   claim result.first() == answer
   claim every form in literal_forms(answer) {
-    any it in result { relaxed(it) == relaxed(form) }
+    any it in result { loose_key(it) == loose_key(form) }
   }
 
   claim if not answer.has('(') { result == [answer] }
@@ -111,11 +112,11 @@ fn gaps_left(answer: Str) -> List<Text> {
 
 // A gap only closes if that changes nothing but where the punctuation stands.
 fn closed_up(take form: Text, gaps: [Text]) -> Text {
-  claim relaxed(result) == relaxed(old form)
+  claim loose_key(result) == loose_key(old form)
 
   for gap in gaps {
     closed = form.replace(gap, gap.trim())
-    if relaxed(closed) == relaxed(form) { form = closed }
+    if loose_key(closed) == loose_key(form) { form = closed }
   }
 
   form
@@ -125,8 +126,8 @@ fn closed_up(take form: Text, gaps: [Text]) -> Text {
 pub fn is_loose_form(typed: Str, answer: Str) -> Bool {
   claim if literal_forms(answer).has(typed) { result }
 
-  spelled = relaxed(typed)
-  forms(answer).any(form => relaxed(form) == spelled)
+  spelled = loose_key(typed)
+  forms(answer).any(form => loose_key(form) == spelled)
 }
 
 // Whether `typed` has another short word in a part's place, as "acordarse a" has for
@@ -164,7 +165,7 @@ fn fewest_slips(got: Str, candidates: [Text]) -> Int? {
 
 // Just the words. An apostrophe ends one, as in "s'asseoir".
 fn plain(text: Str) -> Text {
-  tidy(bare(text).replace("(", "").replace(")", "").replace("'", " "))
+  tidy(loosest_key(text).replace("(", "").replace(")", "").replace("'", " "))
 }
 
 // Divides `text` at each `sign`, but for those in a pair of brackets that has no other inside it.
@@ -240,7 +241,7 @@ pub spec fn Phrase.is_written_as(self, answer: Str) -> Bool {
     and answer.bytes == @typed([:as_written, :as_written, :as_written], @parts.size)
     and has_no_brackets(@start)
     and (every part in @parts { has_no_brackets(part.inside) and has_no_brackets(part.after) })
-    and not relaxed(@outside()).is_empty()
+    and not loose_key(@outside()).is_empty()
 }
 
 pub proof fn parts_are_found(phrase: Phrase, answer: Str) {

@@ -84,7 +84,7 @@ test "the forms are those of a slow model" (tokens: List<Token>) {
     expected = List.filled_by(27, n => slow_form(answer, n)) + [answer]
     expect Set.of(literal_forms(answer)) == Set.of(expected)
     expect expected.all(form => spellings(answer).has(form))
-    expect Set.of(spellings(answer).map(it => relaxed(it)))
-      == Set.of(expected.map(it => relaxed(it)))
+    expect Set.of(spellings(answer).map(it => loose_key(it)))
+      == Set.of(expected.map(it => loose_key(it)))
   }
 }

@@ -2,7 +2,7 @@ import json { Json }
 import ./brackets
 import ./budget { Budget }
 import ./memory { Day, Memory }
-import ./spelling { visible }
+import ./spelling { exact_key }
 
 pub data Card is Json {
   key id: Int,
@@ -64,10 +64,10 @@ pub fn Card.is_spelled(self, typed: Str) -> Bool {
     if brackets.literal_forms(answer).has(typed) { result }
   }
 
-  claim result == any it in @spellings() { visible(it) == visible(typed) }
+  claim result == any it in @spellings() { exact_key(it) == exact_key(typed) }
 
-  spelled = visible(typed)
-  @spellings().any(it => visible(it) == spelled)
+  spelled = exact_key(typed)
+  @spellings().any(it => exact_key(it) == spelled)
 }
 
 pub fn Card.is_new(self) -> Bool { @memory is none }

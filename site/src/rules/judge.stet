@@ -3,7 +3,10 @@ import json { Json }
 import ./brackets { Choice, Phrase }
 import ./card { Card }
 import ./memory { Grade }
-import ./spelling { bare, differs_by_article, has_article_of, relaxed, tidy, visible }
+import ./slips {
+  differs_by_article, has_article_of, match_after_article, slips_after_other_article, slips_between,
+}
+import ./spelling { exact_key, loose_key, loosest_key, tidy }
 
 // `meant` is the form that she was nearest to.
 pub type Verdict =
@@ -45,7 +48,7 @@ pub fn judge(typed: Str, asked: Card, cards: [Card]) -> Verdict {
 
   // Nothing is marked right but the card's own answers.
   claim if result.grade() == :right {
-    asked.is_spelled(typed) or any form in asked.forms() { relaxed(form) == relaxed(typed) }
+    asked.is_spelled(typed) or any form in asked.forms() { loose_key(form) == loose_key(typed) }
   }
 
   // A right answer is never marked down, and no card is blamed that isn't in the deck.
@@ -65,7 +68,7 @@ pub fn judge(typed: Str, asked: Card, cards: [Card]) -> Verdict {
     return :mix_up(other.id)
   }
 
-  if relaxed(typed).is_empty() { return :blank }
+  if loose_key(typed).is_empty() { return :blank }
   if is_loosely_spelled(typed, asked) { return accepted(typed, asked) }
   if cards.first_where(it => it.id != asked.id and is_loosely_spelled(typed, it)) is some(other) {
     return :mix_up(other.id)
@@ -95,37 +98,38 @@ pub proof fn a_form_is_never_marked_down(
 }
 
 pub spec fn is_loosely_right(typed: Str, card: Card) -> Bool {
-  spelled = relaxed(typed)
-  is_answer = relaxed(card.answer) == spelled or any it in card.synonyms { relaxed(it) == spelled }
-  not spelled.is_empty() and (is_answer or any form in card.forms() { relaxed(form) == spelled })
+  spelled = loose_key(typed)
+  is_answer = loose_key(card.answer) == spelled
+    or any it in card.synonyms { loose_key(it) == spelled }
+  not spelled.is_empty() and (is_answer or any form in card.forms() { loose_key(form) == spelled })
 }
 
 // How the deck already writes `typed`, if it does. A second spelling would seem to tell two cards
 // apart, and so become a mix-up on the card that has the first.
 pub fn usual_spelling(typed: Str, cards: [Card]) -> Text {
-  claim relaxed(result) == relaxed(typed)
-  claim if relaxed(typed).is_empty() or any card in cards { card.is_spelled(typed) } {
+  claim loose_key(result) == loose_key(typed)
+  claim if loose_key(typed).is_empty() or any card in cards { card.is_spelled(typed) } {
     result == typed
   }
 
-  spelled = relaxed(typed)
+  spelled = loose_key(typed)
   if spelled.is_empty() or cards.any(card => card.is_spelled(typed)) { return typed }
   known = cards.flat_map(card => card.forms())
-  if known.first_where(form => relaxed(form) == spelled) is some(form) { return form }
+  if known.first_where(form => loose_key(form) == spelled) is some(form) { return form }
 
   // If it has parts, its other forms mustn't be second spellings either.
   unknown = brackets.forms(typed).filter(form => not known.has(form))
-  loose = Set.of(unknown.map(form => relaxed(form)))
-  usual = known.first_where(form => loose.has(relaxed(form))) else return typed
+  loose = Set.of(unknown.map(form => loose_key(form)))
+  usual = known.first_where(form => loose.has(loose_key(form))) else return typed
   var respelled = copy spelled
-  for word in usual.words() { respelled = respelled.replace_first(relaxed(word), word) }
-  if relaxed(respelled) == spelled { respelled } else { typed }
+  for word in usual.words() { respelled = respelled.replace_first(loose_key(word), word) }
+  if loose_key(respelled) == spelled { respelled } else { typed }
 }
 
 spec fn forgives_no_article(verdict: Verdict, typed: Str, asked: Card) -> Bool {
   answers = asked.forms()
   match verdict {
-    :accent(meant) => answers.has(meant) and bare(typed) == bare(meant)
+    :accent(meant) => answers.has(meant) and loosest_key(typed) == loosest_key(meant)
     :typo(meant) => answers.has(meant)
       and has_article_of(typed, meant)
       and every answer in answers { not differs_by_article(typed, answer) }
@@ -138,8 +142,8 @@ fn accepted(typed: Str, asked: Card) -> Verdict {
 }
 
 fn is_loosely_spelled(typed: Str, card: Card) -> Bool {
-  spelled = relaxed(typed)
-  card.forms().any(form => relaxed(form) == spelled)
+  spelled = loose_key(typed)
+  card.forms().any(form => loose_key(form) == spelled)
 }
 
 // A misspelling is only forgiven if it's nearer to this card than to any other.
@@ -172,13 +176,13 @@ fn nearest_other(typed: Str, asked: Card, cards: [Card]) -> (Int, Int)? {
     id != asked.id and any other in cards { other.id == id }
   }
 
-  own = Set.of(asked.spellings().map(it => visible(it)))
+  own = Set.of(asked.spellings().map(it => exact_key(it)))
   var near = List<(Int, Int)>()
   for other in cards {
     if other.id == asked.id { continue }
 
     // A word that both cards accept can't be confused with itself.
-    unshared = other.forms().filter(form => not own.has(visible(form)))
+    unshared = other.forms().filter(form => not own.has(exact_key(form)))
     if resemblance(typed, unshared) is some((slips, _)) { near.push((slips, other.id)) }
   }
 
@@ -194,7 +198,7 @@ pub fn resemblance(typed: Str, answers: [Text]) -> (Int, Text)? {
 }
 
 fn answer_but_for_article(typed: Str, answers: [Text]) -> Text? {
-  answers.first_where(answer => spelling.match_after_article(typed, answer))
+  answers.first_where(answer => match_after_article(typed, answer))
 }
 
 // The nearest answer, unless a wrong article explains `typed` better. So "la amigo" is a miss of
@@ -202,9 +206,7 @@ fn answer_but_for_article(typed: Str, answers: [Text]) -> Text? {
 fn misspelled_answer(typed: Str, card: Card) -> (Int, Text)? {
   (slips, meant) = try nearest_answer(typed, card.forms())
   for answer in card.forms() {
-    if spelling.slips_after_other_article(typed, answer) is some(count) and count < slips {
-      return none
-    }
+    if slips_after_other_article(typed, answer) is some(count) and count < slips { return none }
   }
 
   (slips, meant)
@@ -212,5 +214,5 @@ fn misspelled_answer(typed: Str, card: Card) -> (Int, Text)? {
 
 // The answer that `typed` is the fewest slips away from, with that number.
 fn nearest_answer(typed: Str, answers: [Text]) -> (Int, Text)? {
-  answers.filter_map(answer => (try spelling.slips(typed, answer), answer)).min()
+  answers.filter_map(answer => (try slips_between(typed, answer), answer)).min()
 }

@@ -279,7 +279,7 @@ test "no card is fewer slips away than the one that a mix-up names" (slips: Slip
   asked = Card { id: 9, prompt: "the window", answer: "la ventana" }
   for answer in cards.flat_map(card => card.answers()) {
     typed = misspell(answer, slips)
-    counts = cards.map(card => card.answers().filter_map(it => spelling.slips(typed, it)).min())
+    counts = cards.map(card => card.answers().filter_map(it => slips_between(typed, it)).min())
     fewest = counts.filter_map(count => count).min() else continue
     expect judge(typed, asked, deck) is :mix_up(id) and counts[id] == fewest
   }

@@ -4,7 +4,7 @@
 import unicode
 import ./articles { is_article, space_after }
 import ./brackets { outside }
-import ./spelling { plain_shapes, relaxed, tidy }
+import ./spelling { loose_key, plain_shapes, tidy }
 
 const most_ending_letters = 2
 const fewest_stem_letters = 3
@@ -65,7 +65,7 @@ fn answers_between(untidy: [Text]) -> List<Text> {
 fn with_each_article(before: Str, after: Str) -> List<Text>? {
   (first, second) = (tidy(outside(before)), tidy(outside(after)))
   (article, _) = articles.cut(second)
-  if first.has(' ') or not is_article(relaxed(first)) { return none }
+  if first.has(' ') or not is_article(loose_key(first)) { return none }
   if not is_article(plain_shapes(article)) { return none }
 
   rest = brackets.skip(after, article.size + space_after(article).size)
@@ -83,7 +83,7 @@ fn after_ending(before: Str, after: Str) -> Text? {
   (ending, punctuation) = unicode.split_prefix_where(second, is_letter)
   if count_letters(stem) < fewest_stem_letters { return none }
   if not (1 <= count_letters(ending) <= most_ending_letters) { return none }
-  if not relaxed(punctuation).is_empty() { return none }
+  if not loose_key(punctuation).is_empty() { return none }
 
   // In "bueno(s)/a(s)", the word and its ending each have a part of their own.
   tail = brackets.skip(after, ending.size)

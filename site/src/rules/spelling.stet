@@ -1,32 +1,41 @@
-// Compares two spellings. Nothing here knows about cards, or about any one language.
+// Says which spellings count as the same. Nothing here knows about cards, or any one language.
+//
+// Two texts are compared by their keys, which are never saved or shown. Each key ignores all that
+// the one above it does, and more:
+//
+//   exact_key    spacing, invisible characters and shapes   tells two cards apart
+//   loose_key    capitals and a sentence's punctuation      decides whether an answer is right
+//   loosest_key  accents                                    is what slips are counted in
 import text_search
 import unicode
-import ./articles { is_article }
-
-// In a word this short, another letter makes another word: "le" and "la", or "sol" and "sal".
-const short_word_letters = 3
 
 // Periods, commas, question marks and the like, in every script.
 const clause_endings = codes_with("Terminal_Punctuation")
 
-fn codes_with(property: Str) -> Set<Int> {
-  var codes = Set<Int>()
-  ranges = unicode.property_ranges(property) else panic("Unicode has no such property")
-  for range in ranges.chunks(2) {
-    for code in range[0]..=range[1] { codes.add(code) }
-  }
-
-  codes
-}
-
-// Evens out the spacing, and how an accent is encoded. This is the form that's saved and shown.
+// Evens out the spacing, and how an accent is encoded. This is no key, but what's saved and shown.
 pub fn tidy(text: Str) -> Text { unicode.words(unicode.nfc(text)).join(" ") }
 
-// Also ignores what a reader can't see, such as a soft hyphen that was copied from a web page, and
-// the shapes that she can't tell from what she types.
-pub fn visible(text: Str) -> Text {
+// Ignores what a reader can't see, such as a soft hyphen that was copied from a web page, and the
+// shapes that she can't tell from what she types.
+pub fn exact_key(text: Str) -> Text {
   tidy(plain_shapes(unicode.split_where(text, unicode.is_default_ignorable).join("")))
 }
+
+// Also ignores capitals and a sentence's punctuation. Accents still count.
+pub fn loose_key(text: Str) -> Text {
+  var kept = ""
+  for letter in spaced_at_dots(text).chars {
+    match letter {
+      '¡' | '¿' | '…' => {}
+      else => if not clause_endings.has(Int(letter)) { kept.push_char(letter) }
+    }
+  }
+
+  unicode.lower(exact_key(kept))
+}
+
+// Also ignores accents.
+pub fn loosest_key(text: Str) -> Text { text_search.fold(loose_key(text)) }
 
 // Writes a typesetter's ligatures, hyphens and apostrophe as a keyboard does.
 pub fn plain_shapes(text: Str) -> Text {
@@ -43,23 +52,10 @@ pub fn plain_shapes(text: Str) -> Text {
   plain
 }
 
-// Also ignores capitals and a sentence's punctuation. Accents still count.
-pub fn relaxed(text: Str) -> Text {
-  var kept = ""
-  for letter in spaced_at_dots(text).chars {
-    match letter {
-      '¡' | '¿' | '…' => {}
-      else => if not clause_endings.has(Int(letter)) { kept.push_char(letter) }
-    }
-  }
-
-  unicode.lower(visible(kept))
-}
-
 // Between two words, an ellipsis or two or more dots stand for a space, as in "ne...pas".
 fn spaced_at_dots(text: Str) -> Text {
   if not text.contains("…") and text.count(".") < 2 { return text }
-  unicode.words(visible(text))
+  unicode.words(exact_key(text))
     .map(stretch => {
       (before, rest) = unicode.split_prefix_where(stretch, it => not unicode.is_word_char(it))
       (words, after) = unicode.split_suffix_where(rest, it => not unicode.is_word_char(it))
@@ -68,148 +64,12 @@ fn spaced_at_dots(text: Str) -> Text {
     .join(" ")
 }
 
-// Also ignores accents.
-pub fn bare(text: Str) -> Text { text_search.fold(relaxed(text)) }
-
-// Whether `typed` is the answer's word, after a wrong, missing or added article.
-pub spec fn differs_by_article(typed: Str, answer: Str) -> Bool {
-  (got, wanted) = (articles.cut(bare(typed)), articles.cut(bare(answer)))
-  got.0 != wanted.0 and got.1 == wanted.1
-}
-
-// Whether `typed` begins with the answer's article, if that has one, whatever follows it.
-pub spec fn has_article_of(typed: Str, answer: Str) -> Bool {
-  (got, wanted) = (bare(typed), bare(answer))
-  (article, word) = articles.cut(wanted)
-  (got_article, _) = articles.cut(got)
-  letters = article.trim_suffix("'")
-
-  // Every letter is right, and only the spaces or the apostrophe aren't.
-  if got.replace(" ", "") == wanted.replace(" ", "") or got == letters + word { return true }
-  article.is_empty()
-    or got_article == article
-    or (got_article.is_empty() and got.starts_with(letters))
-}
-
-// Counts the slips of a finger that would turn `answer` into `typed`, where accents are free. It's
-// none if the two are too far apart for one to be a try at the other, or if the answer's article is
-// wrong or missing.
-pub fn slips(typed: Str, answer: Str) -> Int? {
-  claim if result is some(count) { has_article_of(typed, answer) and 0 <= count <= 2 }
-  claim if result == 0 { bare(typed) == bare(answer) }
-
-  (got, wanted) = (bare(typed), bare(answer))
-  if is_only_misjoined(got, wanted) { return 1 }
-
-  (_, word) = articles.cut(wanted)
-  allowed = slips_allowed(word.char_count())
-  if (got.char_count() - wanted.char_count()).abs() > allowed { return none }
-  if changes_a_short_word(got, wanted) { return none }
-
-  // Two texts that have the same characters are the same text.
-  proof unicode.utf8_round_trips_text(got)
-  count = distance(got.chars.list(), wanted.chars.list())
-  if count <= allowed and keeps_article(got, wanted) { count } else { none }
-}
-
-// Counts the slips in what follows the articles. It's none if the two have the same article.
-pub fn slips_after_other_article(typed: Str, answer: Str) -> Int? {
-  (got, wanted) = (bare(typed), bare(answer))
-  (got_article, got_word) = articles.cut(got)
-  (article, word) = articles.cut(wanted)
-  if got_article == article { none } else { distance(got_word.chars.list(), word.chars.list()) }
-}
-
-// Whether the two are the same but for an article, as "le table" and "la table" are.
-pub fn match_after_article(typed: Str, answer: Str) -> Bool {
-  (got, wanted) = (relaxed(typed), relaxed(answer))
-  (_, got_word) = articles.cut(got)
-  (_, word) = articles.cut(wanted)
-
-  // A phrase that lacks its article may begin with another short word, as "fin de semana" does.
-  got_word == word or got == word or got_word == wanted
-}
-
-fn slips_allowed(letters: Int) -> Int {
-  if letters <= short_word_letters { 0 } else if letters <= 8 { 1 } else { 2 }
-}
-
-pub fn is_short(word: Str) -> Bool { word.char_count() <= short_word_letters }
-
-// Whether the article and the word are both right, and only what joins them isn't.
-fn is_only_misjoined(typed: Str, answer: Str) -> Bool {
-  if typed == answer { return false }
-  (article, word) = articles.cut(answer)
-  typed.strip_prefix(article.trim_suffix("'")) == word or articles.cut(typed) == (article, word)
-}
-
-// Whether `typed` begins with the answer's article, if that has one.
-fn keeps_article(typed: Str, answer: Str) -> Bool {
-  (article, word) = articles.cut(answer)
-  (typed_article, _) = articles.cut(typed)
-  if article.is_empty() or typed.replace(" ", "") == answer.replace(" ", "") { return true }
-  if not typed_article.is_empty() { return typed_article == article }
-
-  // Nothing shows where her article ends, so the right letters aren't enough: "laordinateur" is
-  // nearer to having "la" than "l'", and "ordenador" is nearer to having none than "o".
-  right = article.trim_suffix("'")
-  (letters, _) = unicode.split_prefix_where(typed, unicode.is_letter)
-  slips_if_right = distance(typed.chars.list(), answer.chars.list())
-  for count in 0..letters.char_count() {
-    other = letters.first_chars(count)
-    if other == right or (count > 0 and not is_article(other)) { continue }
-    if distance(typed.chars.list()[count..], word.chars.list()) < slips_if_right { return false }
+fn codes_with(property: Str) -> Set<Int> {
+  var codes = Set<Int>()
+  ranges = unicode.property_ranges(property) else panic("Unicode has no such property")
+  for range in ranges.chunks(2) {
+    for code in range[0]..=range[1] { codes.add(code) }
   }
 
-  typed.starts_with(right)
-}
-
-fn changes_a_short_word(typed: Str, answer: Str) -> Bool {
-  (got, wanted) = (unicode.words(typed), unicode.words(answer))
-  if got.size != wanted.size { return false }
-
-  for i, word in wanted {
-    if (is_short(word) or (i == 0 and is_article(word))) and got[i] != word { return true }
-  }
-
-  false
-}
-
-// The fewest letters to add, drop, replace or swap with a neighbor to turn one into the other.
-pub fn distance(from: [Char], to: [Char]) -> Int {
-  claim result >= 0 and (result == 0) == (from == to)
-
-  // costs[i][j] is the distance between the first i letters of one and the first j of the other.
-  var costs = List.filled_by(from.size + 1, i => List.filled_by(to.size + 1, j => i + j))
-  for i, had in from {
-    for j, wanted in to {
-      invariant zeros_are_right(costs, from, to, i, j)
-
-      replaced = costs[i][j] + (if had == wanted { 0 } else { 1 })
-      var least = min(replaced, min(costs[i][j + 1], costs[i + 1][j]) + 1)
-      if i > 0 and j > 0 and had == to[j - 1] and from[i - 1] == wanted {
-        least = min(least, costs[i - 1][j - 1] + 1)
-      }
-
-      costs[i + 1][j + 1] = least
-    }
-  }
-
-  costs[from.size][to.size]
-}
-
-// In the part of `costs` that's filled in, only equal beginnings are no distance apart.
-spec fn zeros_are_right(
-  costs: [List<Int>],
-  from: [Char],
-  to: [Char],
-  row: Int,
-  column: Int,
-) -> Bool {
-  costs.size == from.size + 1 and every i in 0..=from.size {
-    costs[i].size == to.size + 1 and every j in 0..=to.size {
-      is_filled = i <= row or j == 0 or (i == row + 1 and j <= column)
-      costs[i][j] >= 0 and if is_filled { (costs[i][j] == 0) == (from[..i] == to[..j]) }
-    }
-  }
+  codes
 }

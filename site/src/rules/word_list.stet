@@ -3,7 +3,7 @@ import csv
 import unicode
 import ./brackets
 import ./slashes
-import ./spelling { relaxed, tidy }
+import ./spelling { loose_key, tidy }
 
 // The first of these that a line has is the one that divides it, so a phrase may hold a comma.
 // Only a tab counts between matched brackets.
@@ -33,7 +33,7 @@ pub fn parse(text: Str, is_swapped: Bool = false) -> WordList {
 pub fn Entry.of(prompt: Str, answers: Str) -> Entry? {
   var distinct = List<Text>()
   for answer in answers.split_text("\t").flat_map(cell => slashes.answers(cell)) {
-    if not relaxed(answer).is_empty() and not distinct.has(answer) { distinct.push(answer) }
+    if not loose_key(answer).is_empty() and not distinct.has(answer) { distinct.push(answer) }
   }
 
   if tidy(prompt).is_empty() or distinct.is_empty() { return none }

@@ -3,7 +3,7 @@ import ../days
 import ../rules/attempt { Marked }
 import ../rules/card { Card }
 import ../rules/judge { Verdict, resemblance }
-import ../rules/spelling { relaxed }
+import ../rules/spelling { loose_key }
 import ../store
 import ./index_card { IndexCard }
 import ./letters { Contrast, MixedUp }
@@ -49,7 +49,7 @@ view Solution(mark: Marked, word: Str, against: Str = "") {
 }
 
 view OtherAnswers(card: Card, word: Str) {
-  live others = card.answers().filter(answer => relaxed(answer) != relaxed(word))
+  live others = card.answers().filter(answer => loose_key(answer) != loose_key(word))
 
   if not @others.is_empty() { <p class="others muted">"or {@others.join(" / ")}"</p> }
 }

@@ -1,0 +1,150 @@
+// Counts the slips between what she typed and one form of an answer, and says which are too many.
+import unicode
+import ./articles { is_article }
+import ./spelling { loose_key, loosest_key }
+
+// In a word this short, another letter makes another word: "le" and "la", or "sol" and "sal".
+const short_word_letters = 3
+
+// Whether `typed` is the answer's word, after a wrong, missing or added article.
+pub spec fn differs_by_article(typed: Str, answer: Str) -> Bool {
+  (got, wanted) = (articles.cut(loosest_key(typed)), articles.cut(loosest_key(answer)))
+  got.0 != wanted.0 and got.1 == wanted.1
+}
+
+// Whether `typed` begins with the answer's article, if that has one, whatever follows it.
+pub spec fn has_article_of(typed: Str, answer: Str) -> Bool {
+  (got, wanted) = (loosest_key(typed), loosest_key(answer))
+  (article, word) = articles.cut(wanted)
+  (got_article, _) = articles.cut(got)
+  letters = article.trim_suffix("'")
+
+  // Every letter is right, and only the spaces or the apostrophe aren't.
+  if got.replace(" ", "") == wanted.replace(" ", "") or got == letters + word { return true }
+  article.is_empty()
+    or got_article == article
+    or (got_article.is_empty() and got.starts_with(letters))
+}
+
+// Counts the slips of a finger that would turn `answer` into `typed`, where accents are free. It's
+// none if the two are too far apart for one to be a try at the other, or if the answer's article is
+// wrong or missing.
+pub fn slips_between(typed: Str, answer: Str) -> Int? {
+  claim if result is some(count) { has_article_of(typed, answer) and 0 <= count <= 2 }
+  claim if result == 0 { loosest_key(typed) == loosest_key(answer) }
+
+  (got, wanted) = (loosest_key(typed), loosest_key(answer))
+  if is_only_misjoined(got, wanted) { return 1 }
+
+  (_, word) = articles.cut(wanted)
+  allowed = slips_allowed(word.char_count())
+  if (got.char_count() - wanted.char_count()).abs() > allowed { return none }
+  if changes_a_short_word(got, wanted) { return none }
+
+  // Two texts that have the same characters are the same text.
+  proof unicode.utf8_round_trips_text(got)
+  count = distance(got.chars.list(), wanted.chars.list())
+  if count <= allowed and keeps_article(got, wanted) { count } else { none }
+}
+
+// Counts the slips in what follows the articles. It's none if the two have the same article.
+pub fn slips_after_other_article(typed: Str, answer: Str) -> Int? {
+  (got, wanted) = (loosest_key(typed), loosest_key(answer))
+  (got_article, got_word) = articles.cut(got)
+  (article, word) = articles.cut(wanted)
+  if got_article == article { none } else { distance(got_word.chars.list(), word.chars.list()) }
+}
+
+// Whether the two are the same but for an article, as "le table" and "la table" are.
+pub fn match_after_article(typed: Str, answer: Str) -> Bool {
+  (got, wanted) = (loose_key(typed), loose_key(answer))
+  (_, got_word) = articles.cut(got)
+  (_, word) = articles.cut(wanted)
+
+  // A phrase that lacks its article may begin with another short word, as "fin de semana" does.
+  got_word == word or got == word or got_word == wanted
+}
+
+fn slips_allowed(letters: Int) -> Int {
+  if letters <= short_word_letters { 0 } else if letters <= 8 { 1 } else { 2 }
+}
+
+pub fn is_short(word: Str) -> Bool { word.char_count() <= short_word_letters }
+
+// Whether the article and the word are both right, and only what joins them isn't.
+fn is_only_misjoined(typed: Str, answer: Str) -> Bool {
+  if typed == answer { return false }
+  (article, word) = articles.cut(answer)
+  typed.strip_prefix(article.trim_suffix("'")) == word or articles.cut(typed) == (article, word)
+}
+
+// Whether `typed` begins with the answer's article, if that has one.
+fn keeps_article(typed: Str, answer: Str) -> Bool {
+  (article, word) = articles.cut(answer)
+  (typed_article, _) = articles.cut(typed)
+  if article.is_empty() or typed.replace(" ", "") == answer.replace(" ", "") { return true }
+  if not typed_article.is_empty() { return typed_article == article }
+
+  // Nothing shows where her article ends, so the right letters aren't enough: "laordinateur" is
+  // nearer to having "la" than "l'", and "ordenador" is nearer to having none than "o".
+  right = article.trim_suffix("'")
+  (letters, _) = unicode.split_prefix_where(typed, unicode.is_letter)
+  slips_if_right = distance(typed.chars.list(), answer.chars.list())
+  for count in 0..letters.char_count() {
+    other = letters.first_chars(count)
+    if other == right or (count > 0 and not is_article(other)) { continue }
+    if distance(typed.chars.list()[count..], word.chars.list()) < slips_if_right { return false }
+  }
+
+  typed.starts_with(right)
+}
+
+fn changes_a_short_word(typed: Str, answer: Str) -> Bool {
+  (got, wanted) = (unicode.words(typed), unicode.words(answer))
+  if got.size != wanted.size { return false }
+
+  for i, word in wanted {
+    if (is_short(word) or (i == 0 and is_article(word))) and got[i] != word { return true }
+  }
+
+  false
+}
+
+// The fewest letters to add, drop, replace or swap with a neighbor to turn one into the other.
+pub fn distance(from: [Char], to: [Char]) -> Int {
+  claim result >= 0 and (result == 0) == (from == to)
+
+  // costs[i][j] is the distance between the first i letters of one and the first j of the other.
+  var costs = List.filled_by(from.size + 1, i => List.filled_by(to.size + 1, j => i + j))
+  for i, had in from {
+    for j, wanted in to {
+      invariant zeros_are_right(costs, from, to, i, j)
+
+      replaced = costs[i][j] + (if had == wanted { 0 } else { 1 })
+      var least = min(replaced, min(costs[i][j + 1], costs[i + 1][j]) + 1)
+      if i > 0 and j > 0 and had == to[j - 1] and from[i - 1] == wanted {
+        least = min(least, costs[i - 1][j - 1] + 1)
+      }
+
+      costs[i + 1][j + 1] = least
+    }
+  }
+
+  costs[from.size][to.size]
+}
+
+// In the part of `costs` that's filled in, only equal beginnings are no distance apart.
+spec fn zeros_are_right(
+  costs: [List<Int>],
+  from: [Char],
+  to: [Char],
+  row: Int,
+  column: Int,
+) -> Bool {
+  costs.size == from.size + 1 and every i in 0..=from.size {
+    costs[i].size == to.size + 1 and every j in 0..=to.size {
+      is_filled = i <= row or j == 0 or (i == row + 1 and j <= column)
+      costs[i][j] >= 0 and if is_filled { (costs[i][j] == 0) == (from[..i] == to[..j]) }
+    }
+  }
+}
