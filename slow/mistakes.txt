@@ -2,9 +2,9 @@ Each mistake has a title, its file and the stet command that should notice it, t
 the wrong code. Paths start from site/src. plant_mistakes.py tries them all.
 
 Stray spaces hide another card's answer
-rules/card.stet: test rules/
-- spelled = exact_key(typed)
-+ spelled = typed
+rules/right_answers.stet: test rules/
+- .has(exact_key(typed))
++ .has(typed)
 
 A slip is put down to the furthest answer
 rules/judge.stet: test rules/
@@ -252,7 +252,7 @@ screens/lesson.stet: test screens/lesson.tests
 + is_near
 
 A part can't be typed without its brackets
-rules/brackets.stet: prove Phrase.forms
+rules/brackets.stet: prove Phrase.every_choice
 - "{it}{part.inside}{part.after}"
 + "{it} {part.inside}{part.after}"
 
@@ -262,17 +262,17 @@ rules/brackets.stet: prove parts_are_found
 + const most_parts = 2
 
 Punctuation alone is enough outside a part
-rules/brackets.stet: test rules/brackets.tests
+rules/brackets.stet: test rules/right_answers.tests
 - if loose_key(phrase.outside()).is_empty()
 + if tidy(phrase.outside()).is_empty()
 
 A part's own word counts as another
-rules/brackets.stet: test rules/judge.tests
-- if word == plain(part.inside) { continue }
+rules/slips.stet: test rules/judge.tests
+- if word == just_words(part.inside) { continue }
 +
 
 A stray space passes for another word in a part's place
-rules/brackets.stet: test rules/judge.tests
+rules/slips.stet: test rules/judge.tests
 - if_swapped < (if_not
 + if_swapped <= (if_not
 

@@ -1,7 +1,5 @@
-// Finds an answer's parts in round brackets, and the forms that they give it.
-import unicode
-import ./slips { distance, is_short }
-import ./spelling { loose_key, loosest_key, tidy }
+// Finds an answer's parts in round brackets.
+import ./spelling { loose_key, tidy }
 
 const most_parts = 3
 
@@ -34,24 +32,14 @@ fn with_pairs(answer: Str) -> Phrase? {
 }
 
 // All that isn't in a part, with its spacing as it is.
-fn Phrase.outside(self) -> Text { @start + @parts.map(part => part.after).join("") }
+pub fn Phrase.outside(self) -> Text { @start + @parts.map(part => part.after).join("") }
 
 pub fn outside(answer: Str) -> Text { Phrase.of(answer).outside() }
 
 pub fn has_parts(answer: Str) -> Bool { not Phrase.of(answer).parts.is_empty() }
 
-// Each part may be as it's written, without its brackets, or left out. The answer itself comes
-// first.
-pub fn literal_forms(answer: Str) -> List<Text> {
-  phrase = Phrase.of(answer)
-  if phrase.parts.is_empty() {
-    [answer]
-  } else {
-    [answer] + phrase.forms().filter(form => form != answer)
-  }
-}
-
-fn Phrase.forms(self) -> List<Text> {
+// Each part may be as it's written, without its brackets, or left out, whatever the others are.
+pub fn Phrase.every_choice(self) -> List<Text> {
   claim every choices: List<Choice>, typed: Text {
     if choices.size == @parts.size and typed.bytes == @typed(choices, choices.size) {
       result.has(tidy(typed))
@@ -72,100 +60,6 @@ fn Phrase.forms(self) -> List<Text> {
   }
 
   found.map(form => tidy(form))
-}
-
-// The forms as she would write them: "¿qué tal?" for "¿qué tal (estás)?", and not "¿qué tal ?".
-pub fn forms(answer: Str) -> List<Text> {
-  claim result.first() == answer
-  claim every form in literal_forms(answer) {
-    any it in result { loose_key(it) == loose_key(form) }
-  }
-
-  claim if not answer.has('(') { result == [answer] }
-
-  gaps = gaps_left(answer)
-  if gaps.is_empty() { return literal_forms(answer) }
-  [answer] + literal_forms(answer)[1..].map(form => closed_up(form, gaps))
-}
-
-pub fn without_parts(answer: Str) -> Text {
-  forms(answer).last() else panic("every answer has a form")
-}
-
-// Every way to type the answer letter for letter, whether or not she closes those gaps.
-pub fn spellings(answer: Str) -> List<Text> {
-  claim result.has(answer) and every form in literal_forms(answer) { result.has(form) }
-  claim if not answer.has('(') { result == [answer] }
-
-  literal = literal_forms(answer)
-  if gaps_left(answer).is_empty() { literal } else { literal + forms(answer) }
-}
-
-// Each is a space and the character beside it, which only meet once a part is left out.
-fn gaps_left(answer: Str) -> List<Text> {
-  if not answer.has('(') { return [] }
-  phrase = Phrase.of(answer)
-  shortest = phrase.outside()
-  gaps = phrase.parts.map(part => " {part.after.first_chars(1)}") + ["¿ ", "¡ "]
-  gaps.filter(gap => not gap.is_blank() and shortest.contains(gap) and not answer.contains(gap))
-}
-
-// A gap only closes if that changes nothing but where the punctuation stands.
-fn closed_up(take form: Text, gaps: [Text]) -> Text {
-  claim loose_key(result) == loose_key(old form)
-
-  for gap in gaps {
-    closed = form.replace(gap, gap.trim())
-    if loose_key(closed) == loose_key(form) { form = closed }
-  }
-
-  form
-}
-
-// Whether `typed` is one of the answer's forms, but for capitals and punctuation.
-pub fn is_loose_form(typed: Str, answer: Str) -> Bool {
-  claim if literal_forms(answer).has(typed) { result }
-
-  spelled = loose_key(typed)
-  forms(answer).any(form => loose_key(form) == spelled)
-}
-
-// Whether `typed` has another short word in a part's place, as "acordarse a" has for
-// "acordarse (de)". It has if putting that word there brings an answer nearer than any form is.
-pub fn swaps_a_part(typed: Str, answers: [Text]) -> Bool {
-  claim if every answer in answers { not answer.has('(') } { not result }
-
-  if not answers.any(answer => has_parts(answer)) { return false }
-  got = plain(typed)
-  short_words = Set.of(unicode.words(got).filter(word => is_short(word)).map(word => "{word}"))
-  swapped = answers.flat_map(answer => Phrase.of(answer).forms_with_one_of(short_words))
-  if_swapped = fewest_slips(got, swapped) else return false
-  if_not = fewest_slips(got, answers.flat_map(answer => forms(answer)))
-  if_swapped < (if_not else panic("every answer has a form"))
-}
-
-fn Phrase.forms_with_one_of(self, words: Set<Text>) -> List<Text> {
-  var found = List<Text>()
-  for i, part in @parts {
-    for word in words {
-      if word == plain(part.inside) { continue }
-      var swapped = self
-      swapped.parts[i].inside = " {word} "
-      found.append(swapped.forms())
-    }
-  }
-
-  found
-}
-
-fn fewest_slips(got: Str, candidates: [Text]) -> Int? {
-  distinct = Set.of(candidates.map(candidate => plain(candidate)))
-  distinct.map(wanted => distance(got.chars.list(), wanted.chars.list())).min()
-}
-
-// Just the words. An apostrophe ends one, as in "s'asseoir".
-fn plain(text: Str) -> Text {
-  tidy(loosest_key(text).replace("(", "").replace(")", "").replace("'", " "))
 }
 
 // Divides `text` at each `sign`, but for those in a pair of brackets that has no other inside it.
@@ -268,12 +162,4 @@ proof fn splits_at_parts(phrase: Phrase, answer: Str, count: Int) {
     before = phrase.typed([:as_written, :as_written, :as_written], count - 1)
     parts_join(before, '(', part.inside.bytes + [')'] + part.after.bytes)
   }
-}
-
-pub proof fn every_choice_is_a_form(phrase: Phrase, answer: Str, choices: [Choice], typed: Str) {
-  require phrase.is_written_as(answer) and choices.size == phrase.parts.size
-  require typed.bytes == phrase.typed(choices, choices.size)
-  claim if tidy(typed) returns form and literal_forms(answer) returns all { all.has(form) }
-
-  parts_are_found(phrase, answer)
 }

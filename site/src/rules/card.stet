@@ -2,7 +2,8 @@ import json { Json }
 import ./brackets
 import ./budget { Budget }
 import ./memory { Day, Memory }
-import ./spelling { exact_key }
+import ./right_answers { forms_of, matches_exactly, matches_loosely }
+import ./spelling
 
 pub data Card is Json {
   key id: Int,
@@ -30,44 +31,28 @@ pub fn Card.answers(self) -> List<Text> { [@answer] + @synonyms }
 // Everything that counts as right.
 pub fn Card.forms(self) -> List<Text> {
   claim result.has(@answer) and every synonym in @synonyms { result.has(synonym) }
-  claim if @has_no_brackets() { result == @answers() }
+  claim if every answer in @answers() { not answer.has('(') } { result == @answers() }
 
-  @answers().flat_map(answer => brackets.forms(answer))
+  @answers().flat_map(answer => forms_of(answer))
 }
 
-// The forms, and those that still have a gap where a part was left out.
-pub fn Card.spellings(self) -> List<Text> {
-  claim result.has(@answer) and every synonym in @synonyms { result.has(synonym) }
+pub fn Card.matches_exactly(self, typed: Str) -> Bool {
+  claim if typed == @answer or @synonyms.has(typed) { result }
   claim every answer in @answers() {
-    every it in brackets.spellings(answer) { result.has(it) }
+    if right_answers.with_gaps_open(answer).has(typed) { result }
   }
 
-  claim if @has_no_brackets() { result == @answers() }
+  claim result == right_answers.exact_keys(@answers()).has(spelling.exact_key(typed))
 
-  @answers().flat_map(answer => brackets.spellings(answer))
+  matches_exactly(typed, @answers())
 }
 
-spec fn Card.has_no_brackets(self) -> Bool {
-  every answer in @answers() { not answer.has('(') }
-}
+pub fn Card.matches_loosely(self, typed: Str) -> Bool { matches_loosely(typed, @answers()) }
 
 // The answer with parts that `form` comes from. Any other word is left as it is.
 pub fn Card.as_written(self, form: Str) -> Text {
-  source = @answers().first_where(it => brackets.is_loose_form(form, it)) else return form
+  source = @answers().first_where(it => matches_loosely(form, [it])) else return form
   if brackets.has_parts(source) { source } else { form }
-}
-
-// Whether `typed` is a form of one of the card's answers, letter for letter.
-pub fn Card.is_spelled(self, typed: Str) -> Bool {
-  claim if typed == @answer or @synonyms.has(typed) { result }
-  claim every answer in @answers() {
-    if brackets.literal_forms(answer).has(typed) { result }
-  }
-
-  claim result == any it in @spellings() { exact_key(it) == exact_key(typed) }
-
-  spelled = exact_key(typed)
-  @spellings().any(it => exact_key(it) == spelled)
 }
 
 pub fn Card.is_new(self) -> Bool { @memory is none }

@@ -21,10 +21,10 @@ pub spec fn gains_synonym(before: [Card], after: [Card], id: Int, synonym: Text)
 
 // The asked card's own answer is right, and otherwise another card's is a mix-up, and no typo.
 pub spec fn is_judged(cards: [Card], id: Int, typed: Str, verdict: Verdict) -> Bool {
-  is_anothers = any other in cards { other.id != id and other.is_spelled(typed) }
+  is_anothers = any other in cards { other.id != id and other.matches_exactly(typed) }
   every asked in cards {
     if asked.id == id {
-      if asked.synonyms.has(typed) or asked.is_spelled(typed) {
+      if asked.synonyms.has(typed) or asked.matches_exactly(typed) {
         verdict.grade() == :right
       } else if is_anothers {
         verdict is :mix_up(_)

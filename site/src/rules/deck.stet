@@ -111,7 +111,7 @@ pub fn Deck.add(edit self, entry: Entry) -> Addition {
     return :new_card
   }
 
-  unknown = ([answer] + synonyms).filter(it => not @cards[position].is_spelled(it))
+  unknown = ([answer] + synonyms).filter(it => not @cards[position].matches_exactly(it))
   @cards[position].synonyms.extend(unknown)
   if unknown.is_empty() { :duplicate } else { :new_synonym }
 }

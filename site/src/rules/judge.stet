@@ -3,8 +3,10 @@ import json { Json }
 import ./brackets { Choice, Phrase }
 import ./card { Card }
 import ./memory { Grade }
+import ./right_answers { exact_keys, forms_of, matches_loosely }
 import ./slips {
   differs_by_article, has_article_of, match_after_article, slips_after_other_article, slips_between,
+  swaps_a_part,
 }
 import ./spelling { exact_key, loose_key, loosest_key, tidy }
 
@@ -34,43 +36,42 @@ pub fn Verdict.grade(self) -> Grade {
 
 // `cards` is the whole deck, which may include the card that was asked.
 pub fn judge(typed: Str, asked: Card, cards: [Card]) -> Verdict {
-  spec is_anothers = any other in cards { other.id != asked.id and other.is_spelled(typed) }
+  spec is_anothers = any other in cards { other.id != asked.id and other.matches_exactly(typed) }
 
   // An answer that exactly matches a different card is never forgiven as a typo.
   claim if is_anothers {
     result is not :typo(_) and result is not :accent(_) and result.grade() != :slipped
   }
 
-  claim if is_anothers and not asked.is_spelled(typed) { result is :mix_up(_) }
+  claim if is_anothers and not asked.matches_exactly(typed) { result is :mix_up(_) }
 
   // A wrong or missing article is never forgiven as a typo.
   claim forgives_no_article(result, typed, asked)
 
   // Nothing is marked right but the card's own answers.
   claim if result.grade() == :right {
-    asked.is_spelled(typed) or any form in asked.forms() { loose_key(form) == loose_key(typed) }
+    asked.matches_exactly(typed)
+      or any form in asked.forms() { loose_key(form) == loose_key(typed) }
   }
 
   // A right answer is never marked down, and no card is blamed that isn't in the deck.
-  claim if asked.is_spelled(typed) { result.grade() == :right }
+  claim if asked.matches_exactly(typed) { result.grade() == :right }
   claim if not is_anothers and is_loosely_right(typed, asked) { result.grade() == :right }
-  claim if result.grade() == :right {
-    (result == :right) == brackets.is_loose_form(typed, asked.answer)
-  }
+  claim if result.grade() == :right { (result == :right) == matches_loosely(typed, [asked.answer]) }
 
   claim if result is :mix_up(id) {
     id != asked.id and any other in cards { other.id == id }
   }
 
   // Capitals only matter where they tell two cards apart, as with "Essen" and "essen".
-  if asked.is_spelled(typed) { return accepted(typed, asked) }
-  if cards.first_where(it => it.id != asked.id and it.is_spelled(typed)) is some(other) {
+  if asked.matches_exactly(typed) { return accepted(typed, asked) }
+  if cards.first_where(it => it.id != asked.id and it.matches_exactly(typed)) is some(other) {
     return :mix_up(other.id)
   }
 
   if loose_key(typed).is_empty() { return :blank }
-  if is_loosely_spelled(typed, asked) { return accepted(typed, asked) }
-  if cards.first_where(it => it.id != asked.id and is_loosely_spelled(typed, it)) is some(other) {
+  if asked.matches_loosely(typed) { return accepted(typed, asked) }
+  if cards.first_where(it => it.id != asked.id and it.matches_loosely(typed)) is some(other) {
     return :mix_up(other.id)
   }
 
@@ -89,12 +90,12 @@ pub proof fn a_form_is_never_marked_down(
 ) {
   require asked.answers().has(answer) and phrase.is_written_as(answer)
   require choices.size == phrase.parts.size and typed.bytes == phrase.typed(choices, choices.size)
-  require brackets.literal_forms(answer) returns _
+  require right_answers.with_gaps_open(answer) returns _
   claim if tidy(typed) returns form and judge(form, asked, cards) returns verdict {
     verdict.grade() == :right and if answer == asked.answer { verdict == :right }
   }
 
-  brackets.every_choice_is_a_form(phrase, answer, choices, typed)
+  right_answers.every_choice_is_a_form(phrase, answer, choices, typed)
 }
 
 pub spec fn is_loosely_right(typed: Str, card: Card) -> Bool {
@@ -108,17 +109,17 @@ pub spec fn is_loosely_right(typed: Str, card: Card) -> Bool {
 // apart, and so become a mix-up on the card that has the first.
 pub fn usual_spelling(typed: Str, cards: [Card]) -> Text {
   claim loose_key(result) == loose_key(typed)
-  claim if loose_key(typed).is_empty() or any card in cards { card.is_spelled(typed) } {
+  claim if loose_key(typed).is_empty() or any card in cards { card.matches_exactly(typed) } {
     result == typed
   }
 
   spelled = loose_key(typed)
-  if spelled.is_empty() or cards.any(card => card.is_spelled(typed)) { return typed }
+  if spelled.is_empty() or cards.any(card => card.matches_exactly(typed)) { return typed }
   known = cards.flat_map(card => card.forms())
   if known.first_where(form => loose_key(form) == spelled) is some(form) { return form }
 
   // If it has parts, its other forms mustn't be second spellings either.
-  unknown = brackets.forms(typed).filter(form => not known.has(form))
+  unknown = forms_of(typed).filter(form => not known.has(form))
   loose = Set.of(unknown.map(form => loose_key(form)))
   usual = known.first_where(form => loose.has(loose_key(form))) else return typed
   var respelled = copy spelled
@@ -138,12 +139,7 @@ spec fn forgives_no_article(verdict: Verdict, typed: Str, asked: Card) -> Bool {
 }
 
 fn accepted(typed: Str, asked: Card) -> Verdict {
-  if brackets.is_loose_form(typed, asked.answer) { :right } else { :synonym }
-}
-
-fn is_loosely_spelled(typed: Str, card: Card) -> Bool {
-  spelled = loose_key(typed)
-  card.forms().any(form => loose_key(form) == spelled)
+  if matches_loosely(typed, [asked.answer]) { :right } else { :synonym }
 }
 
 // A misspelling is only forgiven if it's nearer to this card than to any other.
@@ -167,7 +163,7 @@ fn judge_misspelling(typed: Str, asked: Card, cards: [Card]) -> Verdict {
 
   (slips, meant) = own else return :wrong
   if slips == 0 { return :accent(meant) }
-  if brackets.swaps_a_part(typed, asked.answers()) { :wrong } else { :typo(meant) }
+  if swaps_a_part(typed, asked.answers()) { :wrong } else { :typo(meant) }
 }
 
 // How many slips away the nearest other card is, and its id.
@@ -176,7 +172,7 @@ fn nearest_other(typed: Str, asked: Card, cards: [Card]) -> (Int, Int)? {
     id != asked.id and any other in cards { other.id == id }
   }
 
-  own = Set.of(asked.spellings().map(it => exact_key(it)))
+  own = Set.of(exact_keys(asked.answers()))
   var near = List<(Int, Int)>()
   for other in cards {
     if other.id == asked.id { continue }

@@ -1,7 +1,9 @@
-// Counts the slips between what she typed and one form of an answer, and says which are too many.
+// Counts the slips between what she typed and an answer, and says which are too many.
 import unicode
 import ./articles { is_article }
-import ./spelling { loose_key, loosest_key }
+import ./brackets { Phrase, has_parts }
+import ./right_answers { forms_of }
+import ./spelling { loose_key, loosest_key, tidy }
 
 // In a word this short, another letter makes another word: "le" and "la", or "sol" and "sal".
 const short_word_letters = 3
@@ -69,7 +71,7 @@ fn slips_allowed(letters: Int) -> Int {
   if letters <= short_word_letters { 0 } else if letters <= 8 { 1 } else { 2 }
 }
 
-pub fn is_short(word: Str) -> Bool { word.char_count() <= short_word_letters }
+fn is_short(word: Str) -> Bool { word.char_count() <= short_word_letters }
 
 // Whether the article and the word are both right, and only what joins them isn't.
 fn is_only_misjoined(typed: Str, answer: Str) -> Bool {
@@ -108,6 +110,45 @@ fn changes_a_short_word(typed: Str, answer: Str) -> Bool {
   }
 
   false
+}
+
+// Whether `typed` has another short word in a part's place, as "acordarse a" has for
+// "acordarse (de)". It has if putting that word there brings an answer nearer than any form is.
+pub fn swaps_a_part(typed: Str, answers: [Text]) -> Bool {
+  claim if every answer in answers { not answer.has('(') } { not result }
+
+  if not answers.any(answer => has_parts(answer)) { return false }
+  got = just_words(typed)
+  short_words = Set.of(unicode.words(got).filter(word => is_short(word)).map(word => "{word}"))
+  swapped = answers.flat_map(answer => with_a_part_swapped(Phrase.of(answer), short_words))
+  if_swapped = fewest_slips(got, swapped) else return false
+  if_not = fewest_slips(got, answers.flat_map(answer => forms_of(answer)))
+  if_swapped < (if_not else panic("every answer has a form"))
+}
+
+// The forms that the phrase would have with one of the `words` in place of one of its parts.
+fn with_a_part_swapped(phrase: Phrase, words: Set<Text>) -> List<Text> {
+  var found = List<Text>()
+  for i, part in phrase.parts {
+    for word in words {
+      if word == just_words(part.inside) { continue }
+      var swapped = phrase
+      swapped.parts[i].inside = " {word} "
+      found.append(swapped.every_choice())
+    }
+  }
+
+  found
+}
+
+fn fewest_slips(got: Str, candidates: [Text]) -> Int? {
+  distinct = Set.of(candidates.map(candidate => just_words(candidate)))
+  distinct.map(wanted => distance(got.chars.list(), wanted.chars.list())).min()
+}
+
+// The loosest key without its brackets. An apostrophe ends a word, as in "s'asseoir".
+fn just_words(text: Str) -> Text {
+  tidy(loosest_key(text).replace("(", "").replace(")", "").replace("'", " "))
 }
 
 // The fewest letters to add, drop, replace or swap with a neighbor to turn one into the other.

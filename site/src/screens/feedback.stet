@@ -72,7 +72,7 @@ view OtherCard(typed: Str, id: Int) {
 
   <p class="typed">
     "You typed " <span class="word">{typed}</span>
-    if not other.is_spelled(typed) and answer_like(typed, other) is some(answer) {
+    if not other.matches_exactly(typed) and answer_like(typed, other) is some(answer) {
       ". That looks like " <span class="word">{answer}</span>
     }
     ", which means “{other.prompt}”."

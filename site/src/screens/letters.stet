@@ -2,6 +2,7 @@ import diff
 import unicode
 import ../rules/brackets
 import ../rules/judge { resemblance }
+import ../rules/right_answers { forms_of, without_parts }
 import ../rules/spelling { exact_key, plain_shapes }
 
 // Shows a word, with the letters that set it apart from another one marked.
@@ -24,11 +25,11 @@ view Letters(letters: List<(Text, Bool)>) {
 
 // Parts are only compared if nothing else tells the two answers apart.
 fn compare_outside_parts(word: Str, other: Str, typed: Str) -> List<(Text, Bool)> {
-  (short, other_short) = (brackets.without_parts(word), brackets.without_parts(other))
+  (short, other_short) = (without_parts(word), without_parts(other))
   if exact_key(short) == exact_key(other_short) { return compare(word, typed) }
 
   // What she typed stands for the other word, unless it has one of that word's parts.
-  meant = if typed == other { none } else { resemblance(typed, brackets.forms(other)) }
+  meant = if typed == other { none } else { resemblance(typed, forms_of(other)) }
   against = if meant?.1 == other_short { typed } else { other_short[..] }
   put_back_parts(compare(short, against), word)
 }

@@ -1,17 +1,18 @@
 test "a part is kept, typed without its brackets, or left out, and no space is added" {
-  expect forms("acordarse (de)") == ["acordarse (de)", "acordarse de", "acordarse"]
-  expect forms("lavar(se)") == ["lavar(se)", "lavarse", "lavar"]
-  expect forms("darse ( la ) vuelta") == ["darse ( la ) vuelta", "darse la vuelta", "darse vuelta"]
+  expect forms_of("acordarse (de)") == ["acordarse (de)", "acordarse de", "acordarse"]
+  expect forms_of("lavar(se)") == ["lavar(se)", "lavarse", "lavar"]
+  expect forms_of("darse ( la ) vuelta")
+    == ["darse ( la ) vuelta", "darse la vuelta", "darse vuelta"]
 }
 
 test "each part is treated by itself, up to three" {
-  expect forms("(sich) freuen (auf)") == [
+  expect forms_of("(sich) freuen (auf)") == [
     "(sich) freuen (auf)", "sich freuen (auf)", "freuen (auf)",
     "(sich) freuen auf", "sich freuen auf", "freuen auf",
     "(sich) freuen", "sich freuen", "freuen",
   ]
 
-  expect Set.of(forms("hablar (a) (de) (con)")).size == 27
+  expect Set.of(forms_of("hablar (a) (de) (con)")).size == 27
 }
 
 test "a part that's left out leaves no gap beside punctuation, unless the answer has one" {
@@ -23,7 +24,7 @@ test "a part that's left out leaves no gap beside punctuation, unless the answer
     ("de (des)hecho", "de hecho"),
   )
 
-  expect forms(answer).last() == expected
+  expect forms_of(answer).last() == expected
 }
 
 test "brackets that make no part count as letters" {
@@ -43,7 +44,7 @@ test "brackets that make no part count as letters" {
     "手（て）",
   )
 
-  expect forms(answer) == [answer] and not has_parts(answer)
+  expect forms_of(answer) == [answer] and not brackets.has_parts(answer)
 }
 
 table Token | text: Str {
@@ -82,9 +83,9 @@ test "the forms are those of a slow model" (tokens: List<Token>) {
   for count in 0..=min(tokens.size, 9) {
     answer = tokens[..count].map(token => token.text).join("")
     expected = List.filled_by(27, n => slow_form(answer, n)) + [answer]
-    expect Set.of(literal_forms(answer)) == Set.of(expected)
-    expect expected.all(form => spellings(answer).has(form))
-    expect Set.of(spellings(answer).map(it => loose_key(it)))
+    expect Set.of(with_gaps_open(answer)) == Set.of(expected)
+    expect expected.all(form => matches_exactly(form, [answer]))
+    expect Set.of(exact_keys([answer]).map(it => loose_key(it)))
       == Set.of(expected.map(it => loose_key(it)))
   }
 }
