@@ -302,7 +302,7 @@ rules/word_list.stet: test rules/word_list.tests
 + is some(("", _)) or is_sign(first)
 
 Brackets hide a sign that comes before them
-rules/brackets.stet: test rules/word_list.tests
+rules/cutting.stet: test rules/word_list.tests
 - and open < start { found = none }
 + and open != start { found = none }
 

@@ -7,6 +7,9 @@ const most_parts = 3
 pub data Part { inside: Text, after: Text }
 pub data Phrase { start: Text, parts: List<Part> = [] }
 
+// The bytes of an answer that a part takes up, with its brackets. `end` is the first one after it.
+pub data Span { start: Int, end: Int }
+
 // Brackets that make no part count as letters, so the whole answer is then the `start`.
 pub fn Phrase.of(answer: Str) -> Phrase {
   phrase = with_pairs(answer) else return Phrase { start: answer }
@@ -38,6 +41,18 @@ pub fn outside(answer: Str) -> Text { Phrase.of(answer).outside() }
 
 pub fn has_parts(answer: Str) -> Bool { not Phrase.of(answer).parts.is_empty() }
 
+pub fn spans_of_parts(answer: Str) -> List<Span> {
+  phrase = Phrase.of(answer)
+  var spans = List<Span>(), start: Int = phrase.start.size
+  for part in phrase.parts {
+    end = start + "({part.inside})".size
+    spans.push(Span { start, end })
+    start = end + part.after.size
+  }
+
+  spans
+}
+
 // Each part may be as it's written, without its brackets, or left out, whatever the others are.
 pub fn Phrase.every_choice(self) -> List<Text> {
   claim every choices: List<Choice>, typed: Text {
@@ -60,53 +75,6 @@ pub fn Phrase.every_choice(self) -> List<Text> {
   }
 
   found.map(form => tidy(form))
-}
-
-// Divides `text` at each `sign`, but for those in a pair of brackets that has no other inside it.
-pub fn split(text: Str, sign: Ascii) -> List<Text> {
-  var pieces: List<Text> = [""]
-  for i, stretch in text.split_inclusive('(') {
-    (inside, after) = stretch.cut(')')
-    paired = if i > 0 and after is not none { inside } else { "" }
-    pieces[pieces.size - 1] += paired
-    for j, piece in stretch.trim_prefix(paired).split(sign).list() {
-      if j == 0 { pieces[pieces.size - 1] += piece } else { pieces.push(piece) }
-    }
-  }
-
-  pieces
-}
-
-// Cuts `text` at the first `sign` that isn't between matched brackets, whether or not they make a
-// part.
-pub fn cut_outside(text: Str, sign: Str) -> (Str, Str)? {
-  if not text.contains(sign) { return none }
-  var found: Int? = none, unclosed = List<Int>()
-  for at, byte in text.bytes {
-    if byte == '(' {
-      unclosed.push(at)
-    } else if byte == ')' {
-      if unclosed.pop() is some(open) and found is some(start) and open < start { found = none }
-    } else if found is none and text.bytes[at..].starts_with(sign) {
-      found = at
-    }
-  }
-
-  before = text.first_bytes(try found)
-  (before, text.trim_prefix(before).trim_prefix(sign))
-}
-
-// What follows the first `size` bytes that aren't in a part.
-pub fn skip(answer: Str, size: Int) -> Text {
-  phrase = Phrase.of(answer)
-  var end = size, passed = phrase.start.size
-  for part in phrase.parts {
-    if passed >= size { break }
-    end += "({part.inside})".size
-    passed += part.after.size
-  }
-
-  answer.last_bytes(answer.size - end)
 }
 
 // The rest is for claims. A Choice is what she does with a part as she types.

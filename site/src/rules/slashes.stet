@@ -4,6 +4,7 @@
 import unicode
 import ./articles { is_article, space_after }
 import ./brackets { outside }
+import ./cutting { skip_outside_parts, split_outside_parts }
 import ./spelling { loose_key, plain_shapes, tidy }
 
 const most_ending_letters = 2
@@ -12,7 +13,7 @@ const fewest_stem_letters = 3
 // The main answer comes first. Some may be empty or repeated.
 pub fn answers(written: Str) -> List<Text> {
   var found = List<Text>(), joined = List<Text>()
-  for piece in pieces_of(written) {
+  for piece in split_outside_parts(written, at_slashes) {
     if joined.last() is some(before) and has_space_between(outside(before), outside(piece)) {
       found.append(answers_between(joined))
       joined.clear()
@@ -24,13 +25,12 @@ pub fn answers(written: Str) -> List<Text> {
   found + answers_between(joined)
 }
 
-// Divides at each slash and semicolon that isn't in a part. A semicolon is a slash with spaces.
-fn pieces_of(written: Str) -> List<Text> {
-  brackets.split(brackets.split(written, ';').join(" / "), '/').flat_map(piece => {
-    if brackets.has_parts(piece) { return [piece] }
-    piece.replace(";", " / ").split_text("/").map(it => "{it}")
-  })
+// A semicolon is a slash with spaces.
+fn at_slashes(text: Str) -> List<Text> {
+  text.replace(";", " / ").split_text("/").map(it => "{it}")
 }
+
+fn at_spaces(text: Str) -> List<Text> { text.split_text(" ").map(it => "{it}") }
 
 fn has_space_between(before: Str, after: Str) -> Bool {
   tidy("/{before}/").ends_with(" /") or tidy("/{after}/").starts_with("/ ")
@@ -68,10 +68,10 @@ fn with_each_article(before: Str, after: Str) -> List<Text>? {
   if first.has(' ') or not is_article(loose_key(first)) { return none }
   if not is_article(plain_shapes(article)) { return none }
 
-  rest = brackets.skip(after, article.size + space_after(article).size)
+  rest = skip_outside_parts(after, article.size + space_after(article).size)
 
   // A part that stands before the articles goes with both.
-  shared = before.trim_suffix(try brackets.split(before, ' ').last())
+  shared = before.trim_suffix(try split_outside_parts(before, at_spaces).last())
   ["{before}{space_after(first)}{rest.trim_start()}", shared + after]
 }
 
@@ -86,7 +86,7 @@ fn after_ending(before: Str, after: Str) -> Text? {
   if not loose_key(punctuation).is_empty() { return none }
 
   // In "bueno(s)/a(s)", the word and its ending each have a part of their own.
-  tail = brackets.skip(after, ending.size)
+  tail = skip_outside_parts(after, ending.size)
   if before.ends_with(")") and tail.starts_with("(") { try tail.cut(')').1 } else { tail }
 }
 

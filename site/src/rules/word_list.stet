@@ -1,7 +1,7 @@
 // Reads the word pairs that a student pastes from her notes or a spreadsheet.
 import csv
 import unicode
-import ./brackets
+import ./cutting { cut_outside_brackets }
 import ./slashes
 import ./spelling { loose_key, tidy }
 
@@ -53,7 +53,7 @@ fn sides(line: Str) -> (Text, Text)? {
 
   if line.cut('\t') is (left, some(right)) { return without_sign(left.trim(), right.trim()) }
   for separator in separators {
-    if brackets.cut_outside(line, separator) is some((left, right)) { return (left, right) }
+    if cut_outside_brackets(line, separator) is some((left, right)) { return (left, right) }
   }
 
   none
