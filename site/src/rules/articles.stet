@@ -1,10 +1,11 @@
 // Tells an article from the word after it. There's no dictionary, so any short first word counts.
+// All text here has been through `spelling.plain_shapes`, so there's only one apostrophe.
 
 const most_letters = 3
 const longer: List<Text> = ["eine", "einen", "einem", "einer", "eines", "unos", "unas"]
 
 // These need no space after them.
-const elided: List<Text> = ["l'", "l’", "un'", "un’"]
+const elided: List<Text> = ["l'", "un'"]
 
 pub fn is_article(word: Str) -> Bool {
   claim if 1 <= word.char_count() <= 3 { result }

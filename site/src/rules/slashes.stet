@@ -64,22 +64,24 @@ fn answers_between(untidy: [Text]) -> List<Text> {
 // Reads "el" and "la estudiante" as "el estudiante" and "la estudiante".
 fn with_each_article(before: Str, after: Str) -> List<Text>? {
   (first, second) = (tidy(outside(before)), tidy(outside(after)))
-  (article, _) = articles.cut(second)
   if first.has(' ') or not is_article(loose_key(first)) { return none }
-  if not is_article(plain_shapes(article)) { return none }
+  (article, _) = articles.cut(plain_shapes(second))
+  if article.is_empty() { return none }
 
-  rest = skip_outside_parts(after, article.size + space_after(article).size)
+  // The article as it's written is shorter if it has a ligature, and then ends at its space.
+  (written, _) = second.first_chars(article.char_count()).cut(' ')
+  rest = skip_outside_parts(after, written.size + space_after(article).size)
 
   // A part that stands before the articles goes with both.
   shared = before.trim_suffix(try split_outside_parts(before, at_spaces).last())
-  ["{before}{space_after(first)}{rest.trim_start()}", shared + after]
+  ["{before}{space_after(plain_shapes(first))}{rest.trim_start()}", shared + after]
 }
 
 // If `after` is an ending for the last word of `before`, this is the punctuation and the parts that
 // follow it.
 fn after_ending(before: Str, after: Str) -> Text? {
   (first, second) = (tidy(outside(before)), tidy(outside(after)))
-  (_, stem) = articles.cut(try unicode.words(first).last())
+  (_, stem) = articles.cut(plain_shapes(try unicode.words(first).last()))
   (ending, punctuation) = unicode.split_prefix_where(second, is_letter)
   if count_letters(stem) < fewest_stem_letters { return none }
   if not (1 <= count_letters(ending) <= most_ending_letters) { return none }

@@ -381,3 +381,11 @@ test "a ligature counts as its letters beside a slash" {
   expect Entry.of("word", pasted).map(it => answers_of(it).map(answer => unicode.nfkc(answer)))
     == Entry.of("word", written).map(answers_of)
 }
+
+test "an apostrophe's shape changes nothing beside a slash, and is kept" {
+  written = each("un/l'artiste", "l'/la artiste", "un'/l'(autre) artiste", "l'as/e", "l'ami/e")
+  expect Entry.of("word", written.replace("'", "’")).map(answers_of)
+    == Entry.of("word", written).map(it => answers_of(it).map(answer => answer.replace("'", "’")))
+}
+
+expect slashes.answers("el/\u{fb03} xyz") == ["el xyz", "\u{fb03} xyz"]
