@@ -277,7 +277,7 @@ rules/slips.stet: test rules/judge.tests
 + if_swapped <= (if_not
 
 An overruled answer's part hides a second spelling
-rules/judge.stet: test rules/attempt.tests
+rules/attempt.stet: test rules/attempt.tests
 - if loose_key(respelled) == spelled { respelled } else { typed }
 + typed
 

@@ -2,11 +2,12 @@
 import ./card { Card }
 import ./changes { gains_synonym, has_same_words, is_judged, is_scheduled }
 import ./deck { Deck }
-import ./judge { Verdict, judge, usual_spelling }
+import ./judge { Verdict, judge }
 import ./memory { Day }
 import ./plan { spread }
+import ./right_answers { forms_of }
 import ./session { Question }
-import ./spelling { tidy }
+import ./spelling { loose_key, tidy }
 
 // `card` is as the answer left it.
 pub data Marked { card: Card, typed: Text, verdict: Verdict }
@@ -82,6 +83,28 @@ pub fn Attempt.with_synonym(self, position: Int) -> Attempt? {
   var deck = copy @before
   deck.add_synonym(@marks[position].card.id, usual_spelling(@marks[position].typed, @before.cards))
   Attempt.of(deck, @question, @marks.map(it => it.typed), @day)
+}
+
+// How the deck already writes `typed`, if it does. A second spelling would seem to tell two cards
+// apart, and so become a mix-up on the card that has the first.
+fn usual_spelling(typed: Str, cards: [Card]) -> Text {
+  claim loose_key(result) == loose_key(typed)
+  claim if loose_key(typed).is_empty() or any card in cards { card.matches_exactly(typed) } {
+    result == typed
+  }
+
+  spelled = loose_key(typed)
+  if spelled.is_empty() or cards.any(card => card.matches_exactly(typed)) { return typed }
+  known = cards.flat_map(card => card.forms())
+  if known.first_where(form => loose_key(form) == spelled) is some(form) { return form }
+
+  // If it has parts, its other forms mustn't be second spellings either.
+  unknown = forms_of(typed).filter(form => not known.has(form))
+  loose = Set.of(unknown.map(form => loose_key(form)))
+  usual = known.first_where(form => loose.has(loose_key(form))) else return typed
+  var respelled = copy spelled
+  for word in usual.words() { respelled = respelled.replace_first(loose_key(word), word) }
+  if loose_key(respelled) == spelled { respelled } else { typed }
 }
 
 // What's left of her answers when she presses Show me. An empty field shows which word she means to

@@ -3,7 +3,7 @@ import json { Json }
 import ./brackets { Choice, Phrase }
 import ./card { Card }
 import ./memory { Grade }
-import ./right_answers { exact_keys, forms_of, matches_loosely }
+import ./right_answers { exact_keys, matches_loosely }
 import ./slips {
   differs_by_article, has_article_of, match_after_article, slips_after_other_article, slips_between,
   swaps_a_part,
@@ -103,28 +103,6 @@ pub spec fn is_loosely_right(typed: Str, card: Card) -> Bool {
   is_answer = loose_key(card.answer) == spelled
     or any it in card.synonyms { loose_key(it) == spelled }
   not spelled.is_empty() and (is_answer or any form in card.forms() { loose_key(form) == spelled })
-}
-
-// How the deck already writes `typed`, if it does. A second spelling would seem to tell two cards
-// apart, and so become a mix-up on the card that has the first.
-pub fn usual_spelling(typed: Str, cards: [Card]) -> Text {
-  claim loose_key(result) == loose_key(typed)
-  claim if loose_key(typed).is_empty() or any card in cards { card.matches_exactly(typed) } {
-    result == typed
-  }
-
-  spelled = loose_key(typed)
-  if spelled.is_empty() or cards.any(card => card.matches_exactly(typed)) { return typed }
-  known = cards.flat_map(card => card.forms())
-  if known.first_where(form => loose_key(form) == spelled) is some(form) { return form }
-
-  // If it has parts, its other forms mustn't be second spellings either.
-  unknown = forms_of(typed).filter(form => not known.has(form))
-  loose = Set.of(unknown.map(form => loose_key(form)))
-  usual = known.first_where(form => loose.has(loose_key(form))) else return typed
-  var respelled = copy spelled
-  for word in usual.words() { respelled = respelled.replace_first(loose_key(word), word) }
-  if loose_key(respelled) == spelled { respelled } else { typed }
 }
 
 spec fn forgives_no_article(verdict: Verdict, typed: Str, asked: Card) -> Bool {
