@@ -7,14 +7,14 @@ rules/right_answers.stet: test rules/
 + .has(typed)
 
 A slip is put down to the furthest answer
-rules/judge.stet: test rules/
-- answer)).min()
-+ answer)).max()
+rules/nearness.stet: test rules/
+- min_by(it => (it.slips, it.form[..]))
++ max_by(it => (it.slips, it.form[..]))
 
 Another card's word without its article is a slip away
-rules/judge.stet: test rules/
-- (0, answer_but_for_article(
-+ (1, answer_but_for_article(
+rules/nearness.stet: test rules/
+- NearForm { slips: 0, form }
++ NearForm { slips: 1, form }
 
 A slip in a three-letter word of a phrase is forgiven
 rules/slips.stet: test rules/
@@ -323,5 +323,5 @@ rules/spelling.stet: test rules/judge.tests
 
 A part that she typed hides a mix-up's letters
 screens/letters.stet: test screens/brackets.tests
-- if meant?.1 == other_short { typed }
+- if meant?.form == other_short { typed }
 + if meant is not none { typed }

@@ -3,12 +3,10 @@ import json { Json }
 import ./brackets { Choice, Phrase }
 import ./card { Card }
 import ./memory { Grade }
-import ./right_answers { exact_keys, matches_loosely }
-import ./slips {
-  differs_by_article, has_article_of, match_after_article, slips_after_other_article, slips_between,
-  swaps_a_part,
-}
-import ./spelling { exact_key, loose_key, loosest_key, tidy }
+import ./nearness { form_but_for_article, misspelled_form, nearest_other_card, resembled_form }
+import ./right_answers { matches_loosely }
+import ./slips { differs_by_article, has_article_of, swaps_a_part }
+import ./spelling { loose_key, loosest_key, tidy }
 
 // `meant` is the form that she was nearest to.
 pub type Verdict =
@@ -78,6 +76,35 @@ pub fn judge(typed: Str, asked: Card, cards: [Card]) -> Verdict {
   judge_misspelling(typed, asked, cards)
 }
 
+fn accepted(typed: Str, asked: Card) -> Verdict {
+  if matches_loosely(typed, [asked.answer]) { :right } else { :synonym }
+}
+
+// A misspelling is only forgiven if it's nearer to this card than to any other.
+fn judge_misspelling(typed: Str, asked: Card, cards: [Card]) -> Verdict {
+  claim if result is :mix_up(id) {
+    id != asked.id and any other in cards { other.id == id }
+  }
+
+  claim forgives_no_article(result, typed, asked)
+
+  forms = asked.forms()
+  misspelled = misspelled_form(typed, forms)
+  if misspelled is none and form_but_for_article(typed, forms) is some(meant) {
+    return :article(meant)
+  }
+
+  if nearest_other_card(typed, asked, cards) is some(other) {
+    own = resembled_form(typed, forms) else return :mix_up(other.id)
+    if other.slips < own.slips { return :mix_up(other.id) }
+    if other.slips == own.slips { return :wrong }
+  }
+
+  meant = misspelled else return :wrong
+  if meant.slips == 0 { return :accent(meant.form) }
+  if swaps_a_part(typed, asked.answers()) { :wrong } else { :typo(meant.form) }
+}
+
 // Leaving out a part, or typing it without its brackets, is never marked down, whatever the other
 // cards are.
 pub proof fn a_form_is_never_marked_down(
@@ -106,87 +133,12 @@ pub spec fn is_loosely_right(typed: Str, card: Card) -> Bool {
 }
 
 spec fn forgives_no_article(verdict: Verdict, typed: Str, asked: Card) -> Bool {
-  answers = asked.forms()
+  forms = asked.forms()
   match verdict {
-    :accent(meant) => answers.has(meant) and loosest_key(typed) == loosest_key(meant)
-    :typo(meant) => answers.has(meant)
+    :accent(meant) => forms.has(meant) and loosest_key(typed) == loosest_key(meant)
+    :typo(meant) => forms.has(meant)
       and has_article_of(typed, meant)
-      and every answer in answers { not differs_by_article(typed, answer) }
+      and every form in forms { not differs_by_article(typed, form) }
     else => verdict.grade() != :slipped
   }
-}
-
-fn accepted(typed: Str, asked: Card) -> Verdict {
-  if matches_loosely(typed, [asked.answer]) { :right } else { :synonym }
-}
-
-// A misspelling is only forgiven if it's nearer to this card than to any other.
-fn judge_misspelling(typed: Str, asked: Card, cards: [Card]) -> Verdict {
-  claim if result is :mix_up(id) {
-    id != asked.id and any other in cards { other.id == id }
-  }
-
-  claim forgives_no_article(result, typed, asked)
-
-  own = misspelled_answer(typed, asked)
-  if own is none and answer_but_for_article(typed, asked.forms()) is some(meant) {
-    return :article(meant)
-  }
-
-  if nearest_other(typed, asked, cards) is some((other_slips, other_id)) {
-    (own_slips, _) = resemblance(typed, asked.forms()) else return :mix_up(other_id)
-    if other_slips < own_slips { return :mix_up(other_id) }
-    if other_slips == own_slips { return :wrong }
-  }
-
-  (slips, meant) = own else return :wrong
-  if slips == 0 { return :accent(meant) }
-  if swaps_a_part(typed, asked.answers()) { :wrong } else { :typo(meant) }
-}
-
-// How many slips away the nearest other card is, and its id.
-fn nearest_other(typed: Str, asked: Card, cards: [Card]) -> (Int, Int)? {
-  claim if result is some((_, id)) {
-    id != asked.id and any other in cards { other.id == id }
-  }
-
-  own = Set.of(exact_keys(asked.answers()))
-  var near = List<(Int, Int)>()
-  for other in cards {
-    if other.id == asked.id { continue }
-
-    // A word that both cards accept can't be confused with itself.
-    unshared = other.forms().filter(form => not own.has(exact_key(form)))
-    if resemblance(typed, unshared) is some((slips, _)) { near.push((slips, other.id)) }
-  }
-
-  near.min()
-}
-
-// The answer that `typed` looks most like, and how many slips away it is. A word with the wrong
-// article is still that word, so that's no slips away.
-pub fn resemblance(typed: Str, answers: [Text]) -> (Int, Text)? {
-  nearest = nearest_answer(typed, answers)
-  if nearest is some((0, _)) { return nearest }
-  (0, answer_but_for_article(typed, answers) else return nearest)
-}
-
-fn answer_but_for_article(typed: Str, answers: [Text]) -> Text? {
-  answers.first_where(answer => match_after_article(typed, answer))
-}
-
-// The nearest answer, unless a wrong article explains `typed` better. So "la amigo" is a miss of
-// "el amigo", and not a typo of the same card's "la amiga".
-fn misspelled_answer(typed: Str, card: Card) -> (Int, Text)? {
-  (slips, meant) = try nearest_answer(typed, card.forms())
-  for answer in card.forms() {
-    if slips_after_other_article(typed, answer) is some(count) and count < slips { return none }
-  }
-
-  (slips, meant)
-}
-
-// The answer that `typed` is the fewest slips away from, with that number.
-fn nearest_answer(typed: Str, answers: [Text]) -> (Int, Text)? {
-  answers.filter_map(answer => (try slips_between(typed, answer), answer)).min()
 }

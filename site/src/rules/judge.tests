@@ -1,3 +1,5 @@
+import ./slips { slips_between }
+
 const cards: List<Card> = [
   Card { id: 0, prompt: "dog", answer: "perro" },
   Card { id: 1, prompt: "but", answer: "pero" },

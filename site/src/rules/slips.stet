@@ -8,15 +8,15 @@ import ./spelling { loose_key, loosest_key, tidy }
 // In a word this short, another letter makes another word: "le" and "la", or "sol" and "sal".
 const short_word_letters = 3
 
-// Whether `typed` is the answer's word, after a wrong, missing or added article.
-pub spec fn differs_by_article(typed: Str, answer: Str) -> Bool {
-  (got, wanted) = (articles.cut(loosest_key(typed)), articles.cut(loosest_key(answer)))
+// Whether `typed` is the form's word, after a wrong, missing or added article.
+pub spec fn differs_by_article(typed: Str, form: Str) -> Bool {
+  (got, wanted) = (articles.cut(loosest_key(typed)), articles.cut(loosest_key(form)))
   got.0 != wanted.0 and got.1 == wanted.1
 }
 
-// Whether `typed` begins with the answer's article, if that has one, whatever follows it.
-pub spec fn has_article_of(typed: Str, answer: Str) -> Bool {
-  (got, wanted) = (loosest_key(typed), loosest_key(answer))
+// Whether `typed` begins with the form's article, if that has one, whatever follows it.
+pub spec fn has_article_of(typed: Str, form: Str) -> Bool {
+  (got, wanted) = (loosest_key(typed), loosest_key(form))
   (article, word) = articles.cut(wanted)
   (got_article, _) = articles.cut(got)
   letters = article.trim_suffix("'")
@@ -28,14 +28,14 @@ pub spec fn has_article_of(typed: Str, answer: Str) -> Bool {
     or (got_article.is_empty() and got.starts_with(letters))
 }
 
-// Counts the slips of a finger that would turn `answer` into `typed`, where accents are free. It's
-// none if the two are too far apart for one to be a try at the other, or if the answer's article is
+// Counts the slips of a finger that would turn `form` into `typed`, where accents are free. It's
+// none if the two are too far apart for one to be a try at the other, or if the form's article is
 // wrong or missing.
-pub fn slips_between(typed: Str, answer: Str) -> Int? {
-  claim if result is some(count) { has_article_of(typed, answer) and 0 <= count <= 2 }
-  claim if result == 0 { loosest_key(typed) == loosest_key(answer) }
+pub fn slips_between(typed: Str, form: Str) -> Int? {
+  claim if result is some(count) { has_article_of(typed, form) and 0 <= count <= 2 }
+  claim if result == 0 { loosest_key(typed) == loosest_key(form) }
 
-  (got, wanted) = (loosest_key(typed), loosest_key(answer))
+  (got, wanted) = (loosest_key(typed), loosest_key(form))
   if is_only_misjoined(got, wanted) { return 1 }
 
   (_, word) = articles.cut(wanted)
@@ -50,16 +50,16 @@ pub fn slips_between(typed: Str, answer: Str) -> Int? {
 }
 
 // Counts the slips in what follows the articles. It's none if the two have the same article.
-pub fn slips_after_other_article(typed: Str, answer: Str) -> Int? {
-  (got, wanted) = (loosest_key(typed), loosest_key(answer))
+pub fn slips_after_other_article(typed: Str, form: Str) -> Int? {
+  (got, wanted) = (loosest_key(typed), loosest_key(form))
   (got_article, got_word) = articles.cut(got)
   (article, word) = articles.cut(wanted)
   if got_article == article { none } else { distance(got_word.chars.list(), word.chars.list()) }
 }
 
 // Whether the two are the same but for an article, as "le table" and "la table" are.
-pub fn match_after_article(typed: Str, answer: Str) -> Bool {
-  (got, wanted) = (loose_key(typed), loose_key(answer))
+pub fn match_after_article(typed: Str, form: Str) -> Bool {
+  (got, wanted) = (loose_key(typed), loose_key(form))
   (_, got_word) = articles.cut(got)
   (_, word) = articles.cut(wanted)
 
@@ -74,24 +74,24 @@ fn slips_allowed(letters: Int) -> Int {
 fn is_short(word: Str) -> Bool { word.char_count() <= short_word_letters }
 
 // Whether the article and the word are both right, and only what joins them isn't.
-fn is_only_misjoined(typed: Str, answer: Str) -> Bool {
-  if typed == answer { return false }
-  (article, word) = articles.cut(answer)
+fn is_only_misjoined(typed: Str, form: Str) -> Bool {
+  if typed == form { return false }
+  (article, word) = articles.cut(form)
   typed.strip_prefix(article.trim_suffix("'")) == word or articles.cut(typed) == (article, word)
 }
 
-// Whether `typed` begins with the answer's article, if that has one.
-fn keeps_article(typed: Str, answer: Str) -> Bool {
-  (article, word) = articles.cut(answer)
+// Whether `typed` begins with the form's article, if that has one.
+fn keeps_article(typed: Str, form: Str) -> Bool {
+  (article, word) = articles.cut(form)
   (typed_article, _) = articles.cut(typed)
-  if article.is_empty() or typed.replace(" ", "") == answer.replace(" ", "") { return true }
+  if article.is_empty() or typed.replace(" ", "") == form.replace(" ", "") { return true }
   if not typed_article.is_empty() { return typed_article == article }
 
   // Nothing shows where her article ends, so the right letters aren't enough: "laordinateur" is
   // nearer to having "la" than "l'", and "ordenador" is nearer to having none than "o".
   right = article.trim_suffix("'")
   (letters, _) = unicode.split_prefix_where(typed, unicode.is_letter)
-  slips_if_right = distance(typed.chars.list(), answer.chars.list())
+  slips_if_right = distance(typed.chars.list(), form.chars.list())
   for count in 0..letters.char_count() {
     other = letters.first_chars(count)
     if other == right or (count > 0 and not is_article(other)) { continue }
@@ -101,8 +101,8 @@ fn keeps_article(typed: Str, answer: Str) -> Bool {
   typed.starts_with(right)
 }
 
-fn changes_a_short_word(typed: Str, answer: Str) -> Bool {
-  (got, wanted) = (unicode.words(typed), unicode.words(answer))
+fn changes_a_short_word(typed: Str, form: Str) -> Bool {
+  (got, wanted) = (unicode.words(typed), unicode.words(form))
   if got.size != wanted.size { return false }
 
   for i, word in wanted {

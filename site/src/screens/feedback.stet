@@ -2,7 +2,8 @@
 import ../days
 import ../rules/attempt { Marked }
 import ../rules/card { Card }
-import ../rules/judge { Verdict, resemblance }
+import ../rules/judge { Verdict }
+import ../rules/nearness { resembled_form }
 import ../rules/spelling { loose_key }
 import ../store
 import ./index_card { IndexCard }
@@ -82,8 +83,8 @@ view OtherCard(typed: Str, id: Int) {
 
 // The card's answer that `typed` looks most like, as it's written.
 fn answer_like(typed: Str, card: Card) -> Text? {
-  (_, meant) = try resemblance(typed, card.forms())
-  card.as_written(meant)
+  meant = try resembled_form(typed, card.forms())
+  card.as_written(meant.form)
 }
 
 // Another tab may have changed or deleted the card since she answered.

@@ -1,7 +1,7 @@
 import diff
 import unicode
 import ../rules/brackets
-import ../rules/judge { resemblance }
+import ../rules/nearness { resembled_form }
 import ../rules/right_answers { forms_of, without_parts }
 import ../rules/spelling { exact_key, plain_shapes }
 
@@ -29,8 +29,8 @@ fn compare_outside_parts(word: Str, other: Str, typed: Str) -> List<(Text, Bool)
   if exact_key(short) == exact_key(other_short) { return compare(word, typed) }
 
   // What she typed stands for the other word, unless it has one of that word's parts.
-  meant = if typed == other { none } else { resemblance(typed, forms_of(other)) }
-  against = if meant?.1 == other_short { typed } else { other_short[..] }
+  meant = if typed == other { none } else { resembled_form(typed, forms_of(other)) }
+  against = if meant?.form == other_short { typed } else { other_short[..] }
   put_back_parts(compare(short, against), word)
 }
 
