@@ -322,6 +322,6 @@ rules/spelling.stet: test rules/judge.tests
 + ..='\u{fb05}'
 
 A part that she typed hides a mix-up's letters
-screens/letters.stet: test screens/brackets.tests
-- if meant?.form == other_short { typed }
-+ if meant is not none { typed }
+rules/marks.stet: test screens/brackets.tests
+- if other.form == other_short { typed }
++ if not other.form.is_empty() { typed }

@@ -4,12 +4,15 @@
 // - Which word did she have in mind? That's `resembled_form`, where the article costs nothing.
 // - Could it be forgiven as a typo? That's `misspelled_form`, where the article rules it out.
 import ./card { Card }
-import ./right_answers { exact_keys }
+import ./right_answers { exact_keys, forms_of }
 import ./slips { match_after_article, slips_after_other_article, slips_between }
 import ./spelling { exact_key }
 
 pub data NearForm { slips: Int, form: Text }
 pub data NearCard { slips: Int, id: Int }
+
+// An answer as it's written, and the one of its forms that she seems to have meant.
+pub data NearAnswer { answer: Text, form: Text }
 
 // The form that `typed` looks most like. A word with the wrong article is still that word, so
 // that's no slips away.
@@ -56,6 +59,17 @@ pub fn nearest_other_card(typed: Str, asked: Card, cards: [Card]) -> NearCard? {
   }
 
   near.min_by(it => (it.slips, it.id))
+}
+
+// The card's answer that has the most resembled form.
+pub fn nearest_answer(typed: Str, card: Card) -> NearAnswer? {
+  form = (try resembled_form(typed, card.forms())).form
+  answer = card.as_written(form)
+  forms = forms_of(answer)
+  if forms.has(form) { return NearAnswer { answer, form } }
+
+  // The form is a later synonym's, and only matches this answer loosely.
+  NearAnswer { answer, form: (try resembled_form(typed, forms)).form }
 }
 
 fn by_fewest_slips(typed: Str, forms: [Text]) -> NearForm? {

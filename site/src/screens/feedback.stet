@@ -3,11 +3,12 @@ import ../days
 import ../rules/attempt { Marked }
 import ../rules/card { Card }
 import ../rules/judge { Verdict }
-import ../rules/nearness { resembled_form }
+import ../rules/marks { Letter }
+import ../rules/nearness { nearest_answer }
 import ../rules/spelling { loose_key }
 import ../store
 import ./index_card { IndexCard }
-import ./letters { Contrast, MixedUp }
+import ./letters { Letters }
 
 table title(verdict: Verdict) -> Str {
   :right      => "Right"
@@ -23,17 +24,14 @@ table title(verdict: Verdict) -> Str {
 pub view Feedback(mark: Marked, on.overrule) {
   <IndexCard prompt={mark.card.prompt} tag={title(mark.verdict)} grade={mark.verdict.grade()}>
     match mark.verdict {
-      :right | :blank => <Solution mark={mark} word={mark.card.answer}/>
-      :synonym => <Solution mark={mark} word={mark.card.as_written(mark.typed)}/>
-      :accent(meant) | :typo(meant) | :article(meant) => <NearMiss mark={mark} meant={meant}/>
-      :mix_up(other_id) => {
-        other = word_meant(mark.typed, other_id)
-        <p class="solution"><MixedUp word={mark.card.answer} other={other} typed={mark.typed}/></p>
-        <OtherAnswers card={mark.card} word={mark.card.answer}/>
-        <OtherCard typed={mark.typed} id={other_id}/>
+      :right | :blank => <Solution card={mark.card} letters={marks.unmarked(mark.card.answer)}/>
+      :synonym => {
+        <Solution card={mark.card} letters={marks.unmarked(mark.card.as_written(mark.typed))}/>
       }
+      :accent(meant) | :typo(meant) | :article(meant) => <NearMiss mark={mark} meant={meant}/>
+      :mix_up(other_id) => <MixUp mark={mark} other_id={other_id}/>
       :wrong => {
-        <Solution mark={mark} word={mark.card.answer}/>
+        <Solution card={mark.card} letters={marks.unmarked(mark.card.answer)}/>
         <p class="typed">"You typed " <span class="word">{mark.typed}</span></p>
       }
     }
@@ -44,52 +42,51 @@ pub view Feedback(mark: Marked, on.overrule) {
   </IndexCard>
 }
 
-view Solution(mark: Marked, word: Str, against: Str = "") {
-  <p class="solution"><Contrast word={word} against={against}/></p>
-  <OtherAnswers card={mark.card} word={word}/>
-}
+// Shows one of the card's answers, and then lists the others.
+view Solution(card: Card, letters: List<Letter>) {
+  live shown = loose_key(letters.map(letter => letter.text).join(""))
+  live others = card.answers().filter(answer => loose_key(answer) != @shown)
 
-view OtherAnswers(card: Card, word: Str) {
-  live others = card.answers().filter(answer => loose_key(answer) != loose_key(word))
-
+  <p class="solution"><Letters letters={letters}/></p>
   if not @others.is_empty() { <p class="others muted">"or {@others.join(" / ")}"</p> }
 }
 
 // A part that she left out was no mistake, so letters are only marked in the form that she meant.
 view NearMiss(mark: Marked, meant: Str) {
   live written = mark.card.as_written(meant)
+  live marked = marks.against(meant, mark.typed)
 
-  <Solution mark={mark} word={@written} against={if @written == meant { mark.typed } else { "" }}/>
+  <Solution card={mark.card} letters={if @written == meant { @marked } else { marks.unmarked(@written) }}/>
   <p class="typed">
-    "You typed " <Contrast word={mark.typed} against={meant}/>
+    "You typed " <Letters letters={marks.against(mark.typed, meant)}/>
     if @written != meant and mark.verdict.grade() == :slipped {
-      " for " <Contrast word={meant} against={mark.typed}/>
+      " for " <Letters letters={@marked}/>
     }
   </p>
 }
 
-view OtherCard(typed: Str, id: Int) {
-  other = store.deck.card(id) else return
+// Another tab may have changed or deleted the other card since she answered. What she typed is
+// then all that's known of its answer.
+view MixUp(mark: Marked, other_id: Int) {
+  live other = store.deck.card(other_id)
+  live meant = if @other is some(card) { nearest_answer(mark.typed, card) } else { none }
+  live letters = if @meant is some(meant) {
+    marks.against_mix_up(mark.card.answer, mark.typed, meant)
+  } else {
+    marks.against_answer(mark.card.answer, mark.typed)
+  }
 
-  <p class="typed">
-    "You typed " <span class="word">{typed}</span>
-    if not other.matches_exactly(typed) and answer_like(typed, other) is some(answer) {
-      ". That looks like " <span class="word">{answer}</span>
-    }
-    ", which means “{other.prompt}”."
-  </p>
-  <p class="muted">"You'll practice these two apart, and then side by side."</p>
-}
-
-// The card's answer that `typed` looks most like, as it's written.
-fn answer_like(typed: Str, card: Card) -> Text? {
-  meant = try resembled_form(typed, card.forms())
-  card.as_written(meant.form)
-}
-
-// Another tab may have changed or deleted the card since she answered.
-fn word_meant(typed: Str, id: Int) -> Text {
-  answer_like(typed, store.deck.card(id) else return typed) else typed
+  <Solution card={mark.card} letters={@letters}/>
+  if @other is some(other) {
+    <p class="typed">
+      "You typed " <span class="word">{mark.typed}</span>
+      if not other.matches_exactly(mark.typed) and @meant is some(meant) {
+        ". That looks like " <span class="word">{meant.answer}</span>
+      }
+      ", which means “{other.prompt}”."
+    </p>
+    <p class="muted">"You'll practice these two apart, and then side by side."</p>
+  }
 }
 
 fn describe_return(card: Card) -> Text {

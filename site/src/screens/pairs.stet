@@ -3,9 +3,10 @@ import icons { Icon }
 import ../app { Layout }
 import ../days
 import ../rules/card { Card }
+import ../rules/marks
 import ../rules/mix_ups { Pair, Stage }
 import ../store
-import ./letters { MixedUp }
+import ./letters { Letters }
 
 const step_names: List<Text> = ["Apart", "Side by side", "Untangled"]
 
@@ -71,7 +72,7 @@ view PairPanel(pair: Pair) {
 view Side(card: Card, other: Card) {
   <div class="side">
     <span class="spelling">
-      <MixedUp word={card.answer} other={other.answer} typed={other.answer}/>
+      <Letters letters={marks.against_answer(card.answer, other.answer)}/>
     </span>
     <span class="muted">{card.prompt}</span>
   </div>

@@ -219,6 +219,13 @@ test "a misspelled mix-up shows the answer that it looks like, even if that's a 
     == ["You typed el automovil. That looks like el automóvil, which means “the car”."]
 }
 
+test "a mix-up keeps its marks if another tab deletes the other card" {
+  tab = first_try("tired = cansado\nmarried = casado", "casado")
+  expect tab.texts(css(".typed")) == ["You typed casado, which means “married”."]
+  _ = open_with("tired = cansado")
+  expect tab.texts(css("mark")) == ["n"] and tab.count(css(".typed")) == 0
+}
+
 test "midnight doesn't change the question that she's answering" {
   set_time_limit(120s)
   tab = start()
