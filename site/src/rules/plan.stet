@@ -13,6 +13,10 @@ import ./timetable { Room, Timetable }
 
 const repeats_foreseen = 3
 
+// How far a repeat looks for room. Any week has one of her evenings, whichever days she has off. If
+// that whole week is full, no room is kept: a repeat so late would be one more card in the pile.
+const repeat_search_days = 7
+
 // A card that's to be asked side by side with another has that `pair`.
 pub data Booking { card: Card, day: Int, pair: Pair?, priority: Priority }
 
@@ -47,24 +51,10 @@ pub fn spread(deck: Deck, today: Day, more_minutes: Size = 0) -> Plan {
   claim every booking in result.bookings { avoids_asked_rivals(booking, deck, today) }
 
   // In the overdue pile, a riskier card never gets a later day, unless a lesson placed one of them.
-  claim every one in result.bookings {
-    every other in result.bookings {
-      if is_in_pile(one.card, deck, today)
-          and is_in_pile(other.card, deck, today)
-          and one.priority != :for_class
-          and other.priority != :for_class
-          and one.card.risk(today) > other.card.risk(today) {
-        one.day <= other.day
-      }
-    }
-  }
+  claim is_pile_by_risk(result.bookings, deck, today)
 
   // The pile isn't put off. One of its cards only waits for days that are full.
-  claim every booking in result.bookings {
-    if is_in_pile(booking.card, deck, today) {
-      every day in today..booking.day { turns_left(result, day, deck, today, more_minutes) == 0 }
-    }
-  }
+  claim waits_only_for_full_days(result, deck, today, more_minutes)
 
   claim result.budget == deck.budget
 
@@ -79,55 +69,12 @@ pub fn spread(deck: Deck, today: Day, more_minutes: Size = 0) -> Plan {
     has_first_picks(result.bookings, picks.0.bookings, deck, today)
   }
 
-  (first, rest) = first_picks(deck.without_lessons(), today, more_minutes)
-  spec unmoved = first.bookings
-  var draft = first, waiting = rest
-  for class_day in deck.lessons.days() {
-    // Each card is either booked or still waiting, so one that a lesson can't place isn't lost.
-    invariant is_permutation(cards_of(draft.bookings, waiting), deck.cards)
-    invariant draft.is_sound(deck, today)
-      and identical(draft.timetable.room, Room.of(deck, today, more_minutes))
-    invariant every booking in unmoved { draft.bookings.has(booking) }
-    invariant every booking in draft.bookings {
-      unmoved.has(booking) or is_for_class(booking, deck, today)
-    }
-
-    if is_near(class_day, today) { waiting = draft.book_lesson(class_day, waiting, deck, today) }
-  }
-
-  spec placed = draft.bookings
-  queue = priority.after_near_lessons(waiting, deck.lessons, today)
-  prove is_permutation(cards_of(placed, queue), deck.cards)
-
-  prove cards_of(placed, queue).all_distinct(card => card.id) by {
-    ids_are_distinct(deck)
-    permutation_distinct(cards_of(placed, queue), deck.cards, card => card.id)
-  }
-
-  prove every request in queue { is_waiting(request, deck, today) }
-
-  draft.book_all(queue, deck, today)
-  prove every i, booking in draft.bookings {
-    if i < placed.size {
-      placed.has(booking)
-    } else {
-      booking.priority != :for_class
-        and not keeps_its_place(booking.card, booking.pair, deck, today)
-    }
-  }
-
-  prove every booking in draft.bookings {
-    if is_in_pile(booking.card, deck, today) { is_for_pile(booking) }
-  }
-
-  prove every later in 0..draft.bookings.size {
-    every earlier in 0..later {
-      if draft.bookings[earlier].priority == :overdue
-          and draft.bookings[later].priority == :overdue {
-        draft.bookings[earlier].card.risk(today) >= draft.bookings[later].card.risk(today)
-      }
-    }
-  }
+  // The first picks never look at a lesson. Giving them a deck that has none makes sure of that,
+  // and so proves that no lesson can move them.
+  (first, waiting) = first_picks(deck.without_lessons(), today, more_minutes)
+  var draft = first
+  left = draft.book_near_lessons(waiting, deck, today)
+  draft.book_the_rest(left, deck, today)
 
   Draft { bookings, repeats, .. } = take draft
   Plan { bookings, repeats, budget: deck.budget }
@@ -174,32 +121,34 @@ fn first_picks(deck: Deck, today: Day, more_minutes: Size) -> (Draft, List<Reque
   (draft, rest)
 }
 
-fn Draft.book_all(edit self, queue: [Request], deck: Deck, today: Day) {
+// Lets each near lesson place its words, soonest class first, and returns the other requests.
+fn Draft.book_near_lessons(
+  edit self,
+  take waiting: List<Request>,
+  deck: Deck,
+  today: Day,
+) -> List<Request> {
   proved require @is_sound(deck, today)
-  proved require cards_of(@bookings, queue).all_distinct(card => card.id)
-  proved require every request in queue {
-    is_not_early(request.card, request.pair, request.earliest)
-      and request.priority != :for_class
-      and if request.priority == :overdue { can_have_any_day(request, deck, today) }
-  }
-
-  // Retries can't move, so they're placed before any card that might have to avoid them.
-  proved require every at, request in queue {
-    if request.card.needs_retry(today) {
-      @bookings.is_empty() and every earlier in 0..at { queue[earlier].card.needs_retry(today) }
-    }
-  }
-
+  proved require every request in waiting { is_waiting(request, deck, today) }
   spec before = old @bookings
+  spec queue = old waiting
   claim @is_sound(deck, today) and identical(@timetable.room, old @timetable.room)
-  claim adds_requests(before, @bookings, queue)
+  claim is_permutation(cards_of(@bookings, result), cards_of(before, queue))
+  claim every request in result { is_waiting(request, deck, today) }
+  claim every booking in before { @bookings.has(booking) }
+  claim every booking in @bookings { before.has(booking) or is_for_class(booking, deck, today) }
 
-  for at, request in queue {
+  for class_day in deck.lessons.days() {
+    // Each card is either booked or still waiting, so one that a lesson can't place isn't lost.
+    invariant is_permutation(cards_of(@bookings, waiting), cards_of(before, queue))
     invariant @is_sound(deck, today) and identical(@timetable.room, old @timetable.room)
-    invariant adds_requests(before, @bookings, queue[..at])
+    invariant every it in before { @bookings.has(it) }
+    invariant every it in @bookings { before.has(it) or is_for_class(it, deck, today) }
 
-    @book(request, choose_day(request, @timetable, @bookings, deck, today), deck, today)
+    if is_near(class_day, today) { waiting = @book_lesson(class_day, waiting, deck, today) }
   }
+
+  waiting
 }
 
 // Books the lesson's words that have room before its class, and returns the other requests.
@@ -238,6 +187,88 @@ fn Draft.book_lesson(
   }
 
   left
+}
+
+// Books the overdue pile by its risk, and then the new words.
+fn Draft.book_the_rest(edit self, take waiting: List<Request>, deck: Deck, today: Day) {
+  proved require @is_sound(deck, today)
+  proved require is_permutation(cards_of(@bookings, waiting), deck.cards)
+  proved require every request in waiting { is_waiting(request, deck, today) }
+  proved require every booking in @bookings {
+    booking.priority != :overdue
+      and if is_in_pile(booking.card, deck, today) { is_for_pile(booking) }
+  }
+
+  spec placed = old @bookings
+  claim @is_sound(deck, today) and identical(@timetable.room, old @timetable.room)
+  claim is_permutation(@bookings.map(booking => booking.card), deck.cards)
+  claim every booking in placed { @bookings.has(booking) }
+  claim every booking in @bookings {
+    placed.has(booking)
+      or (booking.priority != :for_class
+        and not keeps_its_place(booking.card, booking.pair, deck, today))
+  }
+
+  claim every booking in @bookings {
+    if is_in_pile(booking.card, deck, today) { is_for_pile(booking) }
+  }
+
+  claim is_pile_by_risk(@bookings, deck, today)
+
+  queue = priority.after_near_lessons(waiting, deck.lessons, today)
+  prove is_permutation(cards_of(placed, queue), deck.cards)
+  prove cards_of(placed, queue).all_distinct(card => card.id) by {
+    ids_are_distinct(deck)
+    permutation_distinct(cards_of(placed, queue), deck.cards, card => card.id)
+  }
+
+  prove every request in queue { is_waiting(request, deck, today) }
+
+  @book_all(queue, deck, today)
+  prove every i, booking in @bookings {
+    if i < placed.size {
+      placed.has(booking)
+    } else {
+      booking.priority != :for_class
+        and not keeps_its_place(booking.card, booking.pair, deck, today)
+    }
+  }
+
+  prove every later in 0..@bookings.size {
+    every earlier in 0..later {
+      if @bookings[earlier].priority == :overdue and @bookings[later].priority == :overdue {
+        @bookings[earlier].card.risk(today) >= @bookings[later].card.risk(today)
+      }
+    }
+  }
+}
+
+fn Draft.book_all(edit self, queue: [Request], deck: Deck, today: Day) {
+  proved require @is_sound(deck, today)
+  proved require cards_of(@bookings, queue).all_distinct(card => card.id)
+  proved require every request in queue {
+    is_not_early(request.card, request.pair, request.earliest)
+      and request.priority != :for_class
+      and if request.priority == :overdue { can_have_any_day(request, deck, today) }
+  }
+
+  // Retries can't move, so they're placed before any card that might have to avoid them.
+  proved require every at, request in queue {
+    if request.card.needs_retry(today) {
+      @bookings.is_empty() and every earlier in 0..at { queue[earlier].card.needs_retry(today) }
+    }
+  }
+
+  spec before = old @bookings
+  claim @is_sound(deck, today) and identical(@timetable.room, old @timetable.room)
+  claim adds_requests(before, @bookings, queue)
+
+  for at, request in queue {
+    invariant @is_sound(deck, today) and identical(@timetable.room, old @timetable.room)
+    invariant adds_requests(before, @bookings, queue[..at])
+
+    @book(request, choose_day(request, @timetable, @bookings, deck, today), deck, today)
+  }
 }
 
 fn Draft.book(edit self, request: Request, day: Int, deck: Deck, today: Day) {
@@ -377,7 +408,7 @@ fn keep_room_for_repeats(
   }
 
   for due in repeat_days {
-    for later in due..due + 7 {
+    for later in due..due + repeat_search_days {
       if timetable.has_room(later, 1) {
         timetable.reserve(later, 1)
         repeats.get_or_insert(later, 0) += 1
@@ -487,6 +518,28 @@ spec fn avoids_asked_rivals(booking: Booking, deck: Deck, today: Day) -> Bool {
   if booking.day != today or booking.card.needs_retry(today) { return true }
   every answered in deck.diary_on(today).answers {
     not deck.mix_ups.keeps_apart(booking.card.id, answered.card_id)
+  }
+}
+
+spec fn is_pile_by_risk(bookings: [Booking], deck: Deck, today: Day) -> Bool {
+  every one in bookings {
+    every other in bookings {
+      if is_in_pile(one.card, deck, today)
+          and is_in_pile(other.card, deck, today)
+          and one.priority != :for_class
+          and other.priority != :for_class
+          and one.card.risk(today) > other.card.risk(today) {
+        one.day <= other.day
+      }
+    }
+  }
+}
+
+spec fn waits_only_for_full_days(plan: Plan, deck: Deck, today: Day, more_minutes: Size) -> Bool {
+  every booking in plan.bookings {
+    if is_in_pile(booking.card, deck, today) {
+      every day in today..booking.day { turns_left(plan, day, deck, today, more_minutes) == 0 }
+    }
   }
 }
 
