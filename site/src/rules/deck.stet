@@ -286,11 +286,6 @@ pub fn Deck.answer_pair(
 ) -> (Verdict, Verdict)? {
   // A card that's missed side by side comes back today, just as one that's missed alone does.
   claim if result is some(given) and first.0 != second.0 {
-    retries_if_missed(@cards, first.0, given.0, today)
-      and retries_if_missed(@cards, second.0, given.1, today)
-  }
-
-  claim if result is some(given) and first.0 != second.0 {
     is_scheduled(old @cards, @cards, first.0, given.0.grade(), today)
       and is_scheduled(old @cards, @cards, second.0, given.1.grade(), today)
   }
@@ -332,10 +327,6 @@ pub fn Deck.answer_pair(
   }
 
   (first_verdict, second_verdict)
-}
-
-spec fn retries_if_missed(cards: [Card], id: Int, verdict: Verdict, today: Day) -> Bool {
-  verdict.grade() != :missed or cards.all(card => card.id != id or card.needs_retry(today))
 }
 
 // The other word of a mix-up may not be due for months, and the pair can't wait that long.

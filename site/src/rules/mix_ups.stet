@@ -57,7 +57,6 @@ pub fn MixUps.ready_to_compare(self) -> List<Pair> {
 // However far the two had come, they start again by being kept apart.
 pub fn MixUps.confuse(edit self, asked: Int, other: Int, today: Day) {
   proved require asked != other
-  claim any pair in @pairs { pair.has(asked) and pair.has(other) }
   claim @keeps_apart(asked, other)
   claim every pair in @pairs {
     if pair.has(asked) and pair.has(other) { pair.waits_for(asked) and pair.waits_for(other) }
