@@ -2,7 +2,7 @@ Each mistake has a title, its file and the stet command that should notice it, t
 the wrong code. Paths start from site/src. plant_mistakes.py tries them all.
 
 Stray spaces hide another card's answer
-rules/right_answers.stet: test rules/
+rules/card.stet: test rules/
 - .has(exact_key(typed))
 + .has(typed)
 

@@ -2,8 +2,8 @@ import json { Json }
 import ./brackets
 import ./budget { Budget }
 import ./memory { Day, Memory }
-import ./right_answers { forms_of, matches_exactly, matches_loosely }
-import ./spelling
+import ./right_answers { exact_keys, forms_of, has_loose_match, with_gaps_open }
+import ./spelling { exact_key }
 
 pub data Card is Json {
   key id: Int,
@@ -31,27 +31,39 @@ pub fn Card.answers(self) -> List<Text> { [@answer] + @synonyms }
 // Everything that counts as right.
 pub fn Card.forms(self) -> List<Text> {
   claim result.has(@answer) and every synonym in @synonyms { result.has(synonym) }
+  claim every answer in @answers() {
+    every form in forms_of(answer) { result.has(form) }
+  }
+
   claim if every answer in @answers() { not answer.has('(') } { result == @answers() }
 
   @answers().flat_map(answer => forms_of(answer))
 }
 
+// Whether `typed` is one of the card's forms, letter for letter. This is what tells cards apart.
 pub fn Card.matches_exactly(self, typed: Str) -> Bool {
   claim if typed == @answer or @synonyms.has(typed) { result }
   claim every answer in @answers() {
-    if right_answers.with_gaps_open(answer).has(typed) { result }
+    if with_gaps_open(answer).has(typed) { result }
   }
 
-  claim result == right_answers.exact_keys(@answers()).has(spelling.exact_key(typed))
+  claim result == any key in exact_keys(@answers()) { key == exact_key(typed) }
 
-  matches_exactly(typed, @answers())
+  exact_keys(@answers()).has(exact_key(typed))
 }
 
-pub fn Card.matches_loosely(self, typed: Str) -> Bool { matches_loosely(typed, @answers()) }
+// The same, but for capitals and punctuation. It only decides if no card matches exactly.
+pub fn Card.matches_loosely(self, typed: Str) -> Bool {
+  claim every answer in @answers() {
+    if with_gaps_open(answer).has(typed) { result }
+  }
+
+  has_loose_match(@forms(), typed)
+}
 
 // The answer with parts that `form` comes from. Any other word is left as it is.
 pub fn Card.as_written(self, form: Str) -> Text {
-  source = @answers().first_where(it => matches_loosely(form, [it])) else return form
+  source = @answers().first_where(it => has_loose_match(forms_of(it), form)) else return form
   if brackets.has_parts(source) { source } else { form }
 }
 

@@ -4,7 +4,7 @@ import ./brackets { Choice, Phrase }
 import ./card { Card }
 import ./memory { Grade }
 import ./nearness { form_but_for_article, misspelled_form, nearest_other_card, resembled_form }
-import ./right_answers { matches_loosely }
+import ./right_answers { forms_of, has_loose_match }
 import ./slips { differs_by_article, has_article_of, swaps_a_part }
 import ./spelling { loose_key, loosest_key, tidy }
 
@@ -55,7 +55,9 @@ pub fn judge(typed: Str, asked: Card, cards: [Card]) -> Verdict {
   // A right answer is never marked down, and no card is blamed that isn't in the deck.
   claim if asked.matches_exactly(typed) { result.grade() == :right }
   claim if not is_anothers and is_loosely_right(typed, asked) { result.grade() == :right }
-  claim if result.grade() == :right { (result == :right) == matches_loosely(typed, [asked.answer]) }
+  claim if result.grade() == :right {
+    (result == :right) == has_loose_match(forms_of(asked.answer), typed)
+  }
 
   claim if result is :mix_up(id) {
     id != asked.id and any other in cards { other.id == id }
@@ -77,7 +79,7 @@ pub fn judge(typed: Str, asked: Card, cards: [Card]) -> Verdict {
 }
 
 fn accepted(typed: Str, asked: Card) -> Verdict {
-  if matches_loosely(typed, [asked.answer]) { :right } else { :synonym }
+  if has_loose_match(forms_of(asked.answer), typed) { :right } else { :synonym }
 }
 
 // A misspelling is only forgiven if it's nearer to this card than to any other.

@@ -1,5 +1,6 @@
 // What counts as a right answer. An answer has one or more forms, and what she types can match a
-// form exactly or loosely. An exact match is always a loose one too.
+// form exactly or loosely. To ask that of a whole card, use its `matches_exactly` or
+// `matches_loosely`.
 import ./brackets { Choice, Phrase }
 import ./spelling { exact_key, loose_key, tidy }
 
@@ -21,19 +22,10 @@ pub fn without_parts(answer: Str) -> Text {
   forms_of(answer).last() else panic("every answer has a form")
 }
 
-// Whether `typed` is a form of one of the answers, letter for letter. Use this to tell cards apart.
-pub fn matches_exactly(typed: Str, answers: [Text]) -> Bool {
-  exact_keys(answers).has(exact_key(typed))
-}
-
-// The same, but for capitals and punctuation. Use this once no card matches exactly.
-pub fn matches_loosely(typed: Str, answers: [Text]) -> Bool {
-  claim every answer in answers {
-    if with_gaps_open(answer).has(typed) { result }
-  }
-
+// Whether `typed` is one of the forms, but for capitals and punctuation.
+pub fn has_loose_match(forms: [Text], typed: Str) -> Bool {
   key = loose_key(typed)
-  answers.any(answer => forms_of(answer).any(form => loose_key(form) == key))
+  forms.any(form => loose_key(form) == key)
 }
 
 // The key of all that matches exactly. She needn't close the gap where she left out a part.

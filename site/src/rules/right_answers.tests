@@ -84,7 +84,7 @@ test "the forms are those of a slow model" (tokens: List<Token>) {
     answer = tokens[..count].map(token => token.text).join("")
     expected = List.filled_by(27, n => slow_form(answer, n)) + [answer]
     expect Set.of(with_gaps_open(answer)) == Set.of(expected)
-    expect expected.all(form => matches_exactly(form, [answer]))
+    expect expected.all(form => exact_keys([answer]).has(exact_key(form)))
     expect Set.of(exact_keys([answer]).map(it => loose_key(it)))
       == Set.of(expected.map(it => loose_key(it)))
   }

@@ -56,7 +56,10 @@ view NearMiss(mark: Marked, meant: Str) {
   live written = mark.card.as_written(meant)
   live marked = marks.against(meant, mark.typed)
 
-  <Solution card={mark.card} letters={if @written == meant { @marked } else { marks.unmarked(@written) }}/>
+  <Solution
+    card={mark.card}
+    letters={if @written == meant { @marked } else { marks.unmarked(@written) }}
+  />
   <p class="typed">
     "You typed " <Letters letters={marks.against(mark.typed, meant)}/>
     if @written != meant and mark.verdict.grade() == :slipped {
