@@ -267,12 +267,12 @@ rules/brackets.stet: test rules/right_answers.tests
 + if tidy(phrase.outside()).is_empty()
 
 A part's own word counts as another
-rules/slips.stet: test rules/judge.tests
+rules/slips.stet: test rules/slips.tests
 - if word == just_words(part.inside) { continue }
 +
 
 A stray space passes for another word in a part's place
-rules/slips.stet: test rules/judge.tests
+rules/slips.stet: test rules/slips.tests
 - if_swapped < (if_not
 + if_swapped <= (if_not
 
@@ -312,12 +312,12 @@ rules/attempt.stet: prove giving_up_spares_a_right_answer
 + deck.cards) == :right { typed }
 
 Dots beside a quote leave a space
-rules/spelling.stet: test rules/judge.tests
+rules/spelling.stet: test rules/spelling.tests
 - .replace("..", " ")}{after}"
 + .replace("..", " ")}{after.replace("..", " ")}"
 
 The last ligature isn't its letters
-rules/spelling.stet: test rules/judge.tests
+rules/spelling.stet: test rules/spelling.tests
 - ..='\u{fb06}'
 + ..='\u{fb05}'
 

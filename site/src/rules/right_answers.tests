@@ -1,3 +1,7 @@
+import ./card { Card }
+import ./judge { judge }
+import ./judging { verdict_alone }
+
 test "a part is kept, typed without its brackets, or left out, and no space is added" {
   expect forms_of("acordarse (de)") == ["acordarse (de)", "acordarse de", "acordarse"]
   expect forms_of("lavar(se)") == ["lavar(se)", "lavarse", "lavar"]
@@ -88,4 +92,46 @@ test "the forms are those of a slow model" (tokens: List<Token>) {
     expect Set.of(exact_keys([answer]).map(it => loose_key(it)))
       == Set.of(expected.map(it => loose_key(it)))
   }
+}
+
+test "a form of the main answer is right, even if it's a synonym too" {
+  expect verdict_alone("acordarse", ["acordarse (de)", "acordarse"]) == :right
+}
+
+test "a form's own length earns it slips, and its article still counts" {
+  expect verdict_alone("mas", ["mes(es)"]) == :wrong
+  expect verdict_alone("mesez", ["mes(es)"]) == :typo("meses")
+  expect verdict_alone("mano", ["la mano (f.)"]) == :article("la mano")
+  expect verdict_alone("el mano", ["la mano (f.)"]) == :article("la mano")
+  expect verdict_alone("agua", ["(el) agua"]) == :right
+  expect verdict_alone("la agua", ["(el) agua"]).grade() == :missed
+  expect verdict_alone("el agau", ["(el) agua"]) == :typo("el agua")
+}
+
+test "a form of another card's answer is a mix-up, unless the asked card has it too" {
+  wash = Card { id: 0, prompt: "to wash", answer: "lavar(se)" }
+  carry = Card { id: 1, prompt: "to raise", answer: "levar" }
+  expect judge("lavar", carry, []) == :typo("levar")
+  expect judge("lavar", carry, [wash]) == :mix_up(0)
+  expect judge("Lavarse!", carry, [wash]) == :mix_up(0)
+  expect judge("lavarze", carry, [wash]) == :mix_up(0)
+  expect judge("lovar", carry, [wash]) == :wrong
+
+  clean = Card { id: 2, prompt: "to clean", answer: "lavar" }
+  expect judge("lavar", wash, [clean]) == :right and judge("lavar", clean, [wash]) == :right
+  expect judge("lavr", wash, [clean]) == :typo("lavar")
+  expect judge("lavr", clean, [wash]) == :typo("lavar")
+}
+
+test "a capital tells two cards' forms apart" {
+  food = Card { id: 0, prompt: "food", answer: "Essen (n.)" }
+  eat = Card { id: 1, prompt: "to eat", answer: "essen (v.)" }
+  expect judge("Essen", eat, [food]) == :mix_up(0) and judge("ESSEN", eat, [food]) == :right
+}
+
+test "leaving out a part beside punctuation is right, even if that spells another card" {
+  long = Card { id: 0, prompt: "how are you?", answer: "¿qué tal (estás)?" }
+  short = Card { id: 1, prompt: "how's it going?", answer: each("¿qué tal?", "¿qué tal ?") }
+  expect judge(short.answer, long, [short]) == :right
+  expect judge("que tal", long, [short]) == :accent("¿qué tal?")
 }

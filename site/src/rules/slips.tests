@@ -1,3 +1,6 @@
+import ./judging { verdict_alone }
+import ./memory { Grade }
+
 test "a dropped, added, replaced or swapped letter is one slip" {
   typed = each("la vetana", "la venntana", "la ventsna", "la vetnana", "laventana")
   expect slips_between(typed, "la ventana") == 1
@@ -21,6 +24,77 @@ test "the wrong article is no slip of the finger" {
   expect match_after_article("le table", "la table")
   expect match_after_article("table", "la table")
   expect not match_after_article("grande table", "la table")
+}
+
+test "a slip in a phrase's short word is a miss, unless the words no longer line up" {
+  potato: Text = "la pomme de terre"
+  expect verdict_alone("la pomme d terre", [potato]) == :wrong
+  expect verdict_alone("la pomme du terre", [potato]) == :wrong
+  expect verdict_alone("café cin leche", ["café con leche"]) == :wrong
+  expect verdict_alone("café avek sucre", ["café avec sucre"]) == :typo("café avec sucre")
+  expect verdict_alone("la pomme dé terre", [potato]) == :accent(potato)
+  expect verdict_alone("la pomme dterre", [potato]) == :typo(potato)
+}
+
+test "another short word in a part's place is a miss, however it's written" {
+  (answer, typed): (Text, Text) = each(
+    ("acordarse (de)", "acordarse d"),
+    ("acordarse (de)", "Acordarse (a)."),
+    ("acordarse (de)", "acordars a"),
+    ("acordarse (algo)", "acordarse a"),
+    ("la lección (f.)", "la lección (m.)"),
+    ("acostumbrar(se)", "acostumbrar me"),
+    ("acordar(se) (de)", "acordarse a"),
+    ("erinnern (sich)", "erinnern ich"),
+    ("(s')asseoir", "m'asseoir"),
+    ("tener ganas (de) dormir", "tener ganas a dormir"),
+  )
+
+  expect verdict_alone(typed, [answer]) == :wrong
+}
+
+// A short first word counts as an article, so that miss has a name.
+expect verdict_alone("ich freuen", ["(sich) freuen (auf)"]) == :article("freuen")
+
+test "a short word in a part's place is no typo of a synonym, unless that has the word" {
+  expect verdict_alone("acordarse a", ["acordarse (de)", "acordarse"]) == :wrong
+  expect verdict_alone("acordrse a", ["acordarse (de)", "acordarse (a)"]) == :typo("acordarse a")
+}
+
+const short_words: List<Text> = ["a", "y", "de", "da", "en", "con", "des"]
+
+test "no short word passes for another, wherever the part is" {
+  (before, after): (Text, Text) = each(
+    ("", " acostumbrarse"),
+    ("acostumbrarse ", ""),
+    ("tener ganas ", " dormir"),
+    ("¿te acuerdas ", "?"),
+  )
+
+  for part in short_words {
+    answers: List<Text> = ["{before}({part}){after}"]
+    for word in short_words {
+      expected: Grade = if word == part { :right } else { :missed }
+      expect verdict_alone("{before}{word}{after}", answers).grade() == expected
+      expect verdict_alone("{before}({word}){after}", answers).grade() == expected
+    }
+  }
+}
+
+test "a slip that's only near a part is still forgiven" {
+  (answer, typed, meant): (Text, Text, Text) = each(
+    ("acordarse (de)", "acordarsede", "acordarse de"),
+    ("acordarse (de)", "acordars e", "acordarse"),
+    ("acordarse (de)", "acordarse (de", "acordarse (de)"),
+    ("acordarse (algo)", "acordarse alog", "acordarse algo"),
+    ("acostumbrar(se)", "acostumbrar se", "acostumbrarse"),
+    ("lavar(se)", "lavarme", "lavarse"),
+    ("hablar (a) (de)", "hablr de", "hablar de"),
+    ("pensar (en) mi casa", "pensar mi csa", "pensar mi casa"),
+  )
+
+  expect verdict_alone(typed, [answer]) == :typo(meant)
+  expect verdict_alone("acordarse dé", ["acordarse (de)"]) == :accent("acordarse de")
 }
 
 test "distance is the same both ways, and zero only for equals" (a: List<Char>, b: List<Char>) {
