@@ -282,7 +282,7 @@ rules/attempt.stet: test rules/attempt.tests
 + typed
 
 A part hides the space beside a slash
-rules/slashes.stet: test rules/word_list.tests
+rules/slashes.stet: test rules/slashes.tests
 - has_space_between(outside(before), outside(piece))
 + has_space_between(before, piece)
 
@@ -292,17 +292,17 @@ screens/feedback.stet: test screens/brackets.tests
 + mark.typed
 
 A bare number is a bullet in any line
-rules/word_list.stet: test rules/word_list.tests
+rules/word_list.stet: test rules/bullets.tests
 - is_before_tab and rest.has('=')
 + is_before_tab
 
 A bullet stays in front of a pair that begins with a sign
-rules/word_list.stet: test rules/word_list.tests
+rules/word_list.stet: test rules/bullets.tests
 - is some(("", _))
 + is some(("", _)) or is_sign(first)
 
 Brackets hide a sign that comes before them
-rules/cutting.stet: test rules/word_list.tests
+rules/cutting.stet: test rules/cutting.tests
 - and open < start { found = none }
 + and open != start { found = none }
 

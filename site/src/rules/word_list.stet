@@ -7,7 +7,7 @@ import ./spelling { loose_key, tidy }
 
 // The first of these that a line has is the one that divides it, so a phrase may hold a comma.
 // Only a tab counts between matched brackets.
-const separators: List<Text> = ["\t", "=", " - ", "–", "—", "→", ":", ";", ","]
+pub const separators: List<Text> = ["\t", "=", " - ", "–", "—", "→", ":", ";", ","]
 const bullet_marks = "-*•●○◦·▪■–—"
 
 pub data Entry { prompt: Text, answer: Text, synonyms: List<Text> = [] }
