@@ -322,6 +322,6 @@ rules/spelling.stet: test rules/spelling.tests
 + ..='\u{fb05}'
 
 A part that she typed hides a mix-up's letters
-rules/marks.stet: test screens/brackets.tests
+rules/marks.stet: test screens/letters.tests
 - if other.form == other_short { typed }
 + if not other.form.is_empty() { typed }

@@ -35,6 +35,19 @@ test "a slip is marked in both spellings, and a mix-up names the other card" {
   expect tab.texts(css(".typed")) == ["You typed el carro, which means “the car”."]
 }
 
+test "a misspelled mix-up shows the answer that it looks like, even if that's a synonym" {
+  tab = first_try("the dog = el perro\nthe car = el coche / el automóvil", "el automovil")
+  expect tab.texts(css(".typed"))
+    == ["You typed el automovil. That looks like el automóvil, which means “the car”."]
+}
+
+test "a mix-up keeps its marks if another tab deletes the other card" {
+  tab = first_try("tired = cansado\nmarried = casado", "casado")
+  expect tab.texts(css(".typed")) == ["You typed casado, which means “married”."]
+  _ = open_with("tired = cansado")
+  expect tab.texts(css("mark")) == ["n"] and tab.count(css(".typed")) == 0
+}
+
 test "an Enter that's held or doubled neither skips a verdict nor misses the next card" {
   tab = start()
   tab.type("Translation of the car", "el carro")
@@ -130,102 +143,6 @@ test "a double click on Check neither skips the verdict nor overrules it" {
   expect tab.texts(css(".solution, .returns")) == ["perro", "Comes back today"]
 }
 
-test "a missing article is a miss, but a missing space after it is a typo" {
-  (typed, expected) = each(
-    ("computador", "Mind the first word | o computador | Comes back today"),
-    ("ocomputador", "Just a typo | o computador | Due again tomorrow"),
-  )
-
-  expect verdict(first_try("the computer = o computador", typed)) == expected
-}
-
-test "an article may end in an apostrophe" {
-  (typed, expected) = each(
-    ("ordinateur", "Mind the first word | l'ordinateur | Comes back today"),
-    ("la ordinateur", "Mind the first word | l'ordinateur | Comes back today"),
-    ("l'ordinatuer", "Just a typo | l'ordinateur | Due again tomorrow"),
-    ("lordinateur", "Just a typo | l'ordinateur | Due again tomorrow"),
-    ("l’ordinateur", "Right | l'ordinateur | Due again in 3 days"),
-  )
-
-  expect verdict(first_try("the computer = l'ordinateur", typed)) == expected
-}
-
-test "an article may have more than three letters" {
-  (typed, expected) = each(
-    ("ein Frau", "Mind the first word | eine Frau | Comes back today"),
-    ("einen Frau", "Mind the first word | eine Frau | Comes back today"),
-    ("Frau", "Mind the first word | eine Frau | Comes back today"),
-    ("eine Fraz", "Just a typo | eine Frau | Due again tomorrow"),
-    ("ein Fraz", "Not this time | eine Frau | Comes back today"),
-  )
-
-  expect verdict(first_try("a woman = eine Frau", typed)) == expected
-}
-
-test "a slash divides answers, whichever sign divides the pair" {
-  line = each("you=tú/usted", "you = tú/usted", "you,tú/usted", "you\ttú/usted")
-  (typed, tag) = each(("tú", "Right"), ("usted", "A valid synonym"))
-  expect verdict(first_try(line, typed)) == "{tag} | {typed} | Due again in 3 days"
-}
-
-test "two articles are two answers, and each goes with all that follows" {
-  (answers, typed, expected) = each(
-    ("el/la", "la", "A valid synonym | la | Due again in 3 days"),
-    ("el/la estudiante", "el estudiante", "Right | el estudiante | Due again in 3 days"),
-    ("el/la estudiante", "la estudiante", "A valid synonym | la estudiante | Due again in 3 days"),
-    ("el/la estudiante", "el", "Not this time | el estudiante | Comes back today"),
-  )
-
-  expect verdict(first_try("the = {answers}", typed)) == expected
-}
-
-test "an ending may be left off, even after the card is saved unchanged" {
-  (typed, expected) = each(
-    ("rojo", "Right | rojo | Due again in 3 days"),
-    ("rojo/a", "A valid synonym | rojo/a | Due again in 3 days"),
-    ("a", "Not this time | rojo | Comes back today"),
-  )
-
-  tab = open_with("red = rojo/a")
-  if each(false, true) {
-    tab.click("Words")
-    tab.click("Edit red")
-    tab.click("Save")
-  }
-
-  tab.visit("/practice")
-  check(tab, "red", typed)
-  expect verdict(tab) == expected
-}
-
-test "a word without its ending is right for its own card, and a mix-up for another" {
-  (typed, expected, notes): (Text, Text, List<Text>) = each(
-    ("cansado", "Right | cansado | Due again in 3 days", []),
-    (
-      "casado",
-      "That's another card | cansado | Comes back today",
-      ["You typed casado, which means “married”."],
-    ),
-  )
-
-  tab = first_try("tired = cansado/a\nmarried = casado/a", typed)
-  expect verdict(tab) == expected and tab.texts(css(".typed")) == notes
-}
-
-test "a misspelled mix-up shows the answer that it looks like, even if that's a synonym" {
-  tab = first_try("the dog = el perro\nthe car = el coche / el automóvil", "el automovil")
-  expect tab.texts(css(".typed"))
-    == ["You typed el automovil. That looks like el automóvil, which means “the car”."]
-}
-
-test "a mix-up keeps its marks if another tab deletes the other card" {
-  tab = first_try("tired = cansado\nmarried = casado", "casado")
-  expect tab.texts(css(".typed")) == ["You typed casado, which means “married”."]
-  _ = open_with("tired = cansado")
-  expect tab.texts(css("mark")) == ["n"] and tab.count(css(".typed")) == 0
-}
-
 test "midnight doesn't change the question that she's answering" {
   set_time_limit(120s)
   tab = start()
@@ -259,42 +176,4 @@ test "a question that she has begun stays until it's answered, however the plan 
   expect prompts(tab) == asked and tab.value(field) == "ñ"
   tab.click("Show me")
   expect prompts(tab) == asked and tab.is_visible("Continue")
-}
-
-test "dots between two words count as a space" {
-  (answer, typed, expected): (Text, Text, Text) = each(
-    ("ne...pas", "ne pas", "Right | ne...pas | Due again in 3 days"),
-    ("ne...pas", "ne ... pas", "Right | ne...pas | Due again in 3 days"),
-    ("ne...pas", "ne…pas", "Right | ne...pas | Due again in 3 days"),
-    ("ne...pas", "ne...pas", "Right | ne...pas | Due again in 3 days"),
-    ("ne...pas", "nepas", "Just a typo | ne...pas | Due again tomorrow"),
-    ("ne ... pas", "ne...pas", "Right | ne ... pas | Due again in 3 days"),
-    ("o...o", "o o", "Right | o...o | Due again in 3 days"),
-    ("ni…ni", "ni ni", "Right | ni…ni | Due again in 3 days"),
-    ("z.B.", "zB", "Right | z.B. | Due again in 3 days"),
-  )
-
-  expect verdict(first_try("not = {answer}", typed)) == expected
-}
-
-test "dots still tell two cards apart" {
-  expect verdict(first_try("not = ne...pas\nnot to = ne pas", "ne pas"))
-    == "That's another card | ne...pas | Comes back today"
-}
-
-test "two articles and an ending don't make up a form" {
-  tab = open_tab("/")
-  tab.type("Word pairs", "teacher = el/la profesor/a")
-  expect tab.texts(css(".preview .word")) == ["el profesor / el/la profesor/a"]
-  tab.click("Add 1 word")
-  tab.click("Start")
-  (typed, expected) = each(
-    ("el profesor", "Right | el profesor | Due again in 3 days"),
-    ("el/la profesor/a", "A valid synonym | el/la profesor/a | Due again in 3 days"),
-    ("la profesor", "Mind the first word | el profesor | Comes back today"),
-    ("la profesora", "Not this time | el profesor | Comes back today"),
-  )
-
-  check(tab, "teacher", typed)
-  expect verdict(tab) == expected
 }

@@ -1,6 +1,6 @@
-// Characters that only look different, as lists from a PDF have them.
+// Spellings that count as the same: characters that only look different, and dots between words.
 import test_tabs { css, open_tab }
-import ./steps { check, choose_file, first_try, open_with }
+import ./steps { check, choose_file, first_try, open_with, verdict }
 
 with test_tabs
 
@@ -55,6 +55,27 @@ test "a shape is never marked as a slip, and gets no accent key" {
   expect tab.texts(css(".keys button")) == ["ñ"]
   check(tab, "word", typed)
   expect tab.texts(css("mark")) == marks
+}
+
+test "dots between two words count as a space" {
+  (answer, typed, expected): (Text, Text, Text) = each(
+    ("ne...pas", "ne pas", "Right | ne...pas | Due again in 3 days"),
+    ("ne...pas", "ne ... pas", "Right | ne...pas | Due again in 3 days"),
+    ("ne...pas", "ne…pas", "Right | ne...pas | Due again in 3 days"),
+    ("ne...pas", "ne...pas", "Right | ne...pas | Due again in 3 days"),
+    ("ne...pas", "nepas", "Just a typo | ne...pas | Due again tomorrow"),
+    ("ne ... pas", "ne...pas", "Right | ne ... pas | Due again in 3 days"),
+    ("o...o", "o o", "Right | o...o | Due again in 3 days"),
+    ("ni…ni", "ni ni", "Right | ni…ni | Due again in 3 days"),
+    ("z.B.", "zB", "Right | z.B. | Due again in 3 days"),
+  )
+
+  expect verdict(first_try("not = {answer}", typed)) == expected
+}
+
+test "dots still tell two cards apart" {
+  expect verdict(first_try("not = ne...pas\nnot to = ne pas", "ne pas"))
+    == "That's another card | ne...pas | Comes back today"
 }
 
 test "a ligature or dots count the same in an answer that has a part" {
