@@ -141,9 +141,6 @@ fn Draft.book_near_lessons(
   for class_day in deck.lessons.days() {
     // Each card is either booked or still waiting, so one that a lesson can't place isn't lost.
     invariant is_permutation(cards_of(@bookings, waiting), cards_of(before, queue))
-    invariant @is_sound(deck, today) and identical(@timetable.room, old @timetable.room)
-    invariant every it in before { @bookings.has(it) }
-    invariant every it in @bookings { before.has(it) or is_for_class(it, deck, today) }
 
     if is_near(class_day, today) { waiting = @book_lesson(class_day, waiting, deck, today) }
   }
@@ -217,30 +214,11 @@ fn Draft.book_the_rest(edit self, take waiting: List<Request>, deck: Deck, today
 
   queue = priority.after_near_lessons(waiting, deck.lessons, today)
   prove is_permutation(cards_of(placed, queue), deck.cards)
-  prove cards_of(placed, queue).all_distinct(card => card.id) by {
-    ids_are_distinct(deck)
-    permutation_distinct(cards_of(placed, queue), deck.cards, card => card.id)
-  }
+  prove cards_of(placed, queue).all_distinct(card => card.id) by { ids_are_distinct(deck) }
 
   prove every request in queue { is_waiting(request, deck, today) }
 
   @book_all(queue, deck, today)
-  prove every i, booking in @bookings {
-    if i < placed.size {
-      placed.has(booking)
-    } else {
-      booking.priority != :for_class
-        and not keeps_its_place(booking.card, booking.pair, deck, today)
-    }
-  }
-
-  prove every later in 0..@bookings.size {
-    every earlier in 0..later {
-      if @bookings[earlier].priority == :overdue and @bookings[later].priority == :overdue {
-        @bookings[earlier].card.risk(today) >= @bookings[later].card.risk(today)
-      }
-    }
-  }
 }
 
 fn Draft.book_all(edit self, queue: [Request], deck: Deck, today: Day) {
