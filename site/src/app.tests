@@ -1,8 +1,40 @@
 import test_tabs { css, in_row, open_blank_tab, open_tab, role }
 import ./rules/fixtures { three_lessons }
-import ./screens/steps { first_day, heading, open_deck, paste_for }
+import ./screens/steps { check, first_day, heading, open_deck, paste_for, verdict }
 
 with test_tabs
+
+test "the first practice in README.md runs as it's shown" {
+  set_time_limit(120s)
+  tab = open_tab("/")
+  tab.paste(
+    "Word pairs",
+    "the window = la ventana\ndog = perro\nbut = pero\nthe car = el coche / el carro",
+  )
+  tab.click("Add 4 words")
+  tab.click("Start")
+
+  check(tab, "the window", "la vetnana")
+  expect verdict(tab) == "Just a typo | la ventana | Due again tomorrow"
+  expect tab.count(css(".solution mark")) == 1
+  tab.press("enter")
+
+  check(tab, "dog", "pero")
+  expect verdict(tab) == "That's another card | perro | Comes back today"
+  expect tab.is_visible("You typed pero, which means “but”.")
+  tab.press("enter")
+
+  check(tab, "the car", "el carro")
+  expect verdict(tab) == "A valid synonym | el carro | Due again in 3 days"
+  tab.press("enter")
+
+  check(tab, "dog", "perro")
+  expect verdict(tab) == "Right | perro | Due again tomorrow"
+  tab.press("enter")
+  expect heading(tab) == "Done for today"
+  tab.click("Mix-ups")
+  expect tab.has_text(css(".outlook"), "“but” comes tomorrow.")
+}
 
 test "every screen fits a phone" {
   set_time_limit(120s)
